@@ -1,0 +1,48 @@
+// Days, runs of days, and the length of a period that the law gives in years.
+import time
+
+// A calendar day, which is read and printed as 1994-04-07.
+pub data Day { number: time.DayNumber }
+
+Day is Ordered
+
+Day is Shown {
+  fn text(self) -> Text { "{@date()}" }
+}
+
+pub Day is FromText {
+  misfit = "must be a date such as 1994-04-07"
+
+  fn read(text: Str) -> Day? { Day.of(try time.Date.parse(text)) }
+}
+
+pub fn Day.of(date: time.Date) -> Day { Day { number: date.day_number() } }
+
+pub fn Day.date(self) -> time.Date { time.Date.from_day_number(@number) }
+
+// The caller has to know that the answer is in the calendar.
+pub fn Day.plus(self, days: Int) -> Day { Day { number: @number + days } }
+
+// A run of days, which includes both of its ends.
+pub data Span { from: Day, to: Day } where from <= to
+
+pub fn Span.days(self) -> Int { @to.number - @from.number + 1 }
+
+pub fn Span.covers(self, other: Span) -> Bool { @from <= other.from and other.to <= @to }
+
+pub fn Span.overlaps(self, other: Span) -> Bool { @from <= other.to and other.from <= @to }
+
+// A date has four digits for its year, so no longer period could be met.
+pub type Years = Int where 1 <= it <= 9999
+
+// Returns the number of days from `start` to its anniversary that many years later. In a year with
+// no 29 February, that day's anniversary is 1 March.
+pub fn days_in_years(start: Day, years: Years) -> Int {
+  claim 365 * years <= result <= 366 * years
+
+  date = start.date()
+  first_february = if date.month > 2 { date.year + 1 } else { date.year }
+  365 * years + leap_years_before(first_february + years) - leap_years_before(first_february)
+}
+
+fn leap_years_before(year: Int) -> Int { (year + 3) / 4 - (year + 99) / 100 + (year + 399) / 400 }
