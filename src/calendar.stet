@@ -16,6 +16,10 @@ pub Day is FromText {
   fn read(text: Str) -> Day? { Day.of(try time.Date.parse(text)) }
 }
 
+const last_day = Day { number: 2_932_896 }
+
+expect "{last_day}" == "9999-12-31"
+
 pub fn Day.of(date: time.Date) -> Day { Day { number: date.day_number() } }
 
 pub fn Day.date(self) -> time.Date { time.Date.from_day_number(@number) }
@@ -25,6 +29,9 @@ pub fn Day.plus(self, days: Int) -> Day { Day { number: @number + days } }
 
 // A run of days, which includes both of its ends.
 pub data Span { from: Day, to: Day } where from <= to
+
+// With no last day, the span runs to the end of the calendar.
+pub fn Span.open_ended(from: Day, to: Day?) -> Span { Span { from, to: to else last_day } }
 
 pub fn Span.days(self) -> Int { @to.number - @from.number + 1 }
 

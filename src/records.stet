@@ -1,0 +1,93 @@
+// What officers supply: a case file, and each kind of record in it.
+import json { Json }
+import ./calendar { Day, Span, Years }
+
+// Names are printed in the report, where a line break could pass for a finding.
+pub type Name = Text where is_printable(it), "must not be blank or hold a control character"
+
+fn is_printable(text: Str) -> Bool {
+  not text.is_blank() and not text.chars.any(char => char.is_unsafe_to_print())
+}
+
+pub data CaseFile {
+  as_of: Day,  // The last day that can be counted.
+  rules: List<Rule>,
+  people: List<Name>,
+  plots: List<Name>,  // The original plots. Divisions and mergers name the others.
+  divisions: List<Division> = [],
+  mergers: List<Merger> = [],
+  transfers: List<Transfer> = [],
+  testimony: List<Testimony> = [],
+  absences: List<Absence> = [],
+  disputes: List<Dispute> = [],
+  claims: List<Claim> = [],
+}
+
+pub CaseFile is Json
+
+// A field that isn't known is refused, since a misspelled "disputes" would hide them all.
+pub fn CaseFile.from_json(source: [u8]) -> CaseFile { json.decode_strict<CaseFile>(source) }
+
+pub type Interruption = pause | restart
+pub type DayCount = Int where it >= 0
+
+// The law from one day until the next rule begins.
+pub data Rule {
+  id: Name,
+  from: Day,
+  required_years: Years,
+  dispute: Interruption,
+  forced_absence: Interruption,
+  voluntary_absence: Interruption,
+  restart_after_days_away: DayCount? = none,  // A longer voluntary absence restarts the count.
+}
+
+pub data Division { id: Name, date: Day, plot: Name, into: List<Piece> }
+  where into.size >= 2, "a division makes at least two plots"
+
+// A plot that a division makes. If the divided plot had been merged, `within` can name the earlier
+// plots that this one lies in. Without that, it's taken to hold some of each.
+pub data Piece { plot: Name, within: List<Name> = [] }
+
+pub data Merger { id: Name, date: Day, plots: List<Name>, into: Name }
+  where plots.size >= 2, "a merger joins at least two plots"
+
+pub type TransferKind = inheritance | sale | gift
+
+pub data Transfer { id: Name, date: Day, kind: TransferKind, plot: Name, from: Name, to: Name }
+  where from != to, "a transfer is between two different people"
+
+// A witness's word that the holder occupied the plot.
+pub data Testimony {
+  id: Name,
+  witness: Name,
+  given: Day,
+  holder: Name,
+  plot: Name,
+  from: Day,
+  to: Day,
+} where from <= to <= given, "testimony can't end before it begins, or after it was given"
+
+pub fn Testimony.span(self) -> Span { Span { from: @from, to: @to } }
+
+pub type AbsenceKind = forced | voluntary
+
+// With no `to`, the holder hasn't come back.
+pub data Absence {
+  id: Name,
+  kind: AbsenceKind,
+  holder: Name,
+  plot: Name,
+  from: Day,
+  to: Day? = none,
+} where from <= (to else from), "an absence can't end before it begins"
+
+pub fn Absence.span(self) -> Span { Span.open_ended(@from, @to) }
+
+// With no `to`, the dispute hasn't been settled.
+pub data Dispute { id: Name, raised_by: Name, plot: Name, from: Day, to: Day? = none }
+  where from <= (to else from), "a dispute can't end before it begins"
+
+pub fn Dispute.span(self) -> Span { Span.open_ended(@from, @to) }
+
+pub data Claim { id: Name, claimant: Name, plot: Name }

@@ -1,0 +1,41 @@
+import ./helpers { day, span }
+
+fn read_with(members: Str) -> CaseFile {
+  CaseFile.from_json(
+    `{"as_of": "2020-12-31", "rules": [], "people": [], "plots": [], ` + members + "}"
+  )
+}
+
+fn complaint(members: Str) -> Text {
+  _ = read_with(members) catch e { return "{e}" }
+  "none"
+}
+
+test "an absence with no end runs on" {
+  file = read_with(
+    `"absences": [{"id": "a", "kind": "forced", "holder": "Keza", "plot": "A", "from": "1994-04-07"}]`
+  )
+  expect file.as_of == day("2020-12-31") and file.absences[0].kind == :forced
+  expect file.absences[0].span() == span("1994-04-07", "9999-12-31")
+}
+
+test "a misspelled field is refused" { expect complaint(`"dispute": []`).contains("dispute") }
+
+test "a name can't be blank or forge a line of the report" {
+  name = each(`""`, `" "`, `"Keza\nMET"`)
+  claims = `"claims": [{"id": "c", "plot": "A", "claimant": ` + name + "}]"
+  expect complaint(claims).contains("must not be blank or hold a control character")
+}
+
+test "testimony can't run backward, or speak of days after it was given" {
+  start = `"testimony": [{"id": "t", "witness": "W", "holder": "Keza", "plot": "A", `
+    + `"given": "2020-06-01", "from": "1990-01-01", "to": `
+  expect complaint(start + `"2020-06-01"}]`) == "none"
+  expect complaint(start + each(`"1989-12-31"}]`, `"2020-06-02"}]`)).contains("testimony can't end")
+}
+
+test "a dispute can't end before it begins" {
+  start = `"disputes": [{"id": "d", "raised_by": "Keza", "plot": "A", "from": "1990-01-01", "to": `
+  expect complaint(start + `"1990-01-01"}]`) == "none"
+  expect complaint(start + `"1989-12-31"}]`).contains("a dispute can't end before it begins")
+}
