@@ -1,0 +1,72 @@
+import ./helpers { Draft, day, draft }
+
+fn routes(case: Draft) -> List<Text> {
+  Land.trace(case.file).parts().map(part => part.plots().join(" ")).sorted()
+}
+
+fn complaint(case: Draft) -> Text {
+  _ = Land.trace(case.file) catch refusal { return "{refusal}" }
+  "none"
+}
+
+fn merged_and_divided() -> Draft {
+  draft().merged("A", "B", "M", "2000-01-01").divided("M", "X", "Y", "2010-01-01")
+}
+
+test "each piece of a divided plot is a part" {
+  expect routes(draft().divided("A", "X", "Y", "2000-01-01")) == ["A X", "A Y", "B"]
+}
+
+test "a merged plot keeps its parts apart, even if they were once one plot" {
+  expect routes(draft().merged("A", "B", "M", "2000-01-01")) == ["A M", "B M"]
+  rejoined = draft().divided("A", "X", "Y", "2000-01-01").merged("X", "Y", "M", "2010-01-01")
+  expect routes(rejoined) == ["A X M", "A Y M", "B"]
+}
+
+test "a piece of a merged plot holds some of every part, unless the division says otherwise" {
+  var case = merged_and_divided()
+  expect routes(case) == ["A M X", "A M Y", "B M X", "B M Y"]
+  case.file.divisions[0].into[0].within = ["A"]
+  expect routes(case) == ["A M X", "A M Y", "B M Y"]
+}
+
+test "a division can't lose ground, or take it from elsewhere" {
+  var case = merged_and_divided()
+  for edit piece in case.file.divisions[0].into { piece.within = ["A"] }
+  expect complaint(case) == "V1: no new plot takes the ground of B > M"
+  case.file.divisions[0].into[1].within = ["B", "Z"]
+  expect complaint(case) == "V1: none of the divided ground was ever in plot Z"
+}
+
+test "one day's changes can be listed in any order" {
+  case = draft()
+    .divided("X", "P", "Q", "2000-01-01")
+    .divided("M", "X", "Y", "2000-01-01")
+    .merged("A", "B", "M", "2000-01-01")
+  expect routes(case) == ["A M X P", "A M X Q", "A M Y", "B M X P", "B M X Q", "B M Y"]
+}
+
+test "only a standing plot can be divided or merged" {
+  early = draft().merged("A", "B", "M", "2000-01-01").divided("M", "X", "Y", "1999-12-31")
+  expect complaint(early) == "V1: there was no plot M on 1999-12-31"
+  twice = draft().divided("A", "X", "Y", "2000-01-01").merged("A", "B", "M", "2000-01-01")
+  expect complaint(twice) == "M1: there was no plot A on 2000-01-01"
+  with_itself = draft().merged("A", "A", "M", "2000-01-01")
+  expect complaint(with_itself) == "M1: there was no plot A on 2000-01-01"
+  circle = draft().merged("A", "X", "M", "2000-01-01").divided("M", "X", "Y", "2000-01-01")
+  expect complaint(circle) == "V1: there was no plot M on 2000-01-01"
+}
+
+test "a plot's name is never used again" {
+  expect complaint(draft().divided("A", "A", "X", "2000-01-01")) == "V1: A is used twice"
+}
+
+test "a witness speaks for a merged plot's parts only from the merger on" {
+  parts = Land.trace(merged_and_divided().file).parts()
+  part = parts.first_where(each => each.plots() == ["B", "M", "X"]) else panic("it's a part")
+  plot = each("M", "X")
+  expect part.is_spoken_for(plot, day("2000-01-01"))
+  expect not part.is_spoken_for(plot, day("1999-12-31"))
+  expect part.is_spoken_for("B", day("1950-01-01")) and part.is_spoken_for("B", day("2020-01-01"))
+  expect not part.is_spoken_for(each("A", "Y"), day("2020-01-01"))
+}

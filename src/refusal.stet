@@ -1,0 +1,26 @@
+// Why a case file can't be assessed. Each of these would otherwise have to be guessed around, and
+// the guess could hide a record that counts against a claim.
+import ./calendar { Day }
+import ./records { Name }
+
+// `record` is the id of the record at fault, or the name of a list in the file.
+pub data Refusal { record: Text, problem: Problem }
+
+pub type Problem =
+  | repeated(Name)
+  | plot_not_standing(Name, Day)
+  | not_an_earlier_plot(Name)
+  | ground_left_out(Text)
+
+Refusal is Shown {
+  fn text(self) -> Text { "{@record}: {explain(@problem)}" }
+}
+
+fn explain(problem: Problem) -> Text {
+  match problem {
+    :repeated(name) => "{name} is used twice"
+    :plot_not_standing(plot, day) => "there was no plot {plot} on {day}"
+    :not_an_earlier_plot(plot) => "none of the divided ground was ever in plot {plot}"
+    :ground_left_out(route) => "no new plot takes the ground of {route}"
+  }
+}
