@@ -1,7 +1,10 @@
 // Short ways to write the values that tests need.
 import time
 import ./calendar { Day, Span }
-import ./records { CaseFile, Division, Merger, Name, Piece, Rule }
+import ./records {
+  Absence, AbsenceKind, CaseFile, Claim, Dispute, Division, Merger, Name, Piece, Rule, Testimony,
+  Transfer,
+}
 
 pub fn day(text: Str) -> Day {
   Day.of(time.Date.parse(text) else panic("a test's dates are real"))
@@ -37,5 +40,80 @@ pub fn Draft.divided(take self, plot: Name, first: Name, second: Name, date: Str
 pub fn Draft.merged(take self, first: Name, second: Name, into: Name, date: Str) -> Draft {
   id: Name = "M{@file.mergers.size + 1}"
   @file.mergers.push(Merger { id, date: day(date), plots: [first, second], into })
+  self
+}
+
+pub fn Draft.occupied(
+  take self,
+  holder: Name,
+  plot: Name,
+  from: Str,
+  to: Str = "2020-12-31",
+) -> Draft {
+  id: Name = "T{@file.testimony.size + 1}"
+  @file.testimony.push(Testimony {
+    id,
+    witness: "a neighbor",
+    given: day(to),
+    holder,
+    plot,
+    from: day(from),
+    to: day(to),
+  })
+
+  self
+}
+
+pub fn Draft.sold(take self, from: Name, to: Name, plot: Name, date: Str) -> Draft {
+  id: Name = "S{@file.transfers.size + 1}"
+  @file.transfers.push(Transfer { id, date: day(date), kind: :sale, plot, from, to })
+  self
+}
+
+pub fn Draft.away(
+  take self,
+  holder: Name,
+  plot: Name,
+  kind: AbsenceKind,
+  from: Str,
+  to: Str?,
+) -> Draft {
+  id: Name = "A{@file.absences.size + 1}"
+  @file.absences.push(Absence {
+    id,
+    kind,
+    holder,
+    plot,
+    from: day(from),
+    to: to.map(text => day(text)),
+  })
+
+  self
+}
+
+pub fn Draft.disputed(take self, raised_by: Name, plot: Name, from: Str, to: Str?) -> Draft {
+  id: Name = "D{@file.disputes.size + 1}"
+  @file.disputes.push(Dispute {
+    id,
+    raised_by,
+    plot,
+    from: day(from),
+    to: to.map(text => day(text)),
+  })
+
+  self
+}
+
+pub fn Draft.claimed(take self, claimant: Name, plot: Name) -> Draft {
+  @file.claims.push(Claim { id: "C{@file.claims.size + 1}", claimant, plot })
+  self
+}
+
+// Adds a rule that is a changed copy of the last one.
+pub fn Draft.amended(take self, from: Str, change: fn(edit Rule)) -> Draft {
+  last = @file.rules[@file.rules.size - 1]
+  var rule = Rule { ..last, id: "R{@file.rules.size + 1}", from: day(from) }
+  change(edit rule)
+  @file.rules.push(rule)
   self
 }

@@ -8,6 +8,11 @@ pub data Refusal { record: Text, problem: Problem }
 
 pub type Problem =
   | repeated(Name)
+  | unknown_person(Name)
+  | unknown_plot(Name)
+  | rule_out_of_order
+  | no_rule_on(Day)
+  | after_as_of(Day)
   | plot_not_standing(Name, Day)
   | not_an_earlier_plot(Name)
   | ground_left_out(Text)
@@ -19,6 +24,11 @@ Refusal is Shown {
 fn explain(problem: Problem) -> Text {
   match problem {
     :repeated(name) => "{name} is used twice"
+    :unknown_person(name) => "{name} isn't listed in people"
+    :unknown_plot(plot) => "there is no plot {plot}"
+    :rule_out_of_order => "a rule has to begin later than the one before it"
+    :no_rule_on(day) => "no rule was in force on {day}"
+    :after_as_of(day) => "{day} is later than as_of"
     :plot_not_standing(plot, day) => "there was no plot {plot} on {day}"
     :not_an_earlier_plot(plot) => "none of the divided ground was ever in plot {plot}"
     :ground_left_out(route) => "no new plot takes the ground of {route}"
