@@ -1,0 +1,55 @@
+// Traces a part back from its claimant, through the recorded transfers, to its earlier holders.
+import ./calendar { Day }
+import ./records { Name, Transfer }
+
+// The transfers through which earlier holders' time reaches the claimant.
+pub type Chain { pub readonly claimant: Name, pub readonly links: List<Transfer> }
+  // Each link is to the claimant, or to someone who passed the land on by a link listed before it.
+  // So following them always ends at the claimant, and a ring of strangers can't join the chain.
+  claim every i in 0..@links.size {
+    passes_on(@claimant, @links[..i], @links[i].to, @links[i].date)
+  }
+
+// Says that `holder` is the claimant, or made one of these transfers on or after `day`.
+pub spec fn passes_on(claimant: Str, links: [Transfer], holder: Str, day: Day) -> Bool {
+  holder == claimant or any link in links { link.from == holder and day <= link.date }
+}
+
+// Says whether this holder's time on that day is added to the claimant's.
+pub fn Chain.carries(self, holder: Str, day: Day) -> Bool {
+  claim result == passes_on(@claimant, @links, holder, day)
+
+  holder == @claimant or @links.any(link => link.from == holder and day <= link.date)
+}
+
+pub fn Chain.trace(claimant: Name, transfers: [Transfer]) -> Chain {
+  claim result.claimant == claimant
+
+  // Every link is on record, and no transfer that leads to the claimant is left out.
+  claim every link in result.links { transfers.has(link) }
+  claim every transfer in transfers { not result.is_missing(transfer) }
+
+  // Going back in time finds the whole chain in one pass, unless transfers share a day.
+  latest_first = transfers.sorted_by(transfer => -transfer.date.number)
+  var chain = Chain { claimant, links: [] }
+  while transfers.any(transfer => chain.is_missing(transfer)) {
+    for transfer in latest_first {
+      if chain.is_missing(transfer) { chain.links.push(transfer) }
+    }
+  }
+
+  chain
+}
+
+fn Chain.is_missing(self, transfer: Transfer) -> Bool {
+  @leads_to_claimant(transfer) and not @links.has(transfer)
+}
+
+pub fn Chain.leads_to_claimant(self, transfer: Transfer) -> Bool {
+  @carries(transfer.to, transfer.date)
+}
+
+// Says whether a holder in the chain handed the land, and their time with it, to an outsider.
+pub fn Chain.is_broken_by(self, transfer: Transfer) -> Bool {
+  @carries(transfer.from, transfer.date) and not @leads_to_claimant(transfer)
+}
