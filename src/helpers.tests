@@ -1,6 +1,8 @@
 // Short ways to write the values that tests need.
 import time
 import ./calendar { Day, Span }
+import ./dossier { Archive, Dossier }
+import ./land { Land }
 import ./records {
   Absence, AbsenceKind, CaseFile, Claim, Dispute, Division, Merger, Name, Piece, Rule, Testimony,
   Transfer,
@@ -116,4 +118,11 @@ pub fn Draft.amended(take self, from: Str, change: fn(edit Rule)) -> Draft {
   change(edit rule)
   @file.rules.push(rule)
   self
+}
+
+// `route` is the part's plots, with spaces between them.
+pub fn Draft.dossier(self, route: Str) -> Dossier {
+  parts = Land.trace(@file).parts()
+  part = parts.first_where(each => each.plots().join(" ") == route) else panic("that's a part")
+  Archive.new(@file).dossier(part)
 }

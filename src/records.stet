@@ -91,3 +91,26 @@ pub data Dispute { id: Name, raised_by: Name, plot: Name, from: Day, to: Day? = 
 pub fn Dispute.span(self) -> Span { Span.open_ended(@from, @to) }
 
 pub data Claim { id: Name, claimant: Name, plot: Name }
+
+// A record that is about one plot.
+pub trait Filed { filed_under(self) -> Name }
+
+pub Transfer is Filed {
+  fn filed_under(self) -> Name { @plot }
+}
+
+pub Testimony is Filed {
+  fn filed_under(self) -> Name { @plot }
+}
+
+pub Absence is Filed {
+  fn filed_under(self) -> Name { @plot }
+}
+
+pub Dispute is Filed {
+  fn filed_under(self) -> Name { @plot }
+}
+
+pub Claim is Filed {
+  fn filed_under(self) -> Name { @plot }
+}
