@@ -1,0 +1,108 @@
+// Works out what the records say about some days on one part, and what the law makes of that.
+import ./calendar { Day, Span }
+import ./chain { Chain }
+import ./count { Effect }
+import ./dossier { Dossier }
+import ./records { Absence, AbsenceKind, Dispute, Interruption, Name, Rule, Testimony, Transfer }
+
+// Why it isn't known that the claimant's chain held the part.
+pub type Doubt =
+  | no_testimony
+  | merged_plot_only  // The only testimony is about a merged plot, before its merger.
+  | other_occupant    // Someone else occupied it, and no transfer leads from them to the claimant.
+  | contested         // There's testimony for the chain, and for someone else too.
+
+// The records that bear on a run of days, in which none of them begins or ends.
+pub data Scene {
+  present: List<Testimony>,
+  unplaced: List<Testimony>,  // These would be in `present`, but for a later merger.
+  outsiders: List<Testimony>,
+  absences: List<Absence>,  // This is empty unless every holder was away.
+  disputes: List<Dispute>,
+  transfers_away: List<Transfer>,
+}
+
+pub fn Scene.observe(dossier: Dossier, chain: Chain, span: Span) -> Scene {
+  // An absence is an exception to the same person's testimony.
+  absences = dossier.absences.filter(absence => absence.span().overlaps(span))
+  occupants = dossier.testimony.filter(
+    each => each.span().covers(span) and not is_away(absences, each.holder)
+  )
+  carried = occupants.filter(each => chain.carries(each.holder, span.to))
+  present = carried.filter(each => dossier.part.is_spoken_for(each.plot, span.from))
+  Scene {
+    present,
+    unplaced: carried.filter(each => not dossier.part.is_spoken_for(each.plot, span.from)),
+    outsiders: occupants.filter(each => not chain.carries(each.holder, span.to)),
+    absences: if present.is_empty() {
+      of_all_holders(absences, dossier, chain, span.from)
+    } else {
+      []
+    },
+    disputes: dossier.disputes.filter(dispute => dispute.span().overlaps(span)),
+    transfers_away: dossier.transfers.filter(
+      transfer => span.from <= transfer.date <= span.to and chain.is_broken_by(transfer)
+    ),
+  }
+}
+
+fn is_away(absences: [Absence], person: Str) -> Bool {
+  absences.any(absence => absence.holder == person)
+}
+
+// Returns the absences of that day's holders, or nothing if one of them isn't accounted for. So
+// an heir's travels before they inherited can't explain a gap in their parent's time.
+fn of_all_holders(absences: [Absence], dossier: Dossier, chain: Chain, day: Day) -> List<Absence> {
+  if absences.is_empty() { return [] }
+  holders = holders_on(dossier, chain, day)
+  if not holders.all(holder => is_away(absences, holder)) { return [] }
+  absences.filter(absence => holders.has(absence.holder))
+}
+
+// Returns those in the chain who had occupied or received the part, and hadn't yet passed it on.
+fn holders_on(dossier: Dossier, chain: Chain, day: Day) -> Set<Name> {
+  arrivals = dossier.testimony.map(each => (each.holder, each.from))
+    + chain.links.map(link => (link.to, link.date))
+  var holders = Set<Name>()
+  for (person, arrived) in arrivals {
+    if arrived > day or not chain.carries(person, day) { continue }
+    if chain.links.any(link => link.from == person and arrived <= link.date <= day) { continue }
+    holders.add(person)
+  }
+
+  holders
+}
+
+pub fn Scene.has_absence(self, kind: AbsenceKind) -> Bool {
+  @absences.any(absence => absence.kind == kind)
+}
+
+// Returns what these days do to the count, supposing that any doubt is settled for the claimant.
+// `is_overdue` says that a voluntary absence has outlasted what the rule allows.
+pub fn Scene.effect(self, rule: Rule, is_overdue: Bool) -> Effect {
+  var interruptions = List<Interruption>()
+  if not @transfers_away.is_empty() { interruptions.push(:restart) }
+  if not @disputes.is_empty() { interruptions.push(rule.dispute) }
+  if @has_absence(:forced) { interruptions.push(rule.forced_absence) }
+  if @has_absence(:voluntary) {
+    interruptions.push(if is_overdue { :restart } else { rule.voluntary_absence })
+  }
+
+  if interruptions.has(:restart) {
+    :restarts
+  } else if interruptions.has(:pause) {
+    :pauses
+  } else {
+    :counts
+  }
+}
+
+pub fn Scene.doubt(self) -> Doubt? {
+  is_occupied = not @present.is_empty()
+  if not @outsiders.is_empty() {
+    return if is_occupied { :contested } else { :other_occupant }
+  }
+
+  if is_occupied or not @absences.is_empty() { return none }
+  if @unplaced.is_empty() { :no_testimony } else { :merged_plot_only }
+}
