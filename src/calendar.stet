@@ -35,6 +35,13 @@ pub fn Span.open_ended(from: Day, to: Day?) -> Span { Span { from, to: to else l
 
 pub fn Span.days(self) -> Int { @to.number - @from.number + 1 }
 
+// Returns at most that many days from the start of the span.
+pub fn Span.first_days(self, days: Int) -> Span {
+  require days > 0
+
+  if days < @days() { Span { from: @from, to: @from.plus(days - 1) } } else { self }
+}
+
 pub fn Span.covers(self, other: Span) -> Bool { @from <= other.from and other.to <= @to }
 
 pub fn Span.overlaps(self, other: Span) -> Bool { @from <= other.to and other.from <= @to }

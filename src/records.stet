@@ -42,6 +42,11 @@ pub data Rule {
   restart_after_days_away: DayCount? = none,  // A longer voluntary absence restarts the count.
 }
 
+// Returns how many more days of voluntary absence the rule allows, or none if it sets no limit.
+pub fn Rule.days_away_left(self, days_away: DayCount) -> DayCount? {
+  max(try @restart_after_days_away - days_away, 0)
+}
+
 pub data Division { id: Name, date: Day, plot: Name, into: List<Piece> }
   where into.size >= 2, "a division makes at least two plots"
 

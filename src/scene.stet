@@ -106,3 +106,53 @@ pub fn Scene.doubt(self) -> Doubt? {
   if is_occupied or not @absences.is_empty() { return none }
   if @unplaced.is_empty() { :no_testimony } else { :merged_plot_only }
 }
+
+pub type ReasonKind =
+  | occupation
+  | merged_plot_testimony
+  | other_occupation
+  | forced_absence
+  | voluntary_absence
+  | overlong_absence
+  | dispute
+  | transfer_away
+
+// A record that an officer can look up, and the person who occupied, left, disputed or received.
+pub data Reason { kind: ReasonKind, record: Name, person: Name }
+
+pub fn Scene.reasons(self, is_overdue: Bool) -> List<Reason> {
+  var reasons = List<Reason>()
+  for each in @present { reasons.push(reason(:occupation, each.id, each.holder)) }
+  if @present.is_empty() {
+    for each in @unplaced {
+      reasons.push(reason(:merged_plot_testimony, each.id, each.holder))
+    }
+  }
+
+  for each in @outsiders {
+    reasons.push(reason(:other_occupation, each.id, each.holder))
+  }
+
+  for absence in @absences {
+    kind: ReasonKind = match absence.kind {
+      :forced => :forced_absence
+      :voluntary => if is_overdue { :overlong_absence } else { :voluntary_absence }
+    }
+
+    reasons.push(reason(kind, absence.id, absence.holder))
+  }
+
+  for dispute in @disputes {
+    reasons.push(reason(:dispute, dispute.id, dispute.raised_by))
+  }
+
+  for transfer in @transfers_away {
+    reasons.push(reason(:transfer_away, transfer.id, transfer.to))
+  }
+
+  reasons
+}
+
+fn reason(kind: ReasonKind, record: Name, person: Name) -> Reason {
+  Reason { kind, record, person }
+}
