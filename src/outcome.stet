@@ -1,0 +1,91 @@
+// Decides whether a part's history meets the required period, and if it doesn't, what would.
+import ./calendar { Day, Span }
+import ./count { Effect, Step, count }
+import ./records { Rule }
+import ./timeline { Stretch, condense }
+
+pub type Outcome = met(Met) | needs_evidence(NeedsEvidence) | short(Short)
+
+// The count that began on `since` reached the period, and nothing has broken it or is in doubt.
+pub data Met { on: Day, since: Day }
+
+// The period would be met if these gaps were settled for the claimant. They're the latest ones,
+// and no more of them than it takes.
+pub data NeedsEvidence { gaps: List<Stretch>, could_be_met_on: Day }
+
+// The period wouldn't be met even if every gap were settled.
+pub data Short {
+  on_course_for: Day?,    // When it will be, with no new evidence, if nothing interrupts the count.
+  evidence_before: Day?,  // Evidence from before this day could add to it, as nothing restarted it.
+}
+
+pub data Reckoning {
+  outcome: Outcome,
+  counted_days: Int,     // The undoubted days since the last restart.
+  met_earlier_on: Day?,  // The period was met on this day, before a restart or a gap.
+}
+
+pub fn reckon(stretches: [Stretch], rules: [Rule]) -> Reckoning {
+  require not stretches.is_empty()
+
+  // A gap could hide a restart, so the period is met only if it's met even then.
+  proven = count(steps(stretches, if_in_doubt: :restarts))
+  outcome: Outcome = if proven.met_on is some(on) {
+    :met(Met { on, since: proven.since else panic("a count that's met has begun") })
+  } else if find_gaps(stretches) is some(needed) {
+    :needs_evidence(needed)
+  } else {
+    :short(shortfall(stretches, rules))
+  }
+
+  Reckoning {
+    outcome,
+    counted_days: count(steps(stretches, if_in_doubt: :pauses)).days,
+    met_earlier_on: if proven.first_met_on == proven.met_on { none } else { proven.first_met_on },
+  }
+}
+
+// With no `if_in_doubt`, each doubt is settled for the claimant.
+pub fn steps(stretches: [Stretch], if_in_doubt: Effect?) -> List<Step> {
+  stretches.map(stretch => Step {
+    span: stretch.span,
+    effect: if stretch.doubt is none { stretch.effect } else { if_in_doubt else stretch.effect },
+    required_years: stretch.required_years,
+  })
+}
+
+// Settles the gaps one at a time, from the latest back, until the period is met.
+fn find_gaps(stretches: [Stretch]) -> NeedsEvidence? {
+  settled = steps(stretches, if_in_doubt: none)
+  for start in reverse 0..stretches.size {
+    if start > 0 and stretches[start - 1].doubt is none { continue }
+    if count(settled[start..]).met_on is some(could_be_met_on) {
+      gaps = condense(stretches[start..]).filter(stretch => stretch.doubt is not none)
+      return NeedsEvidence { gaps, could_be_met_on }
+    }
+  }
+
+  none
+}
+
+fn shortfall(stretches: [Stretch], rules: [Rule]) -> Short {
+  future = unbroken_after(stretches[stretches.size - 1].span.to, rules)
+  was_restarted = stretches.any(stretch => stretch.effect == :restarts)
+  Short {
+    on_course_for: count(steps(stretches, if_in_doubt: :restarts) + future).met_on,
+    evidence_before: if was_restarted { none } else { stretches[0].span.from },
+  }
+}
+
+// Counts every day after `as_of`, under the rules that are on file for them.
+fn unbroken_after(as_of: Day, rules: [Rule]) -> List<Step> {
+  var future = List<Step>()
+  for at, rule in rules {
+    in_force = Span.open_ended(rule.from, rules.get(at + 1).map(next => next.from.plus(-1)))
+    if in_force.to <= as_of { continue }
+    span = Span { from: max(in_force.from, as_of.plus(1)), to: in_force.to }
+    future.push(Step { span, effect: :counts, required_years: rule.required_years })
+  }
+
+  future
+}

@@ -1,0 +1,77 @@
+import ./chain { Chain }
+import ./helpers { Draft, day, draft, span }
+import ./timeline { lay_out }
+
+fn reckoning(case: Draft) -> Reckoning {
+  dossier = case.dossier("A")
+  chain = Chain.trace("Keza", dossier.transfers)
+  reckon(lay_out(dossier, chain, case.file.rules, case.file.as_of), case.file.rules)
+}
+
+fn met(since: Str, on: Str) -> Outcome { :met(Met { on: day(on), since: day(since) }) }
+
+fn gaps(case: Draft) -> List<Span> {
+  :needs_evidence(needed) = reckoning(case).outcome else return []
+  needed.gaps.map(gap => gap.span)
+}
+
+test "a predecessor's time completes the period, but only with the transfer" {
+  case =
+    draft().occupied("Mugabo", "A", "1980-01-01", "1999-12-31").occupied("Keza", "A", "2000-01-01")
+  expect reckoning(case.sold("Mugabo", "Keza", "A", "2000-01-01")).outcome
+    == met("1980-01-01", "2009-12-31")
+  expect gaps(case) == [span("1980-01-01", "1999-12-31")]
+  expect reckoning(case).counted_days == span("2000-01-01", "2020-12-31").days()
+}
+
+test "one day with no testimony needs evidence, though it clears nothing" {
+  case =
+    draft().occupied("Keza", "A", "1980-01-01", "1999-12-31").occupied("Keza", "A", "2000-01-02")
+  expect gaps(case) == [span("2000-01-01", "2000-01-01")]
+  expect reckoning(case).outcome is :needs_evidence(needed)
+    and needed.could_be_met_on == day("2009-12-31")
+  expect reckoning(case).counted_days == span("1980-01-01", "2020-12-31").days() - 1
+}
+
+test "evidence is asked for only where it's needed" {
+  early = draft().occupied("Keza", "A", "1960-01-01", "1969-12-31")
+  expect reckoning(early.occupied("Keza", "A", "1980-01-01")).outcome
+    == met("1980-01-01", "2009-12-31")
+  expect gaps(
+    early.occupied("Keza", "A", "1980-01-01", "1999-12-31").occupied("Keza", "A", "2001-01-01")
+  ) == [span("2000-01-01", "2000-12-31")]
+}
+
+test "testimony that stops before as_of leaves a gap, and the earlier date is kept" {
+  case = draft().occupied("Keza", "A", "1960-01-01", "2009-12-31")
+  expect gaps(case) == [span("2010-01-01", "2020-12-31")]
+  expect reckoning(case).met_earlier_on == day("1989-12-31")
+}
+
+test "a short part says when it's on course to be met, under any rule that's coming" {
+  case = draft().occupied("Keza", "A", "2000-01-01")
+  expect reckoning(case).outcome
+    == :short(Short { on_course_for: day("2029-12-31"), evidence_before: day("2000-01-01") })
+  expect reckoning(case.amended("2024-01-01", rule => rule.required_years = 10)).outcome
+      is :short(short)
+    and short.on_course_for == day("2024-01-01")
+  expect reckoning(case.amended("2024-01-01", rule => rule.required_years = 9999)).outcome
+      is :short(short)
+    and short.on_course_for is none
+}
+
+test "no evidence from before a restart can help" {
+  case =
+    draft().occupied("Keza", "A", "1960-01-01").disputed("Gatete", "A", "2000-01-01", "2000-12-31")
+  expect reckoning(case) == Reckoning {
+    outcome: :short(Short { on_course_for: day("2030-12-31"), evidence_before: none }),
+    counted_days: span("2001-01-01", "2020-12-31").days(),
+    met_earlier_on: day("1989-12-31"),
+  }
+}
+
+test "a case can be heard on the calendar's last day" {
+  var case = draft().occupied("Keza", "A", "9990-01-01", "9999-12-31")
+  case.file.as_of = day("9999-12-31")
+  expect reckoning(case).outcome is :short(short) and short.on_course_for is none
+}
