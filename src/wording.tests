@@ -1,0 +1,63 @@
+import ./helpers { Draft, draft }
+import ./possession { assess }
+
+fn worded(case: Draft) -> Text { word_report(assess(case.claimed("Keza", "A").file)) }
+
+test "a claim that's met shows its transfers and its history under each rule" {
+  case = draft()
+    .amended("2000-01-01", rule => rule.required_years = 25)
+    .occupied("Mugabo", "A", "1980-01-01", "1999-12-31")
+    .away("Mugabo", "A", :forced, "1994-04-01", "1994-04-30")
+    .sold("Mugabo", "Keza", "A", "2000-01-01")
+    .occupied("Keza", "A", "2000-01-01")
+  expect worded(case) == """
+    1 claim as of 2020-12-31, for an officer's review
+
+    Claim C1 by Keza to plot A: MET on 2005-01-30
+      Part 1 of 1: A
+        The period was met on 2005-01-30, counting from 1980-01-01.
+        Days counted: 14,946
+        Transfers:
+          2000-01-01  sale from Mugabo to Keza [S1]
+        History:
+          Under R1, which requires 30 years:
+            1980-01-01 to 1994-03-31  5,204 d  counts   occupied by Mugabo [T1]
+            1994-04-01 to 1994-04-30     30 d  pause    Mugabo forced away [A1]
+            1994-05-01 to 1999-12-31  2,071 d  counts   occupied by Mugabo [T1]
+          Under R2, which requires 25 years:
+            2000-01-01 to 2020-12-31  7,671 d  counts   occupied by Keza [T2]
+
+    """
+}
+
+test "a gap says what evidence would settle it" {
+  text = worded(
+    draft().occupied("Mugabo", "A", "1980-01-01", "1999-12-31").occupied("Keza", "A", "2001-01-01")
+  )
+  expect text.contains("plot A: NEEDS EVIDENCE\n")
+  expect text.contains("could be met on 2009-12-31, given evidence for:\n")
+  expect text.contains("1980-01-01 to 1999-12-31  a recorded transfer from the other occupant\n")
+  expect text.contains(
+    "2000-01-01 to 2000-12-31  testimony of occupation, or a record of absence\n"
+  )
+  expect text.contains("366 d  gap      no testimony\n")
+}
+
+test "a restart shows its cause, and what it cleared" {
+  text = worded(
+    draft()
+      .occupied("Keza", "A", "1960-01-01")
+      .away("Keza", "A", :voluntary, "2001-01-01", "2002-01-01")
+  )
+  expect text.contains("plot A: SHORT\n") and text.contains("it will be met on 2032-01-01.\n")
+  expect text.contains("An earlier count had met the period on 1989-12-31")
+  expect text.contains("1 d  restart  Keza away for longer than the rule allows [A1]\n")
+}
+
+test "both sides of a conflict are named" {
+  text = worded(draft().occupied("Keza", "A", "1960-01-01").claimed("Gatete", "A"))
+  expect text.contains("Gatete to plot A: CONFLICT\n")
+    and text.contains("Keza to plot A: CONFLICT\n")
+  expect text.contains("Conflict: Gatete also claims this ground [C1].\n")
+  expect text.contains("Conflict: Keza also claims this ground [C2].\n")
+}
