@@ -1,4 +1,4 @@
-// possession [FILE]
+// possession [--json] [FILE]
 //
 // Reads a case file, or standard input if none is named, and prints the report on its claims.
 import cli
@@ -11,11 +11,17 @@ import ./refusal { Refusal }
 import ./wording { word_report }
 
 // Counts each land claimant's years of unbroken possession, from a case file in JSON.
-data Options { file: cli.File? }
+data Options {
+  file: cli.File?,
+  json: Bool,  // print the report as JSON
+}
 
 Options is cli.Cli { file as "FILE" }
 
-fn report_on(source: [u8]) -> Text { word_report(assess(CaseFile.from_json(source))) }
+fn report_on(source: [u8], as_json: Bool = false) -> Text {
+  report = assess(CaseFile.from_json(source))
+  if as_json { json.encode(report) + "\n" } else { word_report(report) }
+}
 
 fn report_error(exit_code: u8, message: Str) -> u8 {
   io.report(exit_code, "possession: {system.unquoted_line(message)}")
@@ -27,7 +33,7 @@ fn main() -> u8 {
     return report_error(2, "{e}")
   }
 
-  report = report_on(source) catch e {
+  report = report_on(source, options.json) catch e {
     return match e {
       json.Error(error) => report_error(1, "{error}")
       Refusal(refusal) => report_error(1, "{refusal}")

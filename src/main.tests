@@ -1,6 +1,7 @@
 // These tests run the real main on a simulated machine.
 import tasks
 import server/scenarios { CommandResult, run_command, start_command }
+import ./possession { Report }
 
 const hillside: Str = embed "../examples/hillside.json"
 const hillside_report: Str = embed "../examples/hillside.txt"
@@ -13,6 +14,15 @@ test "the example's report, from a file or from standard input" with scenarios {
   with_tool(() => {
     expect run_command("case.json") == CommandResult { stdout: hillside_report }
     expect run_command("", input: hillside) == CommandResult { stdout: hillside_report }
+  })
+}
+
+test "--json prints the whole report" with scenarios {
+  with_tool(() => {
+    printed = run_command("--json case.json").stdout
+    expect json.decode<Report>(printed) == assess(CaseFile.from_json(hillside))
+    expect printed.contains(`"claimant":"Keza","plot":"farm","verdict":"needs_evidence"`)
+    expect printed.contains(`"outcome":{"met":{"on":"2010-09-26","since":"1978-02-01"}}`)
   })
 }
 

@@ -1,4 +1,5 @@
 // The library's entry point: assesses each claim in a case file, for an officer's review.
+import json { Json }
 import ./calendar { Day }
 import ./chain { Chain }
 import ./checks { check_records }
@@ -10,6 +11,8 @@ import ./records { CaseFile, Claim, Name, Transfer }
 import ./timeline { Stretch, condense, lay_out }
 
 pub data Report { as_of: Day, claims: List<ClaimReport> }
+
+pub Report is Json
 
 pub data ClaimReport {
   id: Name,
