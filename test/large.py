@@ -1,0 +1,85 @@
+#!/usr/bin/env python3
+"""Runs large case files through the built program, $PROGRAM, and checks every verdict."""
+import datetime
+import json
+import os
+import subprocess
+import sys
+import time
+
+SCALE = int(sys.argv[1]) if len(sys.argv) > 1 else 1
+AS_OF = "2024-12-31"
+
+
+def new_case():
+    rule = {"id": "rule", "from": "1900-01-01", "required_years": 30, "dispute": "restart",
+            "forced_absence": "pause", "voluntary_absence": "pause"}
+    lists = ["people", "plots", "divisions", "mergers", "transfers", "testimony", "absences", "claims"]
+    return {"as_of": AS_OF, "rules": [rule], **{name: [] for name in lists}}
+
+
+def add(case, section, **fields):
+    record = {name.rstrip("_"): value for name, value in fields.items()}
+    case[section].append({"id": f"{section}-{len(case[section])}", **record})
+
+
+def occupy(case, holder, plot, first, last=AS_OF):
+    add(case, "testimony", witness="W", given=AS_OF, holder=holder, plot=plot, from_=first, to=last)
+
+
+def day(number):
+    return (datetime.date(1960, 1, 1) + datetime.timedelta(days=number)).isoformat()
+
+
+def district(parcels):
+    """Each parcel is an inherited plot that was merged with a newer one."""
+    case = new_case()
+    for n in range(parcels):
+        parent, heir, old, new, parcel = (f"{name}{n}" for name in ["parent", "heir", "a", "b", "m"])
+        case["people"] += [parent, heir]
+        case["plots"] += [old, new]
+        occupy(case, parent, old, "1970-01-01", "1999-12-31")
+        add(case, "absences", kind="forced", holder=parent, plot=old, from_="1994-04-07", to="1996-11-30")
+        add(case, "transfers", date="2000-01-01", kind="inheritance", plot=old, from_=parent, to=heir)
+        occupy(case, heir, old, "2000-01-01")
+        occupy(case, heir, new, "1990-01-01")
+        add(case, "mergers", date="2010-01-01", plots=[old, new], into=parcel)
+        add(case, "claims", claimant=heir, plot=parcel)
+    return case, {"met": "2019-12-31"}
+
+
+def long_chain(holders):
+    """One plot changes hands every few days."""
+    case = new_case()
+    case["people"] = [f"p{n}" for n in range(holders + 1)]
+    case["plots"] = ["a"]
+    for n in range(holders):
+        occupy(case, f"p{n}", "a", day(n * 2), day(n * 2 + 1))
+        add(case, "transfers", date=day(n * 2 + 2), kind="sale", plot="a", from_=f"p{n}", to=f"p{n + 1}")
+    occupy(case, f"p{holders}", "a", day(holders * 2))
+    add(case, "claims", claimant=f"p{holders}", plot="a")
+    return case, {"met": "1989-12-31"}
+
+
+def reshuffled(rounds):
+    """One plot is divided and merged again and again, which doubles its parts each time."""
+    case = new_case()
+    case["people"] = ["p"]
+    case["plots"] = ["m0"]
+    occupy(case, "p", "m0", "1960-01-01")
+    for n in range(rounds):
+        halves = [f"x{n}", f"y{n}"]
+        add(case, "divisions", date=day(n), plot=f"m{n}", into=[{"plot": half} for half in halves])
+        add(case, "mergers", date=day(n), plots=halves, into=f"m{n + 1}")
+    add(case, "claims", claimant="p", plot=f"m{rounds}")
+    return case, {"met": "1989-12-31"}
+
+
+for make, size in [(district, 20_000 * SCALE), (long_chain, 1_000 * SCALE), (reshuffled, 11 + SCALE)]:
+    case, verdict = make(size)
+    source = json.dumps(case).encode()
+    started = time.monotonic()
+    run = subprocess.run([os.environ["PROGRAM"], "--json"], input=source, stdout=subprocess.PIPE, check=True)
+    print(f"{make.__name__} of {size}: {len(source) // 1000} kB in {time.monotonic() - started:.2f} s")
+    verdicts = [claim["verdict"] for claim in json.loads(run.stdout)["claims"]]
+    assert verdicts == [verdict] * len(case["claims"]), verdicts[:3]
