@@ -1,6 +1,6 @@
 // Decides whether a part's history meets the required period, and if it doesn't, what would.
 import ./calendar { Day, Span }
-import ./count { Effect, Step, count }
+import ./count { Effect, Step, count, days_kept, is_earned }
 import ./records { Rule }
 import ./timeline { Stretch, condense }
 
@@ -28,6 +28,12 @@ pub data Reckoning {
 pub fn reckon(stretches: [Stretch], rules: [Rule]) -> Reckoning {
   require not stretches.is_empty()
 
+  claim if result.outcome is :met(met) {
+    is_earned(steps(stretches, if_in_doubt: :restarts), met.since, met.on)
+  }
+
+  claim result.counted_days == days_kept(steps(stretches, if_in_doubt: :pauses))
+
   // A gap could hide a restart, so the period is met only if it's met even then.
   proven = count(steps(stretches, if_in_doubt: :restarts))
   outcome: Outcome = if proven.met_on is some(on) {
@@ -47,6 +53,14 @@ pub fn reckon(stretches: [Stretch], rules: [Rule]) -> Reckoning {
 
 // With no `if_in_doubt`, each doubt is settled for the claimant.
 pub fn steps(stretches: [Stretch], if_in_doubt: Effect?) -> List<Step> {
+  claim result.size == stretches.size
+  claim every i in 0..result.size {
+    result[i].span == stretches[i].span
+      and result[i].required_years == stretches[i].required_years
+      and (stretches[i].doubt is not none or result[i].effect == stretches[i].effect)
+      and (stretches[i].doubt is none or if_in_doubt is none or result[i].effect == if_in_doubt)
+  }
+
   stretches.map(stretch => Step {
     span: stretch.span,
     effect: if stretch.doubt is none { stretch.effect } else { if_in_doubt else stretch.effect },

@@ -1,6 +1,6 @@
 // Works out what the records say about some days on one part, and what the law makes of that.
 import ./calendar { Day, Span }
-import ./chain { Chain }
+import ./chain { Chain, passes_on }
 import ./count { Effect }
 import ./dossier { Dossier }
 import ./records { Absence, AbsenceKind, Dispute, Interruption, Name, Rule, Testimony, Transfer }
@@ -22,7 +22,33 @@ pub data Scene {
   transfers_away: List<Transfer>,
 }
 
+// Says that this testimony puts the claimant or a predecessor on this very part for all of the
+// span, and that no record has them away during it.
+pub spec fn vouches(testimony: Testimony, dossier: Dossier, chain: Chain, span: Span) -> Bool {
+  testimony.from <= span.from
+    and span.to <= testimony.to
+    and passes_on(chain.claimant, chain.links, testimony.holder, span.to)
+    and dossier.part.is_spoken_for(testimony.plot, span.from)
+    and every absence in dossier.absences {
+      absence.holder != testimony.holder or is_clear_of(span, absence.from, absence.to)
+    }
+}
+
+pub spec fn is_undisputed(dossier: Dossier, span: Span) -> Bool {
+  every dispute in dossier.disputes { is_clear_of(span, dispute.from, dispute.to) }
+}
+
+pub spec fn is_clear_of(span: Span, from: Day, to: Day?) -> Bool {
+  span.to < from or (to is some(last) and last < span.from)
+}
+
 pub fn Scene.observe(dossier: Dossier, chain: Chain, span: Span) -> Scene {
+  claim every each in result.present {
+    dossier.testimony.has(each) and vouches(each, dossier, chain, span)
+  }
+
+  claim if result.disputes.is_empty() { is_undisputed(dossier, span) }
+
   // An absence is an exception to the same person's testimony.
   absences = dossier.absences.filter(absence => absence.span().overlaps(span))
   occupants = dossier.testimony.filter(
@@ -80,6 +106,9 @@ pub fn Scene.has_absence(self, kind: AbsenceKind) -> Bool {
 // Returns what these days do to the count, supposing that any doubt is settled for the claimant.
 // `is_overdue` says that a voluntary absence has outlasted what the rule allows.
 pub fn Scene.effect(self, rule: Rule, is_overdue: Bool) -> Effect {
+  claim (result == :counts)
+    == (@transfers_away.is_empty() and @disputes.is_empty() and @absences.is_empty())
+
   var interruptions = List<Interruption>()
   if not @transfers_away.is_empty() { interruptions.push(:restart) }
   if not @disputes.is_empty() { interruptions.push(rule.dispute) }

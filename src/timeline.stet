@@ -4,7 +4,7 @@ import ./chain { Chain }
 import ./count { Effect }
 import ./dossier { Dossier }
 import ./records { Name, Rule }
-import ./scene { Doubt, Reason, Scene }
+import ./scene { Doubt, Reason, Scene, is_undisputed, vouches }
 
 pub data Stretch {
   span: Span,
@@ -18,38 +18,72 @@ pub data Stretch {
 // Covers every day from the part's first record to `as_of`. The rules have to be in order, and the
 // first has to be in force by then.
 pub fn lay_out(dossier: Dossier, chain: Chain, rules: [Rule], as_of: Day) -> List<Stretch> {
+  // No day is left out, and none appears twice.
+  claim is_consecutive(result)
+  claim result.last() is some(last) and last.span.to == as_of
+
+  claim every stretch in result { is_supported(stretch, dossier, chain) }
+
   spans = record_spans(dossier)
-  var from = first_day(spans, as_of).number
+  cuts = find_cuts(spans, dossier, rules)
+  var from = first_day(spans, as_of)
   var stretches = List<Stretch>(), days_away = 0
-  for cut in cuts(spans, dossier, rules, as_of) {
-    while from < cut {
-      whole = Span { from: Day { number: from }, to: Day { number: cut - 1 } }
-      rule = rules.last_where(each => each.from <= whole.from)
-        else panic("a checked file has a rule for every record")
-      scene = Scene.observe(dossier, chain, whole)
+  loop {
+    invariant from <= as_of and is_consecutive(stretches)
+    invariant if stretches.last() is some(last) { from.number == last.span.to.number + 1 }
+    invariant every stretch in stretches { is_supported(stretch, dossier, chain) }
 
-      // A voluntary absence is cut in two on the day that it outlasts the rule's allowance.
-      is_away_by_choice = scene.has_absence(:voluntary)
-      days_left = if is_away_by_choice { rule.days_away_left(days_away) } else { none }
-      span = if days_left is some(days) and days > 0 { whole.first_days(days) } else { whole }
-      is_overdue = days_left == 0
-
-      stretches.push(stretch_of(scene, span, rule, is_overdue))
-      from = span.to.number + 1
-
-      // Forced days don't use up the allowance, but only a return renews it.
-      if is_away_by_choice {
-        days_away += span.days()
-      } else if scene.absences.is_empty() {
-        days_away = 0
-      }
-    }
+    rule = rules.last_where(each => each.from <= from)
+      else panic("a checked file has a rule for every record")
+    stretch = next_stretch(dossier, chain, rule, until_next_cut(from, cuts, as_of), edit days_away)
+    to = stretch.span.to
+    stretches.push(stretch)
+    if to == as_of { return stretches }
+    from = to.plus(1)
   }
-
-  stretches
 }
 
-fn stretch_of(scene: Scene, span: Span, rule: Rule, is_overdue: Bool) -> Stretch {
+pub spec fn is_consecutive(stretches: [Stretch]) -> Bool {
+  every i in 1..stretches.size {
+    stretches[i].span.from.number == stretches[i - 1].span.to.number + 1
+  }
+}
+
+// Says that if these days are counted, then a witness vouches for them and nobody disputed them.
+pub spec fn is_supported(stretch: Stretch, dossier: Dossier, chain: Chain) -> Bool {
+  if stretch.effect == :counts and stretch.doubt is none {
+    is_undisputed(dossier, stretch.span)
+      and any each in dossier.testimony { vouches(each, dossier, chain, stretch.span) }
+  } else {
+    true
+  }
+}
+
+// Rules on the days of `whole`, or just on its first ones if a voluntary absence uses up the rule's
+// allowance partway through. `days_away` is how much of that has been used.
+fn next_stretch(
+  dossier: Dossier,
+  chain: Chain,
+  rule: Rule,
+  whole: Span,
+  edit days_away: Int,
+) -> Stretch {
+  claim result.span.from == whole.from and result.span.to <= whole.to
+  claim is_supported(result, dossier, chain)
+
+  scene = Scene.observe(dossier, chain, whole)
+  is_away_by_choice = scene.has_absence(:voluntary)
+  days_left = if is_away_by_choice { rule.days_away_left(days_away) } else { none }
+  span = if days_left is some(days) and days > 0 { whole.first_days(days) } else { whole }
+  is_overdue = days_left == 0
+
+  // Forced days don't use up the allowance, but only a return renews it.
+  if is_away_by_choice {
+    days_away += span.days()
+  } else if scene.absences.is_empty() {
+    days_away = 0
+  }
+
   effect = scene.effect(rule, is_overdue)
   Stretch {
     span,
@@ -72,9 +106,9 @@ fn first_day(spans: [Span], as_of: Day) -> Day {
   min(spans.map(span => span.from).min() else as_of, as_of)
 }
 
-// Returns the numbers of the days that may differ from the day before, in order. The last is the
-// day after `as_of`, which may be past the end of the calendar.
-fn cuts(spans: [Span], dossier: Dossier, rules: [Rule], as_of: Day) -> List<Int> {
+// Returns the numbers of the days that may differ from the day before, in order. The last may be
+// past the end of the calendar.
+fn find_cuts(spans: [Span], dossier: Dossier, rules: [Rule]) -> List<Int> {
   var days = List<Int>()
   for span in spans { days.extend([span.from.number, span.to.number + 1]) }
   for rule in rules { days.push(rule.from.number) }
@@ -82,7 +116,17 @@ fn cuts(spans: [Span], dossier: Dossier, rules: [Rule], as_of: Day) -> List<Int>
     if stage.merged_on is some(day) { days.push(day.number) }
   }
 
-  days.filter(day => day <= as_of.number).sorted() + [as_of.number + 1]
+  days.sorted()
+}
+
+fn until_next_cut(from: Day, cuts: [Int], as_of: Day) -> Span {
+  claim result.from == from and result.to <= as_of
+
+  next = cuts.get(cuts.partition_point(cut => cut <= from.number))
+  Span {
+    from,
+    to: if next is some(cut) and cut <= as_of.number { Day { number: cut - 1 } } else { as_of },
+  }
 }
 
 // Joins neighbors that differ only in their days, for a person to read.
