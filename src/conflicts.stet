@@ -2,7 +2,7 @@
 import ./calendar { Day }
 import ./chain { Chain }
 import ./dossier { Dossier }
-import ./records { Name }
+import ./records { Claim, Name }
 
 pub type ConflictKind =
   | rival_claim
@@ -14,7 +14,15 @@ pub type ConflictKind =
 // `person` is the one whose interest it is.
 pub data Conflict { kind: ConflictKind, record: Name, person: Name }
 
+pub spec fn names_rival(conflicts: [Conflict], rival: Claim) -> Bool {
+  conflicts.has(Conflict { kind: :rival_claim, record: rival.id, person: rival.claimant })
+}
+
 pub fn find_conflicts(dossier: Dossier, chain: Chain, as_of: Day) -> List<Conflict> {
+  claim every rival in dossier.claims {
+    if rival.claimant != chain.claimant { names_rival(result, rival) }
+  }
+
   rivals = dossier.claims
     .filter(rival => rival.claimant != chain.claimant)
     .map(rival => conflict(:rival_claim, rival.id, rival.claimant))

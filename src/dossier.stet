@@ -21,6 +21,8 @@ pub type Archive {
 }
 
 pub fn Archive.new(file: CaseFile) -> Archive {
+  claim result.claims.records == file.claims
+
   Archive {
     testimony: Shelf.of(file.testimony),
     transfers: Shelf.of(file.transfers),
@@ -31,6 +33,15 @@ pub fn Archive.new(file: CaseFile) -> Archive {
 }
 
 pub fn Archive.dossier(self, part: Part) -> Dossier {
+  claim result.part == part
+  claim every each in @claims.records {
+    if part.lies_in(each.plot) { result.claims.has(each) }
+  }
+
+  // Nothing that could add time comes from another part's ground.
+  claim every each in result.testimony { @testimony.records.has(each) and part.lies_in(each.plot) }
+  claim every each in result.transfers { @transfers.records.has(each) and part.lies_in(each.plot) }
+
   Dossier {
     part,
     testimony: @testimony.about(part),

@@ -3,7 +3,7 @@ import json { Json }
 import ./calendar { Day }
 import ./chain { Chain }
 import ./checks { check_records }
-import ./conflicts { Conflict, find_conflicts }
+import ./conflicts { Conflict, find_conflicts, names_rival }
 import ./dossier { Archive }
 import ./land { Land, Part }
 import ./outcome { Outcome, reckon }
@@ -43,6 +43,17 @@ pub fn assess(file: CaseFile) -> Report {
 }
 
 fn assess_claims(file: CaseFile, parts: [Part]) -> List<ClaimReport> {
+  claim result.size == file.claims.size
+
+  // Whenever two people claim any of the same ground, each claim's verdict says so.
+  claim every i in 0..result.size {
+    every rival in file.claims {
+      every part in parts {
+        if contend_for(part, file.claims[i], rival) { result[i].verdict == :conflict }
+      }
+    }
+  }
+
   archive = Archive.new(file)
   positions = positions_by_plot(parts)
   file.claims.map(each => {
@@ -51,8 +62,16 @@ fn assess_claims(file: CaseFile, parts: [Part]) -> List<ClaimReport> {
   })
 }
 
+spec fn contend_for(part: Part, one: Claim, other: Claim) -> Bool {
+  one.claimant != other.claimant and part.lies_in(one.plot) and part.lies_in(other.plot)
+}
+
 // Returns where each plot's parts are in the list.
 fn positions_by_plot(parts: [Part]) -> Map<Name, List<Size>> {
+  claim every at in 0..parts.size {
+    every stage in parts[at].route { result.get(stage.plot) is some(held) and held.has(at) }
+  }
+
   var positions = Map<Name, List<Size>>()
   for at, part in parts {
     for stage in part.route { positions.get_or_insert(stage.plot, []).push(at) }
@@ -62,6 +81,14 @@ fn positions_by_plot(parts: [Part]) -> Map<Name, List<Size>> {
 }
 
 fn assess_claim(filed: Claim, parts: [Part], archive: Archive, file: CaseFile) -> ClaimReport {
+  claim every rival in archive.claims.records {
+    every part in parts {
+      if rival.claimant != filed.claimant and part.lies_in(rival.plot) {
+        result.verdict == :conflict
+      }
+    }
+  }
+
   reports = parts.map(part => assess_part(filed.claimant, part, archive, file))
   ClaimReport {
     id: filed.id,
@@ -73,6 +100,12 @@ fn assess_claim(filed: Claim, parts: [Part], archive: Archive, file: CaseFile) -
 }
 
 fn assess_part(claimant: Name, part: Part, archive: Archive, file: CaseFile) -> PartReport {
+  claim every rival in archive.claims.records {
+    if rival.claimant != claimant and part.lies_in(rival.plot) {
+      names_rival(result.conflicts, rival)
+    }
+  }
+
   dossier = archive.dossier(part)
   chain = Chain.trace(claimant, dossier.transfers)
   stretches = lay_out(dossier, chain, file.rules, file.as_of)
@@ -89,6 +122,13 @@ fn assess_part(claimant: Name, part: Part, archive: Archive, file: CaseFile) -> 
 }
 
 fn verdict_of(parts: [PartReport]) -> Verdict {
+  claim (result == :conflict) == any part in parts { not part.conflicts.is_empty() }
+
+  // A parcel is never met before each of its parts is.
+  claim if result is :met(day) {
+    every part in parts { part.outcome is :met(met) and met.on <= day }
+  }
+
   if parts.any(part => not part.conflicts.is_empty()) { return :conflict }
   if parts.any(part => part.outcome is :short(_)) { return :short }
   if parts.any(part => part.outcome is :needs_evidence(_)) { return :needs_evidence }
