@@ -24,3 +24,47 @@
 5. If somebody else claims any of the same ground, both claims are flagged.
 6. No day is counted without testimony, and no day is counted twice.
 7. A part is never reported as met before the required period has been counted.
+
+## Other rules
+Counting:
+- A period of years runs from the first counted day to the eve of its anniversary, and each paused
+  day puts that off by a day. The anniversary of 29 February is 1 March in other years.
+- A part's history begins at its first record. "Days counted" is the counted days since the last
+  restart, on both sides of any gap.
+- Each day of an absence or a dispute is under the rule of that day. A restart outweighs a pause,
+  and the new count begins only when the event has ended.
+- A day is a gap if nobody in the chain is known to have been there or away, or if there's testimony
+  for an outsider who wasn't away. Only the latest gaps are asked about, as many as it takes.
+- A short part's date for the future supposes no new evidence, and uses any rule that's on file
+  for those years.
+
+Holders:
+- A predecessor's time is added up to and including the day of their transfer. A gift carries time
+  as a sale does. The claimant's own time counts even from before they received the land.
+- A transfer from the chain to an outsider restarts the count, unless later transfers lead from
+  that outsider to the claimant.
+- An absence overrides the same person's testimony. It pauses or restarts the count only if nobody
+  in the chain was there, and everyone who then held the part was away.
+- Voluntary absences share one allowance until a day that isn't an absence. Forced days between
+  them neither use it up nor renew it.
+
+Plots:
+- A record follows the ground through later divisions and mergers, and applies to earlier days too.
+  The exception is testimony about a merged plot, or a piece of one, for days before the merger. It
+  never counts for a claimant, though it can count against one.
+- A claim can name a plot that has since been divided or merged, and covers that same ground.
+
+Conflicts:
+- A rival claim is flagged however weak it is. Two claims by one person don't conflict.
+- A dispute is open if it covers `as_of`. Any transfer that doesn't lead to the claimant is flagged.
+- An outsider's occupation or forced absence is flagged unless it ended before the chain's first
+  testimony or transfer.
+
+Refusals, of which only the first is reported:
+- Names are compared exactly. An unknown field, person or plot is refused, as is a repeated id,
+  person or plot name, and a name that's blank or holds a control character.
+- No record can begin after `as_of`, and none but a division or a merger before the first rule.
+  Testimony can't speak of days after it was given.
+- A transfer, a division or a merger has to name plots that stood on its day. On the day of a
+  change, a transfer can name the old plots or the new ones. A division has to give every part to
+  some new plot.
