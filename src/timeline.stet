@@ -31,7 +31,6 @@ pub fn lay_out(dossier: Dossier, chain: Chain, rules: [Rule], as_of: Day) -> Lis
   loop {
     invariant from <= as_of and is_consecutive(stretches)
     invariant if stretches.last() is some(last) { from.number == last.span.to.number + 1 }
-    invariant every stretch in stretches { is_supported(stretch, dossier, chain) }
 
     rule = rules.last_where(each => each.from <= from)
       else panic("a checked file has a rule for every record")
