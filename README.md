@@ -77,7 +77,7 @@ These are proved for every input, of the functions that do each job:
   to the claimant in order of date. No transfer in the part's dossier that does so is left out.
 - **Counted days.** A counted day has testimony for the claimant, or for a predecessor who hadn't yet
   passed the land on. No absence of theirs and no dispute in the dossier covers it. No day appears
-  twice in a history.
+  twice in a history. That every day which deserves to count does so is only tested.
 - **Pauses and restarts.** A pause leaves the count as it was, and a restart clears it. Which of the
   two an event is, and which rule was in force, are only tested.
 - **Meeting the period.** A part is met only on a counted day by which the count had reached the
