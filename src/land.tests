@@ -1,4 +1,6 @@
 import ./helpers { Draft, day, draft }
+import ./land_model
+import ./random_case { random_land }
 
 fn routes(case: Draft) -> List<Text> {
   Land.trace(case.file).parts().map(part => part.plots().join(" ")).sorted()
@@ -69,4 +71,30 @@ test "a witness speaks for a merged plot's parts only from the merger on" {
   expect not part.is_spoken_for(plot, day("1999-12-31"))
   expect part.is_spoken_for("B", day("1950-01-01")) and part.is_spoken_for("B", day("2020-01-01"))
   expect not part.is_spoken_for(each("A", "Y"), day("2020-01-01"))
+}
+
+fn check_land(file: CaseFile) {
+  parts = Land.trace(file).parts()
+  expect parts.map(part => part.plots()).sorted() == land_model.routes(file)
+  for stage in parts.flat_map(part => part.route) {
+    expect stage.merged_on == file.mergers.first_where(merger => merger.into == stage.plot)?.date
+  }
+}
+
+test "land of any shape is cut into the model's parts" (seed: u64) { check_land(random_land(seed)) }
+
+test "so are fixed shapes, which include ground that is rejoined, or merged twice on one day" {
+  var is_rejoined = false, is_merged_twice = false
+  for seed in 0..500 {
+    file = random_land(u64(seed))
+    check_land(file)
+    ends = land_model.routes(file).map(route => (route[0], route[route.size - 1]))
+    if Set.of(ends).size < ends.size { is_rejoined = true }
+    for part in Land.trace(file).parts() {
+      dates = part.route.filter_map(stage => stage.merged_on)
+      if Set.of(dates).size < dates.size { is_merged_twice = true }
+    }
+  }
+
+  expect is_rejoined and is_merged_twice
 }

@@ -3,13 +3,14 @@
 import random
 import time
 import ./calendar { Day, Span }
+import ./land_model { Route, is_merged_later, routes }
 import ./possession { PartReport, Verdict, assess }
-import ./random_case { random_case, routes }
+import ./random_case { random_case }
 import ./records { Absence, CaseFile, Interruption, Name, Transfer }
 import ./scene { ReasonKind }
 
 // One claimant on one part.
-type Model { file: CaseFile, plots: List<Text>, claimant: Name }
+type Model { file: CaseFile, plots: Route, claimant: Name }
 
 // `effect` is "counts", "pauses" or "restarts".
 data Ruling { day: Day, effect: Text, is_gap: Bool, years: Int }
@@ -47,11 +48,9 @@ fn Model.rule_on(self, day: Day, edit days_away: Int) -> Ruling {
   for each in @file.testimony {
     if not @plots.has(each.plot) or not is_during(day, each.from, each.to) { continue }
     if absences.any(absence => absence.holder == each.holder) { continue }
-    is_too_early =
-      (each.plot == "M" or each.plot == "P" or each.plot == "Q") and day < @file.mergers[0].date
     if not @is_in_chain(each.holder, day) {
       has_stranger = true
-    } else if not is_too_early {
+    } else if not is_merged_later(@file, @plots, each.plot, day) {
       is_present = true
     }
   }
@@ -171,10 +170,10 @@ fn check_case(file: CaseFile) {
   report = assess(file)
   expect report.claims.map(each => each.id) == file.claims.map(each => each.id)
   for assessed in report.claims {
-    expect assessed.parts.map(part => part.route.join(" ")).sorted()
-      == routes.filter(route => route.words().has(assessed.plot))
+    expect assessed.parts.map(part => part.route).sorted()
+      == routes(file).filter(route => route.has(assessed.plot))
     for part in assessed.parts {
-      plots = part.route.map(plot => "{plot}")
+      plots = part.route
       compare(part, Model { file, plots, claimant: assessed.claimant })
       rivals =
         file.claims.filter(each => each.claimant != assessed.claimant and plots.has(each.plot))
@@ -219,6 +218,7 @@ test "the order of the records changes no outcome" (seed: u64) {
   rng.shuffle(edit shuffled.absences)
   rng.shuffle(edit shuffled.disputes)
   rng.shuffle(edit shuffled.divisions)
+  rng.shuffle(edit shuffled.mergers)
   expect outcomes(shuffled) == outcomes(file)
 }
 
@@ -226,7 +226,9 @@ fn outcomes(file: CaseFile) -> List<(Verdict, List<(Int, Day?, Int)>)> {
   assess(file).claims.map(
     each => (
       each.verdict,
-      each.parts.map(part => (part.counted_days, part.met_on(), part.conflicts.size)),
+      each.parts
+        .sorted_by(part => part.route)
+        .map(part => (part.counted_days, part.met_on(), part.conflicts.size)),
     )
   )
 }

@@ -2,30 +2,23 @@
 import random
 import ./calendar { Day }
 import ./helpers { day, draft }
+import ./land_model { plot_names, routes_to, standing_on }
 import ./records {
-  Absence, AbsenceKind, CaseFile, Claim, Dispute, Interruption, Name, Rule, Testimony, Transfer,
+  Absence, AbsenceKind, CaseFile, Claim, Dispute, Division, Interruption, Merger, Name, Piece, Rule,
+  Testimony, Transfer,
 }
 
 const people: List<Name> = ["Keza", "Keza", "Keza", "Mugabo", "Mugabo", "Uwase", "Gatete"]
-const plots: List<Name> = ["A", "A", "A", "B", "B", "X", "Y", "M", "P", "Q"]
-
-// In every case, A is divided into X and Y, then X and B are merged into M, and then M is divided
-// into P, which lies within X, and Q. These are the parts that result.
-pub const routes: List<Text> = ["A X M P", "A X M Q", "A Y", "B M Q"]
 
 pub fn random_case(seed: u64) -> CaseFile {
   var dice = Dice { rng: random.new(seed) }
-  changes = [dice.day(), dice.day(), dice.day()].sorted()
-  var file = draft()
-    .divided("A", "X", "Y", "{changes[0]}")
-    .merged("X", "B", "M", "{changes[1]}")
-    .divided("M", "P", "Q", "{changes[2]}").file
-  file.divisions[1].into[0].within = ["X"]
-  file.as_of = as_of()
+  var file = dice.land(5)
   file.rules = [dice.rule("R1", day("1998-01-01")), dice.rule("R2", dice.day())]
 
-  for n in 0..dice.rng.below(8) { file.testimony.push(dice.testimony("T{n}")) }
-  for n in 0..dice.rng.below(5) { file.transfers.push(dice.transfer("S{n}", changes)) }
+  // The original plots come up most, since their records reach the most parts.
+  plots = file.plots + file.plots + plot_names(file)
+  for n in 0..dice.rng.below(8) { file.testimony.push(dice.testimony("T{n}", plots)) }
+  for n in 0..dice.rng.below(5) { file.transfers.push(dice.transfer("S{n}", file)) }
   for n in 0..dice.rng.below(5) {
     (from, to) = dice.interruption()
     kind = dice.pick(AbsenceKind.all)
@@ -57,6 +50,12 @@ pub fn random_case(seed: u64) -> CaseFile {
   file
 }
 
+// Returns a file that has only plots, but more divisions and mergers than a whole case does.
+pub fn random_land(seed: u64) -> CaseFile {
+  var dice = Dice { rng: random.new(seed) }
+  dice.land(10)
+}
+
 fn as_of() -> Day { day("2001-12-31") }
 
 type Dice { rng: random.Rng }
@@ -65,6 +64,46 @@ fn Dice.pick<T: Copy>(edit self, items: [T]) -> T { items[@rng.below(items.size)
 
 // Returns one of 24 days, in pairs, from early in 1999 to as_of.
 fn Dice.day(edit self) -> Day { as_of().plus(-96 * @rng.below(12) - @rng.below(2)) }
+
+fn Dice.land(edit self, max_changes: Size) -> CaseFile {
+  var file = CaseFile { ..draft().file, as_of: as_of(), plots: ["A", "B", "C"] }
+  file.plots.truncate(@pick([1, 2, 2, 3]))
+  var dates = List<Day>()
+  for _ in 0..@rng.below(max_changes + 1) { dates.push(@day()) }
+  for n, date in dates.sorted() {
+    var standing = standing_on(file, date)
+    @rng.shuffle(edit standing)
+    if standing.size >= 2 and @rng.chance(0.5) {
+      standing.truncate(@pick([2, 2, 3]))
+      file.mergers.push(Merger { id: "M{n}", date, plots: standing, into: "m{n}" })
+    } else {
+      file.divisions.push(@division(n, date, standing[0], file))
+    }
+  }
+
+  @rng.shuffle(edit file.divisions)
+  @rng.shuffle(edit file.mergers)
+  file
+}
+
+fn Dice.division(edit self, n: Int, date: Day, plot: Name, file: CaseFile) -> Division {
+  routes = routes_to(file, plot)
+  earlier_plots = routes.flat_map(route => route)
+  var into = List<Piece>()
+  for letter in ["x", "y", "z"].first_items(@pick([2, 2, 3])) {
+    var within = List<Name>()
+    for _ in 0..@pick([0, 1, 1, 2]) { within.push(@pick(earlier_plots)) }
+    into.push(Piece { plot: "{letter}{n}", within })
+  }
+
+  // A division has to give every part to some new plot.
+  is_whole = routes.all(route => {
+    into.any(piece => piece.within.is_empty() or piece.within.any(name => route.has(name)))
+  })
+
+  if not is_whole { into[0].within.clear() }
+  Division { id: "V{n}", date, plot, into }
+}
 
 fn Dice.rule(edit self, id: Name, from: Day) -> Rule {
   allowance = @pick([0, 1, 96, 97, 150])
@@ -79,7 +118,7 @@ fn Dice.rule(edit self, id: Name, from: Day) -> Rule {
   }
 }
 
-fn Dice.testimony(edit self, id: Name) -> Testimony {
+fn Dice.testimony(edit self, id: Name, plots: [Name]) -> Testimony {
   ends = [@day(), if @rng.chance(0.4) { as_of() } else { @day() }].sorted()
   holder = @pick(people)
   Testimony {
@@ -94,15 +133,9 @@ fn Dice.testimony(edit self, id: Name) -> Testimony {
 }
 
 // A transfer has to name a plot that stood on its day.
-fn Dice.transfer(edit self, id: Name, changes: [Day]) -> Transfer {
+fn Dice.transfer(edit self, id: Name, file: CaseFile) -> Transfer {
   date = @day()
-  standing: List<Name> = match changes.count(change => change <= date) {
-    0 => ["A", "B"]
-    1 => ["X", "Y", "B"]
-    2 => ["M", "Y"]
-    else => ["P", "Q", "Y"]
-  }
-
+  standing = standing_on(file, date.plus(-1)) + standing_on(file, date)
   to = @pick(people)
   from = @pick(people.filter(person => person != to))
   Transfer { id, date, kind: :sale, plot: @pick(standing), from, to }
