@@ -3,17 +3,20 @@
 import random
 import time
 import ./calendar { Day, Span }
+import ./conflicts { ConflictKind }
 import ./land_model { Route, is_merged_later, routes }
-import ./possession { PartReport, Verdict, assess }
+import ./outcome { NeedsEvidence, Outcome, Short }
+import ./possession { ClaimReport, PartReport, Verdict, assess }
 import ./random_case { random_case }
-import ./records { Absence, CaseFile, Interruption, Name, Transfer }
-import ./scene { ReasonKind }
+import ./records { Absence, CaseFile, Interruption, Name, Rule, Transfer }
+import ./scene { Doubt, ReasonKind }
+import ./timeline { Stretch }
 
 // One claimant on one part.
 type Model { file: CaseFile, plots: Route, claimant: Name }
 
 // `effect` is "counts", "pauses" or "restarts".
-data Ruling { day: Day, effect: Text, is_gap: Bool, years: Int }
+data Ruling { day: Day, effect: Text, doubt: Doubt?, rule: Name, years: Int }
 
 fn is_during(day: Day, from: Day, to: Day?) -> Bool { from <= day and day <= (to else day) }
 
@@ -30,8 +33,12 @@ fn Model.reaches(self, person: Str, day: Day, unused: [Transfer]) -> Bool {
 
 fn Model.is_in_chain(self, person: Str, day: Day) -> Bool { @reaches(person, day, @transfers()) }
 
+fn Model.links(self) -> List<Transfer> {
+  @transfers().filter(each => @is_in_chain(each.to, each.date))
+}
+
 fn Model.is_holder(self, person: Str, day: Day) -> Bool {
-  links = @transfers().filter(each => @is_in_chain(each.to, each.date) and each.date <= day)
+  links = @links().filter(link => link.date <= day)
   arrivals = @file.testimony
       .filter(each => @plots.has(each.plot) and each.holder == person and each.from <= day)
       .map(each => each.from)
@@ -40,11 +47,15 @@ fn Model.is_holder(self, person: Str, day: Day) -> Bool {
   @is_in_chain(person, day) and not links.any(link => link.from == person and link.date >= arrived)
 }
 
+fn Model.law_on(self, day: Day) -> Rule {
+  @file.rules[@file.rules.count(rule => rule.from <= day) - 1]
+}
+
 fn Model.rule_on(self, day: Day, edit days_away: Int) -> Ruling {
-  rule = @file.rules[if day >= @file.rules[1].from { 1 } else { 0 }]
+  rule = @law_on(day)
   absences =
     @file.absences.filter(each => @plots.has(each.plot) and is_during(day, each.from, each.to))
-  var is_present = false, has_stranger = false
+  var is_present = false, has_stranger = false, is_unplaced = false
   for each in @file.testimony {
     if not @plots.has(each.plot) or not is_during(day, each.from, each.to) { continue }
     if absences.any(absence => absence.holder == each.holder) { continue }
@@ -52,6 +63,8 @@ fn Model.rule_on(self, day: Day, edit days_away: Int) -> Ruling {
       has_stranger = true
     } else if not is_merged_later(@file, @plots, each.plot, day) {
       is_present = true
+    } else {
+      is_unplaced = true
     }
   }
 
@@ -76,11 +89,20 @@ fn Model.rule_on(self, day: Day, edit days_away: Int) -> Ruling {
 
   years = rule.required_years
   if events.has(:restart) {
-    return Ruling { day, effect: "restarts", is_gap: false, years }
+    return Ruling { day, effect: "restarts", doubt: none, rule: rule.id, years }
   }
 
-  is_gap = has_stranger or (not is_present and away.is_empty())
-  Ruling { day, effect: if events.is_empty() { "counts" } else { "pauses" }, is_gap, years }
+  doubt = doubt_of(has_stranger, is_present, not away.is_empty(), is_unplaced)
+  effect = if events.is_empty() { "counts" } else { "pauses" }
+  Ruling { day, effect, doubt, rule: rule.id, years }
+}
+
+table doubt_of(has_stranger: Bool, is_present: Bool, is_away: Bool, is_unplaced: Bool) -> Doubt? {
+  true  | true  | _     | _     => :contested
+  true  | false | _     | _     => :other_occupant
+  false | false | false | true  => :merged_plot_only
+  false | false | false | false => :no_testimony
+  _     | _     | _     | _     => none
 }
 
 fn Model.holders_away(self, day: Day, absences: [Absence]) -> List<Absence> {
@@ -104,13 +126,60 @@ fn Model.rulings(self) -> List<Ruling> {
   rulings
 }
 
-// Returns the days counted, and the day that the period was met. `gap` is what a gap does, or
-// "settled".
-fn walk(rulings: [Ruling], gap: Str) -> (Int, Day?) {
-  var days = 0, since: time.Date? = none, met_on: Day? = none
+// Returns the kind, the record and the person of each conflict.
+fn Model.conflicts(self) -> List<Text> {
+  var found = List<Text>()
+  for each in @file.claims {
+    if @plots.has(each.plot) and each.claimant != @claimant {
+      found.push("rival_claim {each.id} {each.claimant}")
+    }
+  }
+
+  for each in @file.disputes {
+    if @plots.has(each.plot) and is_during(@file.as_of, each.from, each.to) {
+      found.push("open_dispute {each.id} {each.raised_by}")
+    }
+  }
+
+  for each in @transfers() {
+    if not @links().has(each) { found.push("transfer_elsewhere {each.id} {each.to}") }
+  }
+
+  for each in @file.testimony {
+    if not @plots.has(each.plot) or @is_before_the_chain(each.to) { continue }
+    if not @is_in_chain(each.holder, each.to) {
+      found.push("other_occupant {each.id} {each.holder}")
+    }
+  }
+
+  for each in @file.absences {
+    if not @plots.has(each.plot) or (each.to is some(to) and @is_before_the_chain(to)) { continue }
+    if each.kind == :forced and not @is_in_chain(each.holder, each.from) {
+      found.push("displaced_occupant {each.id} {each.holder}")
+    }
+  }
+
+  found.sorted()
+}
+
+fn Model.is_before_the_chain(self, day: Day) -> Bool {
+  own = @file.testimony.filter(
+    each => @plots.has(each.plot) and @is_in_chain(each.holder, each.from)
+  )
+  arrivals = own.map(each => each.from) + @links().map(link => link.date)
+  not arrivals.is_empty() and arrivals.all(arrival => day < arrival)
+}
+
+// `cleared` has the days on which earlier counts had met the period.
+data Walked { days: Int, since: Day?, met_on: Day?, cleared: List<Day> }
+
+// `gap` is what a gap does, or "settled".
+fn walk(rulings: [Ruling], gap: Str) -> Walked {
+  var days = 0, since: time.Date? = none, met_on: Day? = none, cleared = List<Day>()
   for ruling in rulings {
-    effect: Str = if ruling.is_gap and gap != "settled" { gap } else { ruling.effect }
+    effect: Str = if ruling.doubt is not none and gap != "settled" { gap } else { ruling.effect }
     if effect == "restarts" {
+      if met_on is some(day) { cleared.push(day) }
       days = 0
       since = none
       met_on = none
@@ -127,87 +196,160 @@ fn walk(rulings: [Ruling], gap: Str) -> (Int, Day?) {
     if met_on is none and days >= time.days_between(start, anniversary) { met_on = ruling.day }
   }
 
-  (days, met_on)
+  Walked { days, since: since.map(date => Day.of(date)), met_on, cleared }
 }
 
-fn compare(part: PartReport, model: Model) {
-  rulings = model.rulings()
-  var reported = List<Ruling>()
-  for stretch in part.history {
+// No random rule requires more than two years, so these are enough days to meet any of them.
+fn Model.unbroken_future(self) -> List<Ruling> {
+  List.filled_by(731, n => {
+    day = @file.as_of.plus(n + 1)
+    rule = @law_on(day)
+    Ruling { day, effect: "counts", doubt: none, rule: rule.id, years: rule.required_years }
+  })
+}
+
+fn day_by_day(stretches: [Stretch]) -> List<Ruling> {
+  var rulings = List<Ruling>()
+  for stretch in stretches {
     for number in stretch.span.from.number..=stretch.span.to.number {
-      is_gap = stretch.doubt is not none
-      reported.push(Ruling {
+      rulings.push(Ruling {
         day: Day { number },
         effect: stretch.effect.name,
-        is_gap,
+        doubt: stretch.doubt,
+        rule: stretch.rule,
         years: stretch.required_years,
       })
     }
   }
 
+  rulings
+}
+
+// Returns the verdict that the model would give this part by itself.
+fn compare(part: PartReport, model: Model) -> Verdict {
+  rulings = model.rulings()
+  reported = day_by_day(part.history)
   expect reported.size == rulings.size
   for at, ruling in rulings { expect reported[at] == ruling }
-  expect part.counted_days == walk(rulings, "pauses").0
-  expect part.met_on() == walk(rulings, "restarts").1
-  expect (part.outcome is :short(_)) == (walk(rulings, "settled").1 is none)
+  expect part.counted_days == walk(rulings, "pauses").days
+  expect part.met_earlier_on == walk(rulings, "restarts").cleared.first()
+  expect part.transfers.sorted_by(link => link.id) == model.links().sorted_by(link => link.id)
+  expect part.transfers.map(link => link.date).is_sorted()
 
-  // Settling the gaps that are asked for meets the period, and the earliest of them is needed.
-  if part.outcome is :needs_evidence(needed) {
-    asked = needed.gaps.map(gap => gap.span)
-    expect walk(settle(rulings, asked), "restarts").1 == needed.could_be_met_on
-    expect walk(settle(rulings, asked[1..]), "restarts").1 is none
+  conflicts = model.conflicts()
+  expect part.conflicts.map(each => "{each.kind.name} {each.record} {each.person}").sorted()
+    == conflicts
+  verdict = compare_outcome(part.outcome, model, rulings)
+  if conflicts.is_empty() { verdict } else { :conflict }
+}
+
+fn compare_outcome(outcome: Outcome, model: Model, rulings: [Ruling]) -> Verdict {
+  proven = walk(rulings, "restarts")
+  could_be_met = walk(rulings, "settled").met_on is not none
+  expect (outcome is :short(_)) == not could_be_met
+  if proven.met_on is some(day) {
+    expect outcome is :met(met) and met.on == day and met.since == proven.since
+    return :met(day)
   }
+
+  if could_be_met {
+    expect outcome is :needs_evidence(_)
+    if outcome is :needs_evidence(needed) { compare_gaps(needed, rulings) }
+    return :needs_evidence
+  }
+
+  was_restarted = rulings.any(ruling => ruling.effect == "restarts")
+  expect outcome == :short(Short {
+    on_course_for: walk(rulings + model.unbroken_future(), "restarts").met_on,
+    evidence_before: if was_restarted { none } else { rulings[0].day },
+  })
+
+  :short
+}
+
+// The gaps that are asked for are the latest. Settling them meets the period, and the earliest of
+// them is needed.
+fn compare_gaps(needed: NeedsEvidence, rulings: [Ruling]) {
+  asked = needed.gaps.map(gap => gap.span)
+  expect day_by_day(needed.gaps)
+    == rulings.filter(ruling => ruling.doubt is not none and ruling.day >= asked[0].from)
+  expect walk(settle(rulings, asked), "restarts").met_on == needed.could_be_met_on
+  expect walk(settle(rulings, asked[1..]), "restarts").met_on is none
 }
 
 fn settle(rulings: [Ruling], gaps: [Span]) -> List<Ruling> {
-  rulings.map(ruling => Ruling {
-    ..ruling,
-    is_gap: ruling.is_gap and not gaps.any(gap => is_during(ruling.day, gap.from, gap.to)),
+  rulings.map(ruling => {
+    is_settled = gaps.any(gap => is_during(ruling.day, gap.from, gap.to))
+    Ruling { ..ruling, doubt: if is_settled { none } else { ruling.doubt } }
   })
+}
+
+// A weaker verdict has a lower rank, and so does a later day.
+fn rank(verdict: Verdict) -> (Int, Int) {
+  match verdict {
+    :conflict => (0, 0)
+    :short => (1, 0)
+    :needs_evidence => (2, 0)
+    :met(day) => (3, -day.number)
+  }
 }
 
 fn check_case(file: CaseFile) {
   report = assess(file)
-  expect report.claims.map(each => each.id) == file.claims.map(each => each.id)
+  expect report.as_of == file.as_of
+  expect report.claims.map(each => (each.id, each.claimant, each.plot))
+    == file.claims.map(each => (each.id, each.claimant, each.plot))
   for assessed in report.claims {
     expect assessed.parts.map(part => part.route).sorted()
       == routes(file).filter(route => route.has(assessed.plot))
-    for part in assessed.parts {
-      plots = part.route
-      compare(part, Model { file, plots, claimant: assessed.claimant })
-      rivals =
-        file.claims.filter(each => each.claimant != assessed.claimant and plots.has(each.plot))
-      expect part.conflicts
-          .filter(each => each.kind == :rival_claim)
-          .map(each => each.record)
-          .sorted()
-        == rivals.map(each => each.id)
-    }
+    verdicts = assessed.parts.map(part => compare(part, Model {
+      file,
+      plots: part.route,
+      claimant: assessed.claimant,
+    }))
+
+    expect assessed.verdict == verdicts.min_by(rank)
   }
 }
 
-test "each part's history and outcome match the model's" (seed: u64) {
-  check_case(random_case(seed))
+test "the whole report matches the model's" (seed: u64) { check_case(random_case(seed)) }
+
+fn features_of(assessed: ClaimReport) -> List<Text> {
+  var features: List<Text> = [
+    "verdict {rank(assessed.verdict).0}, parts {min(assessed.parts.size, 2)}",
+  ]
+  for part in assessed.parts {
+    outcome = match part.outcome {
+      :met(_) => "met"
+      :needs_evidence(_) => "gap"
+      :short(_) => "short"
+    }
+
+    features.push("outcome {outcome}, met earlier {part.met_earlier_on is not none}")
+    features.extend(part.conflicts.map(each => "conflict {each.kind}"))
+    for stretch in part.history {
+      if stretch.doubt is some(doubt) { features.push("doubt {doubt}") }
+      features.extend(stretch.reasons.map(reason => "reason {reason.kind}"))
+    }
+  }
+
+  features
 }
 
-test "they match on fixed cases too, which reach every outcome and every kind of reason" {
+test "it matches on fixed cases too, which reach every kind of finding" {
   set_time_limit(120s)
   var seen = Set<Text>()
-  for seed in 0..400 {
+  for seed in 0..1000 {
     file = random_case(u64(seed))
     check_case(file)
-    for part in assess(file).claims.flat_map(each => each.parts) {
-      seen.add(match part.outcome {
-        :met(_) => "met"
-        :needs_evidence(_) => "gap"
-        :short(_) => "short"
-      })
-
-      for stretch in part.history { seen.extend(stretch.reasons.map(reason => "{reason.kind}")) }
-    }
+    for assessed in assess(file).claims { seen.extend(features_of(assessed)) }
   }
 
-  expect seen.size == 3 + ReasonKind.all.size
+  expect seen.count(each => each.starts_with("verdict")) == 4 * 2
+  expect seen.count(each => each.starts_with("outcome")) == 3 * 2
+  expect seen.count(each => each.starts_with("conflict")) == ConflictKind.all.size
+  expect seen.count(each => each.starts_with("doubt")) == Doubt.all.size
+  expect seen.count(each => each.starts_with("reason")) == ReasonKind.all.size
 }
 
 test "the order of the records changes no outcome" (seed: u64) {

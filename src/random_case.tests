@@ -5,7 +5,7 @@ import ./helpers { day, draft }
 import ./land_model { plot_names, routes_to, standing_on }
 import ./records {
   Absence, AbsenceKind, CaseFile, Claim, Dispute, Division, Interruption, Merger, Name, Piece, Rule,
-  Testimony, Transfer,
+  Testimony, Transfer, TransferKind,
 }
 
 const people: List<Name> = ["Keza", "Keza", "Keza", "Mugabo", "Mugabo", "Uwase", "Gatete"]
@@ -14,10 +14,27 @@ pub fn random_case(seed: u64) -> CaseFile {
   var dice = Dice { rng: random.new(seed) }
   var file = dice.land(5)
   file.rules = [dice.rule("R1", day("1998-01-01")), dice.rule("R2", dice.day())]
+  for days_ahead in [1, 200] {
+    if dice.rng.chance(0.3) {
+      file.rules.push(dice.rule("R+{days_ahead}", as_of().plus(days_ahead)))
+    }
+  }
 
   // The original plots come up most, since their records reach the most parts.
   plots = file.plots + file.plots + plot_names(file)
   for n in 0..dice.rng.below(8) { file.testimony.push(dice.testimony("T{n}", plots)) }
+
+  // By chance alone, a parcel of several parts would hardly ever be met.
+  if dice.rng.chance(0.3) {
+    for plot in file.plots {
+      file.testimony.push(Testimony {
+        ..dice.testimony("T{plot}", [plot]),
+        holder: "Keza",
+        to: as_of(),
+      })
+    }
+  }
+
   for n in 0..dice.rng.below(5) { file.transfers.push(dice.transfer("S{n}", file)) }
   for n in 0..dice.rng.below(5) {
     (from, to) = dice.interruption()
@@ -119,12 +136,12 @@ fn Dice.rule(edit self, id: Name, from: Day) -> Rule {
 }
 
 fn Dice.testimony(edit self, id: Name, plots: [Name]) -> Testimony {
-  ends = [@day(), if @rng.chance(0.4) { as_of() } else { @day() }].sorted()
+  ends = [@day(), if @rng.chance(0.4) { as_of().plus(@pick([0, 0, 1])) } else { @day() }].sorted()
   holder = @pick(people)
   Testimony {
     id,
     witness: "W",
-    given: as_of(),
+    given: as_of().plus(1),
     holder,
     plot: @pick(plots),
     from: ends[0],
@@ -138,7 +155,7 @@ fn Dice.transfer(edit self, id: Name, file: CaseFile) -> Transfer {
   standing = standing_on(file, date.plus(-1)) + standing_on(file, date)
   to = @pick(people)
   from = @pick(people.filter(person => person != to))
-  Transfer { id, date, kind: :sale, plot: @pick(standing), from, to }
+  Transfer { id, date, kind: @pick(TransferKind.all), plot: @pick(standing), from, to }
 }
 
 fn Dice.interruption(edit self) -> (Day, Day?) {
