@@ -15,6 +15,9 @@
    one person.
 5. **Does it matter how a dispute ended?** No. Even a dismissed one pauses or restarts the count,
    as the rule of its time says.
+6. **Can an absence from a merged plot explain days before the merger?** No, since it may have been
+   from only one of the parts, and would then lend that part's history to the others. A part with no
+   record of its own for those days needs evidence. To settle that, record the absence for each part.
 
 ## Rules that must always hold
 1. A predecessor's time is added to mine only through recorded transfers that lead to me.
@@ -50,8 +53,9 @@ Holders:
 
 Plots:
 - A record follows the ground through later divisions and mergers, and applies to earlier days too.
-  The exception is testimony about a merged plot, or a piece of one, for days before the merger. It
-  never counts for a claimant, though it can count against one.
+  The exception is testimony or an absence that names a merged plot, or a piece of one, for days
+  before the merger. It never adds a day or closes a gap, though it can count against a claimant.
+  So such an absence still pauses or restarts the count, but doesn't override an outsider's testimony.
 - A claim can name a plot that has since been divided or merged, and covers that same ground.
 
 Conflicts:

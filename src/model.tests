@@ -55,20 +55,25 @@ fn Model.rule_on(self, day: Day, edit days_away: Int) -> Ruling {
   rule = @law_on(day)
   absences =
     @file.absences.filter(each => @plots.has(each.plot) and is_during(day, each.from, each.to))
-  var is_present = false, has_stranger = false, is_unplaced = false
+  own_absences = absences.filter(each => not is_merged_later(@file, @plots, each.plot, day))
+  var is_present = false, has_stranger = false, is_unplaced = false, is_explained = false
   for each in @file.testimony {
     if not @plots.has(each.plot) or not is_during(day, each.from, each.to) { continue }
-    if absences.any(absence => absence.holder == each.holder) { continue }
+    if own_absences.any(absence => absence.holder == each.holder) { continue }
+    is_home = not absences.any(absence => absence.holder == each.holder)
     if not @is_in_chain(each.holder, day) {
       has_stranger = true
     } else if not is_merged_later(@file, @plots, each.plot, day) {
-      is_present = true
-    } else {
+      is_explained = true
+      if is_home { is_present = true }
+    } else if is_home {
       is_unplaced = true
     }
   }
 
-  away = if is_present or absences.is_empty() { [] } else { @holders_away(day, absences) }
+  // Any absence can interrupt the count, but only the part's own records can explain a day.
+  away = if is_present { [] } else { @holders_away(day, absences) }
+  if not @holders_away(day, own_absences).is_empty() { is_explained = true }
   var events = List<Interruption>()
   if away.is_empty() { days_away = 0 }
   if away.any(absence => absence.kind == :forced) { events.push(rule.forced_absence) }
@@ -92,12 +97,17 @@ fn Model.rule_on(self, day: Day, edit days_away: Int) -> Ruling {
     return Ruling { day, effect: "restarts", doubt: none, rule: rule.id, years }
   }
 
-  doubt = doubt_of(has_stranger, is_present, not away.is_empty(), is_unplaced)
+  doubt = doubt_of(has_stranger, is_present, is_explained, is_unplaced or not away.is_empty())
   effect = if events.is_empty() { "counts" } else { "pauses" }
   Ruling { day, effect, doubt, rule: rule.id, years }
 }
 
-table doubt_of(has_stranger: Bool, is_present: Bool, is_away: Bool, is_unplaced: Bool) -> Doubt? {
+table doubt_of(
+  has_stranger: Bool,
+  is_present: Bool,
+  is_explained: Bool,
+  is_unplaced: Bool,
+) -> Doubt? {
   true  | true  | _     | _     => :contested
   true  | false | _     | _     => :other_occupant
   false | false | false | true  => :merged_plot_only
@@ -106,6 +116,7 @@ table doubt_of(has_stranger: Bool, is_present: Bool, is_away: Bool, is_unplaced:
 }
 
 fn Model.holders_away(self, day: Day, absences: [Absence]) -> List<Absence> {
+  if absences.is_empty() { return [] }
   holders = @file.people.filter(person => @is_holder(person, day))
   away = absences.filter(absence => holders.has(absence.holder))
   if holders.all(holder => away.any(absence => absence.holder == holder)) { away } else { [] }

@@ -1,4 +1,4 @@
-import ./helpers { Draft, day, draft }
+import ./helpers { Draft, day, draft, span }
 import ./refusal { Refusal }
 
 fn verdicts(case: Draft) -> List<Verdict> { assess(case.file).claims.map(each => each.verdict) }
@@ -49,6 +49,16 @@ test "nor does a transfer of one part carry the seller's time on another" {
     .occupied("Mugabo", "B", "1960-01-01", "2009-12-31")
     .sold("Mugabo", "Keza", "A", "2010-01-01")
   expect parts_met_on(case) == [day("1989-12-31"), none]
+}
+
+test "nor does an absence from the whole parcel close a gap in one part before the merger" {
+  case = merged().occupied("Keza", "B", "1960-01-01", "1989-12-31")
+  lent = case.away("Keza", each("A", "M"), :forced, "1990-01-01", "2009-12-31")
+  expect verdicts(lent) == [:needs_evidence]
+  expect assess(lent.file).claims[0].parts[1].outcome is :needs_evidence(needed)
+    and needed.gaps.map(gap => gap.span) == [span("1990-01-01", "2009-12-31")]
+  expect verdicts(lent.away("Keza", "B", :forced, "1990-01-01", "2009-12-31"))
+    == [:met(day("1989-12-31"))]
 }
 
 test "dividing a merged parcel doesn't hide its new part" {

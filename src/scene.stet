@@ -8,7 +8,7 @@ import ./records { Absence, AbsenceKind, Dispute, Interruption, Name, Rule, Test
 // Why it isn't known that the claimant's chain held the part.
 pub type Doubt =
   | no_testimony
-  | merged_plot_only  // The only testimony is about a merged plot, before its merger.
+  | merged_plot_only  // The only record is about a merged plot, before its merger.
   | other_occupant    // Someone else occupied it, and no transfer leads from them to the claimant.
   | contested         // There's testimony for the chain, and for someone else too.
 
@@ -17,7 +17,8 @@ pub data Scene {
   present: List<Testimony>,
   unplaced: List<Testimony>,  // These would be in `present`, but for a later merger.
   outsiders: List<Testimony>,
-  absences: List<Absence>,  // This is empty unless every holder was away.
+  absences: List<Absence>,           // This is empty unless every holder was away.
+  unplaced_absences: List<Absence>,  // Those of `absences` that a later merger leaves in doubt.
   disputes: List<Dispute>,
   transfers_away: List<Transfer>,
 }
@@ -49,22 +50,33 @@ pub fn Scene.observe(dossier: Dossier, chain: Chain, span: Span) -> Scene {
 
   claim if result.disputes.is_empty() { is_undisputed(dossier, span) }
 
-  // An absence is an exception to the same person's testimony.
+  // An absence is an exception to the same person's testimony. One that names a plot which was
+  // merged later may be about another part, so only `own_absences` can ever help the claimant.
+  part = dossier.part
   absences = dossier.absences.filter(absence => absence.span().overlaps(span))
+  own_absences = absences.filter(absence => part.is_spoken_for(absence.plot, span.from))
   occupants = dossier.testimony.filter(
-    each => each.span().covers(span) and not is_away(absences, each.holder)
+    each => each.span().covers(span) and not is_away(own_absences, each.holder)
   )
   carried = occupants.filter(each => chain.carries(each.holder, span.to))
-  present = carried.filter(each => dossier.part.is_spoken_for(each.plot, span.from))
+  present = carried.filter(
+    each => part.is_spoken_for(each.plot, span.from) and not is_away(absences, each.holder)
+  )
+  away = if present.is_empty() { of_all_holders(absences, dossier, chain, span.from) } else { [] }
+  unplaced_absences = if carried.any(each => part.is_spoken_for(each.plot, span.from)) {
+    []
+  } else {
+    away.filter(absence => not is_away(own_absences, absence.holder))
+  }
+
   Scene {
     present,
-    unplaced: carried.filter(each => not dossier.part.is_spoken_for(each.plot, span.from)),
+    unplaced: carried.filter(
+      each => not part.is_spoken_for(each.plot, span.from) and not is_away(absences, each.holder)
+    ),
     outsiders: occupants.filter(each => not chain.carries(each.holder, span.to)),
-    absences: if present.is_empty() {
-      of_all_holders(absences, dossier, chain, span.from)
-    } else {
-      []
-    },
+    absences: away,
+    unplaced_absences,
     disputes: dossier.disputes.filter(dispute => dispute.span().overlaps(span)),
     transfers_away: dossier.transfers.filter(
       transfer => span.from <= transfer.date <= span.to and chain.is_broken_by(transfer)
@@ -132,7 +144,9 @@ pub fn Scene.doubt(self) -> Doubt? {
     return if is_occupied { :contested } else { :other_occupant }
   }
 
-  if is_occupied or not @absences.is_empty() { return none }
+  if is_occupied { return none }
+  if not @unplaced_absences.is_empty() { return :merged_plot_only }
+  if not @absences.is_empty() { return none }
   if @unplaced.is_empty() { :no_testimony } else { :merged_plot_only }
 }
 
@@ -143,6 +157,7 @@ pub type ReasonKind =
   | forced_absence
   | voluntary_absence
   | overlong_absence
+  | merged_plot_absence
   | dispute
   | transfer_away
 
@@ -169,6 +184,10 @@ pub fn Scene.reasons(self, is_overdue: Bool) -> List<Reason> {
     }
 
     reasons.push(reason(kind, absence.id, absence.holder))
+  }
+
+  for absence in @unplaced_absences {
+    reasons.push(reason(:merged_plot_absence, absence.id, absence.holder))
   }
 
   for dispute in @disputes {

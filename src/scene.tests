@@ -41,6 +41,34 @@ test "testimony about a merged plot says nothing for the days before the merger"
   expect ruling("2000-01-01", case, "B M") == (:counts, none)
 }
 
+fn merged() -> Draft {
+  draft().merged("A", "B", "M", "2000-01-01").divided("M", "X", "Y", "2010-01-01")
+}
+
+test "an absence from a merged plot, or a piece of one, explains no day before the merger" {
+  case = merged()
+    .occupied("Keza", "B", "1980-01-01", "1989-12-31")
+    .away("Keza", each("M", "X"), each(AbsenceKind.all), "1989-01-01", none)
+  expect ruling("1989-12-31", case, "B M X") == (:pauses, none)
+  expect ruling(each("1990-01-01", "1999-12-31"), case, "B M X") == (:pauses, :merged_plot_only)
+  expect ruling("2000-01-01", case, "B M X") == (:pauses, none)
+}
+
+test "nor does it set aside an outsider's testimony for such a day" {
+  case = merged()
+    .occupied("Keza", "B", "1980-01-01")
+    .occupied("Gatete", "B", "1980-01-01")
+    .away("Gatete", "M", :voluntary, "1985-01-01", none)
+  expect ruling("1999-12-31", case, "B M X") == (:counts, :contested)
+  expect ruling("2000-01-01", case, "B M X") == (:counts, none)
+}
+
+test "but it can still restart the count" {
+  case = merged().occupied("Keza", "B", "1980-01-01").away("Keza", "M", :forced, "1990-01-01", none)
+  rule = Rule { ..case.file.rules[0], forced_absence: :restart }
+  expect scene_on("1990-01-01", case, "B M X").effect(rule, false) == :restarts
+}
+
 test "the rule says what each event does, and a restart outweighs a pause" (
   dispute: Interruption,
   forced_absence: Interruption,

@@ -43,6 +43,22 @@ test "a gap says what evidence would settle it" {
   expect text.contains("366 d  gap      no testimony\n")
 }
 
+test "a gap says why an absence from a merged plot didn't settle it" {
+  text = worded(
+    draft()
+      .occupied("Keza", "A", "1960-01-01", "1989-12-31")
+      .away("Keza", "M", :forced, "1990-01-01", "2009-12-31")
+      .merged("A", "B", "M", "2010-01-01")
+      .occupied("Keza", "M", "2010-01-01")
+  )
+  expect text.contains(
+    "2009-12-31  testimony or a record of absence for this part by itself, before the merger\n"
+  )
+  expect text.contains(
+    "gap      Keza forced away [A1]; Keza is recorded as away only from the plot that was merged later [A1]\n"
+  )
+}
+
 test "a restart shows its cause, and what it cleared" {
   text = worded(
     draft()
