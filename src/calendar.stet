@@ -49,10 +49,20 @@ pub fn Span.overlaps(self, other: Span) -> Bool { @from <= other.to and other.fr
 // A date has four digits for its year, so no longer period could be met.
 pub type Years = Int where 1 <= it <= 9999
 
-// Returns the number of days from `start` to its anniversary that many years later. In a year with
-// no 29 February, that day's anniversary is 1 March.
-pub fn days_in_years(start: Day, years: Years) -> Int {
+// The number of days from `start` to its anniversary that many years later, by std's calendar. In a
+// year with no 29 February, that day's anniversary is 1 March.
+pub spec fn days_to_anniversary(start: Day, years: Years) -> Int {
+  opaque
+
   claim 365 * years <= result <= 366 * years
+
+  date = time.date_of_epoch_day(start.number)
+  time.day_number(date.year + years, date.month, date.day)
+    - time.day_number(date.year, date.month, date.day)
+}
+
+pub fn days_in_years(start: Day, years: Years) -> Int {
+  claim result == days_to_anniversary(start, years)
 
   date = start.date()
   first_february = if date.month > 2 { date.year + 1 } else { date.year }

@@ -1,5 +1,5 @@
 // Adds up qualifying days, and finds the day on which they reach the required period.
-import ./calendar { Day, Span, Years, days_in_years }
+import ./calendar { Day, Span, Years, days_in_years, days_to_anniversary }
 
 // What a day does to the count.
 pub type Effect = counts | pauses | restarts
@@ -53,11 +53,19 @@ fn day_that_completes(span: Span, missing: Int) -> Day? {
 
 pub fn count(steps: [Step]) -> Tally {
   claim result.days == days_kept(steps)
+  claim result.since == first_day_kept(steps)
   claim if result.met_on is some(day) { is_earned(steps, result.since, day) }
+  claim if are_consecutive(steps) { is_prompt(steps, result.met_on) }
 
   var tally = Tally {}
   for at, step in steps {
     invariant tally.days == days_kept(steps[..at])
+    invariant tally.since == first_day_kept(steps[..at])
+    invariant if are_consecutive(steps) { is_prompt(steps[..at], tally.met_on) }
+    invariant if are_consecutive(steps) and tally.met_on is some(day) {
+      at > 0 and day <= steps[at - 1].span.to
+    }
+
     invariant if tally.met_on is some(day) { is_earned(steps[..at], tally.since, day) }
 
     tally.add(step)
@@ -76,15 +84,37 @@ pub spec fn days_kept(steps: [Step]) -> Int {
   }
 }
 
+pub spec fn first_day_kept(steps: [Step]) -> Day? {
+  last = steps.last() else return none
+  match last.effect {
+    :counts => first_day_kept(steps[..steps.size - 1]) else last.span.from
+    :pauses => first_day_kept(steps[..steps.size - 1])
+    :restarts => none
+  }
+}
+
 // Says that `day` was counted, that by its end the count had reached the period in force, and
 // that no restart has followed.
 pub spec fn is_earned(steps: [Step], since: Day?, day: Day) -> Bool {
+  claim if result { first_day_kept(steps) is not none }
+
   last = steps.last() else return false
   start = since else return false
   earlier = steps[..steps.size - 1]
   counted = days_kept(earlier) + day.number - last.span.from.number + 1
   is_earned_in_last = last.effect == :counts
     and last.span.from <= day <= last.span.to
-    and counted >= days_in_years(start, last.required_years)
+    and counted >= days_to_anniversary(start, last.required_years)
   is_earned_in_last or (last.effect != :restarts and is_earned(earlier, since, day))
+}
+
+// Says that if the period was earned on any day, then `met_on` is no later.
+pub spec fn is_prompt(steps: [Step], met_on: Day?) -> Bool {
+  every day: Day {
+    if is_earned(steps, first_day_kept(steps), day) { met_on is some(first) and first <= day }
+  }
+}
+
+pub spec fn are_consecutive(steps: [Step]) -> Bool {
+  every i in 1..steps.size { steps[i].span.from.number == steps[i - 1].span.to.number + 1 }
 }
