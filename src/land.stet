@@ -1,8 +1,13 @@
 // Follows the ground through divisions and mergers, and cuts it into parts that each have one
 // history.
+part proofs/land
+
 import ./calendar { Day }
 import ./records { CaseFile, Division, Merger, Name, Piece }
 import ./refusal { Refusal }
+import ./routes {
+  changes_in, ends, forms, is_last_move, is_part_of, is_route, is_whole_route, is_within,
+}
 
 // A plot that a part has been in. `merged_on` is set if a merger formed that plot.
 pub data Stage { plot: Name, merged_on: Day? = none }
@@ -36,23 +41,66 @@ pub fn Part.is_spoken_for(self, plot: Str, day: Day) -> Bool {
 // The days on which a plot was formed, and was divided or merged away.
 data Lifetime { formed: Day?, ended: Day? = none }
 
-pub type Land { standing: Map<Name, List<Part>> = Map(), lifetimes: Map<Name, Lifetime> = Map() }
+pub type Land {
+  standing: Map<Name, List<Part>> = Map(),
+  lifetimes: Map<Name, Lifetime> = Map(),
+
+  // The plots that it began with, and the changes so far.
+  originals: ProofOnly<List<Name>>,
+  applied: ProofOnly<List<Change>> = proof_only([]),
+}
 
 pub fn Land.trace(file: CaseFile) -> Land {
-  var land = Land {}
-  for plot in file.plots {
-    land.form("plots", plot, none, [Part { route: [Stage { plot }] }])
+  // The parts are just those that the recorded changes make, with the day of each merger.
+  claim if succeeds {
+    every part: Part { result.has_part(part) == is_part_of(file, part.route) }
   }
 
+  var land = Land.of_originals(file.plots)
   var changes = file.divisions.map(division => Change.division(division))
   changes.append(file.mergers.map(merger => Change.merger(merger)))
   changes.sort_by(change => change.date())
-  for same_day in changes.chunks_by(change => change.date()) { land.apply_all(same_day) }
+  days = changes.chunks_by(change => change.date())
+  for at, same_day in days {
+    invariant land.is_up_to_date() and land.originals == file.plots
+    invariant every change: Change {
+      land.applied.has(change) == any run in days[..at] { run.has(change) }
+    }
+
+    land.apply_all(same_day)
+  }
+
+  prove days.flat_map(run => run) == changes
+  prove every change: Change { land.applied.has(change) == changes.has(change) }
+  proof has_every_part(land, file)
+  land
+}
+
+fn Land.of_originals(plots: [Name]) -> Land {
+  claim if succeeds {
+    result.is_up_to_date() and result.originals == plots and result.applied.is_empty()
+  }
+
+  var land = Land { originals: proof_only(plots) }
+  for at, plot in plots {
+    invariant every route: List<Stage> {
+      land.holds(route)
+        == (route.size == 1 and plots[..at].has(route[0].plot) and route[0].merged_on is none)
+    }
+
+    land.form("plots", plot, none, [Part { route: [Stage { plot }] }])
+  }
 
   land
 }
 
+pub spec fn Land.has_part(self, part: Part) -> Bool {
+  any _, held in @standing { held.has(part) }
+}
+
 pub fn Land.parts(self) -> List<Part> {
+  claim every part: Part { result.has(part) == @has_part(part) }
+
   var parts = List<Part>()
   for _, held in @standing { parts.extend(held) }
   parts
@@ -66,7 +114,7 @@ pub fn Land.stood_on(self, plot: Str, day: Day) -> Bool {
   (lifetime.formed else day) <= day <= (lifetime.ended else day)
 }
 
-type Change = division(Division) | merger(Merger)
+pub type Change = division(Division) | merger(Merger)
 
 fn Change.date(self) -> Day {
   match self {
@@ -77,10 +125,24 @@ fn Change.date(self) -> Day {
 
 // One day's changes can be listed in any order, so each waits until its plots have been formed.
 fn Land.apply_all(edit self, changes: [Change]) {
+  proved require @is_up_to_date()
+
+  claim if succeeds { @is_up_to_date() and @originals == old @originals }
+  claim if succeeds {
+    every each: Change {
+      @applied.has(each) == ((old @applied).has(each) or changes.has(each))
+    }
+  }
+
+  spec wanted = @applied + changes
   var waiting = copy changes
   while not waiting.is_empty() {
     var blocked = List<Change>()
-    for change in waiting {
+    for at, change in waiting {
+      invariant every each: Change {
+        wanted.has(each) == (@applied.has(each) or blocked.has(each) or waiting[at..].has(each))
+      }
+
       if @is_ready_for(change) { @apply(change) } else { blocked.push(change) }
     }
 
@@ -98,21 +160,42 @@ fn Land.is_ready_for(self, change: Change) -> Bool {
 }
 
 fn Land.apply(edit self, change: Change) {
+  proved require @is_up_to_date()
+
+  claim if succeeds { @is_up_to_date() and @originals == old @originals }
+  claim if succeeds { @applied == old @applied + [change] }
+
   match change {
     :division(division) => @divide(division)
     :merger(merger) => @merge(merger)
   }
+
+  @applied = proof_only(@applied + [change])
+  proof stays_up_to_date(old self, change, self)
 }
 
 fn Land.divide(edit self, division: Division) {
+  proved require @is_tidy()
+
+  claim if succeeds { is_changed(old self, :division(division), self) }
+
+  // A division that would lose ground is refused.
+  claim if succeeds and (old @standing).get(division.plot) is some(held) {
+    every part in held {
+      any piece in division.into { is_within(part.route, piece.within) }
+    }
+  }
+
   parts = @end(division.id, division.plot, division.date)
-  for piece in division.into {
+  spec ended = self
+  for at, piece in division.into {
+    invariant has_formed(ended, division.into[..at], parts, self)
+
     if piece.within.first_where(plot => not parts.any(part => part.lies_in(plot))) is some(plot) {
       fail Refusal { record: division.id, problem: :not_an_earlier_plot(plot) }
     }
 
-    taken = parts.filter(part => takes(piece, part))
-    @form(division.id, piece.plot, division.date, moved_to(taken, Stage { plot: piece.plot }))
+    @form(division.id, piece.plot, division.date, taken_by(piece, parts))
   }
 
   if parts.first_where(part => not division.into.any(piece => takes(piece, part))) is some(part) {
@@ -120,22 +203,53 @@ fn Land.divide(edit self, division: Division) {
   }
 }
 
+fn taken_by(piece: Piece, parts: [Part]) -> List<Part> {
+  claim every route: List<Stage> { has_route(result, route) == is_taken(piece, parts, route) }
+
+  moved_to(parts.filter(part => takes(piece, part)), Stage { plot: piece.plot })
+}
+
 fn takes(piece: Piece, part: Part) -> Bool {
+  claim result == is_within(part.route, piece.within)
+
   piece.within.is_empty() or piece.within.any(plot => part.lies_in(plot))
 }
 
 fn Land.merge(edit self, merger: Merger) {
+  proved require @is_tidy()
+
+  claim if succeeds { is_changed(old self, :merger(merger), self) }
+
   var parts = List<Part>()
-  for plot in merger.plots { parts.append(@end(merger.id, plot, merger.date)) }
+  for at, plot in merger.plots {
+    invariant every name: Name { @lifetimes.has(name) == (old @lifetimes).has(name) }
+    invariant every name, _ in @standing { (old @standing).has(name) }
+    invariant at == 0 or not parts.is_empty()
+    invariant is_split(old self, merger.plots[..at], self, parts)
+
+    parts.append(@end(merger.id, plot, merger.date))
+  }
+
   stage = Stage { plot: merger.into, merged_on: merger.date }
   @form(merger.id, merger.into, merger.date, moved_to(parts, stage))
 }
 
 fn moved_to(parts: [Part], stage: Stage) -> List<Part> {
+  claim every route: List<Stage> {
+    has_route(result, route)
+      == (route.last() == stage and has_route(parts, route[..route.size - 1]))
+  }
+
   parts.map(part => Part { route: part.route + [stage] })
 }
 
 fn Land.form(edit self, record: Str, plot: Name, formed: Day?, take parts: List<Part>) {
+  proved require @is_tidy()
+    and not parts.is_empty()
+    and every part in parts { ends_in(part.route, plot) }
+
+  claim if succeeds { has_added(old self, plot, old parts, self) }
+
   if @lifetimes.has(plot) { fail Refusal { record, problem: :repeated(plot) } }
   @lifetimes[plot] = Lifetime { formed }
   @standing[plot] = parts
@@ -143,6 +257,13 @@ fn Land.form(edit self, record: Str, plot: Name, formed: Day?, take parts: List<
 
 // Returns the parts that the plot held.
 fn Land.end(edit self, record: Str, plot: Name, day: Day) -> List<Part> {
+  proved require @is_tidy()
+
+  claim every name: Name { @lifetimes.has(name) == (old @lifetimes).has(name) }
+  claim if succeeds {
+    @is_tidy() and @lifetimes.has(plot) and is_split(old self, [plot], self, result)
+  }
+
   parts = @standing.swap_remove(plot)
     else fail Refusal { record, problem: :plot_not_standing(plot, day) }
   edit lifetime = @lifetimes.get(plot) else panic("a standing plot has been formed")
