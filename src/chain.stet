@@ -15,9 +15,13 @@ pub spec fn passes_on(claimant: Str, links: [Transfer], holder: Str, day: Day) -
   holder == claimant or any link in links { link.from == holder and day <= link.date }
 }
 
+pub spec fn Chain.includes(self, holder: Str, day: Day) -> Bool {
+  passes_on(@claimant, @links, holder, day)
+}
+
 // Says whether this holder's time on that day is added to the claimant's.
 pub fn Chain.carries(self, holder: Str, day: Day) -> Bool {
-  claim result == passes_on(@claimant, @links, holder, day)
+  claim result == @includes(holder, day)
 
   holder == @claimant or @links.any(link => link.from == holder and day <= link.date)
 }

@@ -18,10 +18,50 @@ pub spec fn names_rival(conflicts: [Conflict], rival: Claim) -> Bool {
   conflicts.has(Conflict { kind: :rival_claim, record: rival.id, person: rival.claimant })
 }
 
+// Says that a record in the dossier gives rise to this conflict.
+pub spec fn is_conflict(found: Conflict, dossier: Dossier, chain: Chain, as_of: Day) -> Bool {
+  cited = (found.record, found.person)
+  match found.kind {
+    :rival_claim => any each in dossier.claims {
+      cited == (each.id, each.claimant) and each.claimant != chain.claimant
+    }
+    :open_dispute => any each in dossier.disputes {
+      cited == (each.id, each.raised_by) and as_of <= (each.to else as_of)
+    }
+    :transfer_elsewhere => any each in dossier.transfers {
+      cited == (each.id, each.to) and not chain.includes(each.to, each.date)
+    }
+    :other_occupant => any each in dossier.testimony {
+      cited == (each.id, each.holder)
+        and not chain.includes(each.holder, each.to)
+        and not ended_before_arrival(each.to, dossier, chain)
+    }
+    :displaced_occupant => any each in dossier.absences {
+      cited == (each.id, each.holder)
+        and each.kind == :forced
+        and not chain.includes(each.holder, each.from)
+        and not ended_before_arrival(each.to, dossier, chain)
+    }
+  }
+}
+
+// Says that the chain has some testimony or transfer, and that all of those begin after `end`.
+pub spec fn ended_before_arrival(end: Day?, dossier: Dossier, chain: Chain) -> Bool {
+  last = end else return false
+  (not chain.links.is_empty()
+      or any each in dossier.testimony { chain.includes(each.holder, each.from) })
+    and every link in chain.links { last < link.date }
+    and every each in dossier.testimony {
+      last < each.from or not chain.includes(each.holder, each.from)
+    }
+}
+
 pub fn find_conflicts(dossier: Dossier, chain: Chain, as_of: Day) -> List<Conflict> {
   claim every rival in dossier.claims {
     if rival.claimant != chain.claimant { names_rival(result, rival) }
   }
+
+  claim every each: Conflict { result.has(each) == is_conflict(each, dossier, chain, as_of) }
 
   rivals = dossier.claims
     .filter(rival => rival.claimant != chain.claimant)
@@ -38,24 +78,24 @@ pub fn find_conflicts(dossier: Dossier, chain: Chain, as_of: Day) -> List<Confli
 // Someone who had left before the chain arrived isn't in conflict with it.
 fn other_occupants(dossier: Dossier, chain: Chain) -> List<Conflict> {
   arrived = first_arrival(dossier, chain)
-  var found = List<Conflict>()
-  for each in dossier.testimony {
-    if not chain.carries(each.holder, each.to) and not is_before(each.to, arrived) {
-      found.push(conflict(:other_occupant, each.id, each.holder))
-    }
-  }
-
-  for absence in dossier.absences {
-    if absence.kind != :forced or chain.carries(absence.holder, absence.from) { continue }
-    if not is_before(absence.span().to, arrived) {
-      found.push(conflict(:displaced_occupant, absence.id, absence.holder))
-    }
-  }
-
-  found
+  present = dossier.testimony
+    .filter(each => not chain.carries(each.holder, each.to) and not is_before(each.to, arrived))
+    .map(each => conflict(:other_occupant, each.id, each.holder))
+  displaced = dossier.absences
+    .filter(
+      each => each.kind == :forced
+        and not chain.carries(each.holder, each.from)
+        and not is_before(each.span().to, arrived)
+    )
+    .map(each => conflict(:displaced_occupant, each.id, each.holder))
+  present + displaced
 }
 
 fn first_arrival(dossier: Dossier, chain: Chain) -> Day? {
+  claim every day: Day {
+    is_before(day, result) == ended_before_arrival(day, dossier, chain)
+  }
+
   carried = dossier.testimony.filter(each => chain.carries(each.holder, each.from))
   (carried.map(each => each.from) + chain.links.map(link => link.date)).min()
 }
