@@ -26,12 +26,17 @@ pub fn Chain.carries(self, holder: Str, day: Day) -> Bool {
   holder == @claimant or @links.any(link => link.from == holder and day <= link.date)
 }
 
-pub fn Chain.trace(claimant: Name, transfers: [Transfer]) -> Chain {
-  claim result.claimant == claimant
+// Says that the chain's links are just those of the transfers that lead to the claimant.
+pub spec fn is_traced(chain: Chain, claimant: Name, transfers: [Transfer]) -> Bool {
+  chain.claimant == claimant
+    and every link in chain.links { transfers.has(link) }
+    and every each in transfers {
+      chain.links.has(each) or not chain.includes(each.to, each.date)
+    }
+}
 
-  // Every link is on record, and no transfer that leads to the claimant is left out.
-  claim every link in result.links { transfers.has(link) }
-  claim every transfer in transfers { not result.is_missing(transfer) }
+pub fn Chain.trace(claimant: Name, transfers: [Transfer]) -> Chain {
+  claim is_traced(result, claimant, transfers)
 
   // Going back in time finds the whole chain in one pass, unless transfers share a day.
   latest_first = transfers.sorted_by(transfer => -transfer.date.number)

@@ -2,7 +2,7 @@
 import ./calendar { Day }
 import ./chain { Chain }
 import ./dossier { Dossier }
-import ./records { Claim, Name }
+import ./records { Name }
 
 pub type ConflictKind =
   | rival_claim
@@ -13,10 +13,6 @@ pub type ConflictKind =
 
 // `person` is the one whose interest it is.
 pub data Conflict { kind: ConflictKind, record: Name, person: Name }
-
-pub spec fn names_rival(conflicts: [Conflict], rival: Claim) -> Bool {
-  conflicts.has(Conflict { kind: :rival_claim, record: rival.id, person: rival.claimant })
-}
 
 // Says that a record in the dossier gives rise to this conflict.
 pub spec fn is_conflict(found: Conflict, dossier: Dossier, chain: Chain, as_of: Day) -> Bool {
@@ -57,10 +53,6 @@ pub spec fn ended_before_arrival(end: Day?, dossier: Dossier, chain: Chain) -> B
 }
 
 pub fn find_conflicts(dossier: Dossier, chain: Chain, as_of: Day) -> List<Conflict> {
-  claim every rival in dossier.claims {
-    if rival.claimant != chain.claimant { names_rival(result, rival) }
-  }
-
   claim every each: Conflict { result.has(each) == is_conflict(each, dossier, chain, as_of) }
 
   rivals = dossier.claims

@@ -11,6 +11,21 @@ pub data Dossier {
   claims: List<Claim>,
 }
 
+// Says that the dossier has all of the file's records about the part's ground, and no others.
+pub spec fn is_gathered(dossier: Dossier, file: CaseFile, part: Part) -> Bool {
+  dossier.part == part
+    and are_about(dossier.testimony, file.testimony, part)
+    and are_about(dossier.transfers, file.transfers, part)
+    and are_about(dossier.absences, file.absences, part)
+    and are_about(dossier.disputes, file.disputes, part)
+    and are_about(dossier.claims, file.claims, part)
+}
+
+spec fn are_about<T: Filed + Copy + Equal>(chosen: [T], records: [T], part: Part) -> Bool {
+  every record in records { chosen.has(record) or not part.lies_in(record.filed_under()) }
+    and every record in chosen { records.has(record) and part.lies_in(record.filed_under()) }
+}
+
 // A case file's records by plot, so that a district's file isn't searched again for each part.
 pub type Archive {
   pub readonly testimony: Shelf<Testimony>,
@@ -20,8 +35,16 @@ pub type Archive {
   pub readonly claims: Shelf<Claim>,
 }
 
+pub spec fn Archive.is_of(self, file: CaseFile) -> Bool {
+  @testimony.records == file.testimony
+    and @transfers.records == file.transfers
+    and @absences.records == file.absences
+    and @disputes.records == file.disputes
+    and @claims.records == file.claims
+}
+
 pub fn Archive.new(file: CaseFile) -> Archive {
-  claim result.claims.records == file.claims
+  claim result.is_of(file)
 
   Archive {
     testimony: Shelf.of(file.testimony),
@@ -33,14 +56,9 @@ pub fn Archive.new(file: CaseFile) -> Archive {
 }
 
 pub fn Archive.dossier(self, part: Part) -> Dossier {
-  claim result.part == part
-  claim every each in @claims.records {
-    if part.lies_in(each.plot) { result.claims.has(each) }
+  claim every file: CaseFile {
+    if @is_of(file) { is_gathered(result, file, part) }
   }
-
-  // Nothing that could add time comes from another part's ground.
-  claim every each in result.testimony { @testimony.records.has(each) and part.lies_in(each.plot) }
-  claim every each in result.transfers { @transfers.records.has(each) and part.lies_in(each.plot) }
 
   Dossier {
     part,
@@ -67,12 +85,7 @@ fn Shelf.of(records: [T]) -> Shelf<T> {
 }
 
 fn Shelf.about(self, part: Part) -> List<T> {
-  // A part gets all of the records about its own ground, and none about another part's.
-  claim every record in @records {
-    if part.lies_in(record.filed_under()) { result.has(record) }
-  }
-
-  claim every record in result { @records.has(record) and part.lies_in(record.filed_under()) }
+  claim are_about(result, @records, part)
 
   var records = List<T>()
   for stage in part.route {

@@ -3,11 +3,15 @@ import json { Json }
 import ./calendar { Day }
 import ./chain { Chain }
 import ./checks { check_records }
-import ./conflicts { Conflict, find_conflicts, names_rival }
-import ./dossier { Archive }
+import ./conflicts { Conflict, find_conflicts }
+import ./dossier { Archive, is_gathered }
 import ./land { Land, Part }
 import ./outcome { Outcome, reckon }
+import ./promises {
+  contend, follows_from, is_claim_report, is_claimed, is_part_report, is_report, is_weakest,
+}
 import ./records { CaseFile, Claim, Name, Transfer }
+import ./routes { is_part_of }
 import ./timeline { Stretch, condense, lay_out }
 
 pub data Report { as_of: Day, claims: List<ClaimReport> }
@@ -37,22 +41,26 @@ pub data PartReport {
 
 // Fails with a Refusal if the records don't fit together.
 pub fn assess(file: CaseFile) -> Report {
+  claim if succeeds { is_report(result.claims, file) }
+
+  // Whenever two people claim any of the same ground, each claim's verdict says so.
+  claim if succeeds {
+    every at, filed in file.claims {
+      if any rival in file.claims { contend(filed, rival, file) } {
+        result.claims[at].verdict == :conflict
+      }
+    }
+  }
+
   land = Land.trace(file)
   check_records(file, land)
   Report { as_of: file.as_of, claims: assess_claims(file, land.parts()) }
 }
 
 fn assess_claims(file: CaseFile, parts: [Part]) -> List<ClaimReport> {
-  claim result.size == file.claims.size
+  proved require every part: Part { parts.has(part) == is_part_of(file, part.route) }
 
-  // Whenever two people claim any of the same ground, each claim's verdict says so.
-  claim every i in 0..result.size {
-    every rival in file.claims {
-      every part in parts {
-        if contend_for(part, file.claims[i], rival) { result[i].verdict == :conflict }
-      }
-    }
-  }
+  claim is_report(result, file)
 
   archive = Archive.new(file)
   positions = positions_by_plot(parts)
@@ -62,14 +70,14 @@ fn assess_claims(file: CaseFile, parts: [Part]) -> List<ClaimReport> {
   })
 }
 
-spec fn contend_for(part: Part, one: Claim, other: Claim) -> Bool {
-  one.claimant != other.claimant and part.lies_in(one.plot) and part.lies_in(other.plot)
-}
-
 // Returns where each plot's parts are in the list.
 fn positions_by_plot(parts: [Part]) -> Map<Name, List<Size>> {
   claim every at in 0..parts.size {
     every stage in parts[at].route { result.get(stage.plot) is some(held) and held.has(at) }
+  }
+
+  claim every plot, held in result {
+    every at in held { at < parts.size and parts[at].lies_in(plot) }
   }
 
   var positions = Map<Name, List<Size>>()
@@ -81,13 +89,10 @@ fn positions_by_plot(parts: [Part]) -> Map<Name, List<Size>> {
 }
 
 fn assess_claim(filed: Claim, parts: [Part], archive: Archive, file: CaseFile) -> ClaimReport {
-  claim every rival in archive.claims.records {
-    every part in parts {
-      if rival.claimant != filed.claimant and part.lies_in(rival.plot) {
-        result.verdict == :conflict
-      }
-    }
-  }
+  proved require archive.is_of(file)
+  proved require every part: Part { parts.has(part) == is_claimed(part, filed, file) }
+
+  claim is_claim_report(result, filed, file)
 
   reports = parts.map(part => assess_part(filed.claimant, part, archive, file))
   ClaimReport {
@@ -100,17 +105,15 @@ fn assess_claim(filed: Claim, parts: [Part], archive: Archive, file: CaseFile) -
 }
 
 fn assess_part(claimant: Name, part: Part, archive: Archive, file: CaseFile) -> PartReport {
-  claim every rival in archive.claims.records {
-    if rival.claimant != claimant and part.lies_in(rival.plot) {
-      names_rival(result.conflicts, rival)
-    }
-  }
+  proved require archive.is_of(file)
+
+  claim is_part_report(result, part, claimant, file)
 
   dossier = archive.dossier(part)
   chain = Chain.trace(claimant, dossier.transfers)
   stretches = lay_out(dossier, chain, file.rules, file.as_of)
   reckoning = reckon(stretches, file.rules)
-  PartReport {
+  report = PartReport {
     route: part.plots(),
     outcome: reckoning.outcome,
     counted_days: reckoning.counted_days,
@@ -119,15 +122,13 @@ fn assess_part(claimant: Name, part: Part, archive: Archive, file: CaseFile) -> 
     transfers: chain.links.reversed().sorted_by(link => link.date),
     history: condense(stretches),
   }
+
+  prove is_gathered(dossier, file, part) and follows_from(report, dossier, chain, file)
+  report
 }
 
 fn verdict_of(parts: [PartReport]) -> Verdict {
-  claim (result == :conflict) == any part in parts { not part.conflicts.is_empty() }
-
-  // A parcel is never met before each of its parts is.
-  claim if result is :met(day) {
-    every part in parts { part.outcome is :met(met) and met.on <= day }
-  }
+  claim is_weakest(result, parts)
 
   if parts.any(part => not part.conflicts.is_empty()) { return :conflict }
   if parts.any(part => part.outcome is :short(_)) { return :short }

@@ -1,0 +1,80 @@
+// Says how a report has to follow from its case file, for the claims in possession.stet. None of
+// this runs, and it has to stay apart from the code that it judges.
+part proofs/promises
+
+import ./chain { Chain, is_traced }
+import ./conflicts { Conflict, is_conflict }
+import ./dossier { Dossier, is_gathered }
+import ./land { Part }
+import ./possession { ClaimReport, PartReport, Verdict }
+import ./records { CaseFile, Claim, Name }
+import ./routes { is_part_of }
+
+pub spec fn is_report(reports: [ClaimReport], file: CaseFile) -> Bool {
+  reports.size == file.claims.size
+    and every at, filed in file.claims { is_claim_report(reports[at], filed, file) }
+}
+
+// Says that the report covers just the parts of the claimed plot, and judges it by the weakest.
+pub spec fn is_claim_report(report: ClaimReport, filed: Claim, file: CaseFile) -> Bool {
+  opaque
+
+  (report.id, report.claimant, report.plot) == (filed.id, filed.claimant, filed.plot)
+    and is_weakest(report.verdict, report.parts)
+    and every part: Part {
+      if is_claimed(part, filed, file) {
+        any each in report.parts { is_part_report(each, part, filed.claimant, file) }
+      }
+    }
+    and every each in report.parts {
+      any part: Part {
+        is_claimed(part, filed, file) and is_part_report(each, part, filed.claimant, file)
+      }
+    }
+}
+
+pub spec fn is_claimed(part: Part, filed: Claim, file: CaseFile) -> Bool {
+  is_part_of(file, part.route) and any stage in part.route { stage.plot == filed.plot }
+}
+
+pub spec fn contend(one: Claim, other: Claim, file: CaseFile) -> Bool {
+  one.claimant != other.claimant and any part: Part {
+    is_claimed(part, one, file) and is_claimed(part, other, file)
+  }
+}
+
+pub spec fn is_weakest(verdict: Verdict, parts: [PartReport]) -> Bool {
+  if any part in parts { not part.conflicts.is_empty() } { return verdict == :conflict }
+  if any part in parts { part.outcome is :short(_) } { return verdict == :short }
+  if any part in parts { part.outcome is :needs_evidence(_) } { return verdict == :needs_evidence }
+  verdict is :met(day)
+    and every part in parts { part.outcome is :met(met) and met.on <= day }
+    and any part in parts { part.outcome is :met(met) and met.on == day }
+}
+
+// Says that the report follows from this part's own records. The file settles what the dossier and
+// the chain hold, apart from its order.
+pub spec fn is_part_report(report: PartReport, part: Part, claimant: Name, file: CaseFile) -> Bool {
+  opaque
+
+  any dossier: Dossier {
+    any chain: Chain {
+      is_gathered(dossier, file, part)
+        and is_traced(chain, claimant, dossier.transfers)
+        and follows_from(report, dossier, chain, file)
+    }
+  }
+}
+
+pub spec fn follows_from(
+  report: PartReport,
+  dossier: Dossier,
+  chain: Chain,
+  file: CaseFile,
+) -> Bool {
+  report.route == dossier.part.route.map(stage => stage.plot)
+    and is_permutation(report.transfers, chain.links)
+    and every each: Conflict {
+      report.conflicts.has(each) == is_conflict(each, dossier, chain, file.as_of)
+    }
+}
