@@ -16,8 +16,10 @@ pub Day is FromText {
   fn read(text: Str) -> Day? { Day.of(try time.Date.parse(text)) }
 }
 
+pub const first_day = Day { number: -719_528 }
 const last_day = Day { number: 2_932_896 }
 
+expect "{first_day}" == "0000-01-01"
 expect "{last_day}" == "9999-12-31"
 
 pub fn Day.of(date: time.Date) -> Day { Day { number: date.day_number() } }
@@ -42,9 +44,7 @@ pub fn Span.first_days(self, days: Int) -> Span {
   if days < @days() { Span { from: @from, to: @from.plus(days - 1) } } else { self }
 }
 
-pub fn Span.covers(self, other: Span) -> Bool { @from <= other.from and other.to <= @to }
-
-pub fn Span.overlaps(self, other: Span) -> Bool { @from <= other.to and other.from <= @to }
+pub fn Span.has(self, day: Day) -> Bool { @from <= day <= @to }
 
 // A date has four digits for its year, so no longer period could be met.
 pub type Years = Int where 1 <= it <= 9999

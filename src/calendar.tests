@@ -10,9 +10,8 @@ test "a day is read and written as a date" {
 test "a span includes both of its ends" {
   april = span("1994-04-01", "1994-04-30")
   expect april.days() == 30
-  expect april.covers(april) and not april.covers(span("1994-04-01", "1994-05-01"))
-  expect april.overlaps(span("1994-04-30", "1994-05-31"))
-  expect not april.overlaps(span("1994-05-01", "1994-05-31"))
+  expect april.has(day("1994-04-01")) and april.has(day("1994-04-30"))
+  expect not april.has(day("1994-03-31")) and not april.has(day("1994-05-01"))
 }
 
 test "a period's length follows the leap years in it" {

@@ -24,10 +24,8 @@ pub fn Part.plots(self) -> List<Name> { @route.map(stage => stage.plot) }
 // merged plot before its merger doesn't, since they may have known only one of its other parts.
 pub fn Part.is_spoken_for(self, plot: Str, day: Day) -> Bool {
   claim if result { @lies_in(plot) }
-  claim if result {
-    any i in 0..@route.size {
-      @route[i].plot == plot and every j in 0..=i { (@route[j].merged_on else day) <= day }
-    }
+  claim result == any i in 0..@route.size {
+    @route[i].plot == plot and every j in 0..=i { (@route[j].merged_on else day) <= day }
   }
 
   for stage in @route {

@@ -42,6 +42,12 @@ pub data Rule {
   restart_after_days_away: DayCount? = none,  // A longer voluntary absence restarts the count.
 }
 
+// The last of the rules to have begun by that day.
+pub spec fn rule_on(rules: [Rule], day: Day) -> Rule? {
+  at = rules.find_last_where(rule => rule.from <= day) else return none
+  rules[at]
+}
+
 // Returns how many more days of voluntary absence the rule allows, or none if it sets no limit.
 pub fn Rule.days_away_left(self, days_away: DayCount) -> DayCount? {
   max(try @restart_after_days_away - days_away, 0)

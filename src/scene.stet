@@ -1,8 +1,11 @@
 // Works out what the records say about some days on one part, and what the law makes of that.
+part proofs/scene
+
 import ./calendar { Day, Span }
-import ./chain { Chain, passes_on }
+import ./chain { Chain }
 import ./count { Effect }
 import ./dossier { Dossier }
+import ./holding { Holding }
 import ./records { Absence, AbsenceKind, Dispute, Interruption, Name, Rule, Testimony, Transfer }
 
 // Why it isn't known that the claimant's chain held the part.
@@ -23,63 +26,58 @@ pub data Scene {
   transfers_away: List<Transfer>,
 }
 
-// Says that this testimony puts the claimant or a predecessor on this very part for all of the
-// span, and that no record has them away during it.
-pub spec fn vouches(testimony: Testimony, dossier: Dossier, chain: Chain, span: Span) -> Bool {
-  testimony.from <= span.from
-    and span.to <= testimony.to
-    and passes_on(chain.claimant, chain.links, testimony.holder, span.to)
-    and dossier.part.is_spoken_for(testimony.plot, span.from)
-    and every absence in dossier.absences {
-      absence.holder != testimony.holder or is_clear_of(span, absence.from, absence.to)
-    }
-}
-
-pub spec fn is_undisputed(dossier: Dossier, span: Span) -> Bool {
-  every dispute in dossier.disputes { is_clear_of(span, dispute.from, dispute.to) }
-}
-
-pub spec fn is_clear_of(span: Span, from: Day, to: Day?) -> Bool {
-  span.to < from or (to is some(last) and last < span.from)
-}
-
-pub fn Scene.observe(dossier: Dossier, chain: Chain, span: Span) -> Scene {
-  claim every each in result.present {
-    dossier.testimony.has(each) and vouches(each, dossier, chain, span)
-  }
-
-  claim if result.disputes.is_empty() { is_undisputed(dossier, span) }
+// Looks at one day. The scene holds until the next day on which a record begins or ends.
+pub fn Scene.observe(dossier: Dossier, chain: Chain, day: Day) -> Scene {
+  spec holding = Holding { dossier, chain }
+  claim result.present.is_empty() == not holding.is_occupied(day)
+  claim result.outsiders.is_empty() == not holding.is_contested(day)
+  claim result.disputes.is_empty() == not holding.is_disputed(day)
+  claim result.transfers_away.is_empty() == not holding.is_handed_away(day)
+  claim every kind: AbsenceKind { result.has_absence(kind) == holding.is_left(kind, day) }
+  claim result.unplaced_absences.is_empty()
+    == (result.absences.is_empty() or holding.has_own_record(day))
 
   // An absence is an exception to the same person's testimony. One that names a plot which was
   // merged later may be about another part, so only `own_absences` can ever help the claimant.
   part = dossier.part
-  absences = dossier.absences.filter(absence => absence.span().overlaps(span))
-  own_absences = absences.filter(absence => part.is_spoken_for(absence.plot, span.from))
-  occupants = dossier.testimony.filter(
-    each => each.span().covers(span) and not is_away(own_absences, each.holder)
-  )
-  carried = occupants.filter(each => chain.carries(each.holder, span.to))
-  present = carried.filter(
-    each => part.is_spoken_for(each.plot, span.from) and not is_away(absences, each.holder)
-  )
-  away = if present.is_empty() { of_all_holders(absences, dossier, chain, span.from) } else { [] }
-  unplaced_absences = if carried.any(each => part.is_spoken_for(each.plot, span.from)) {
-    []
-  } else {
-    away.filter(absence => not is_away(own_absences, absence.holder))
+  absences = dossier.absences.filter(absence => absence.span().has(day))
+  own_absences = absences.filter(absence => part.is_spoken_for(absence.plot, day))
+  prove every name: Name {
+    is_away(absences, name) == holding.is_away(name, day)
+      and is_away(own_absences, name) == holding.is_away_from_part(name, day)
+      and part.is_spoken_for(name, day) == holding.is_own_plot(name, day)
   }
 
+  occupants = dossier.testimony.filter(
+    each => each.span().has(day) and not is_away(own_absences, each.holder)
+  )
+  outsiders = occupants.filter(each => not chain.carries(each.holder, day))
+  prove outsiders.is_empty() == not holding.is_contested(day)
+
+  carried = occupants.filter(each => chain.carries(each.holder, day))
+  has_own_testimony = carried.any(each => part.is_spoken_for(each.plot, day))
+  prove has_own_testimony == holding.has_own_testimony(day)
+
+  present = carried.filter(
+    each => part.is_spoken_for(each.plot, day) and not is_away(absences, each.holder)
+  )
+  prove present.is_empty() == not holding.is_occupied(day)
+
+  away = if present.is_empty() { of_all_holders(absences, dossier, chain, day) } else { [] }
+  proof explains_absences(away, holding, day)
   Scene {
     present,
     unplaced: carried.filter(
-      each => not part.is_spoken_for(each.plot, span.from) and not is_away(absences, each.holder)
+      each => not part.is_spoken_for(each.plot, day) and not is_away(absences, each.holder)
     ),
-    outsiders: occupants.filter(each => not chain.carries(each.holder, span.to)),
+    outsiders,
     absences: away,
-    unplaced_absences,
-    disputes: dossier.disputes.filter(dispute => dispute.span().overlaps(span)),
+    unplaced_absences: away.filter(
+      each => not has_own_testimony and not is_away(own_absences, each.holder)
+    ),
+    disputes: dossier.disputes.filter(dispute => dispute.span().has(day)),
     transfers_away: dossier.transfers.filter(
-      transfer => span.from <= transfer.date <= span.to and chain.is_broken_by(transfer)
+      transfer => transfer.date == day and chain.is_broken_by(transfer)
     ),
   }
 }
@@ -91,6 +89,16 @@ fn is_away(absences: [Absence], person: Str) -> Bool {
 // Returns the absences of that day's holders, or nothing if one of them isn't accounted for. So
 // an heir's travels before they inherited can't explain a gap in their parent's time.
 fn of_all_holders(absences: [Absence], dossier: Dossier, chain: Chain, day: Day) -> List<Absence> {
+  spec holding = Holding { dossier, chain }
+  spec are_all_away = every person: Name {
+    is_away(absences, person) or not holding.is_holder(person, day)
+  }
+
+  claim every each: Absence {
+    result.has(each)
+      == (are_all_away and absences.has(each) and holding.is_holder(each.holder, day))
+  }
+
   if absences.is_empty() { return [] }
   holders = holders_on(dossier, chain, day)
   if not holders.all(holder => is_away(absences, holder)) { return [] }
@@ -99,10 +107,19 @@ fn of_all_holders(absences: [Absence], dossier: Dossier, chain: Chain, day: Day)
 
 // Returns those in the chain who had occupied or received the part, and hadn't yet passed it on.
 fn holders_on(dossier: Dossier, chain: Chain, day: Day) -> Set<Name> {
+  spec holding = Holding { dossier, chain }
+  claim every person: Name { result.has(person) == holding.is_holder(person, day) }
+
   arrivals = dossier.testimony.map(each => (each.holder, each.from))
     + chain.links.map(link => (link.to, link.date))
   var holders = Set<Name>()
-  for (person, arrived) in arrivals {
+  for at, (person, arrived) in arrivals {
+    invariant every name: Name {
+      holders.has(name)
+        == (chain.includes(name, day)
+          and any each in arrivals[..at] { each.0 == name and holding.has_kept(name, each.1, day) })
+    }
+
     if arrived > day or not chain.carries(person, day) { continue }
     if chain.links.any(link => link.from == person and arrived <= link.date <= day) { continue }
     holders.add(person)
@@ -112,6 +129,8 @@ fn holders_on(dossier: Dossier, chain: Chain, day: Day) -> Set<Name> {
 }
 
 pub fn Scene.has_absence(self, kind: AbsenceKind) -> Bool {
+  claim result == has_kind(@absences, kind)
+
   @absences.any(absence => absence.kind == kind)
 }
 

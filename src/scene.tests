@@ -1,9 +1,9 @@
-import ./helpers { Draft, draft, span }
+import ./helpers { Draft, day, draft }
 
 // Looks at one day of Keza's claim.
 fn scene_on(date: Str, case: Draft, route: Str = "A") -> Scene {
   dossier = case.dossier(route)
-  Scene.observe(dossier, Chain.trace("Keza", dossier.transfers), span(date, date))
+  Scene.observe(dossier, Chain.trace("Keza", dossier.transfers), day(date))
 }
 
 fn ruling(date: Str, case: Draft, route: Str = "A") -> (Effect, Doubt?) {

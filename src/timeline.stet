@@ -1,10 +1,13 @@
 // Lays out a part's history for one claimant, as stretches of days that are each treated alike.
+part proofs/timeline
+
 import ./calendar { Day, Span, Years }
 import ./chain { Chain }
 import ./count { Effect }
 import ./dossier { Dossier }
-import ./records { Name, Rule }
-import ./scene { Doubt, Reason, Scene, is_undisputed, vouches }
+import ./holding { Holding }
+import ./records { Name, Rule, rule_on }
+import ./scene { Doubt, Reason, Scene, is_all_or_none, is_steady, days_are_alike }
 
 pub data Stretch {
   span: Span,
@@ -18,23 +21,35 @@ pub data Stretch {
 // Covers every day from the part's first record to `as_of`. The rules have to be in order, and the
 // first has to be in force by then.
 pub fn lay_out(dossier: Dossier, chain: Chain, rules: [Rule], as_of: Day) -> List<Stretch> {
+  spec holding = Holding { dossier, chain }
+  proved require every link in chain.links { dossier.transfers.has(link) }
+
   // No day is left out, and none appears twice.
   claim is_consecutive(result)
   claim result.last() is some(last) and last.span.to == as_of
+  claim every each in dossier.testimony { result[0].span.from <= each.from }
 
-  claim every stretch in result { is_supported(stretch, dossier, chain) }
+  claim every stretch in result { is_faithful(stretch, holding, rules) }
 
   spans = record_spans(dossier)
   cuts = find_cuts(spans, dossier, rules)
   var from = first_day(spans, as_of)
+  spec start = from
+  proof nobody_was_away_before(holding, start)
   var stretches = List<Stretch>(), days_away = 0
   loop {
     invariant from <= as_of and is_consecutive(stretches)
     invariant if stretches.last() is some(last) { from.number == last.span.to.number + 1 }
+    invariant days_away == holding.days_away_before(from)
+    invariant every stretch in stretches { is_faithful(stretch, holding, rules) }
+    invariant (stretches.first()?.span.from else from) == start
 
     rule = rules.last_where(each => each.from <= from)
       else panic("a checked file has a rule for every record")
-    stretch = next_stretch(dossier, chain, rule, until_next_cut(from, cuts, as_of), edit days_away)
+    whole = until_next_cut(from, cuts, as_of)
+    proof nothing_changes_between_cuts(holding, rules, spans, cuts, whole)
+    prove rule_on(rules, from) == rule
+    stretch = next_stretch(dossier, chain, rule, whole, edit days_away)
     to = stretch.span.to
     stretches.push(stretch)
     if to == as_of { return stretches }
@@ -48,14 +63,18 @@ pub spec fn is_consecutive(stretches: [Stretch]) -> Bool {
   }
 }
 
-// Says that if these days are counted, then a witness vouches for them and nobody disputed them.
-pub spec fn is_supported(stretch: Stretch, dossier: Dossier, chain: Chain) -> Bool {
-  if stretch.effect == :counts and stretch.doubt is none {
-    is_undisputed(dossier, stretch.span)
-      and any each in dossier.testimony { vouches(each, dossier, chain, stretch.span) }
-  } else {
-    true
+// Says that each of the stretch's days is treated as the records and the rule of that day require.
+pub spec fn is_faithful(stretch: Stretch, holding: Holding, rules: [Rule]) -> Bool {
+  every day: Day {
+    if stretch.span.has(day) {
+      rule_on(rules, day) is some(rule) and is_ruling_on(stretch, day, holding, rule)
+    }
   }
+}
+
+spec fn is_ruling_on(stretch: Stretch, day: Day, holding: Holding, rule: Rule) -> Bool {
+  effect: Effect? = if stretch.doubt is none { stretch.effect } else { none }
+  effect == holding.effect_on(day, rule) and stretch.required_years == rule.required_years
 }
 
 // Rules on the days of `whole`, or just on its first ones if a voluntary absence uses up the rule's
@@ -67,10 +86,24 @@ fn next_stretch(
   whole: Span,
   edit days_away: Int,
 ) -> Stretch {
-  claim result.span.from == whole.from and result.span.to <= whole.to
-  claim is_supported(result, dossier, chain)
+  spec holding = Holding { dossier, chain }
+  proved require is_steady(holding, whole) and days_away == holding.days_away_before(whole.from)
 
-  scene = Scene.observe(dossier, chain, whole)
+  claim result.span.from == whole.from and result.span.to <= whole.to
+  claim every day: Day {
+    if result.span.has(day) { is_ruling_on(result, day, holding, rule) }
+  } by {
+    days_are_alike(holding, whole, day)
+    absence_grows(holding, whole, day)
+  }
+
+  claim days_away
+      == holding.days_away_after(result.span.to, holding.days_away_before(result.span.to)) by {
+    days_are_alike(holding, whole, result.span.to)
+    absence_grows(holding, whole, result.span.to)
+  }
+
+  scene = Scene.observe(dossier, chain, whole.from)
   is_away_by_choice = scene.has_absence(:voluntary)
   days_left = if is_away_by_choice { rule.days_away_left(days_away) } else { none }
   span = if days_left is some(days) and days > 0 { whole.first_days(days) } else { whole }
@@ -95,6 +128,8 @@ fn next_stretch(
 }
 
 fn record_spans(dossier: Dossier) -> List<Span> {
+  claim has_every_record(result, dossier)
+
   dossier.testimony.map(each => each.span())
     + dossier.absences.map(absence => absence.span())
     + dossier.disputes.map(dispute => dispute.span())
@@ -108,6 +143,8 @@ fn first_day(spans: [Span], as_of: Day) -> Day {
 // Returns the numbers of the days that may differ from the day before, in order. The last may be
 // past the end of the calendar.
 fn find_cuts(spans: [Span], dossier: Dossier, rules: [Rule]) -> List<Int> {
+  claim result.is_sorted() and has_every_cut(result, spans, dossier, rules)
+
   var days = List<Int>()
   for span in spans { days.extend([span.from.number, span.to.number + 1]) }
   for rule in rules { days.push(rule.from.number) }
@@ -120,6 +157,7 @@ fn find_cuts(spans: [Span], dossier: Dossier, rules: [Rule]) -> List<Int> {
 
 fn until_next_cut(from: Day, cuts: [Int], as_of: Day) -> Span {
   claim result.from == from and result.to <= as_of
+  claim if cuts.is_sorted() { is_uncut(result, cuts) }
 
   next = cuts.get(cuts.partition_point(cut => cut <= from.number))
   Span {
