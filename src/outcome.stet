@@ -1,8 +1,8 @@
 // Decides whether a part's history meets the required period, and if it doesn't, what would.
 import ./calendar { Day, Span }
-import ./count { Effect, Step, count, days_kept, is_earned }
+import ./count { Effect, Step, count, days_kept, first_day_kept, is_earned, is_prompt }
 import ./records { Rule }
-import ./timeline { Stretch, condense }
+import ./timeline { Stretch, condense, is_consecutive }
 
 pub type Outcome = met(Met) | needs_evidence(NeedsEvidence) | short(Short)
 
@@ -28,11 +28,11 @@ pub data Reckoning {
 pub fn reckon(stretches: [Stretch], rules: [Rule]) -> Reckoning {
   require not stretches.is_empty()
 
-  claim if result.outcome is :met(met) {
-    is_earned(steps(stretches, if_in_doubt: :restarts), met.since, met.on)
+  claim if is_consecutive(stretches) {
+    is_outcome_of(result.outcome, steps_of(stretches, if_in_doubt: :restarts))
   }
 
-  claim result.counted_days == days_kept(steps(stretches, if_in_doubt: :pauses))
+  claim result.counted_days == days_kept(steps_of(stretches, if_in_doubt: :pauses))
 
   // A gap could hide a restart, so the period is met only if it's met even then.
   proven = count(steps(stretches, if_in_doubt: :restarts))
@@ -51,15 +51,30 @@ pub fn reckon(stretches: [Stretch], rules: [Rule]) -> Reckoning {
   }
 }
 
+// Says that the outcome is met just if the steps earn the period, and on the first day that they
+// do.
+pub spec fn is_outcome_of(outcome: Outcome, steps: [Step]) -> Bool {
+  :met(met) = outcome else return is_prompt(steps, none)
+  first_day_kept(steps) == met.since
+    and is_earned(steps, met.since, met.on)
+    and is_prompt(steps, met.on)
+}
+
+pub spec fn steps_of(stretches: [Stretch], if_in_doubt: Effect?) -> [Step] {
+  stretches.map(each => Step {
+    span: each.span,
+    effect: if each.doubt is not none and if_in_doubt is some(effect) {
+      effect
+    } else {
+      each.effect
+    },
+    required_years: each.required_years,
+  })
+}
+
 // With no `if_in_doubt`, each doubt is settled for the claimant.
 pub fn steps(stretches: [Stretch], if_in_doubt: Effect?) -> List<Step> {
-  claim result.size == stretches.size
-  claim every i in 0..result.size {
-    result[i].span == stretches[i].span
-      and result[i].required_years == stretches[i].required_years
-      and (stretches[i].doubt is not none or result[i].effect == stretches[i].effect)
-      and (stretches[i].doubt is none or if_in_doubt is none or result[i].effect == if_in_doubt)
-  }
+  claim result == steps_of(stretches, if_in_doubt)
 
   stretches.map(stretch => Step {
     span: stretch.span,

@@ -5,8 +5,10 @@ import ./chain { Chain }
 import ./checks { check_records }
 import ./conflicts { Conflict, find_conflicts }
 import ./dossier { Archive, is_gathered }
+import ./holding { Holding }
 import ./land { Land, Part }
 import ./outcome { Outcome, reckon }
+import ./period { reckoning_follows }
 import ./promises {
   contend, follows_from, is_claim_report, is_claimed, is_part_report, is_report, is_weakest,
 }
@@ -113,6 +115,7 @@ fn assess_part(claimant: Name, part: Part, archive: Archive, file: CaseFile) -> 
   chain = Chain.trace(claimant, dossier.transfers)
   stretches = lay_out(dossier, chain, file.rules, file.as_of)
   reckoning = reckon(stretches, file.rules)
+  proof reckoning_follows(reckoning, stretches, Holding { dossier, chain }, file.rules, file.as_of)
   report = PartReport {
     route: part.plots(),
     outcome: reckoning.outcome,

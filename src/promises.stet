@@ -5,7 +5,9 @@ part proofs/promises
 import ./chain { Chain, is_traced }
 import ./conflicts { Conflict, is_conflict }
 import ./dossier { Dossier, is_gathered }
+import ./holding { Holding }
 import ./land { Part }
+import ./period { is_day_count, is_met_in_time }
 import ./possession { ClaimReport, PartReport, Verdict }
 import ./records { CaseFile, Claim, Name }
 import ./routes { is_part_of }
@@ -72,7 +74,10 @@ pub spec fn follows_from(
   chain: Chain,
   file: CaseFile,
 ) -> Bool {
+  holding = Holding { dossier, chain }
   report.route == dossier.part.route.map(stage => stage.plot)
+    and is_met_in_time(report.outcome, holding, file.rules, file.as_of)
+    and is_day_count(report.counted_days, holding, file.rules, file.as_of)
     and is_permutation(report.transfers, chain.links)
     and every each: Conflict {
       report.conflicts.has(each) == is_conflict(each, dossier, chain, file.as_of)

@@ -24,12 +24,7 @@ pub fn lay_out(dossier: Dossier, chain: Chain, rules: [Rule], as_of: Day) -> Lis
   spec holding = Holding { dossier, chain }
   proved require every link in chain.links { dossier.transfers.has(link) }
 
-  // No day is left out, and none appears twice.
-  claim is_consecutive(result)
-  claim result.last() is some(last) and last.span.to == as_of
-  claim every each in dossier.testimony { result[0].span.from <= each.from }
-
-  claim every stretch in result { is_faithful(stretch, holding, rules) }
+  claim is_history(result, holding, rules, as_of)
 
   spans = record_spans(dossier)
   cuts = find_cuts(spans, dossier, rules)
@@ -57,6 +52,14 @@ pub fn lay_out(dossier: Dossier, chain: Chain, rules: [Rule], as_of: Day) -> Lis
   }
 }
 
+// Says that no day from the first testimony to `as_of` is left out, appears twice or is misjudged.
+pub spec fn is_history(stretches: [Stretch], holding: Holding, rules: [Rule], as_of: Day) -> Bool {
+  is_consecutive(stretches)
+    and stretches.last()?.span.to == as_of
+    and every each in holding.dossier.testimony { stretches[0].span.from <= each.from }
+    and every stretch in stretches { is_faithful(stretch, holding, rules) }
+}
+
 pub spec fn is_consecutive(stretches: [Stretch]) -> Bool {
   every i in 1..stretches.size {
     stretches[i].span.from.number == stretches[i - 1].span.to.number + 1
@@ -64,7 +67,7 @@ pub spec fn is_consecutive(stretches: [Stretch]) -> Bool {
 }
 
 // Says that each of the stretch's days is treated as the records and the rule of that day require.
-pub spec fn is_faithful(stretch: Stretch, holding: Holding, rules: [Rule]) -> Bool {
+spec fn is_faithful(stretch: Stretch, holding: Holding, rules: [Rule]) -> Bool {
   every day: Day {
     if stretch.span.has(day) {
       rule_on(rules, day) is some(rule) and is_ruling_on(stretch, day, holding, rule)
