@@ -2,10 +2,12 @@
 // otherwise leave a record out of the assessment, and nobody would notice.
 import ./calendar { Day }
 import ./land { Land }
-import ./records { CaseFile, Name }
+import ./records { CaseFile, Name, are_in_order }
 import ./refusal { Refusal }
 
 pub fn check_records(file: CaseFile, land: Land) {
+  claim if succeeds { are_in_order(file.rules) }
+
   var checker = Checker { file, land }
   checker.add_people()
   checker.add_rules()
@@ -45,6 +47,8 @@ fn Checker.add_people(edit self) {
 }
 
 fn Checker.add_rules(edit self) {
+  claim if succeeds { are_in_order(@file.rules) }
+
   rules = @file.rules
   for at, rule in rules {
     @add_id(rule.id)

@@ -71,7 +71,7 @@ spec fn Hearing.has_reached_period(self, since: Day, day: Day) -> Bool {
     and qualifying_days(@holding, since, day) >= days_to_anniversary(since, rule.required_years)
 }
 
-spec fn qualifying_days(holding: Holding, from: Day, to: Day) -> Int {
+pub spec fn qualifying_days(holding: Holding, from: Day, to: Day) -> Int {
   decreases to.number - from.number
 
   earlier = if from < to {

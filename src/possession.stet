@@ -5,6 +5,7 @@ import ./chain { Chain }
 import ./checks { check_records }
 import ./conflicts { Conflict, find_conflicts }
 import ./dossier { Archive, is_gathered }
+import ./harm { is_deserved, verdict_is_deserved }
 import ./holding { Holding }
 import ./land { Land, Part }
 import ./outcome { Outcome, reckon }
@@ -12,7 +13,7 @@ import ./period { reckoning_follows }
 import ./promises {
   contend, follows_from, is_claim_report, is_claimed, is_part_report, is_report, is_weakest,
 }
-import ./records { CaseFile, Claim, Name, Transfer }
+import ./records { CaseFile, Claim, Name, Transfer, are_in_order }
 import ./routes { is_part_of }
 import ./timeline { Stretch, condense, lay_out }
 
@@ -53,6 +54,22 @@ pub fn assess(file: CaseFile) -> Report {
       }
     }
   }
+
+  // No parcel is met unless each of its parts has a whole period of its own.
+  claim if succeeds {
+    every at, filed in file.claims {
+      every part: Part {
+        if is_claimed(part, filed, file) and result.claims[at].verdict is :met(day) {
+          is_deserved(file, part, filed.claimant, day)
+        }
+      }
+    }
+  } by {
+    verdict_is_deserved(result.claims[at], filed, file, part)
+  }
+
+  // The claims above take a day's rule to be the last on the list that had begun.
+  claim if succeeds { are_in_order(file.rules) }
 
   land = Land.trace(file)
   check_records(file, land)

@@ -42,6 +42,10 @@ pub data Rule {
   restart_after_days_away: DayCount? = none,  // A longer voluntary absence restarts the count.
 }
 
+pub spec fn are_in_order(rules: [Rule]) -> Bool {
+  every i in 1..rules.size { rules[i - 1].from < rules[i].from }
+}
+
 // The last of the rules to have begun by that day.
 pub spec fn rule_on(rules: [Rule], day: Day) -> Rule? {
   at = rules.find_last_where(rule => rule.from <= day) else return none

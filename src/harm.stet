@@ -1,0 +1,77 @@
+// Says the least that a case file has to show before anyone is told that they've met the period.
+// This is a check on the finer rules in holding.stet and period.stet, so only its proof uses them.
+part proofs/harm
+
+import ./calendar { Day, days_to_anniversary }
+import ./chain { Chain, is_traced }
+import ./dossier { Dossier, is_gathered }
+import ./holding { Holding }
+import ./land { Part }
+import ./outcome { Met }
+import ./period { is_met_in_time, qualifying_days }
+import ./possession { ClaimReport, PartReport }
+import ./promises { follows_from, is_claim_report, is_claimed, is_part_report }
+import ./records { CaseFile, Claim, Name, rule_on }
+
+// Says that witnesses vouch for a whole period on this very part by `day`, and that the part has
+// had a record of its own for every day since that period began.
+pub spec fn is_deserved(file: CaseFile, part: Part, claimant: Name, day: Day) -> Bool {
+  opaque
+
+  any since: Day {
+    any until: Day {
+      until <= day and is_whole_period(file, part, claimant, since, until)
+    }
+  }
+}
+
+spec fn is_whole_period(
+  file: CaseFile,
+  part: Part,
+  claimant: Name,
+  since: Day,
+  until: Day,
+) -> Bool {
+  rule = rule_on(file.rules, until) else return false
+  witnessed_days(file, part, claimant, since, until)
+      >= days_to_anniversary(since, rule.required_years)
+    and every day: Day {
+      if since <= day <= file.as_of { is_on_record(file, part, day) }
+    }
+}
+
+spec fn witnessed_days(file: CaseFile, part: Part, claimant: Name, from: Day, to: Day) -> Int {
+  decreases to.number - from.number
+
+  earlier = if from < to {
+    witnessed_days(file, part, claimant, from, Day { number: to.number - 1 })
+  } else {
+    0
+  }
+
+  if from <= to and is_witnessed(file, part, claimant, to) { earlier + 1 } else { earlier }
+}
+
+// Says that the day was undisputed, and has testimony for the claimant or for someone who then
+// transferred this ground.
+spec fn is_witnessed(file: CaseFile, part: Part, claimant: Name, day: Day) -> Bool {
+  not any each in file.disputes {
+    part.lies_in(each.plot) and each.from <= day <= (each.to else day)
+  }
+    and any each in file.testimony {
+      each.from <= day <= each.to
+        and part.is_spoken_for(each.plot, day)
+        and (each.holder == claimant or any transfer in file.transfers {
+          transfer.from == each.holder and day <= transfer.date and part.lies_in(transfer.plot)
+        })
+    }
+}
+
+spec fn is_on_record(file: CaseFile, part: Part, day: Day) -> Bool {
+  any each in file.testimony {
+    each.from <= day <= each.to and part.is_spoken_for(each.plot, day)
+  }
+    or any each in file.absences {
+      each.from <= day <= (each.to else day) and part.is_spoken_for(each.plot, day)
+    }
+}
