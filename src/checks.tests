@@ -65,3 +65,17 @@ test "a transfer names the plot as it stood that day" {
   expect complaint(case.sold("Keza", "Uwase", "A", "2000-01-02"))
     == "S1: there was no plot A on 2000-01-02"
 }
+
+test "so does a transfer of a plot that was divided" {
+  case = draft().divided("A", "X", "Y", "2000-01-01")
+  expect complaint(case.sold("Keza", "Uwase", each("A", "X"), "2000-01-01")) == "none"
+  expect complaint(case.sold("Keza", "Uwase", "X", "1999-12-31"))
+    == "S1: there was no plot X on 1999-12-31"
+  expect complaint(case.sold("Keza", "Uwase", "A", "2000-01-02"))
+    == "S1: there was no plot A on 2000-01-02"
+}
+
+test "a division or a merger can come before the first rule" {
+  expect complaint(draft().divided("A", "X", "Y", "1940-01-01").merged("X", "B", "M", "1949-12-31"))
+    == "none"
+}

@@ -77,3 +77,36 @@ test "both sides of a conflict are named" {
   expect text.contains("Conflict: Gatete also claims this ground [C1].\n")
   expect text.contains("Conflict: Keza also claims this ground [C2].\n")
 }
+
+test "each other kind of conflict is printed, with its person and its record" {
+  case = draft().occupied("Keza", "A", "1960-01-01")
+  (contested, line) = each(
+    (
+      case.disputed("Gatete", "A", "2020-01-01", none),
+      "the dispute raised by Gatete is still open [D1]",
+    ),
+    (
+      case.sold("Uwase", "Gatete", "A", "2020-01-01"),
+      "it was transferred to Gatete, and not on to the claimant [S1]",
+    ),
+    (case.occupied("Gatete", "A", "2020-01-01"), "there is testimony that Gatete occupied it [T2]"),
+    (case.away("Gatete", "A", :forced, "1959-11-01", none), "Gatete was forced to leave it [A1]"),
+  )
+  expect worded(contested).contains("plot A: CONFLICT\n  Part 1 of 1: A\n    Conflict: {line}.\n")
+}
+
+test "a short part says where earlier evidence could help, unless it was handed away" {
+  case = draft().occupied("Keza", "A", "2000-01-01")
+  expect worded(case).contains("Evidence of occupation before 2000-01-01 could add to the count.\n")
+  sold = worded(case.sold("Keza", "Gatete", "A", "2010-01-01"))
+  expect not sold.contains("Evidence of occupation before")
+  expect sold.contains("1 d  restart  occupied by Keza [T1]; transferred away to Gatete [S1]\n")
+}
+
+test "a gap that has testimony says why that isn't enough" {
+  contested =
+    worded(draft().occupied("Keza", "A", "1960-01-01").occupied("Gatete", "A", "2020-01-01"))
+  expect contested.contains("2020-01-01 to 2020-12-31  which of the occupants held it\n")
+  unplaced = worded(draft().merged("A", "B", "M", "2010-01-01").occupied("Keza", "M", "1960-01-01"))
+  expect unplaced.contains("gap      Keza is placed only on the plot that was merged later [T1]\n")
+}
