@@ -236,12 +236,47 @@ fn day_by_day(stretches: [Stretch]) -> List<Ruling> {
   rulings
 }
 
+// Returns the id, the person and the plot of each record that could be cited in this way on that
+// day.
+fn citable(file: CaseFile, kind: ReasonKind, day: Day) -> List<(Name, Name, Name)> {
+  match kind {
+    :occupation | :merged_plot_testimony | :other_occupation => file.testimony
+      .filter(each => is_during(day, each.from, each.to))
+      .map(each => (each.id, each.holder, each.plot))
+    :forced_absence | :voluntary_absence | :overlong_absence | :merged_plot_absence => file.absences
+      .filter(each => is_during(day, each.from, each.to))
+      .filter(
+        each => kind == :merged_plot_absence or (each.kind == :forced) == (kind == :forced_absence)
+      )
+      .map(each => (each.id, each.holder, each.plot))
+    :dispute => file.disputes
+      .filter(each => is_during(day, each.from, each.to))
+      .map(each => (each.id, each.raised_by, each.plot))
+    :transfer_away =>
+      file.transfers.filter(each => each.date == day).map(each => (each.id, each.to, each.plot))
+  }
+}
+
+fn check_citations(stretch: Stretch, model: Model) {
+  expect stretch.doubt == :no_testimony or not stretch.reasons.is_empty()
+  for reason in stretch.reasons {
+    for day in [stretch.span.from, stretch.span.to] {
+      expect citable(model.file, reason.kind, day).any(
+        ((id, person, plot)) => id == reason.record
+          and person == reason.person
+          and model.plots.has(plot)
+      )
+    }
+  }
+}
+
 // Returns the verdict that the model would give this part by itself.
 fn compare(part: PartReport, model: Model) -> Verdict {
   rulings = model.rulings()
   reported = day_by_day(part.history)
   expect reported.size == rulings.size
   for at, ruling in rulings { expect reported[at] == ruling }
+  for stretch in part.history { check_citations(stretch, model) }
   expect part.counted_days == walk(rulings, "pauses").days
   expect part.met_earlier_on == walk(rulings, "restarts").cleared.first()
   expect part.transfers.sorted_by(link => link.id) == model.links().sorted_by(link => link.id)
