@@ -4,6 +4,7 @@ import random
 import time
 import ./calendar { Day, Span }
 import ./conflicts { ConflictKind }
+import ./helpers { draft }
 import ./land_model { Route, is_merged_later, routes }
 import ./outcome { NeedsEvidence, Outcome, Short }
 import ./possession { ClaimReport, PartReport, Verdict, assess }
@@ -56,7 +57,7 @@ fn Model.rule_on(self, day: Day, edit days_away: Int) -> Ruling {
   absences =
     @file.absences.filter(each => @plots.has(each.plot) and is_during(day, each.from, each.to))
   own_absences = absences.filter(each => not is_merged_later(@file, @plots, each.plot, day))
-  var is_present = false, has_stranger = false, is_unplaced = false, is_explained = false
+  var is_present = false, has_stranger = false, is_unplaced = false, has_own_record = false
   for each in @file.testimony {
     if not @plots.has(each.plot) or not is_during(day, each.from, each.to) { continue }
     if own_absences.any(absence => absence.holder == each.holder) { continue }
@@ -64,7 +65,7 @@ fn Model.rule_on(self, day: Day, edit days_away: Int) -> Ruling {
     if not @is_in_chain(each.holder, day) {
       has_stranger = true
     } else if not is_merged_later(@file, @plots, each.plot, day) {
-      is_explained = true
+      has_own_record = true
       if is_home { is_present = true }
     } else if is_home {
       is_unplaced = true
@@ -73,7 +74,8 @@ fn Model.rule_on(self, day: Day, edit days_away: Int) -> Ruling {
 
   // Any absence can interrupt the count, but only the part's own records can explain a day.
   away = if is_present { [] } else { @holders_away(day, absences) }
-  if not @holders_away(day, own_absences).is_empty() { is_explained = true }
+  if not @holders_away(day, own_absences).is_empty() { has_own_record = true }
+  is_explained = has_own_record and not away.is_empty()
   var events = List<Interruption>()
   if away.is_empty() { days_away = 0 }
   if away.any(absence => absence.kind == :forced) { events.push(rule.forced_absence) }
@@ -210,9 +212,10 @@ fn walk(rulings: [Ruling], gap: Str) -> Walked {
   Walked { days, since: since.map(date => Day.of(date)), met_on, cleared }
 }
 
-// No random rule requires more than two years, so these are enough days to meet any of them.
+// Returns enough days after `as_of` to meet any of the rules.
 fn Model.unbroken_future(self) -> List<Ruling> {
-  List.filled_by(731, n => {
+  longest = @file.rules.map(rule => rule.required_years).max() else panic("a case has a rule")
+  List.filled_by(366 * longest, n => {
     day = @file.as_of.plus(n + 1)
     rule = @law_on(day)
     Ruling { day, effect: "counts", doubt: none, rule: rule.id, years: rule.required_years }
@@ -396,6 +399,19 @@ test "it matches on fixed cases too, which reach every kind of finding" {
   expect seen.count(each => each.starts_with("conflict")) == ConflictKind.all.size
   expect seen.count(each => each.starts_with("doubt")) == Doubt.all.size
   expect seen.count(each => each.starts_with("reason")) == ReasonKind.all.size
+}
+
+test "overridden testimony leaves a gap if another holder isn't accounted for" {
+  case = draft()
+    .occupied("Keza", "A", "2020-01-01")
+    .occupied("Gatete", "A", "2020-01-01", "2020-01-31")
+    .away("Keza", "M", :forced, "2020-02-01", "2020-02-29")
+    .merged("A", "B", "M", "2020-06-01")
+    .sold("Gatete", "Keza", "M", "2020-07-01")
+    .claimed("Keza", "A")
+  expect assess(case.file).claims[0].parts[0].history[1].doubt == :no_testimony
+  check_case(case.file)
+  check_case(random_case(18_446_744_069_414_584_448))
 }
 
 test "the order of the records changes no outcome" (seed: u64) {
