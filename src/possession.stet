@@ -83,21 +83,32 @@ fn assess_claims(file: CaseFile, parts: [Part]) -> List<ClaimReport> {
 
   archive = Archive.new(file)
   positions = positions_by_plot(parts)
-  file.claims.map(each => {
-    held = positions.get(each.plot) else panic("every plot's ground is in some part")
-    assess_claim(each, held.map(at => parts[at]), archive, file)
-  })
+  file.claims.map(each => assess_claim(each, parts_in(each.plot, parts, positions), archive, file))
 }
 
-// Returns where each plot's parts are in the list.
-fn positions_by_plot(parts: [Part]) -> Map<Name, List<Size>> {
-  claim every at in 0..parts.size {
-    every stage in parts[at].route { result.get(stage.plot) is some(held) and held.has(at) }
-  }
+// Where each plot's parts are in a list of them.
+type Positions = Map<Name, List<Size>>
 
-  claim every plot, held in result {
-    every at in held { at < parts.size and parts[at].lies_in(plot) }
+spec fn are_positions_of(positions: Positions, parts: [Part]) -> Bool {
+  every at, part in parts {
+    every stage in part.route { positions.get(stage.plot) is some(held) and held.has(at) }
   }
+    and every plot, held in positions {
+      every at in held { at < parts.size and parts[at].lies_in(plot) }
+    }
+}
+
+fn parts_in(plot: Name, parts: [Part], positions: Positions) -> List<Part> {
+  proved require are_positions_of(positions, parts)
+
+  claim every part: Part { result.has(part) == (parts.has(part) and part.lies_in(plot)) }
+
+  held = positions.get(plot) else panic("every plot's ground is in some part")
+  held.map(at => parts[at])
+}
+
+fn positions_by_plot(parts: [Part]) -> Positions {
+  claim are_positions_of(result, parts)
 
   var positions = Map<Name, List<Size>>()
   for at, part in parts {
