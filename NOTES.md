@@ -55,12 +55,14 @@ Plots:
 - A record follows the ground through later divisions and mergers, and applies to earlier days too.
   The exception is testimony or an absence that names a merged plot, or a piece of one, for days
   before the merger. It never adds a day or closes a gap, though it can count against a claimant.
-  So such an absence still pauses or restarts the count, but doesn't override an outsider's testimony.
+  So such an absence still pauses or restarts the count, but doesn't override an outsider's
+  testimony.
 - A claim can name a plot that has since been divided or merged, and covers that same ground.
 
 Conflicts:
 - A rival claim is flagged however weak it is. Two claims by one person don't conflict.
-- A dispute is open if it covers `as_of`. Any transfer that doesn't lead to the claimant is flagged.
+- A dispute is open if it covers `as_of`, and is then flagged even if the claimant raised it.
+- Any transfer that doesn't lead to the claimant is flagged.
 - An outsider's occupation or forced absence is flagged unless it ended before the chain's first
   testimony or transfer.
 

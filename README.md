@@ -72,26 +72,41 @@ For each part (`land`), it gathers the records (`dossier`), traces the transfers
 each run of days (`scene`, `timeline`), adds them up (`count`, `outcome`) and looks for `conflicts`.
 
 ## What's proved, and what's tested
-These are proved for every input, of the functions that do each job:
-- **Predecessors.** Every link in a chain is a recorded transfer on that ground, and the links lead
-  to the claimant in order of date. No transfer in the part's dossier that does so is left out.
-- **Counted days.** A counted day has testimony for the claimant, or for a predecessor who hadn't yet
-  passed the land on. No absence of theirs and no dispute in the dossier covers it. No day appears
-  twice in a history. That every day which deserves to count does so is only tested.
-- **Pauses and restarts.** A pause leaves the count as it was, and a restart clears it. Which of the
-  two an event is, and which rule was in force, are only tested.
-- **Meeting the period.** A part is met only on a counted day by which the count had reached the
-  period, with no restart or gap since that count began. That it's the first such day, and the
-  exact number of days in so many years, are only tested.
-- **Merged parcels.** A part's testimony and transfers are all about plots that it has been in.
-  Testimony about a merged plot isn't counted for days before the merger, and a parcel isn't met
-  before each of its parts is.
-- **Rival claims.** If two people claim plots that share a part, both verdicts are CONFLICT. The
-  other kinds of conflict are only tested.
+These are proved of the report that `assess` returns, for every case file that it accepts. The
+files that are named say exactly what each one means.
+- **No unearned MET.** If a verdict is MET, then by that date each part of the plot had a whole
+  period of undisputed days, with testimony for the claimant or for someone who then transferred
+  that ground. Every day from the start of that period to `as_of` has testimony or an absence. A
+  record of a plot that was only merged later serves for neither (src/harm.stet).
+- **Parts.** A claim's parts are just those that the recorded divisions and mergers make of its
+  plot (src/routes.stet). Each is judged on all of the records about the plots that it has been in,
+  and on no others (src/dossier.stet).
+- **Predecessors.** A part's transfers are just the recorded ones that lead to the claimant in order
+  of date, and nobody else's time is added (src/chain.stet).
+- **Counted days.** "Days counted" is exactly the number of qualifying days since the last restart,
+  so a pause keeps the count and no day is counted twice. Whether a day qualifies, pauses, restarts
+  or is a gap follows from the part's records and the rule of that day (src/holding.stet).
+- **Meeting the period.** A part is met if and only if its count since the last restart or gap has
+  reached the period in force, and the date is the first counted day on which it did
+  (src/period.stet). A period has exactly the days up to its anniversary, by Stet's calendar.
+- **Conflicts.** Every conflict of the five kinds is listed, and nothing else is
+  (src/conflicts.stet). If two people claim plots that share a part, both verdicts are CONFLICT.
+- **Verdicts.** A verdict is the first in the table that applies to any part's report, and the date
+  of a MET is that of the last part (src/promises.stet).
 
-Cutting the land into parts, refusing a bad file, choosing the gaps to ask about, passing each
-step's answer to the next and printing the report are only tested. Besides examples, the tests
-compare random cases with a model that walks through them a day at a time.
+These are only tested:
+- Which files are accepted, and that `assess` always finishes without a panic. The proofs would
+  hold of a library that refused everything. The checks on a file run on every call, including the
+  one that a transfer names a plot which stood on its day.
+- For a part that isn't met: whether it's SHORT or NEEDS EVIDENCE, the gaps that are asked about,
+  and the dates that go with those.
+- The day on which an earlier count had met the period.
+- The history as it's shown, with its kinds of gap and the records that it cites.
+- That no part or conflict is listed twice, and that transfers are listed by date.
+- Reading the case file, and printing the report.
+
+Besides examples, the tests compare the report with a model that walks through a case a day at a
+time. Its random cases each have their own divisions, mergers and rules.
 
 ## Size
 A 92 MB file of 100,000 merged parcels takes about 3 seconds and 650 MB. Each new piece of a merged
