@@ -145,6 +145,5 @@ proof fn has_every_part(land: Land, file: CaseFile) {
 
   claim every part: Part { land.has_part(part) == is_part_of(file, part.route) } by {
     order_is_ignored(file.plots, land.applied, changes_in(file), part.route)
-    prove land.has_part(part) == land.holds(part.route)
   }
 }

@@ -48,9 +48,6 @@ proof fn counts_begin_alike(hearing: Hearing, steps: [Step], end: Day) {
     if hearing.is_kept(day, end) { first_day_kept(steps) is some(since) and since <= day }
   }
 
-  prove hearing.agrees_with(steps[steps.size - 1])
-    and hearing.effect_on(end) == steps[steps.size - 1].effect
-
   if steps.size > 1 {
     counts_begin_alike(hearing, steps[..steps.size - 1], steps[steps.size - 2].span.to)
   }
@@ -75,10 +72,7 @@ proof fn counts_grow_alike(hearing: Hearing, steps: [Step], end: Day, day: Day) 
     counts_grow_alike(hearing, steps[..steps.size - 1], steps[steps.size - 2].span.to, day)
   }
 
-  if first_day_kept(steps) is some(since) {
-    counts_through_a_step(hearing, last, since, end)
-    if last.span.has(day) { counts_through_a_step(hearing, last, since, day) }
-  }
+  if first_day_kept(steps) is some(since) { counts_through_a_step(hearing, last, since, end) }
 }
 
 proof fn outcome_follows(outcome: Outcome, hearing: Hearing, steps: [Step], end: Day) {
@@ -111,8 +105,6 @@ proof fn steps_tell_the_history(hearing: Hearing, stretches: [Stretch], end: Day
 
   spec steps = steps_of(stretches, hearing.gap)
   claim hearing.is_told_by(steps, end)
-
-  prove every i in 0..steps.size { hearing.agrees_with(steps[i]) }
 }
 
 pub proof fn reckoning_follows(
@@ -130,6 +122,8 @@ pub proof fn reckoning_follows(
   claim is_day_count(reckoning.counted_days, holding, rules, as_of)
 
   strict = Hearing { holding, rules, gap: :restarts }
+
+  // A gap could hide a restart, so the outcome takes it for one. The day count doesn't.
   steps_tell_the_history(strict, stretches, as_of)
   outcome_follows(reckoning.outcome, strict, steps_of(stretches, :restarts), as_of)
   lenient = Hearing { holding, rules, gap: :pauses }

@@ -35,8 +35,6 @@ proof fn nothing_changes_between_cuts(
   claim every day: Day {
     if span.has(day) { rule_on(rules, day) == rule_on(rules, span.from) }
   }
-
-  prove every each in spans { is_all_or_none(span, each.from, each.to) }
 }
 
 proof fn nobody_was_away_before(holding: Holding, day: Day) {
