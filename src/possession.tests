@@ -61,6 +61,17 @@ test "nor does an absence from the whole parcel close a gap in one part before t
     == [:met(day("1989-12-31"))]
 }
 
+test "nor does testimony about the whole parcel undo one part's restart before the merger" {
+  case = merged()
+    .occupied("Gatete", "B", "1960-01-01", "2009-12-31")
+    .away("Gatete", "B", :voluntary, "1995-01-01", "1999-12-31")
+    .sold("Gatete", "Keza", "B", "2010-01-01")
+    .occupied("Keza", "M", "1960-01-01")
+  expect assess(case.file).claims[0].parts[1].counted_days
+    == span("2000-01-01", "2020-12-31").days()
+  expect verdicts(case) == [:short]
+}
+
 test "dividing a merged parcel doesn't hide its new part" {
   var case = merged().divided("M", "X", "Y", "2015-01-01")
   case.file.claims[0].plot = "X"
@@ -85,6 +96,19 @@ test "a claim on a plot that was divided covers each of its pieces" {
   case = draft().divided("A", "X", "Y", "2000-01-01").claimed("Keza", "A").claimed("Uwase", "Y")
   expect verdicts(case) == [:conflict, :conflict]
   expect assess(case.file).claims[0].parts.size == 2
+}
+
+test "a seller who stayed on is still a holder, whether one record says so or two" {
+  case = draft()
+    .sold("Keza", "Mugabo", "A", "1990-01-01")
+    .away("Mugabo", "A", :forced, "1994-01-01", "1997-12-31")
+    .away("Keza", "A", :voluntary, "1995-01-01", "1997-12-31")
+    .sold("Mugabo", "Keza", "A", "2000-01-01")
+    .claimed("Keza", "A")
+  in_two =
+    case.occupied("Keza", "A", "1980-01-01", "1991-12-31").occupied("Keza", "A", "1992-01-01")
+  expect verdicts(in_two) == [:short]
+  expect verdicts(case.occupied("Keza", "A", "1980-01-01")) == [:short]
 }
 
 test "a file that doesn't fit together is refused whole" {
