@@ -67,6 +67,17 @@ pub fn random_case(seed: u64) -> CaseFile {
   file
 }
 
+// Returns a case in which each transfer is also made the other way, that day or on another.
+pub fn random_case_with_returns(seed: u64) -> CaseFile {
+  var file = random_case(seed), dice = Dice { rng: random.new(seed) }
+  for first in copy file.transfers {
+    other = if dice.rng.chance(0.3) { first } else { dice.transfer(first.id, file) }
+    file.transfers.push(Transfer { ..other, id: "{first.id} back", from: first.to, to: first.from })
+  }
+
+  file
+}
+
 // Returns a file that has only plots, but more divisions and mergers than a whole case does.
 pub fn random_land(seed: u64) -> CaseFile {
   var dice = Dice { rng: random.new(seed) }
