@@ -46,6 +46,8 @@ Holders:
   as a sale does. The claimant's own time counts even from before they received the land.
 - A transfer from the chain to an outsider restarts the count, unless later transfers lead from
   that outsider to the claimant.
+- Someone in the chain holds a part from any day on which they received it or a witness places them
+  on it, until they next transfer it. So a seller who stays on until buying it back still holds it.
 - An absence overrides the same person's testimony. It pauses or restarts the count only if nobody
   in the chain was there, and everyone who then held the part was away.
 - Voluntary absences share one allowance until a day that isn't an absence. Forced days between
@@ -54,9 +56,9 @@ Holders:
 Plots:
 - A record follows the ground through later divisions and mergers, and applies to earlier days too.
   The exception is testimony or an absence that names a merged plot, or a piece of one, for days
-  before the merger. It never adds a day or closes a gap, though it can count against a claimant.
-  So such an absence still pauses or restarts the count, but doesn't override an outsider's
-  testimony.
+  before the merger. It never adds a day, closes a gap or makes anyone a holder, though it can count
+  against a claimant. So such an absence still pauses or restarts the count, but doesn't override an
+  outsider's testimony.
 - A claim can name a plot that has since been divided or merged, and covers that same ground.
 
 Conflicts:

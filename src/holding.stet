@@ -121,13 +121,15 @@ pub spec fn Holding.has_own_testimony(self, day: Day) -> Bool {
   }
 }
 
-// Says that this member of the chain had occupied or received the part, and not yet passed it on.
+// Says that this member of the chain had occupied or received the part, and not passed it on since.
 pub spec fn Holding.is_holder(self, person: Str, day: Day) -> Bool {
   opaque
 
   @chain.includes(person, day)
     and (any each in @dossier.testimony {
-      each.holder == person and @has_kept(person, each.from, day)
+      each.holder == person
+        and @vouches(each, min(each.to, day))
+        and @has_kept(person, min(each.to, day), day)
     } or any link in @chain.links { link.to == person and @has_kept(person, link.date, day) })
 }
 

@@ -40,12 +40,13 @@ fn Model.links(self) -> List<Transfer> {
 
 fn Model.is_holder(self, person: Str, day: Day) -> Bool {
   links = @links().filter(link => link.date <= day)
-  arrivals = @file.testimony
+  days_held = @file.testimony
       .filter(each => @plots.has(each.plot) and each.holder == person and each.from <= day)
-      .map(each => each.from)
+      .filter(each => not is_merged_later(@file, @plots, each.plot, min(each.to, day)))
+      .map(each => min(each.to, day))
     + links.filter(link => link.to == person).map(link => link.date)
-  arrived = arrivals.max() else return false
-  @is_in_chain(person, day) and not links.any(link => link.from == person and link.date >= arrived)
+  last = days_held.max() else return false
+  @is_in_chain(person, day) and not links.any(link => link.from == person and link.date >= last)
 }
 
 fn Model.law_on(self, day: Day) -> Rule {

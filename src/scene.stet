@@ -105,27 +105,34 @@ fn of_all_holders(absences: [Absence], dossier: Dossier, chain: Chain, day: Day)
   absences.filter(absence => holders.has(absence.holder))
 }
 
-// Returns those in the chain who had occupied or received the part, and hadn't yet passed it on.
+// Returns those in the chain who had occupied or received the part, and hadn't passed it on since.
 fn holders_on(dossier: Dossier, chain: Chain, day: Day) -> Set<Name> {
   spec holding = Holding { dossier, chain }
   claim every person: Name { result.has(person) == holding.is_holder(person, day) }
 
-  arrivals = dossier.testimony.map(each => (each.holder, each.from))
-    + chain.links.map(link => (link.to, link.date))
+  sightings = last_seen(dossier, day) + chain.links.map(link => (link.to, link.date))
   var holders = Set<Name>()
-  for at, (person, arrived) in arrivals {
+  for at, (person, seen) in sightings {
     invariant every name: Name {
       holders.has(name)
-        == (chain.includes(name, day)
-          and any each in arrivals[..at] { each.0 == name and holding.has_kept(name, each.1, day) })
+        == (chain.includes(name, day) and any each in sightings[..at] {
+          each.0 == name and holding.has_kept(name, each.1, day)
+        })
     }
 
-    if arrived > day or not chain.carries(person, day) { continue }
-    if chain.links.any(link => link.from == person and arrived <= link.date <= day) { continue }
+    if seen > day or not chain.carries(person, day) { continue }
+    if chain.links.any(link => link.from == person and seen <= link.date <= day) { continue }
     holders.add(person)
   }
 
   holders
+}
+
+// Returns whom each testimony has placed on this very part by that day, and when it last did.
+fn last_seen(dossier: Dossier, day: Day) -> List<(Name, Day)> {
+  dossier.testimony
+    .filter(each => each.from <= day and dossier.part.is_spoken_for(each.plot, min(each.to, day)))
+    .map(each => (each.holder, min(each.to, day)))
 }
 
 pub fn Scene.has_absence(self, kind: AbsenceKind) -> Bool {
