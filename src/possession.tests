@@ -111,6 +111,16 @@ test "a seller who stayed on is still a holder, whether one record says so or tw
   expect verdicts(case.occupied("Keza", "A", "1980-01-01")) == [:short]
 }
 
+test "land that was handed back is a conflict, even on the day of its sale" {
+  case = draft()
+    .occupied("Gatete", "A", "1980-01-01", "1999-12-31")
+    .sold("Gatete", "Keza", "A", "2000-01-01")
+    .sold("Keza", "Gatete", "A", each("2000-01-02", "2000-01-01"))
+    .occupied("Keza", "A", "2000-01-01")
+    .claimed("Keza", "A")
+  expect verdicts(case) == [:conflict]
+}
+
 test "a file that doesn't fit together is refused whole" {
   expect assess(merged().claimed("Keza", "Z").file) fails Refusal { problem: :unknown_plot(_), .. }
 }
