@@ -1,9 +1,10 @@
-// Changes a random case in a way whose result is known, and assesses it again. These tests don't
-// define how a day is judged, so they catch a misreading that the code, claims and model all share.
+// Laws that every report has to obey, most of them about what a change to its case may do. They
+// don't define how a day is judged, so they can catch a misreading that the code, the claims and
+// the model all share.
 import ./calendar { Day }
 import ./possession { PartReport, assess }
 import ./random_case { random_case, random_case_with_returns }
-import ./records { CaseFile, Name, Testimony }
+import ./records { CaseFile, Name, Testimony, Transfer }
 
 // One part of one claim, as it was reported. Only records are changed, so it keeps its place.
 type Finding { file: read CaseFile, claim_at: Int, part_at: Int, part: read PartReport }
@@ -70,5 +71,24 @@ test "placing the claimant on a merged plot before its merger does nothing to a 
     }
 
     expect count_of(finding.again(lent)) == count_of(finding.part)
+  })
+}
+
+// Returns everyone who could be left with the land after this transfer, if those that could follow
+// it are taken in any order that their dates allow.
+fn last_owners(transfer: Transfer, transfers: [Transfer]) -> List<Name> {
+  rest = transfers.filter(each => each != transfer and each.date >= transfer.date)
+  onward = rest.filter(each => each.from == transfer.to)
+  if onward.is_empty() { [transfer.to] } else { onward.flat_map(each => last_owners(each, rest)) }
+}
+
+test "a part is flagged if its transfers could have left it with anyone else" {
+  set_time_limit(120s)
+  for_each_finding(finding => {
+    if not finding.part.conflicts.is_empty() { return }
+    transfers = finding.file.transfers.filter(each => finding.part.route.has(each.plot))
+    for transfer in transfers {
+      expect Set.of(last_owners(transfer, transfers)) == Set.of([finding.claimant()])
+    }
   })
 }
