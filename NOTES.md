@@ -65,6 +65,8 @@ Conflicts:
 - A rival claim is flagged however weak it is. Two claims by one person don't conflict.
 - A dispute is open if it covers `as_of`, and is then flagged even if the claimant raised it.
 - Any transfer that doesn't lead to the claimant is flagged.
+- If one day's transfers go in a circle, any of them could have been the last. So each that's to
+  someone else is flagged, unless that person passed the land on later. The time is still added.
 - An outsider's occupation or forced absence is flagged unless it ended before the chain's first
   testimony or transfer.
 

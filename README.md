@@ -89,7 +89,7 @@ files that are named say exactly what each one means.
 - **Meeting the period.** A part is met if and only if its count since the last restart or gap has
   reached the period in force, and the date is the first counted day on which it did
   (src/period.stet). A period has exactly the days up to its anniversary, by Stet's calendar.
-- **Conflicts.** Every conflict of the five kinds is listed, and nothing else is
+- **Conflicts.** Every conflict of the six kinds is listed, and nothing else is
   (src/conflicts.stet). If two people claim plots that share a part, both verdicts are CONFLICT.
 - **Verdicts.** A verdict is the first in the table that applies to any part's report, and the date
   of a MET is that of the last part (src/promises.stet).

@@ -62,3 +62,48 @@ pub fn Chain.leads_to_claimant(self, transfer: Transfer) -> Bool {
 pub fn Chain.is_broken_by(self, transfer: Transfer) -> Bool {
   @carries(transfer.from, transfer.date) and not @leads_to_claimant(transfer)
 }
+
+// Says whether this link may have left the land with an outsider. Dates can't order one day's
+// transfers, so if some go in a circle, any of those could have been the last.
+pub fn Chain.may_be_undone_by(self, link: Transfer) -> Bool {
+  link.to != @claimant
+    and not @links.any(each => each.from == link.to and each.date > link.date)
+    and comes_back(link, @links)
+}
+
+// Says that the transfers of its day lead from this one's receiver back to its giver.
+pub spec fn is_in_circle(transfer: Transfer, transfers: [Transfer]) -> Bool {
+  every group: Set<Name> {
+    if group.has(transfer.to) and stays_within(group, transfers, transfer.date) {
+      group.has(transfer.from)
+    }
+  }
+}
+
+spec fn stays_within(group: Set<Name>, transfers: [Transfer], day: Day) -> Bool {
+  every each in transfers {
+    if each.date == day and group.has(each.from) { group.has(each.to) }
+  }
+}
+
+fn comes_back(transfer: Transfer, transfers: [Transfer]) -> Bool {
+  claim result == is_in_circle(transfer, transfers)
+
+  same_day = transfers.filter(each => each.date == transfer.date)
+  var reached = Set.of([transfer.to])
+  loop {
+    invariant reached.has(transfer.to)
+    invariant every group: Set<Name> {
+      if group.has(transfer.to) and stays_within(group, transfers, transfer.date) {
+        every person in reached { group.has(person) }
+      }
+    }
+
+    next =
+      same_day.first_where(each => reached.has(each.from) and not reached.has(each.to)) else break
+    reached.add(next.to)
+  }
+
+  prove stays_within(reached, transfers, transfer.date)
+  reached.has(transfer.from)
+}

@@ -1,6 +1,6 @@
 // Finds the records that set someone else's interest in a part against its claimant's.
 import ./calendar { Day }
-import ./chain { Chain }
+import ./chain { Chain, is_in_circle }
 import ./dossier { Dossier }
 import ./records { Name }
 
@@ -8,6 +8,7 @@ pub type ConflictKind =
   | rival_claim
   | open_dispute
   | transfer_elsewhere  // A transfer that doesn't lead to the claimant.
+  | circular_transfer   // One that leads to the claimant only if it wasn't the last of its day.
   | other_occupant
   | displaced_occupant  // Someone outside the chain was forced to be away.
 
@@ -26,6 +27,12 @@ pub spec fn is_conflict(found: Conflict, dossier: Dossier, chain: Chain, as_of: 
     }
     :transfer_elsewhere => any each in dossier.transfers {
       cited == (each.id, each.to) and not chain.includes(each.to, each.date)
+    }
+    :circular_transfer => any link in chain.links {
+      cited == (link.id, link.to)
+        and link.to != chain.claimant
+        and not any later in chain.links { later.from == link.to and link.date < later.date }
+        and is_in_circle(link, chain.links)
     }
     :other_occupant => any each in dossier.testimony {
       cited == (each.id, each.holder)
@@ -64,7 +71,10 @@ pub fn find_conflicts(dossier: Dossier, chain: Chain, as_of: Day) -> List<Confli
   transfers = dossier.transfers
     .filter(transfer => not chain.leads_to_claimant(transfer))
     .map(transfer => conflict(:transfer_elsewhere, transfer.id, transfer.to))
-  rivals + disputes + transfers + other_occupants(dossier, chain)
+  circles = chain.links
+    .filter(link => chain.may_be_undone_by(link))
+    .map(link => conflict(:circular_transfer, link.id, link.to))
+  rivals + disputes + transfers + circles + other_occupants(dossier, chain)
 }
 
 // Someone who had left before the chain arrived isn't in conflict with it.

@@ -32,6 +32,15 @@ test "both buyers in a double sale see the other sale" {
   expect flags(case) == ["transfer_elsewhere S2 Uwase"]
 }
 
+test "a circle of transfers on one day is a conflict, until a later transfer settles it" {
+  onward =
+    settled().sold("Gatete", "Mugabo", "A", "1980-01-01").sold("Mugabo", "Keza", "A", "1980-01-01")
+  expect flags(onward).is_empty()
+  circle = onward.sold("Keza", "Gatete", "A", "1980-01-01")
+  expect flags(circle).sorted() == ["circular_transfer S1 Mugabo", "circular_transfer S3 Gatete"]
+  expect flags(circle.sold("Gatete", "Keza", "A", "1980-01-02")) == ["circular_transfer S1 Mugabo"]
+}
+
 test "another occupant is a conflict unless they had left first" {
   expect flags(settled().occupied("Gatete", "A", "1960-01-01", "1979-12-31")).is_empty()
   expect flags(settled().occupied("Gatete", "A", "1960-01-01", "1980-01-01"))

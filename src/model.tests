@@ -8,7 +8,7 @@ import ./helpers { draft }
 import ./land_model { Route, is_merged_later, routes }
 import ./outcome { NeedsEvidence, Outcome, Short }
 import ./possession { ClaimReport, PartReport, Verdict, assess }
-import ./random_case { random_case }
+import ./random_case { random_case, random_case_with_returns }
 import ./records { Absence, CaseFile, Interruption, Name, Rule, Transfer }
 import ./scene { Doubt, ReasonKind }
 import ./timeline { Stretch }
@@ -159,6 +159,12 @@ fn Model.conflicts(self) -> List<Text> {
     if not @links().has(each) { found.push("transfer_elsewhere {each.id} {each.to}") }
   }
 
+  for link in @links() {
+    if not @is_in_chain(link.to, link.date.plus(1)) and @is_returned(link) {
+      found.push("circular_transfer {link.id} {link.to}")
+    }
+  }
+
   for each in @file.testimony {
     if not @plots.has(each.plot) or @is_before_the_chain(each.to) { continue }
     if not @is_in_chain(each.holder, each.to) {
@@ -174,6 +180,11 @@ fn Model.conflicts(self) -> List<Text> {
   }
 
   found.sorted()
+}
+
+fn Model.is_returned(self, link: Transfer) -> Bool {
+  giver = Model { ..self, claimant: link.from }
+  giver.reaches(link.to, link.date, @transfers().filter(each => each.date == link.date))
 }
 
 fn Model.is_before_the_chain(self, day: Day) -> Bool {
@@ -363,6 +374,10 @@ fn check_case(file: CaseFile) {
 }
 
 test "the whole report matches the model's" (seed: u64) { check_case(random_case(seed)) }
+
+test "it matches where land comes back, too" (seed: u64) {
+  check_case(random_case_with_returns(seed))
+}
 
 fn features_of(assessed: ClaimReport) -> List<Text> {
   var features: List<Text> = [

@@ -62,6 +62,7 @@ fn word_conflict(conflict: Conflict) -> Text {
     :rival_claim => "{person} also claims this ground"
     :open_dispute => "the dispute raised by {person} is still open"
     :transfer_elsewhere => "it was transferred to {person}, and not on to the claimant"
+    :circular_transfer => "one day's transfers go in a circle, and may have left it with {person}"
     :other_occupant => "there is testimony that {person} occupied it"
     :displaced_occupant => "{person} was forced to leave it"
   }

@@ -89,6 +89,10 @@ test "each other kind of conflict is printed, with its person and its record" {
       case.sold("Uwase", "Gatete", "A", "2020-01-01"),
       "it was transferred to Gatete, and not on to the claimant [S1]",
     ),
+    (
+      case.sold("Gatete", "Keza", "A", "2020-01-01").sold("Keza", "Gatete", "A", "2020-01-01"),
+      "one day's transfers go in a circle, and may have left it with Gatete [S2]",
+    ),
     (case.occupied("Gatete", "A", "2020-01-01"), "there is testimony that Gatete occupied it [T2]"),
     (case.away("Gatete", "A", :forced, "1959-11-01", none), "Gatete was forced to leave it [A1]"),
   )
