@@ -60,6 +60,25 @@ test "a short part says when it's on course to be met, under any rule that's com
     and short.on_course_for is none
 }
 
+test "that date allows for a dispute or an absence that's on file for days after as_of" {
+  case = draft().occupied("Keza", "A", "1992-01-01")
+  (interrupted, expected) = each(
+    (case.disputed("Gatete", "A", "2020-01-01", "2022-12-31"), "2052-12-31"),
+    (case.away("Keza", "A", :voluntary, "2020-06-01", "2022-12-31"), "2052-12-31"),
+    (case.away("Keza", "A", :forced, "2020-12-31", "2021-01-09"), "2022-01-10"),
+  )
+  expect reckoning(interrupted).outcome is :short(short) and short.on_course_for == day(expected)
+}
+
+test "no date is promised while a dispute or an absence has no end" {
+  case = draft().occupied("Keza", "A", "1992-01-01")
+  interrupted = each(
+    case.disputed("Gatete", "A", "2020-01-01", none),
+    case.away("Keza", "A", :forced, "2020-01-01", none),
+  )
+  expect reckoning(interrupted).outcome is :short(short) and short.on_course_for is none
+}
+
 test "no evidence from before a restart can help" {
   case =
     draft().occupied("Keza", "A", "1960-01-01").disputed("Gatete", "A", "2000-01-01", "2000-12-31")
