@@ -92,3 +92,18 @@ test "a part is flagged if its transfers could have left it with anyone else" {
     }
   })
 }
+
+test "a short part's date is the one that a later hearing finds, if the claimant stays" {
+  set_time_limit(120s)
+  for_each_finding(finding => {
+    :short(short) = finding.part.outcome else return
+    as_of = finding.file.as_of
+
+    // That is longer than any random period and interruption together.
+    var later = CaseFile { ..finding.file, as_of: as_of.plus(10_000) }
+    later.testimony.push(
+      testimony("stayed", finding.claimant(), finding.part.route[0], as_of.plus(1), later.as_of)
+    )
+    expect short.on_course_for == finding.again(later).met_on()
+  })
+}
