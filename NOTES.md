@@ -38,8 +38,9 @@ Counting:
   and the new count begins only when the event has ended.
 - A day is a gap if nobody in the chain is known to have been there or away, or if there's testimony
   for an outsider who wasn't away. Only the latest gaps are asked about, as many as it takes.
-- A short part's date for the future supposes no new evidence, and uses any rule that's on file
-  for those years.
+- A short part's date for the future supposes that the claimant stays, and that nothing new is
+  filed. It uses every rule and record that's on file for those years, so there's no date while a
+  dispute or the claimant's absence has no end.
 
 Holders:
 - A predecessor's time is added up to and including the day of their transfer. A gift carries time

@@ -17,7 +17,7 @@ pub Day is FromText {
 }
 
 pub const first_day = Day { number: -719_528 }
-const last_day = Day { number: 2_932_896 }
+pub const last_day = Day { number: 2_932_896 }
 
 expect "{first_day}" == "0000-01-01"
 expect "{last_day}" == "9999-12-31"

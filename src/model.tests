@@ -9,7 +9,7 @@ import ./land_model { Route, is_merged_later, routes }
 import ./outcome { NeedsEvidence, Outcome, Short }
 import ./possession { ClaimReport, PartReport, Verdict, assess }
 import ./random_case { random_case, random_case_with_returns }
-import ./records { Absence, CaseFile, Interruption, Name, Rule, Transfer }
+import ./records { Absence, CaseFile, Interruption, Name, Rule, Testimony, Transfer }
 import ./scene { Doubt, ReasonKind }
 import ./timeline { Stretch }
 
@@ -224,14 +224,25 @@ fn walk(rulings: [Ruling], gap: Str) -> Walked {
   Walked { days, since: since.map(date => Day.of(date)), met_on, cleared }
 }
 
-// Returns enough days after `as_of` to meet any of the rules.
-fn Model.unbroken_future(self) -> List<Ruling> {
+// Returns the case as it would be if the claimant stayed long enough to outlast each record that
+// has an end, and then to meet any of the rules.
+fn Model.heard_later(self) -> Model {
   longest = @file.rules.map(rule => rule.required_years).max() else panic("a case has a rule")
-  List.filled_by(366 * longest, n => {
-    day = @file.as_of.plus(n + 1)
-    rule = @law_on(day)
-    Ruling { day, effect: "counts", doubt: none, rule: rule.id, years: rule.required_years }
-  })
+  ends = @file.testimony.map(each => each.to)
+    + @file.absences.filter_map(each => each.to)
+    + @file.disputes.filter_map(each => each.to)
+  to = max(ends.max() else @file.as_of, @file.as_of).plus(366 * longest)
+  stayed = Testimony {
+    id: "stayed",
+    witness: "W",
+    given: to,
+    holder: @claimant,
+    plot: @plots[0],
+    from: @file.as_of.plus(1),
+    to,
+  }
+
+  Model { ..self, file: CaseFile { ..@file, as_of: to, testimony: @file.testimony + [stayed] } }
 }
 
 fn day_by_day(stretches: [Stretch]) -> List<Ruling> {
@@ -321,7 +332,7 @@ fn compare_outcome(outcome: Outcome, model: Model, rulings: [Ruling]) -> Verdict
 
   was_restarted = rulings.any(ruling => ruling.effect == "restarts")
   expect outcome == :short(Short {
-    on_course_for: walk(rulings + model.unbroken_future(), "restarts").met_on,
+    on_course_for: walk(model.heard_later().rulings(), "restarts").met_on,
     evidence_before: if was_restarted { none } else { rulings[0].day },
   })
 

@@ -1,7 +1,6 @@
 // Decides whether a part's history meets the required period, and if it doesn't, what would.
-import ./calendar { Day, Span }
+import ./calendar { Day }
 import ./count { Effect, Step, count, days_kept, first_day_kept, is_earned, is_prompt }
-import ./records { Rule }
 import ./timeline { Stretch, condense, is_consecutive }
 
 pub type Outcome = met(Met) | needs_evidence(NeedsEvidence) | short(Short)
@@ -15,7 +14,7 @@ pub data NeedsEvidence { gaps: List<Stretch>, could_be_met_on: Day }
 
 // The period wouldn't be met even if every gap were settled.
 pub data Short {
-  on_course_for: Day?,    // When it will be, with no new evidence, if nothing interrupts the count.
+  on_course_for: Day?,    // When it will be, if the claimant stays and nothing new is filed.
   evidence_before: Day?,  // Evidence from before this day could add to it, as nothing restarted it.
 }
 
@@ -25,7 +24,8 @@ pub data Reckoning {
   met_earlier_on: Day?,  // The period was met on this day, before a restart or a gap.
 }
 
-pub fn reckon(stretches: [Stretch], rules: [Rule]) -> Reckoning {
+// `forecast` gives the history as it would go on, and is only called if the part is short.
+pub fn reckon(stretches: [Stretch], forecast: fn() -> List<Stretch>) -> Reckoning {
   require not stretches.is_empty()
 
   claim if is_consecutive(stretches) {
@@ -41,7 +41,7 @@ pub fn reckon(stretches: [Stretch], rules: [Rule]) -> Reckoning {
   } else if find_gaps(stretches) is some(needed) {
     :needs_evidence(needed)
   } else {
-    :short(shortfall(stretches, rules))
+    :short(shortfall(stretches, forecast()))
   }
 
   Reckoning {
@@ -97,24 +97,10 @@ fn find_gaps(stretches: [Stretch]) -> NeedsEvidence? {
   none
 }
 
-fn shortfall(stretches: [Stretch], rules: [Rule]) -> Short {
-  future = unbroken_after(stretches[stretches.size - 1].span.to, rules)
+fn shortfall(stretches: [Stretch], forecast: [Stretch]) -> Short {
   was_restarted = stretches.any(stretch => stretch.effect == :restarts)
   Short {
-    on_course_for: count(steps(stretches, if_in_doubt: :restarts) + future).met_on,
+    on_course_for: count(steps(forecast, if_in_doubt: :restarts)).met_on,
     evidence_before: if was_restarted { none } else { stretches[0].span.from },
   }
-}
-
-// Counts every day after `as_of`, under the rules that are on file for them.
-fn unbroken_after(as_of: Day, rules: [Rule]) -> List<Step> {
-  var future = List<Step>()
-  for at, rule in rules {
-    in_force = Span.open_ended(rule.from, rules.get(at + 1).map(next => next.from.plus(-1)))
-    if in_force.to <= as_of { continue }
-    span = Span { from: max(in_force.from, as_of.plus(1)), to: in_force.to }
-    future.push(Step { span, effect: :counts, required_years: rule.required_years })
-  }
-
-  future
 }

@@ -1,11 +1,15 @@
+import ./calendar { Span }
 import ./chain { Chain }
 import ./helpers { Draft, day, draft, span }
-import ./timeline { lay_out }
+import ./timeline { lay_out, lay_out_forecast }
 
 fn reckoning(case: Draft) -> Reckoning {
   dossier = case.dossier("A")
   chain = Chain.trace("Keza", dossier.transfers)
-  reckon(lay_out(dossier, chain, case.file.rules, case.file.as_of), case.file.rules)
+  reckon(
+    lay_out(dossier, chain, case.file.rules, case.file.as_of),
+    () => lay_out_forecast(dossier, chain, case.file.rules, case.file.as_of),
+  )
 }
 
 fn met(since: Str, on: Str) -> Outcome { :met(Met { on: day(on), since: day(since) }) }

@@ -15,7 +15,7 @@ import ./promises {
 }
 import ./records { CaseFile, Claim, Name, Transfer, are_in_order }
 import ./routes { is_part_of }
-import ./timeline { Stretch, condense, lay_out }
+import ./timeline { Stretch, condense, lay_out, lay_out_forecast }
 
 pub data Report { as_of: Day, claims: List<ClaimReport> }
 
@@ -142,7 +142,7 @@ fn assess_part(claimant: Name, part: Part, archive: Archive, file: CaseFile) -> 
   dossier = archive.dossier(part)
   chain = Chain.trace(claimant, dossier.transfers)
   stretches = lay_out(dossier, chain, file.rules, file.as_of)
-  reckoning = reckon(stretches, file.rules)
+  reckoning = reckon(stretches, () => lay_out_forecast(dossier, chain, file.rules, file.as_of))
   proof reckoning_follows(reckoning, stretches, Holding { dossier, chain }, file.rules, file.as_of)
   report = PartReport {
     route: part.plots(),

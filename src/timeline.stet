@@ -1,12 +1,12 @@
 // Lays out a part's history for one claimant, as stretches of days that are each treated alike.
 part proofs/timeline
 
-import ./calendar { Day, Span, Years }
+import ./calendar { Day, Span, Years, last_day }
 import ./chain { Chain }
 import ./count { Effect }
 import ./dossier { Dossier }
 import ./holding { Holding }
-import ./records { Name, Rule, rule_on }
+import ./records { Name, Rule, Testimony, rule_on }
 import ./scene { Doubt, Reason, Scene, is_all_or_none, is_steady, days_are_alike }
 
 pub data Stretch {
@@ -50,6 +50,32 @@ pub fn lay_out(dossier: Dossier, chain: Chain, rules: [Rule], as_of: Day) -> Lis
     if to == as_of { return stretches }
     from = to.plus(1)
   }
+}
+
+// Lays out the history to the end of the calendar, supposing that a witness will place the claimant
+// there on every day after `as_of`. Records that run past `as_of` still have their effect.
+pub fn lay_out_forecast(
+  dossier: Dossier,
+  chain: Chain,
+  rules: [Rule],
+  as_of: Day,
+) -> List<Stretch> {
+  proved require every link in chain.links { dossier.transfers.has(link) }
+
+  var supposed = copy dossier
+  if as_of < last_day {
+    supposed.testimony.push(Testimony {
+      id: "forecast",
+      witness: "forecast",
+      given: last_day,
+      holder: chain.claimant,
+      plot: dossier.part.route[0].plot,
+      from: as_of.plus(1),
+      to: last_day,
+    })
+  }
+
+  lay_out(supposed, chain, rules, last_day)
 }
 
 // Says that no day from the first testimony to `as_of` is left out, appears twice or is misjudged.
