@@ -114,3 +114,18 @@ test "a gap that has testimony says why that isn't enough" {
   unplaced = worded(draft().merged("A", "B", "M", "2010-01-01").occupied("Keza", "M", "1960-01-01"))
   expect unplaced.contains("gap      Keza is placed only on the plot that was merged later [T1]\n")
 }
+
+test "a gap cites an absence that doesn't explain it, and doesn't ask for that record again" {
+  returned = draft()
+    .away("Keza", "A", :forced, "1959-11-01", "1994-12-31")
+    .occupied("Keza", "A", "1995-01-01")
+  with_parent = draft()
+    .occupied("Mugabo", "A", "1970-01-01", "1994-04-06")
+    .occupied("Keza", "A", "1980-01-01")
+    .away("Keza", "A", :forced, "1994-04-07", "1996-11-30")
+    .sold("Mugabo", "Keza", "A", "2000-01-01")
+  text = worded(each(returned, with_parent))
+  expect text.contains("plot A: NEEDS EVIDENCE\n")
+  expect text.contains("[A1]")
+  expect not text.contains("testimony of occupation, or a record of absence")
+}
