@@ -5,6 +5,7 @@ import ./calendar { Day }
 import ./possession { PartReport, assess }
 import ./random_case { random_case, random_case_with_returns }
 import ./records { CaseFile, Name, Testimony, Transfer }
+import ./timeline { Stretch }
 
 // One part of one claim, as it was reported. Only records are changed, so it keeps its place.
 type Finding { file: read CaseFile, claim_at: Int, part_at: Int, part: read PartReport }
@@ -105,5 +106,52 @@ test "a short part's date is the one that a later hearing finds, if the claimant
       testimony("stayed", finding.claimant(), finding.part.route[0], as_of.plus(1), later.as_of)
     )
     expect short.on_course_for == finding.again(later).met_on()
+  })
+}
+
+// The gap has to close, and its days have to do what the outcome supposed that they would.
+fn Finding.check_settled(self, gap: Stretch, supplied: CaseFile) {
+  for stretch in @again(supplied).history {
+    if stretch.span.to < gap.span.from or gap.span.to < stretch.span.from { continue }
+    expect stretch.doubt is none
+    expect stretch.effect == gap.effect
+  }
+}
+
+test "a gap that asks for testimony is settled by a witness for the claimant" {
+  set_time_limit(120s)
+  for_each_finding(finding => {
+    for gap in finding.part.history.filter(stretch => stretch.doubt == :no_testimony) {
+      var supplied = copy finding.file
+      supplied.testimony.push(
+        testimony(
+          "asked for",
+          finding.claimant(),
+          finding.part.route[0],
+          gap.span.from,
+          gap.span.to,
+        )
+      )
+      finding.check_settled(gap, supplied)
+    }
+  })
+}
+
+test "a gap cites each absence in the chain, unless someone in the chain was there" {
+  set_time_limit(120s)
+  for_each_finding(finding => {
+    part = finding.part
+    for gap in part.history.filter(
+      stretch => stretch.doubt is not none and stretch.doubt != :contested
+    ) {
+      for absence in finding.file.absences.filter(each => part.route.has(each.plot)) {
+        day = max(gap.span.from, absence.from)
+        is_in_chain = absence.holder == finding.claimant()
+          or part.transfers.any(link => link.from == absence.holder and day <= link.date)
+        if is_in_chain and gap.span.has(day) and absence.span().has(day) {
+          expect gap.reasons.any(reason => reason.record == absence.id)
+        }
+      }
+    }
   })
 }
