@@ -51,6 +51,7 @@ Holders:
   on it, until they next transfer it. So a seller who stays on until buying it back still holds it.
 - An absence overrides the same person's testimony. It pauses or restarts the count only if nobody
   in the chain was there, and everyone who then held the part was away.
+  Otherwise, if nobody in the chain was there, the gap cites it and asks who held the part.
 - Voluntary absences share one allowance until a day that isn't an absence. Forced days between
   them neither use it up nor renew it.
 

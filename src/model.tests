@@ -100,7 +100,14 @@ fn Model.rule_on(self, day: Day, edit days_away: Int) -> Ruling {
     return Ruling { day, effect: "restarts", doubt: none, rule: rule.id, years }
   }
 
-  doubt = doubt_of(has_stranger, is_present, is_explained, is_unplaced or not away.is_empty())
+  is_inconclusive = away.is_empty() and absences.any(each => @is_in_chain(each.holder, day))
+  doubt = doubt_of(
+    has_stranger,
+    is_present,
+    is_explained,
+    is_inconclusive,
+    is_unplaced or not away.is_empty(),
+  )
   effect = if events.is_empty() { "counts" } else { "pauses" }
   Ruling { day, effect, doubt, rule: rule.id, years }
 }
@@ -109,13 +116,15 @@ table doubt_of(
   has_stranger: Bool,
   is_present: Bool,
   is_explained: Bool,
+  is_inconclusive: Bool,
   is_unplaced: Bool,
 ) -> Doubt? {
-  true  | true  | _     | _     => :contested
-  true  | false | _     | _     => :other_occupant
-  false | false | false | true  => :merged_plot_only
-  false | false | false | false => :no_testimony
-  _     | _     | _     | _     => none
+  true  | true  | _     | _     | _     => :contested
+  true  | false | _     | _     | _     => :other_occupant
+  false | false | false | true  | _     => :holder_unknown
+  false | false | false | false | true  => :merged_plot_only
+  false | false | false | false | false => :no_testimony
+  _     | _     | _     | _     | _     => none
 }
 
 fn Model.holders_away(self, day: Day, absences: [Absence]) -> List<Absence> {
@@ -269,11 +278,12 @@ fn citable(file: CaseFile, kind: ReasonKind, day: Day) -> List<(Name, Name, Name
     :occupation | :merged_plot_testimony | :other_occupation => file.testimony
       .filter(each => is_during(day, each.from, each.to))
       .map(each => (each.id, each.holder, each.plot))
-    :forced_absence | :voluntary_absence | :overlong_absence | :merged_plot_absence => file.absences
+    :forced_absence | :voluntary_absence | :overlong_absence => file.absences
       .filter(each => is_during(day, each.from, each.to))
-      .filter(
-        each => kind == :merged_plot_absence or (each.kind == :forced) == (kind == :forced_absence)
-      )
+      .filter(each => (each.kind == :forced) == (kind == :forced_absence))
+      .map(each => (each.id, each.holder, each.plot))
+    :merged_plot_absence | :inconclusive_absence => file.absences
+      .filter(each => is_during(day, each.from, each.to))
       .map(each => (each.id, each.holder, each.plot))
     :dispute => file.disputes
       .filter(each => is_during(day, each.from, each.to))
@@ -436,7 +446,7 @@ test "overridden testimony leaves a gap if another holder isn't accounted for" {
     .merged("A", "B", "M", "2020-06-01")
     .sold("Gatete", "Keza", "M", "2020-07-01")
     .claimed("Keza", "A")
-  expect assess(case.file).claims[0].parts[0].history[1].doubt == :no_testimony
+  expect assess(case.file).claims[0].parts[0].history[1].doubt == :holder_unknown
   check_case(case.file)
   check_case(random_case(18_446_744_069_414_584_448))
 }

@@ -11,6 +11,7 @@ import ./records { Absence, AbsenceKind, Dispute, Interruption, Name, Rule, Test
 // Why it isn't known that the claimant's chain held the part.
 pub type Doubt =
   | no_testimony
+  | holder_unknown    // Someone in the chain was away, but it may have been held by another.
   | merged_plot_only  // The only record is about a merged plot, before its merger.
   | other_occupant    // Someone else occupied it, and no transfer leads from them to the claimant.
   | contested         // There's testimony for the chain, and for someone else too.
@@ -20,8 +21,9 @@ pub data Scene {
   present: List<Testimony>,
   unplaced: List<Testimony>,  // These would be in `present`, but for a later merger.
   outsiders: List<Testimony>,
-  absences: List<Absence>,           // This is empty unless every holder was away.
-  unplaced_absences: List<Absence>,  // Those of `absences` that a later merger leaves in doubt.
+  absences: List<Absence>,               // This is empty unless every holder was away.
+  unplaced_absences: List<Absence>,      // Those of `absences` that a later merger leaves in doubt.
+  inconclusive_absences: List<Absence>,  // The chain's other absences, if nobody is present.
   disputes: List<Dispute>,
   transfers_away: List<Transfer>,
 }
@@ -74,6 +76,9 @@ pub fn Scene.observe(dossier: Dossier, chain: Chain, day: Day) -> Scene {
     absences: away,
     unplaced_absences: away.filter(
       each => not has_own_testimony and not is_away(own_absences, each.holder)
+    ),
+    inconclusive_absences: absences.filter(
+      each => present.is_empty() and chain.carries(each.holder, day) and not away.has(each)
     ),
     disputes: dossier.disputes.filter(dispute => dispute.span().has(day)),
     transfers_away: dossier.transfers.filter(
@@ -173,6 +178,7 @@ pub fn Scene.doubt(self) -> Doubt? {
   if is_occupied { return none }
   if not @unplaced_absences.is_empty() { return :merged_plot_only }
   if not @absences.is_empty() { return none }
+  if not @inconclusive_absences.is_empty() { return :holder_unknown }
   if @unplaced.is_empty() { :no_testimony } else { :merged_plot_only }
 }
 
@@ -184,6 +190,7 @@ pub type ReasonKind =
   | voluntary_absence
   | overlong_absence
   | merged_plot_absence
+  | inconclusive_absence
   | dispute
   | transfer_away
 
@@ -214,6 +221,12 @@ pub fn Scene.reasons(self, is_overdue: Bool) -> List<Reason> {
 
   for absence in @unplaced_absences {
     reasons.push(reason(:merged_plot_absence, absence.id, absence.holder))
+  }
+
+  if @doubt() is not none {
+    for absence in @inconclusive_absences {
+      reasons.push(reason(:inconclusive_absence, absence.id, absence.holder))
+    }
   }
 
   for dispute in @disputes {

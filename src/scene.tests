@@ -100,7 +100,7 @@ test "an heir's absence neither pauses their parent's time nor explains a gap in
     .sold("Mugabo", "Keza", "A", "2000-01-01")
     .away("Keza", "A", :forced, "1980-01-01", none)
   expect ruling("1984-12-31", case) == (:counts, none)
-  expect ruling("1985-01-01", case) == (:counts, :no_testimony)
+  expect ruling("1985-01-01", case) == (:counts, :holder_unknown)
   expect ruling("2000-01-01", case) == (:pauses, none)
 }
 
@@ -111,7 +111,7 @@ test "a seller's absence doesn't explain a gap in the time of a buyer who had al
     .occupied("Keza", "A", "1975-01-01", "1979-12-31")
     .sold("Gatete", "Keza", "A", "2005-01-01")
   expect ruling("1974-12-31", case) == (:pauses, none)
-  expect ruling("1980-01-01", case) == (:counts, :no_testimony)
+  expect ruling("1980-01-01", case) == (:counts, :holder_unknown)
 }
 
 test "someone who sold and later bought back isn't a holder in between" {

@@ -96,6 +96,7 @@ fn outcome_lines(outcome: Outcome) -> List<Text> {
 
 table evidence_wanted(doubt: Doubt) -> Str {
   :no_testimony     => "testimony of occupation, or a record of absence"
+  :holder_unknown   => "who held it during the absence on file, and whether they were there or away"
   :merged_plot_only => "testimony or a record of absence for this part by itself, before the merger"
   :other_occupant   => "a recorded transfer from the other occupant"
   :contested        => "which of the occupants held it"
@@ -125,6 +126,7 @@ fn word_reason(reason: Reason) -> Text {
     :voluntary_absence => "{person} away"
     :overlong_absence => "{person} away for longer than the rule allows"
     :merged_plot_absence => "{person} is recorded as away only from the plot that was merged later"
+    :inconclusive_absence => "{person} away, but not known to be the only holder"
     :dispute => "disputed by {person}"
     :transfer_away => "transferred away to {person}"
   }

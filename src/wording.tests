@@ -126,6 +126,9 @@ test "a gap cites an absence that doesn't explain it, and doesn't ask for that r
     .sold("Mugabo", "Keza", "A", "2000-01-01")
   text = worded(each(returned, with_parent))
   expect text.contains("plot A: NEEDS EVIDENCE\n")
-  expect text.contains("[A1]")
+  expect text.contains("gap      Keza away, but not known to be the only holder [A1]\n")
+  expect text.contains(
+    "who held it during the absence on file, and whether they were there or away\n"
+  )
   expect not text.contains("testimony of occupation, or a record of absence")
 }
