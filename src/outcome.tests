@@ -46,6 +46,18 @@ test "evidence is asked for only where it's needed" {
   ) == [span("2000-01-01", "2000-12-31")]
 }
 
+test "a part isn't short if a transfer from whoever stood in for its holder would meet the period" {
+  case = draft()
+    .occupied("Keza", "A", "1985-01-01")
+    .away("Keza", "A", :forced, "1994-01-01", "2000-12-31")
+    .occupied("Gatete", "A", "1994-01-01", "2000-12-31")
+  expect reckoning(case.sold("Gatete", "Keza", "A", "2001-01-01")).outcome
+    == met("1985-01-01", "2014-12-31")
+  expect gaps(case) == [span("1994-01-01", "2000-12-31")]
+  expect reckoning(case).outcome is :needs_evidence(needed)
+    and needed.could_be_met_on == day("2014-12-31")
+}
+
 test "testimony that stops before as_of leaves a gap, and the earlier date is kept" {
   case = draft().occupied("Keza", "A", "1960-01-01", "2009-12-31")
   expect gaps(case) == [span("2010-01-01", "2020-12-31")]
