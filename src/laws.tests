@@ -2,6 +2,7 @@
 // don't define how a day is judged, so they can catch a misreading that the code, the claims and
 // the model all share.
 import ./calendar { Day }
+import ./land_model { is_merged_later }
 import ./possession { PartReport, assess }
 import ./random_case { random_case, random_case_with_returns }
 import ./records { CaseFile, Name, Testimony, Transfer }
@@ -132,6 +133,31 @@ test "a gap that asks for testimony is settled by a witness for the claimant" {
           gap.span.to,
         )
       )
+      finding.check_settled(gap, supplied)
+    }
+  })
+}
+
+test "a gap that asks for a transfer is settled by one from each occupant" {
+  set_time_limit(120s)
+  for_each_finding(finding => {
+    route = finding.part.route
+    plot = route[route.size - 1]
+    for gap in finding.part.history.filter(stretch => stretch.doubt == :other_occupant) {
+      // Before a merger, the occupant may also need a record for this part by itself.
+      if is_merged_later(finding.file, route, plot, gap.span.from) { continue }
+      var supplied = copy finding.file
+      for occupant in gap.reasons.filter(reason => reason.kind == :other_occupation) {
+        supplied.transfers.push(Transfer {
+          id: "after {occupant.record}",
+          date: supplied.as_of,
+          kind: :sale,
+          plot,
+          from: occupant.person,
+          to: finding.claimant(),
+        })
+      }
+
       finding.check_settled(gap, supplied)
     }
   })
