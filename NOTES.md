@@ -38,6 +38,8 @@ Counting:
   and the new count begins only when the event has ended.
 - A day is a gap if nobody in the chain is known to have been there or away, or if there's testimony
   for an outsider who wasn't away. Only the latest gaps are asked about, as many as it takes.
+- An outsider's days in a gap are supposed to count once it's filled, even if the holder was away.
+  A restart is never a gap, so no evidence is asked for that might lift one.
 - A short part's date for the future supposes that the claimant stays, and that nothing new is
   filed. It uses every rule and record that's on file for those years, so there's no date while a
   dispute or the claimant's absence has no end.

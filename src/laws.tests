@@ -147,13 +147,20 @@ test "a gap that asks for a transfer is settled by one from each occupant" {
       // Before a merger, the occupant may also need a record for this part by itself.
       if is_merged_later(finding.file, route, plot, gap.span.from) { continue }
       var supplied = copy finding.file
-      for occupant in gap.reasons.filter(reason => reason.kind == :other_occupation) {
+
+      // An occupant may have transferred it to someone else, who then has to pass it on too.
+      occupants =
+        gap.reasons.filter(reason => reason.kind == :other_occupation).map(reason => reason.person)
+      buyers = finding.part.conflicts
+        .filter(each => each.kind == :transfer_elsewhere)
+        .map(each => each.person)
+      for from in Set.of(occupants + buyers) {
         supplied.transfers.push(Transfer {
-          id: "after {occupant.record}",
+          id: "from {from}",
           date: supplied.as_of,
           kind: :sale,
           plot,
-          from: occupant.person,
+          from,
           to: finding.claimant(),
         })
       }

@@ -86,9 +86,9 @@ fn Model.rule_on(self, day: Day, edit days_away: Int) -> Ruling {
     if rule.restart_after_days_away is some(limit) and days_away > limit { events.push(:restart) }
   }
 
-  for each in @file.disputes {
-    if @plots.has(each.plot) and is_during(day, each.from, each.to) { events.push(rule.dispute) }
-  }
+  is_disputed =
+    @file.disputes.any(each => @plots.has(each.plot) and is_during(day, each.from, each.to))
+  if is_disputed { events.push(rule.dispute) }
 
   for each in @file.transfers {
     if each.date != day or not @plots.has(each.plot) { continue }
@@ -108,7 +108,7 @@ fn Model.rule_on(self, day: Day, edit days_away: Int) -> Ruling {
     is_inconclusive,
     is_unplaced or not away.is_empty(),
   )
-  effect = if events.is_empty() { "counts" } else { "pauses" }
+  effect = if events.is_empty() or (has_stranger and not is_disputed) { "counts" } else { "pauses" }
   Ruling { day, effect, doubt, rule: rule.id, years }
 }
 

@@ -6,7 +6,7 @@ import ./chain { Chain }
 import ./count { Effect }
 import ./dossier { Dossier }
 import ./holding { Holding }
-import ./records { Absence, AbsenceKind, Dispute, Interruption, Name, Rule, Testimony, Transfer }
+import ./records { Absence, AbsenceKind, Dispute, Name, Rule, Testimony, Transfer }
 
 // Why it isn't known that the claimant's chain held the part.
 pub type Doubt =
@@ -149,24 +149,20 @@ pub fn Scene.has_absence(self, kind: AbsenceKind) -> Bool {
 // Returns what these days do to the count, supposing that any doubt is settled for the claimant.
 // `is_overdue` says that a voluntary absence has outlasted what the rule allows.
 pub fn Scene.effect(self, rule: Rule, is_overdue: Bool) -> Effect {
-  claim (result == :counts)
-    == (@transfers_away.is_empty() and @disputes.is_empty() and @absences.is_empty())
-
-  var interruptions = List<Interruption>()
-  if not @transfers_away.is_empty() { interruptions.push(:restart) }
-  if not @disputes.is_empty() { interruptions.push(rule.dispute) }
-  if @has_absence(:forced) { interruptions.push(rule.forced_absence) }
-  if @has_absence(:voluntary) {
-    interruptions.push(if is_overdue { :restart } else { rule.voluntary_absence })
+  claim if @outsiders.is_empty() or @absences.is_empty() {
+    (result == :counts)
+      == (@transfers_away.is_empty() and @disputes.is_empty() and @absences.is_empty())
   }
 
-  if interruptions.has(:restart) {
-    :restarts
-  } else if interruptions.has(:pause) {
-    :pauses
-  } else {
-    :counts
-  }
+  is_restarted = not @transfers_away.is_empty()
+    or (not @disputes.is_empty() and rule.dispute == :restart)
+    or (@has_absence(:forced) and rule.forced_absence == :restart)
+    or (@has_absence(:voluntary) and (is_overdue or rule.voluntary_absence == :restart))
+  if is_restarted { return :restarts }
+
+  // A transfer would bring an outsider into the chain, and then the part wasn't left empty.
+  is_left_empty = not @absences.is_empty() and @outsiders.is_empty()
+  if is_left_empty or not @disputes.is_empty() { :pauses } else { :counts }
 }
 
 pub fn Scene.doubt(self) -> Doubt? {

@@ -1,4 +1,5 @@
 import ./helpers { Draft, day, draft }
+import ./records { Interruption }
 
 // Looks at one day of Keza's claim.
 fn scene_on(date: Str, case: Draft, route: Str = "A") -> Scene {
@@ -32,7 +33,7 @@ test "testimony for two strangers contests a day, unless one was away" {
   expect ruling("1990-01-01", case.away("Gatete", "A", :forced, "1985-01-01", none))
     == (:counts, none)
   expect ruling("1990-01-01", case.away("Keza", "A", :forced, "1985-01-01", none))
-    == (:pauses, :other_occupant)
+    == (:counts, :other_occupant)
 }
 
 test "testimony about a merged plot says nothing for the days before the merger" {
