@@ -11,14 +11,19 @@ pub data Dossier {
   claims: List<Claim>,
 }
 
-// Says that the dossier has all of the file's records about the part's ground, and no others.
+// Says that the dossier has all of the file's records about the part's ground, and no others. It
+// reads each record's plot itself, so that it can't share a mistake in `filed_under`.
 pub spec fn is_gathered(dossier: Dossier, file: CaseFile, part: Part) -> Bool {
   dossier.part == part
-    and are_about(dossier.testimony, file.testimony, part)
-    and are_about(dossier.transfers, file.transfers, part)
-    and are_about(dossier.absences, file.absences, part)
-    and are_about(dossier.disputes, file.disputes, part)
-    and are_about(dossier.claims, file.claims, part)
+    and are_same(dossier.testimony, file.testimony.filter(each => part.lies_in(each.plot)))
+    and are_same(dossier.transfers, file.transfers.filter(each => part.lies_in(each.plot)))
+    and are_same(dossier.absences, file.absences.filter(each => part.lies_in(each.plot)))
+    and are_same(dossier.disputes, file.disputes.filter(each => part.lies_in(each.plot)))
+    and are_same(dossier.claims, file.claims.filter(each => part.lies_in(each.plot)))
+}
+
+spec fn are_same<T: Copy + Equal>(chosen: [T], wanted: [T]) -> Bool {
+  every record in wanted { chosen.has(record) } and every record in chosen { wanted.has(record) }
 }
 
 spec fn are_about<T: Filed + Copy + Equal>(chosen: [T], records: [T], part: Part) -> Bool {
