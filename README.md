@@ -76,8 +76,9 @@ These are proved of the report that `assess` returns, for every case file that i
 files that are named say exactly what each one means.
 - **No unearned MET.** If a verdict is MET, then by that date each part of the plot had a whole
   period of undisputed days, with testimony for the claimant or for someone who then transferred
-  that ground. Every day from the start of that period to `as_of` has testimony or an absence. A
-  record of a plot that was only merged later serves for neither (src/harm.stet).
+  that ground, and no record that this person was away. Every day from the start of that period to
+  `as_of` has testimony or an absence, and no dispute that its rule treats as a restart. Testimony or
+  an absence that names a plot which was only merged later doesn't supply such a day (src/harm.stet).
 - **Parts.** A claim's parts are just those that the recorded divisions and mergers make of its
   plot (src/routes.stet). Each is judged on all of the records about the plots that it has been in,
   and on no others (src/dossier.stet).

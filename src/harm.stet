@@ -13,8 +13,8 @@ import ./possession { ClaimReport, PartReport }
 import ./promises { follows_from, is_claim_report, is_claimed, is_part_report }
 import ./records { CaseFile, Claim, Name, rule_on }
 
-// Says that witnesses vouch for a whole period on this very part by `day`, and that the part has
-// had a record of its own for every day since that period began.
+// Says that witnesses vouch for a whole period on this very part by `day`. Since that period
+// began, the part has had a record of its own for every day, and no dispute that restarts a count.
 pub spec fn is_deserved(file: CaseFile, part: Part, claimant: Name, day: Day) -> Bool {
   opaque
 
@@ -36,7 +36,9 @@ spec fn is_whole_period(
   witnessed_days(file, part, claimant, since, until)
       >= days_to_anniversary(since, rule.required_years)
     and every day: Day {
-      if since <= day <= file.as_of { is_on_record(file, part, day) }
+      if since <= day <= file.as_of {
+        is_on_record(file, part, day) and not is_cleared_by_dispute(file, part, day)
+      }
     }
 }
 
@@ -53,18 +55,32 @@ spec fn witnessed_days(file: CaseFile, part: Part, claimant: Name, from: Day, to
 }
 
 // Says that the day was undisputed, and has testimony for the claimant or for someone who then
-// transferred this ground.
+// transferred this ground, who isn't recorded as away.
 spec fn is_witnessed(file: CaseFile, part: Part, claimant: Name, day: Day) -> Bool {
-  not any each in file.disputes {
+  not is_disputed(file, part, day) and any each in file.testimony {
+    each.from <= day <= each.to
+      and part.is_spoken_for(each.plot, day)
+      and not is_recorded_away(file, part, each.holder, day)
+      and (each.holder == claimant or any transfer in file.transfers {
+        transfer.from == each.holder and day <= transfer.date and part.lies_in(transfer.plot)
+      })
+  }
+}
+
+spec fn is_recorded_away(file: CaseFile, part: Part, person: Name, day: Day) -> Bool {
+  any each in file.absences {
+    each.holder == person and part.lies_in(each.plot) and each.from <= day <= (each.to else day)
+  }
+}
+
+spec fn is_cleared_by_dispute(file: CaseFile, part: Part, day: Day) -> Bool {
+  is_disputed(file, part, day) and rule_on(file.rules, day)?.dispute == :restart
+}
+
+spec fn is_disputed(file: CaseFile, part: Part, day: Day) -> Bool {
+  any each in file.disputes {
     part.lies_in(each.plot) and each.from <= day <= (each.to else day)
   }
-    and any each in file.testimony {
-      each.from <= day <= each.to
-        and part.is_spoken_for(each.plot, day)
-        and (each.holder == claimant or any transfer in file.transfers {
-          transfer.from == each.holder and day <= transfer.date and part.lies_in(transfer.plot)
-        })
-    }
 }
 
 spec fn is_on_record(file: CaseFile, part: Part, day: Day) -> Bool {

@@ -8,7 +8,7 @@ proof fn day_is_deserved(holding: Holding, file: CaseFile, part: Part, claimant:
   claim if holding.qualifies(day) { is_witnessed(file, part, claimant, day) }
   claim if rule_on(file.rules, day) is some(rule)
       and (holding.effect_on(day, rule) else :restarts) != :restarts {
-    is_on_record(file, part, day)
+    is_on_record(file, part, day) and not is_cleared_by_dispute(file, part, day)
   }
 
   prove every plot: Name {
@@ -46,7 +46,9 @@ proof fn period_is_whole(met: Met, holding: Holding, file: CaseFile, part: Part,
 
   prove every day: Day {
     (if holding.qualifies(day) { is_witnessed(file, part, claimant, day) })
-      and (if met.since <= day <= file.as_of { is_on_record(file, part, day) })
+      and (if met.since <= day <= file.as_of {
+        is_on_record(file, part, day) and not is_cleared_by_dispute(file, part, day)
+      })
   } by {
     day_is_deserved(holding, file, part, claimant, day)
   }
