@@ -18,6 +18,18 @@
 6. **Can an absence from a merged plot explain days before the merger?** No, since it may have been
    from only one of the parts, and would then lend that part's history to the others. A part with no
    record of its own for those days needs evidence. To settle that, record the absence for each part.
+7. **Can a late transfer revive abandoned time?** Yes. If Mugabo leaves for good in 2000, Keza moves
+   in before his allowance runs out, and he sells to her in 2020, she gets all his years, and her
+   date can be earlier than the sale. The alternative is that his absence restarts his count.
+8. **Does an absence show who held the land?** No. A refugee with no testimony from before her flight
+   has a gap for those years, and may be NEEDS EVIDENCE. So may an heir, for the one day of a
+   transfer from a parent who was away. The alternative is to let such an absence explain those days.
+9. **Can claimants be their own witnesses?** Yes. Nothing checks who the witness is, and the report
+   cites only the record. The alternative is to flag such testimony, or not to count it.
+10. **Does the claimant's own dispute count against them?** Yes. It pauses or restarts the count, and
+    is a CONFLICT while it's open, since it has some other side. The alternative is to only flag it.
+11. **Should there be a limit on the number of parts?** There's none, so a small file can use up the
+    memory (README.md, "Size"). That matters if files come from people who aren't trusted.
 
 ## Rules that must always hold
 1. A predecessor's time is added to mine only through recorded transfers that lead to me.
@@ -52,8 +64,8 @@ Holders:
 - Someone in the chain holds a part from any day on which they received it or a witness places them
   on it, until they next transfer it. So a seller who stays on until buying it back still holds it.
 - An absence overrides the same person's testimony. It pauses or restarts the count only if nobody
-  in the chain was there, and everyone who then held the part was away.
-  Otherwise, if nobody in the chain was there, the gap cites it and asks who held the part.
+  in the chain was there, and everyone who then held the part was away. If it leaves a gap, the
+  report cites it, and asks who held the part.
 - Voluntary absences share one allowance until a day that isn't an absence. Forced days between
   them neither use it up nor renew it.
 

@@ -25,13 +25,17 @@ history that cites the record behind every day.
 
 | Verdict | Meaning |
 |-|-|
-| CONFLICT | Someone else claims some of the ground, has an open dispute over it, was transferred it, occupied it, or was forced off it. |
+| CONFLICT | Some of the ground is in an open dispute, or someone else claims it, was transferred it, occupied it, or was forced off it. |
 | SHORT | A part wouldn't meet the period even if its gaps were filled. |
 | NEEDS EVIDENCE | A part would meet it if the listed gaps were filled. |
 | MET | Every part has met it. The date is that of the last one. |
 
 The command exits with 0 for a report, whatever its verdicts, with 1 for a mistake in the case file,
-with 2 for a wrong option or a file that can't be read, and with 3 if the output was lost.
+with 2 for a wrong option or a file that can't be read, and with 3 if the output was lost. A closed
+pipe ends it with 141.
+
+In JSON, a stretch of history whose `doubt` is set is a gap, and its days weren't counted. Its
+`effect` says what they would do if the gap were filled.
 
 ## The case file
 It is one JSON object, like [examples/hillside.json](examples/hillside.json), and can hold any
@@ -107,9 +111,13 @@ These are only tested:
 - Reading the case file, and printing the report.
 
 Besides examples, the tests compare the report with a model that walks through a case a day at a
-time. Its random cases each have their own divisions, mergers and rules.
+time. Its random cases each have their own divisions, mergers and rules. The model reads the rules
+just as the code does, so src/laws.tests also changes cases and hears them again. For example, it
+supplies the evidence that a gap asks for, and checks a short part's date at a later hearing.
 
 ## Size
 A 92 MB file of 100,000 merged parcels takes about 3 seconds and 650 MB. Each new piece of a merged
 plot gets all of that plot's parts, unless `within` narrows it. So if the same ground is halved and
-merged again n times, the report has 2^n parts, which takes a second at n = 16.
+merged again n times, it has 2^n parts, even if nobody claims it. At n = 18, a 3 kB file takes 5
+seconds and 2 GB. One very long history is slow too. It takes 2 seconds for 1,000 holders who were
+each away once, and 5 for a parcel that grew by 1,000 mergers.
