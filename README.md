@@ -30,6 +30,13 @@ history that cites the record behind every day.
 | NEEDS EVIDENCE | A part would meet it if the listed gaps were filled. |
 | MET | Every part has met it. The date is that of the last one. |
 
+A part can also have cautions, after its conflicts. They change no verdict, date or count. In JSON
+they're in each part's `cautions`, with a `kind`, a `record` and a `person`.
+
+| Kind | Example | There's none for |
+|-|-|-|
+| `left_before_transfer` | Caution: Mugabo had left before transferring it [A1]. | A departure that isn't recorded, or was forced. |
+
 The command exits with 0 for a report, whatever its verdicts, with 1 for a mistake in the case file,
 with 2 for a wrong option or a file that can't be read, and with 3 if the output was lost. A closed
 pipe ends it with 141.

@@ -33,6 +33,11 @@ pub fn draft() -> Draft {
   Draft { file: CaseFile { as_of: day("2020-12-31"), rules: [rule], people, plots: ["A", "B"] } }
 }
 
+pub fn Draft.heard_on(take self, as_of: Str) -> Draft {
+  @file.as_of = day(as_of)
+  self
+}
+
 pub fn Draft.divided(take self, plot: Name, first: Name, second: Name, date: Str) -> Draft {
   into: List<Piece> = [Piece { plot: first }, Piece { plot: second }]
   @file.divisions.push(Division { id: "V{@file.divisions.size + 1}", date: day(date), plot, into })

@@ -3,6 +3,7 @@
 import random
 import time
 import ./calendar { Day, Span }
+import ./cautions { CautionKind }
 import ./conflicts { ConflictKind }
 import ./helpers { draft }
 import ./land_model { Route, is_merged_later, routes }
@@ -204,6 +205,21 @@ fn Model.is_before_the_chain(self, day: Day) -> Bool {
   not arrivals.is_empty() and arrivals.all(arrival => day < arrival)
 }
 
+// Returns the kind, the record and the person of each caution about an absence, in order.
+fn Model.departures(self) -> List<Text> {
+  var found = Set<(Day, Name, Name)>()
+  for link in @links().filter(each => each.from != @claimant) {
+    for each in @file.absences {
+      if not @plots.has(each.plot) or each.kind == :forced or each.holder != link.from { continue }
+      if is_during(link.date.plus(-1), each.from, each.to) {
+        found.add((each.from, each.id, each.holder))
+      }
+    }
+  }
+
+  found.keys().sorted().map(((_, id, holder)) => "left_before_transfer {id} {holder}")
+}
+
 // `cleared` has the days on which earlier counts had met the period.
 data Walked { days: Int, since: Day?, met_on: Day?, cleared: List<Day> }
 
@@ -317,6 +333,8 @@ fn compare(part: PartReport, model: Model) -> Verdict {
   expect part.met_earlier_on == walk(rulings, "restarts").cleared.first()
   expect part.transfers.sorted_by(link => link.id) == model.links().sorted_by(link => link.id)
   expect part.transfers.map(link => link.date).is_sorted()
+  expect part.cautions.map(each => "{each.kind.name} {each.record} {each.person}")
+    == model.departures()
 
   conflicts = model.conflicts()
   expect part.conflicts.map(each => "{each.kind.name} {each.record} {each.person}").sorted()
@@ -413,6 +431,7 @@ fn features_of(assessed: ClaimReport) -> List<Text> {
 
     features.push("outcome {outcome}, met earlier {part.met_earlier_on is not none}")
     features.extend(part.conflicts.map(each => "conflict {each.kind}"))
+    features.extend(part.cautions.map(each => "caution {each.kind}"))
     for stretch in part.history {
       if stretch.doubt is some(doubt) { features.push("doubt {doubt}") }
       features.extend(stretch.reasons.map(reason => "reason {reason.kind}"))
@@ -434,6 +453,7 @@ test "it matches on fixed cases too, which reach every kind of finding" {
   expect seen.count(each => each.starts_with("verdict")) == 4 * 2
   expect seen.count(each => each.starts_with("outcome")) == 3 * 2
   expect seen.count(each => each.starts_with("conflict")) == ConflictKind.all.size
+  expect seen.count(each => each.starts_with("caution")) == CautionKind.all.size
   expect seen.count(each => each.starts_with("doubt")) == Doubt.all.size
   expect seen.count(each => each.starts_with("reason")) == ReasonKind.all.size
 }

@@ -1,6 +1,7 @@
 // The library's entry point: assesses each claim in a case file, for an officer's review.
 import json { Json }
 import ./calendar { Day }
+import ./cautions { Caution, find_cautions }
 import ./chain { Chain }
 import ./checks { check_records }
 import ./conflicts { Conflict, find_conflicts }
@@ -38,6 +39,7 @@ pub data PartReport {
   counted_days: Int,
   met_earlier_on: Day?,
   conflicts: List<Conflict>,
+  cautions: List<Caution>,
   transfers: List<Transfer>,  // The ones that lead to the claimant, from the earliest.
   history: List<Stretch>,
 }
@@ -150,6 +152,7 @@ fn assess_part(claimant: Name, part: Part, archive: Archive, file: CaseFile) -> 
     counted_days: reckoning.counted_days,
     met_earlier_on: reckoning.met_earlier_on,
     conflicts: find_conflicts(dossier, chain, file.as_of),
+    cautions: find_cautions(dossier, chain),
     transfers: chain.links.reversed().sorted_by(link => link.date),
     history: condense(stretches),
   }

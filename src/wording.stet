@@ -1,5 +1,6 @@
 // Words a report for an officer to read.
 import ./calendar { Span }
+import ./cautions { Caution }
 import ./conflicts { Conflict }
 import ./outcome { Outcome }
 import ./possession { ClaimReport, PartReport, Report, Verdict }
@@ -35,6 +36,7 @@ fn word_verdict(verdict: Verdict) -> Text {
 fn part_lines(part: PartReport) -> List<Text> {
   var lines =
     part.conflicts.map(conflict => "Conflict: {word_conflict(conflict)} [{conflict.record}].")
+  lines.append(part.cautions.map(caution => "Caution: {word_caution(caution)} [{caution.record}]."))
   lines.append(outcome_lines(part.outcome))
   if part.met_earlier_on is some(day) {
     lines.push("An earlier count had met the period on {day}, before a restart or a gap.")
@@ -65,6 +67,12 @@ fn word_conflict(conflict: Conflict) -> Text {
     :circular_transfer => "one day's transfers go in a circle, and may have left it with {person}"
     :other_occupant => "there is testimony that {person} occupied it"
     :displaced_occupant => "{person} was forced to leave it"
+  }
+}
+
+fn word_caution(caution: Caution) -> Text {
+  match caution.kind {
+    :left_before_transfer => "{caution.person} had left before transferring it"
   }
 }
 

@@ -132,3 +132,29 @@ test "a gap cites an absence that doesn't explain it, and doesn't ask for that r
   )
   expect not text.contains("testimony of occupation, or a record of absence")
 }
+
+test "a sale by someone who had long left keeps the count, with a caution" {
+  case = draft()
+    .heard_on("2024-12-31")
+    .occupied("Mugabo", "A", "1975-01-01", "1999-12-31")
+    .away("Mugabo", "A", :voluntary, "2000-01-01", none)
+    .occupied("Keza", "A", "2000-06-01", "2024-12-31")
+    .sold("Mugabo", "Keza", "A", "2020-01-01")
+  expect worded(case) == """
+    1 claim as of 2024-12-31, for an officer's review
+
+    Claim C1 by Keza to plot A: MET on 2005-06-01
+      Part 1 of 1: A
+        Caution: Mugabo had left before transferring it [A1].
+        The period was met on 2005-06-01, counting from 1975-01-01.
+        Days counted: 18,111
+        Transfers:
+          2020-01-01  sale from Mugabo to Keza [S1]
+        History:
+          Under R1, which requires 30 years:
+            1975-01-01 to 1999-12-31  9,131 d  counts   occupied by Mugabo [T1]
+            2000-01-01 to 2000-05-31    152 d  pause    Mugabo away [A1]
+            2000-06-01 to 2024-12-31  8,980 d  counts   occupied by Keza [T2]
+
+    """
+}
