@@ -36,6 +36,7 @@ they're in each part's `cautions`, with a `kind`, a `record` and a `person`.
 | Kind | Example | There's none for |
 |-|-|-|
 | `left_before_transfer` | Caution: Mugabo had left before transferring it [A1]. | A departure that isn't recorded, or was forced. |
+| `own_witness` | Caution: some counted days rest only on Keza's own word [T1]. | A witness's name that's spelled differently from the claimant's. |
 
 The command exits with 0 for a report, whatever its verdicts, with 1 for a mistake in the case file,
 with 2 for a wrong option or a file that can't be read, and with 3 if the output was lost. A closed
@@ -80,7 +81,8 @@ A `CaseFile` can also be built from the types in src/records.stet. `assess` fail
 which names the record at fault, if the records don't fit together.
 
 For each part (`land`), it gathers the records (`dossier`), traces the transfers (`chain`), rules on
-each run of days (`scene`, `timeline`), adds them up (`count`, `outcome`) and looks for `conflicts`.
+each run of days (`scene`, `timeline`), adds them up (`count`, `outcome`) and looks for `conflicts`
+and `cautions`.
 
 ## What's proved, and what's tested
 These are proved of the report that `assess` returns, for every case file that it accepts. The

@@ -78,3 +78,51 @@ test "a transfer on the calendar's first day has no day before it" {
   case.file.rules[0].from = day("0000-01-01")
   expect cautions(case) == [""]
 }
+
+fn on_her_own_word() -> Draft { draft().occupied("Keza", "A", "1980-01-01", witness: "Keza") }
+
+test "one day on the claimant's word alone gets a caution, whoever she says was there" {
+  case = draft()
+    .heard_on("2024-12-31")
+    .occupied("Keza", "A", "2000-01-01", "2009-12-31", witness: "Keza")
+    .occupied("Keza", "A", "2000-01-02", "2024-12-31")
+    .occupied("Mugabo", "A", "1980-01-01", "1999-12-31", witness: "Keza")
+    .occupied("Keza", "A", "2010-01-01", "2024-12-31", witness: "Keza")
+    .sold("Mugabo", "Keza", "A", "2000-01-01")
+  expect cautions(case) == ["T3 Keza, T1 Keza"]
+  expect assess(case.claimed("Keza", "A").file).claims[0].verdict == :met(day("2009-12-31"))
+}
+
+test "she can't back up her own word, and each record of it is listed once" {
+  case = on_her_own_word().occupied("Keza", "A", "1990-01-01", "1990-12-31", witness: "Keza")
+  expect cautions(case) == ["T1 Keza, T2 Keza"]
+}
+
+test "nor does testimony that isn't cited for those days back it up" {
+  unplaced =
+    on_her_own_word().merged("A", "B", "M", "2010-01-01").occupied("Keza", "M", "1980-01-01")
+  overridden = on_her_own_word()
+    .occupied("Mugabo", "A", "1980-01-01")
+    .away("Mugabo", "A", :forced, "1994-04-07", "1994-04-07")
+    .sold("Mugabo", "Keza", "A", "2020-12-31")
+  expect cautions(each(unplaced, overridden)) == ["T1 Keza"]
+}
+
+test "days before a restart get that caution, but a pause, a restart or a gap doesn't" {
+  case = on_her_own_word().occupied("Keza", "A", "1981-01-01")
+  expect cautions(case.disputed("Gatete", "A", "1985-01-01", "1985-01-01")) == ["T1 Keza"]
+  disputed = case.disputed("Gatete", "A", "1980-01-01", "1980-12-31")
+  uncounted = each(
+    disputed,
+    disputed.amended("1970-01-01", rule => rule.dispute = :pause),
+    case.occupied("Gatete", "A", "1980-01-01", "1980-12-31", witness: "Keza"),
+  )
+  expect cautions(uncounted) == [""]
+}
+
+test "the witness has to be the claimant, by exact name" {
+  case = draft()
+    .occupied("Mugabo", "A", "1980-01-01", witness: each("Mugabo", "keza", "Keza "))
+    .sold("Mugabo", "Keza", "A", "2020-12-31")
+  expect cautions(case) == [""]
+}

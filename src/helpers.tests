@@ -56,11 +56,12 @@ pub fn Draft.occupied(
   plot: Name,
   from: Str,
   to: Str = "2020-12-31",
+  witness: Name = "a neighbor",
 ) -> Draft {
   id: Name = "T{@file.testimony.size + 1}"
   @file.testimony.push(Testimony {
     id,
-    witness: "a neighbor",
+    witness,
     given: day(to),
     holder,
     plot,

@@ -188,3 +188,37 @@ test "a gap cites each absence in the chain, unless someone in the chain was the
     }
   })
 }
+
+test "who the witnesses are changes nothing in a report but the cautions about them" {
+  set_time_limit(120s)
+  for seed in 0..1000 {
+    var file = random_case(u64(seed))
+    var report = assess(file)
+    for edit assessed in report.claims {
+      for edit part in assessed.parts { part.cautions.retain(each => each.kind != :own_witness) }
+    }
+
+    for edit each in file.testimony { each.witness = "a neighbor" }
+    expect assess(file) == report
+  }
+}
+
+test "a part warns of the claimant's own word just if a counted day is lost without it" {
+  set_time_limit(120s)
+  for_each_finding(finding => {
+    var struck = copy finding.file
+    struck.testimony.retain(each => each.witness != finding.claimant())
+    expect finding.part.cautions.any(each => each.kind == :own_witness)
+      == not counted_days(finding.again(struck)).has_all(counted_days(finding.part))
+  })
+}
+
+// Returns the number of each day that the history shows as counted, even before a restart.
+fn counted_days(part: PartReport) -> Set<Int> {
+  var days = Set<Int>()
+  for stretch in part.history.filter(each => each.effect == :counts and each.doubt is none) {
+    for number in stretch.span.from.number..=stretch.span.to.number { days.add(number) }
+  }
+
+  days
+}

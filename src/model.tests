@@ -220,6 +220,32 @@ fn Model.departures(self) -> List<Text> {
   found.keys().sorted().map(((_, id, holder)) => "left_before_transfer {id} {holder}")
 }
 
+// The same, for the claimant's own testimony.
+fn Model.own_word(self, rulings: [Ruling]) -> List<Text> {
+  var found = Set<(Day, Name)>()
+  for ruling in rulings {
+    if ruling.effect != "counts" or ruling.doubt is not none { continue }
+    cited = @file.testimony.filter(each => @is_cited(each, ruling.day))
+    if cited.all(each => each.witness == @claimant) {
+      found.extend(cited.map(each => (each.from, each.id)))
+    }
+  }
+
+  found.keys().sorted().map(((_, id)) => "own_witness {id} {@claimant}")
+}
+
+fn Model.is_cited(self, testimony: Testimony, counted: Day) -> Bool {
+  is_during(counted, testimony.from, testimony.to)
+    and @plots.has(testimony.plot)
+    and not is_merged_later(@file, @plots, testimony.plot, counted)
+    and @is_in_chain(testimony.holder, counted)
+    and not @file.absences.any(
+      each => each.holder == testimony.holder
+        and @plots.has(each.plot)
+        and is_during(counted, each.from, each.to)
+    )
+}
+
 // `cleared` has the days on which earlier counts had met the period.
 data Walked { days: Int, since: Day?, met_on: Day?, cleared: List<Day> }
 
@@ -334,7 +360,7 @@ fn compare(part: PartReport, model: Model) -> Verdict {
   expect part.transfers.sorted_by(link => link.id) == model.links().sorted_by(link => link.id)
   expect part.transfers.map(link => link.date).is_sorted()
   expect part.cautions.map(each => "{each.kind.name} {each.record} {each.person}")
-    == model.departures()
+    == model.departures() + model.own_word(rulings)
 
   conflicts = model.conflicts()
   expect part.conflicts.map(each => "{each.kind.name} {each.record} {each.person}").sorted()

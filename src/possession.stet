@@ -152,7 +152,7 @@ fn assess_part(claimant: Name, part: Part, archive: Archive, file: CaseFile) -> 
     counted_days: reckoning.counted_days,
     met_earlier_on: reckoning.met_earlier_on,
     conflicts: find_conflicts(dossier, chain, file.as_of),
-    cautions: find_cautions(dossier, chain),
+    cautions: find_cautions(dossier, chain, stretches),
     transfers: chain.links.reversed().sorted_by(link => link.date),
     history: condense(stretches),
   }

@@ -64,6 +64,10 @@ pub fn random_case(seed: u64) -> CaseFile {
     file.claims.push(Claim { id: "C{n}", claimant: dice.pick(people), plot: dice.pick(plots) })
   }
 
+  for edit each in file.testimony {
+    if dice.rng.chance(0.7) { each.witness = dice.pick(people) }
+  }
+
   file
 }
 

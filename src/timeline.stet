@@ -18,6 +18,8 @@ pub data Stretch {
   reasons: List<Reason>,
 }
 
+pub fn Stretch.is_counted(self) -> Bool { @effect == :counts and @doubt is none }
+
 // Covers every day from the part's first record to `as_of`. The rules have to be in order, and the
 // first has to be in force by then.
 pub fn lay_out(dossier: Dossier, chain: Chain, rules: [Rule], as_of: Day) -> List<Stretch> {

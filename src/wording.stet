@@ -73,6 +73,7 @@ fn word_conflict(conflict: Conflict) -> Text {
 fn word_caution(caution: Caution) -> Text {
   match caution.kind {
     :left_before_transfer => "{caution.person} had left before transferring it"
+    :own_witness => "some counted days rest only on {caution.person}'s own word"
   }
 }
 

@@ -158,3 +158,18 @@ test "a sale by someone who had long left keeps the count, with a caution" {
 
     """
 }
+
+test "cautions come between the conflicts and the outcome, with absences first" {
+  case = draft()
+    .occupied("Keza", "A", "2000-01-01", witness: "Keza")
+    .away("Mugabo", "A", :voluntary, "2005-01-01", none)
+    .sold("Mugabo", "Keza", "A", "2010-01-01")
+    .claimed("Gatete", "A")
+  expect worded(case).contains("""
+      Part 1 of 1: A
+        Conflict: Gatete also claims this ground [C1].
+        Caution: Mugabo had left before transferring it [A1].
+        Caution: some counted days rest only on Keza's own word [T1].
+        The period is not met.
+    """)
+}
