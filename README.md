@@ -30,6 +30,10 @@ history that cites the record behind every day.
 | NEEDS EVIDENCE | A part would meet it if the listed gaps were filled. |
 | MET | Every part has met it. The date is that of the last one. |
 
+Where only the later days of those gaps are needed, the list is followed by a line such as "Evidence
+from 1995-01-01 onward would be enough." In JSON, `needs_evidence` always has that day, as
+`enough_from`.
+
 A part can also have cautions, after its conflicts. They change no verdict, date or count. In JSON
 they're in each part's `cautions`, with a `kind`, a `record` and a `person`.
 

@@ -16,6 +16,8 @@ pub type Tally {
 }
   claim @days >= 0 and (@since is none) == (@days == 0)
 
+pub fn Tally.new() -> Tally { Tally {} }
+
 // Takes the next step. Steps have to come in the order of their days.
 pub fn Tally.add(edit self, step: Step) {
   claim if step.effect == :pauses { self == old self }

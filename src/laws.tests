@@ -138,6 +138,29 @@ test "a gap that asks for testimony is settled by a witness for the claimant" {
   })
 }
 
+test "testimony from the day that's called enough meets the period, and from a day later doesn't" {
+  set_time_limit(120s)
+  for_each_finding(finding => {
+    :needs_evidence(needed) = finding.part.outcome else return
+    gaps = needed.gaps.filter(gap => gap.span.to >= needed.enough_from)
+    if gaps.any(gap => gap.doubt != :no_testimony) { return }
+    expect finding.witnessed_from(needed.enough_from, gaps).met_on() is not none
+    expect finding.witnessed_from(needed.enough_from.plus(1), gaps).met_on() is none
+  })
+}
+
+fn Finding.witnessed_from(self, first: Day, gaps: [Stretch]) -> PartReport {
+  var supplied = copy @file
+  for gap in gaps.filter(each => each.span.to >= first) {
+    from = max(gap.span.from, first)
+    supplied.testimony.push(
+      testimony("from {from}", @claimant(), @part.route[0], from, gap.span.to)
+    )
+  }
+
+  @again(supplied)
+}
+
 test "a gap that asks for a transfer is settled by one from each occupant" {
   set_time_limit(120s)
   for_each_finding(finding => {

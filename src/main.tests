@@ -1,6 +1,7 @@
 // These tests run the real main on a simulated machine.
 import tasks
 import server/scenarios { CommandResult, run_command, start_command }
+import ./helpers { draft }
 import ./possession { Report }
 
 const hillside: Str = embed "../examples/hillside.json"
@@ -23,6 +24,27 @@ test "--json prints the whole report" with scenarios {
     expect json.decode<Report>(printed) == assess(CaseFile.from_json(hillside))
     expect printed.contains(`"claimant":"Keza","plot":"farm","verdict":"needs_evidence"`)
     expect printed.contains(`"outcome":{"met":{"on":"2010-09-26","since":"1978-02-01"}}`)
+    expect printed.contains(`"conflicts":[],"cautions":[],"transfers":`)
+    expect printed.contains(`"could_be_met_on":"2017-12-31","enough_from":"2009-01-01"}}`)
+  })
+}
+
+test "--json has the day that's enough, and both kinds of caution" with scenarios {
+  case = draft()
+    .heard_on("2024-12-31")
+    .occupied("Mugabo", "A", "1970-01-01", "1970-12-31")
+    .occupied("Mugabo", "A", "1996-01-01", "1999-12-31")
+    .occupied("Keza", "A", "2000-06-01", "2024-12-31", witness: "Keza")
+    .away("Mugabo", "A", :voluntary, "2000-01-01", none)
+    .sold("Mugabo", "Keza", "A", "2020-01-01")
+    .claimed("Keza", "A")
+  with_tool(() => {
+    expect run_command("--json", input: json.encode(case.file)).stdout.contains(
+      `"could_be_met_on":"1999-12-31","enough_from":"1994-08-02"}},`
+        + `"counted_days":10806,"conflicts":[],"cautions":[`
+        + `{"kind":"left_before_transfer","record":"A1","person":"Mugabo"},`
+        + `{"kind":"own_witness","record":"T3","person":"Keza"}],"transfers":`
+    )
   })
 }
 

@@ -401,6 +401,19 @@ fn compare_gaps(needed: NeedsEvidence, rulings: [Ruling]) {
     == rulings.filter(ruling => ruling.doubt is not none and ruling.day >= asked[0].from)
   expect walk(settle(rulings, asked), "restarts").met_on == needed.could_be_met_on
   expect walk(settle(rulings, asked[1..]), "restarts").met_on is none
+  compare_enough(needed.enough_from, rulings)
+}
+
+// Of the later gap days, this tries the next one, and the first two of each later run of them.
+fn compare_enough(enough_from: Day, rulings: [Ruling]) {
+  days =
+    rulings.filter(each => each.doubt is not none and each.day >= enough_from).map(each => each.day)
+  expect days.first() == enough_from
+  for at, from in days {
+    if at >= 2 and days[at - 2] == from.plus(-2) { continue }
+    settled = settle(rulings, [Span.open_ended(from, none)])
+    expect (walk(settled, "restarts").met_on is not none) == (from == enough_from)
+  }
 }
 
 fn settle(rulings: [Ruling], gaps: [Span]) -> List<Ruling> {

@@ -1,6 +1,7 @@
 // Decides whether a part's history meets the required period, and if it doesn't, what would.
 import ./calendar { Day }
 import ./count { Effect, Step, count, days_kept, first_day_kept, is_earned, is_prompt }
+import ./enough { find_enough }
 import ./timeline { Stretch, condense, is_consecutive }
 
 pub type Outcome = met(Met) | needs_evidence(NeedsEvidence) | short(Short)
@@ -10,7 +11,11 @@ pub data Met { on: Day, since: Day }
 
 // The period would be met if these gaps were settled for the claimant. They're the latest ones,
 // and no more of them than it takes.
-pub data NeedsEvidence { gaps: List<Stretch>, could_be_met_on: Day }
+pub data NeedsEvidence {
+  gaps: List<Stretch>,
+  could_be_met_on: Day,
+  enough_from: Day,  // Settling just the gap days from this one onward would meet it by `as_of`.
+}
 
 // The period wouldn't be met even if every gap were settled.
 pub data Short {
@@ -90,7 +95,8 @@ fn find_gaps(stretches: [Stretch]) -> NeedsEvidence? {
     if start > 0 and stretches[start - 1].doubt is none { continue }
     if count(settled[start..]).met_on is some(could_be_met_on) {
       gaps = condense(stretches[start..]).filter(stretch => stretch.doubt is not none)
-      return NeedsEvidence { gaps, could_be_met_on }
+      enough_from = find_enough(stretches) else panic("settling all of these gaps is enough")
+      return NeedsEvidence { gaps, could_be_met_on, enough_from }
     }
   }
 

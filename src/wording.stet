@@ -87,6 +87,10 @@ fn outcome_lines(outcome: Outcome) -> List<Text> {
         doubt = gap.doubt else panic("a gap is a stretch that's in doubt")
         lines.push("  {word_span(gap.span)}  {evidence_wanted(doubt)}")
       }
+
+      if needed.enough_from > needed.gaps[0].span.from {
+        lines.push("Evidence from {needed.enough_from} onward would be enough.")
+      }
     }
     :short(short) => {
       lines.push("The period is not met.")
