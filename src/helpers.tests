@@ -33,6 +33,24 @@ pub fn draft() -> Draft {
   Draft { file: CaseFile { as_of: day("2020-12-31"), rules: [rule], people, plots: ["A", "B"] } }
 }
 
+// A marsh of that many plots, which is pooled and shared out twice, with no `within`.
+pub fn marsh(plots: Size, first_shares: Size, second_shares: Size) -> Draft {
+  var file = CaseFile { ..draft().file, plots: List.filled_by(plots, n => plot_name(0, n)) }
+  var standing = copy file.plots
+  for (round, shares) in [(1, first_shares), (2, second_shares)] {
+    pooled: Name = "marsh{round}"
+    date = day("200{round}-01-01")
+    file.mergers.push(Merger { id: "M{round}", date, plots: standing, into: pooled })
+    standing = List.filled_by(shares, n => plot_name(round, n))
+    into = standing.map(plot => Piece { plot })
+    file.divisions.push(Division { id: "V{round}", date, plot: pooled, into })
+  }
+
+  Draft { file }
+}
+
+fn plot_name(round: Int, number: Int) -> Name { "p{round}-{number}" }
+
 pub fn Draft.heard_on(take self, as_of: Str) -> Draft {
   @file.as_of = day(as_of)
   self

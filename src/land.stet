@@ -9,6 +9,9 @@ import ./routes {
   changes_in, ends, forms, is_last_move, is_part_of, is_route, is_whole_route, is_within,
 }
 
+// A file's ground may fall into this many parts, plus one for each of its plot names.
+const max_extra_parts = 100_000
+
 // A plot that a part has been in. `merged_on` is set if a merger formed that plot.
 pub data Stage { plot: Name, merged_on: Day? = none }
 
@@ -42,19 +45,21 @@ data Lifetime { formed: Day?, ended: Day? = none }
 pub type Land {
   standing: Map<Name, List<Part>> = Map(),
   lifetimes: Map<Name, Lifetime> = Map(),
+  room: Int,  // How many more parts the limit allows.
 
   // The plots that it began with, and the changes so far.
   originals: ProofOnly<List<Name>>,
   applied: ProofOnly<List<Change>> = proof_only([]),
 }
 
-pub fn Land.trace(file: CaseFile) -> Land {
+pub fn Land.trace(file: CaseFile, extra_parts: Int = max_extra_parts) -> Land {
   // The parts are just those that the recorded changes make, with the day of each merger.
   claim if succeeds {
     every part: Part { result.has_part(part) == is_part_of(file, part.route) }
   }
 
-  var land = Land.of_originals(file.plots)
+  plot_names = file.plots.size + file.divisions.sum(each => each.into.size) + file.mergers.size
+  var land = Land.of_originals(file.plots, room: plot_names + extra_parts)
   var changes = file.divisions.map(division => Change.division(division))
   changes.append(file.mergers.map(merger => Change.merger(merger)))
   changes.sort_by(change => change.date())
@@ -74,12 +79,12 @@ pub fn Land.trace(file: CaseFile) -> Land {
   land
 }
 
-fn Land.of_originals(plots: [Name]) -> Land {
+fn Land.of_originals(plots: [Name], room: Int) -> Land {
   claim if succeeds {
     result.is_up_to_date() and result.originals == plots and result.applied.is_empty()
   }
 
-  var land = Land { originals: proof_only(plots) }
+  var land = Land { room, originals: proof_only(plots) }
   for at, plot in plots {
     invariant every route: List<Stage> {
       land.holds(route)
@@ -185,6 +190,10 @@ fn Land.divide(edit self, division: Division) {
   }
 
   parts = @end(division.id, division.plot, division.date)
+  if not fits_in(@room, division.into, parts) {
+    fail Refusal { record: division.id, problem: :too_many_parts }
+  }
+
   spec ended = self
   for at, piece in division.into {
     invariant has_formed(ended, division.into[..at], parts, self)
@@ -199,6 +208,26 @@ fn Land.divide(edit self, division: Division) {
   if parts.first_where(part => not division.into.any(piece => takes(piece, part))) is some(part) {
     fail Refusal { record: division.id, problem: :ground_left_out(part.plots().join(" > ")) }
   }
+}
+
+// Counts the parts that the pieces would have, without making any, and stops once there are too
+// many.
+fn fits_in(room: Int, pieces: [Piece], parts: [Part]) -> Bool {
+  if pieces.size * parts.size <= room { return true }
+
+  positions = positions_by_plot(parts)
+  var total = 0
+  for piece in pieces {
+    var taken = Set<Size>()
+    for plot in Set.of(piece.within) {
+      if positions.get(plot) is some(held) { taken.extend(held) }
+    }
+
+    total += if piece.within.is_empty() { parts.size } else { taken.size }
+    if total > room { return false }
+  }
+
+  true
 }
 
 fn taken_by(piece: Piece, parts: [Part]) -> List<Part> {
@@ -250,6 +279,7 @@ fn Land.form(edit self, record: Str, plot: Name, formed: Day?, take parts: List<
 
   if @lifetimes.has(plot) { fail Refusal { record, problem: :repeated(plot) } }
   @lifetimes[plot] = Lifetime { formed }
+  @room -= parts.size
   @standing[plot] = parts
 }
 
@@ -266,5 +296,29 @@ fn Land.end(edit self, record: Str, plot: Name, day: Day) -> List<Part> {
     else fail Refusal { record, problem: :plot_not_standing(plot, day) }
   edit lifetime = @lifetimes.get(plot) else panic("a standing plot has been formed")
   lifetime.ended = day
+  @room += parts.size
   parts
+}
+
+// Where each plot's parts are in a list of them.
+pub type Positions = Map<Name, List<Size>>
+
+pub spec fn are_positions_of(positions: Positions, parts: [Part]) -> Bool {
+  every at, part in parts {
+    every stage in part.route { positions.get(stage.plot) is some(held) and held.has(at) }
+  }
+    and every plot, held in positions {
+      every at in held { at < parts.size and parts[at].lies_in(plot) }
+    }
+}
+
+pub fn positions_by_plot(parts: [Part]) -> Positions {
+  claim are_positions_of(result, parts)
+
+  var positions = Map<Name, List<Size>>()
+  for at, part in parts {
+    for stage in part.route { positions.get_or_insert(stage.plot, []).push(at) }
+  }
+
+  positions
 }

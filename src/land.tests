@@ -1,4 +1,4 @@
-import ./helpers { Draft, day, draft }
+import ./helpers { Draft, day, draft, marsh }
 import ./land_model
 import ./random_case { random_land }
 
@@ -97,4 +97,49 @@ test "so are fixed shapes, which include ground that is rejoined, or merged twic
   }
 
   expect is_rejoined and is_merged_twice
+}
+
+test "the ground may fall into 100,000 parts plus one for each plot name, and no more" {
+  expect Land.trace(marsh(27, 35, 106).file).parts().size == 100_000 + 27 + 35 + 106 + 2
+
+  // This has 100,188 parts, and 187 names.
+  expect complaint(marsh(18, 46, 121))
+    == "V2: this makes too many parts; use within to say where each new plot lies"
+}
+
+test "a division is refused before its parts are made, however many there would be" {
+  expect complaint(marsh(50_000, 50_000, 2)).starts_with("V1: this makes too many parts")
+}
+
+test "within brings a marsh under the limit" {
+  var case = marsh(150, 150, 150)
+  for at in 0..150 {
+    case.file.divisions[0].into[at].within = [case.file.plots[at]]
+  }
+
+  expect Land.trace(case.file).parts().size == 150 * 150
+}
+
+test "land of any shape fits a limit of just the model's parts, and the first to pass one is named" {
+  for seed in 0..500 {
+    file = random_land(u64(seed))
+    names = land_model.plot_names(file).size
+    needed = land_model.routes(file).size
+    expect Land.trace(file, extra_parts: needed - names) succeeds
+    for limit in file.plots.size..needed {
+      _ = Land.trace(file, extra_parts: limit - names) catch refusal {
+        named = file.divisions.first_where(each => each.id == refusal.record)
+          else panic("a division is named")
+        expect refusal.problem == :too_many_parts
+        expect parts_on(file, named.date.plus(-1)) <= limit < parts_on(file, named.date)
+        continue
+      }
+
+      panic("more parts were allowed than the limit")
+    }
+  }
+}
+
+fn parts_on(file: CaseFile, date: Day) -> Int {
+  land_model.routes(CaseFile { ..file, as_of: date }).size
 }

@@ -1,7 +1,7 @@
 // These tests run the real main on a simulated machine.
 import tasks
 import server/scenarios { CommandResult, run_command, start_command }
-import ./helpers { draft }
+import ./helpers { draft, marsh }
 import ./possession { Report }
 
 const hillside: Str = embed "../examples/hillside.json"
@@ -55,6 +55,15 @@ test "a mistake in the case file is named, and nothing is reported" with scenari
     expect run_command("", input: hillside.replace("2023-05-02", "2023-02-30")) == CommandResult {
       exit_code: 1,
       stderr: "possession: \"disputes[0].from\": must be a date such as 1994-04-07\n",
+    }
+  })
+}
+
+test "a marsh that's shared out twice without within is refused" with scenarios {
+  with_tool(() => {
+    expect run_command("", input: json.encode(marsh(150, 150, 150).file)) == CommandResult {
+      exit_code: 1,
+      stderr: "possession: V2: this makes too many parts; use within to say where each new plot lies\n",
     }
   })
 }

@@ -84,40 +84,17 @@ fn assess_claims(file: CaseFile, parts: [Part]) -> List<ClaimReport> {
   claim is_report(result, file)
 
   archive = Archive.new(file)
-  positions = positions_by_plot(parts)
+  positions = land.positions_by_plot(parts)
   file.claims.map(each => assess_claim(each, parts_in(each.plot, parts, positions), archive, file))
 }
 
-// Where each plot's parts are in a list of them.
-type Positions = Map<Name, List<Size>>
-
-spec fn are_positions_of(positions: Positions, parts: [Part]) -> Bool {
-  every at, part in parts {
-    every stage in part.route { positions.get(stage.plot) is some(held) and held.has(at) }
-  }
-    and every plot, held in positions {
-      every at in held { at < parts.size and parts[at].lies_in(plot) }
-    }
-}
-
-fn parts_in(plot: Name, parts: [Part], positions: Positions) -> List<Part> {
-  proved require are_positions_of(positions, parts)
+fn parts_in(plot: Name, parts: [Part], positions: land.Positions) -> List<Part> {
+  proved require land.are_positions_of(positions, parts)
 
   claim every part: Part { result.has(part) == (parts.has(part) and part.lies_in(plot)) }
 
   held = positions.get(plot) else panic("every plot's ground is in some part")
   held.map(at => parts[at])
-}
-
-fn positions_by_plot(parts: [Part]) -> Positions {
-  claim are_positions_of(result, parts)
-
-  var positions = Map<Name, List<Size>>()
-  for at, part in parts {
-    for stage in part.route { positions.get_or_insert(stage.plot, []).push(at) }
-  }
-
-  positions
 }
 
 fn assess_claim(filed: Claim, parts: [Part], archive: Archive, file: CaseFile) -> ClaimReport {

@@ -16,6 +16,7 @@ pub type Problem =
   | plot_not_standing(Name, Day)
   | not_an_earlier_plot(Name)
   | ground_left_out(Text)
+  | too_many_parts
 
 Refusal is Shown {
   fn text(self) -> Text { "{@record}: {explain(@problem)}" }
@@ -32,5 +33,6 @@ fn explain(problem: Problem) -> Text {
     :plot_not_standing(plot, day) => "there was no plot {plot} on {day}"
     :not_an_earlier_plot(plot) => "none of the divided ground was ever in plot {plot}"
     :ground_left_out(route) => "no new plot takes the ground of {route}"
+    :too_many_parts => "this makes too many parts; use within to say where each new plot lies"
   }
 }

@@ -83,3 +83,9 @@ for make, size in [(district, 20_000 * SCALE), (long_chain, 1_000 * SCALE), (res
     print(f"{make.__name__} of {size}: {len(source) // 1000} kB in {time.monotonic() - started:.2f} s")
     verdicts = [claim["verdict"] for claim in json.loads(run.stdout)["claims"]]
     assert verdicts == [verdict] * len(case["claims"]), verdicts[:3]
+
+# This would have 2^200 parts. The 17th halving is the first to pass the limit.
+source = json.dumps(reshuffled(200)[0])
+run = subprocess.run([os.environ["PROGRAM"]], input=source, capture_output=True, text=True, timeout=60)
+refusal = "possession: divisions-16: this makes too many parts; use within to say where each new plot lies\n"
+assert (run.returncode, run.stdout, run.stderr) == (1, "", refusal), run
