@@ -28,6 +28,12 @@ pub spec fn Holding.effect_on(self, day: Day, rule: Rule) -> Effect? {
   }
 }
 
+// What a day in a gap is supposed to do, once that's settled for the claimant.
+pub spec fn Holding.effect_once_settled(self, day: Day) -> Effect {
+  is_left_empty = (@is_left(:forced, day) or @is_left(:voluntary, day)) and not @is_contested(day)
+  if is_left_empty or @is_disputed(day) { :pauses } else { :counts }
+}
+
 pub spec fn Holding.qualifies(self, day: Day) -> Bool {
   @is_occupied(day) and not (@is_contested(day) or @is_disputed(day) or @is_handed_away(day))
 }

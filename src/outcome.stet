@@ -2,6 +2,7 @@
 import ./calendar { Day }
 import ./count { Effect, Step, count, days_kept, first_day_kept, is_earned, is_prompt }
 import ./enough { find_enough }
+import ./settling { is_latest_enough }
 import ./timeline { Stretch, condense, is_consecutive }
 
 pub type Outcome = met(Met) | needs_evidence(NeedsEvidence) | short(Short)
@@ -32,9 +33,11 @@ pub data Reckoning {
 // `forecast` gives the history as it would go on, and is only called if the part is short.
 pub fn reckon(stretches: [Stretch], forecast: fn() -> List<Stretch>) -> Reckoning {
   require not stretches.is_empty()
+  proved require is_consecutive(stretches)
 
-  claim if is_consecutive(stretches) {
-    is_outcome_of(result.outcome, steps_of(stretches, if_in_doubt: :restarts))
+  claim is_outcome_of(result.outcome, steps_of(stretches, if_in_doubt: :restarts))
+  claim if result.outcome is :needs_evidence(needed) {
+    is_latest_enough(stretches, needed.enough_from)
   }
 
   claim result.counted_days == days_kept(steps_of(stretches, if_in_doubt: :pauses))
@@ -90,6 +93,10 @@ pub fn steps(stretches: [Stretch], if_in_doubt: Effect?) -> List<Step> {
 
 // Settles the gaps one at a time, from the latest back, until the period is met.
 fn find_gaps(stretches: [Stretch]) -> NeedsEvidence? {
+  proved require is_consecutive(stretches)
+
+  claim if result is some(needed) { is_latest_enough(stretches, needed.enough_from) }
+
   settled = steps(stretches, if_in_doubt: none)
   for start in reverse 0..stretches.size {
     if start > 0 and stretches[start - 1].doubt is none { continue }

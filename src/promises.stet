@@ -2,6 +2,7 @@
 // this runs, and it has to stay apart from the code that it judges.
 part proofs/promises
 
+import ./calendar { Day }
 import ./chain { Chain, is_traced }
 import ./conflicts { Conflict, is_conflict }
 import ./dossier { Dossier, is_gathered }
@@ -11,6 +12,8 @@ import ./period { is_day_count, is_met_in_time }
 import ./possession { ClaimReport, PartReport, Verdict }
 import ./records { CaseFile, Claim, Name }
 import ./routes { is_part_of }
+import ./settling { is_latest_enough }
+import ./timeline { Stretch, is_history }
 
 pub spec fn is_report(reports: [ClaimReport], file: CaseFile) -> Bool {
   reports.size == file.claims.size
@@ -78,8 +81,20 @@ pub spec fn follows_from(
   report.route == dossier.part.route.map(stage => stage.plot)
     and is_met_in_time(report.outcome, holding, file.rules, file.as_of)
     and is_day_count(report.counted_days, holding, file.rules, file.as_of)
+    and (if report.outcome is :needs_evidence(needed) {
+      is_just_enough(needed.enough_from, holding, file)
+    })
     and is_permutation(report.transfers, chain.links)
     and every each: Conflict {
       report.conflicts.has(each) == is_conflict(each, dossier, chain, file.as_of)
     }
+}
+
+// The records settle what a history says of each day, apart from how it's cut into stretches.
+pub spec fn is_just_enough(day: Day, holding: Holding, file: CaseFile) -> Bool {
+  opaque
+
+  any history: List<Stretch> {
+    is_history(history, holding, file.rules, file.as_of) and is_latest_enough(history, day)
+  }
 }

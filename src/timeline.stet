@@ -105,7 +105,9 @@ spec fn is_faithful(stretch: Stretch, holding: Holding, rules: [Rule]) -> Bool {
 
 spec fn is_ruling_on(stretch: Stretch, day: Day, holding: Holding, rule: Rule) -> Bool {
   effect: Effect? = if stretch.doubt is none { stretch.effect } else { none }
-  effect == holding.effect_on(day, rule) and stretch.required_years == rule.required_years
+  effect == holding.effect_on(day, rule)
+    and stretch.required_years == rule.required_years
+    and (stretch.doubt is none or stretch.effect == holding.effect_once_settled(day))
 }
 
 // Rules on the days of `whole`, or just on its first ones if a voluntary absence uses up the rule's

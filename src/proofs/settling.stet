@@ -1,0 +1,58 @@
+// Shows that the days of a gap after its first can be searched by halves: if one is enough, then so
+// is each earlier one.
+part of settling
+
+proof fn anniversaries_keep_order(early: Day, late: Day, years: Years) {
+  require early <= late
+
+  claim early.number + days_to_anniversary(early, years)
+    <= late.number + days_to_anniversary(late, years)
+
+  first = time.date_of_epoch_day(early.number)
+  second = time.date_of_epoch_day(late.number)
+  time.date_round_trip_from_day(early.number)
+  time.date_round_trip_from_day(late.number)
+  time.day_number_matches_epoch_day(first)
+  time.day_number_matches_epoch_day(second)
+  time.epoch_day_is_monotonic(second, first)
+  later_dates_stay_later(first, second, years)
+}
+
+proof fn later_dates_stay_later(first: time.Date, second: time.Date, years: Years) {
+  require first.year < second.year
+    or (first.year == second.year
+      and (first.month < second.month or (first.month == second.month and first.day <= second.day)))
+
+  claim time.day_number(first.year + years, first.month, first.day)
+    <= time.day_number(second.year + years, second.month, second.day)
+}
+
+pub proof fn stretches_are_in_order(history: [Stretch], first: Int, second: Int) {
+  require is_consecutive(history), 0 <= first < second < history.size
+  decreases second
+
+  claim history[first].span.to < history[second].span.from
+
+  if first < second - 1 { stretches_are_in_order(history, first, second - 1) }
+}
+
+pub proof fn earlier_day_is_enough(history: [Stretch], at: Int, early: Day, late: Day) {
+  require is_consecutive(history), 0 <= at < history.size, history[at].doubt is not none
+  require history[at].span.from < early <= late <= history[at].span.to
+  decreases history.size
+
+  spec longer = count_settling(history, early)
+  spec shorter = count_settling(history, late)
+  claim if shorter.is_met { longer.is_met }
+  claim longer == shorter
+    or (longer.since == early
+      and shorter.since == late
+      and longer.days - shorter.days == late.number - early.number)
+
+  last = history.size - 1
+  anniversaries_keep_order(early, late, history[last].required_years)
+  if at < last {
+    stretches_are_in_order(history, at, last)
+    earlier_day_is_enough(history[..last], at, early, late)
+  }
+}
