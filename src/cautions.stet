@@ -1,9 +1,15 @@
 // Finds the records that an officer should look at again before relying on a part's count. Nothing
 // else in a report depends on them.
+part proofs/cautions
+
+import ./calendar { Day }
 import ./chain { Chain }
 import ./dossier { Dossier }
-import ./records { Absence, Name, Testimony, Transfer }
-import ./timeline { Stretch }
+import ./holding { Holding }
+import ./records { Absence, Name, Rule, Testimony, Transfer }
+import ./scene { cites_witnesses }
+import ./settling { stretches_are_in_order }
+import ./timeline { Stretch, is_consecutive, is_history }
 
 pub type CautionKind =
   | left_before_transfer  // A predecessor may have abandoned the land before transferring it.
@@ -12,11 +18,56 @@ pub type CautionKind =
 // `person` is the predecessor who left, or the claimant who testified.
 pub data Caution { kind: CautionKind, record: Name, person: Name }
 
+// Says that the part's records give rise to this caution.
+pub spec fn is_caution(found: Caution, holding: Holding, as_of: Day) -> Bool {
+  opaque
+
+  match found.kind {
+    :left_before_transfer => is_departure(found, holding.dossier.absences, holding.chain)
+    :own_witness => found.person == holding.chain.claimant and any day: Day {
+      day <= as_of and is_on_own_word(holding, day) and any each in holding.dossier.testimony {
+        each.id == found.record and holding.rests_on(each, day)
+      }
+    }
+  }
+}
+
+spec fn is_departure(found: Caution, absences: [Absence], chain: Chain) -> Bool {
+  any each in absences {
+    (found.record, found.person) == (each.id, each.holder)
+      and each.kind == :voluntary
+      and each.holder != chain.claimant
+      and any link in chain.links {
+        link.from == each.holder
+          and each.from.number <= link.date.number - 1 <= (each.to else link.date).number
+      }
+  }
+}
+
+// Says that the day is counted, and that the claimant gave all of the testimony that it rests on.
+// This goes by ids, which no two records of an accepted file share.
+pub spec fn is_on_own_word(holding: Holding, day: Day) -> Bool {
+  testimony = holding.dossier.testimony
+  holding.qualifies(day) and every each in testimony {
+    if holding.rests_on(each, day) { is_given_by(holding.chain.claimant, each.id, testimony) }
+  }
+}
+
+spec fn is_given_by(witness: Name, id: Name, testimony: [Testimony]) -> Bool {
+  any each in testimony { each.id == id and each.witness == witness }
+}
+
 pub fn find_cautions(dossier: Dossier, chain: Chain, history: [Stretch]) -> List<Caution> {
+  claim are_cautions_of(result, dossier, chain, history)
+
   departures(dossier.absences, chain) + own_word(dossier.testimony, chain.claimant, history)
 }
 
 fn departures(absences: [Absence], chain: Chain) -> List<Caution> {
+  claim every each: Caution {
+    result.has(each) == (each.kind == :left_before_transfer and is_departure(each, absences, chain))
+  }
+
   absences
     .filter(
       each => each.kind == :voluntary
@@ -35,16 +86,51 @@ fn is_made_after_leaving(transfer: Transfer, absence: Absence) -> Bool {
 }
 
 fn own_word(testimony: [Testimony], claimant: Name, history: [Stretch]) -> List<Caution> {
+  claim every each: Caution {
+    result.has(each)
+      == (each.kind == :own_witness
+        and each.person == claimant
+        and is_cited_alone(each.record, claimant, testimony, history))
+  }
+
   own = testimony.filter(each => each.witness == claimant)
-  unsupported = cited_alone(Set.of(own.map(each => each.id)), history)
-  own
-    .filter(each => unsupported.has(each.id))
-    .sorted_by(each => (each.from, each.id))
-    .map(each => Caution { kind: :own_witness, record: each.id, person: claimant })
+  ids = Set.of(own.map(each => each.id))
+  prove every id: Name { ids.has(id) == is_given_by(claimant, id, testimony) }
+
+  unsupported = cited_alone(ids, history)
+  prove every id: Name {
+    unsupported.has(id) == is_cited_alone(id, claimant, testimony, history)
+  }
+
+  cited = own.filter(each => unsupported.has(each.id)).sorted_by(each => (each.from, each.id))
+  prove every id: Name {
+    if unsupported.has(id) { ids.has(id) }
+  }
+
+  prove every id: Name {
+    if unsupported.has(id) {
+      any each in own { each.id == id }
+    }
+  }
+
+  prove every each in own { cited.has(each) == unsupported.has(each.id) }
+  prove every id: Name {
+    unsupported.has(id) == any each in cited { each.id == id }
+  }
+
+  cited.map(each => Caution { kind: :own_witness, record: each.id, person: claimant })
 }
 
 // Returns the records that are cited for a counted day which cites none but these.
 fn cited_alone(records: Set<Name>, history: [Stretch]) -> Set<Name> {
+  claim every id: Name {
+    result.has(id) == any stretch in history {
+      stretch.is_counted()
+        and every reason in stretch.reasons { records.has(reason.record) }
+        and any reason in stretch.reasons { reason.record == id }
+    }
+  }
+
   var found = Set<Name>()
   for stretch in history {
     if stretch.is_counted() and stretch.reasons.all(reason => records.has(reason.record)) {

@@ -48,7 +48,11 @@ pub spec fn Holding.restarts(self, day: Day, rule: Rule) -> Bool {
 
 // Says that a witness puts the claimant or a predecessor there, and no record has that person away.
 pub spec fn Holding.is_occupied(self, day: Day) -> Bool {
-  any each in @dossier.testimony { @vouches(each, day) and not @is_away(each.holder, day) }
+  any each in @dossier.testimony { @rests_on(each, day) }
+}
+
+pub spec fn Holding.rests_on(self, testimony: Testimony, day: Day) -> Bool {
+  @vouches(testimony, day) and not @is_away(testimony.holder, day)
 }
 
 pub spec fn Holding.vouches(self, testimony: Testimony, day: Day) -> Bool {

@@ -1,7 +1,7 @@
 // The library's entry point: assesses each claim in a case file, for an officer's review.
 import json { Json }
 import ./calendar { Day }
-import ./cautions { Caution, find_cautions }
+import ./cautions { Caution, cautions_follow, find_cautions }
 import ./chain { Chain }
 import ./checks { check_records }
 import ./conflicts { Conflict, find_conflicts }
@@ -134,6 +134,13 @@ fn assess_part(claimant: Name, part: Part, archive: Archive, file: CaseFile) -> 
     history: condense(stretches),
   }
 
+  proof cautions_follow(
+    report.cautions,
+    stretches,
+    Holding { dossier, chain },
+    file.rules,
+    file.as_of,
+  )
   prove is_gathered(dossier, file, part) and follows_from(report, dossier, chain, file)
   report
 }

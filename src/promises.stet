@@ -3,6 +3,7 @@
 part proofs/promises
 
 import ./calendar { Day }
+import ./cautions { Caution, is_caution }
 import ./chain { Chain, is_traced }
 import ./conflicts { Conflict, is_conflict }
 import ./dossier { Dossier, is_gathered }
@@ -87,6 +88,9 @@ pub spec fn follows_from(
     and is_permutation(report.transfers, chain.links)
     and every each: Conflict {
       report.conflicts.has(each) == is_conflict(each, dossier, chain, file.as_of)
+    }
+    and every each: Caution {
+      report.cautions.has(each) == is_caution(each, holding, file.as_of)
     }
 }
 

@@ -32,6 +32,7 @@ pub data Scene {
 pub fn Scene.observe(dossier: Dossier, chain: Chain, day: Day) -> Scene {
   spec holding = Holding { dossier, chain }
   claim result.present.is_empty() == not holding.is_occupied(day)
+  claim are_witnesses(result.present, holding, day)
   claim result.outsiders.is_empty() == not holding.is_contested(day)
   claim result.disputes.is_empty() == not holding.is_disputed(day)
   claim result.transfers_away.is_empty() == not holding.is_handed_away(day)
@@ -43,6 +44,10 @@ pub fn Scene.observe(dossier: Dossier, chain: Chain, day: Day) -> Scene {
   // merged later may be about another part, so only `own_absences` can ever help the claimant.
   part = dossier.part
   absences = dossier.absences.filter(absence => absence.span().has(day))
+  prove every each in absences {
+    dossier.absences.has(each) and each.from <= day <= (each.to else day)
+  }
+
   own_absences = absences.filter(absence => part.is_spoken_for(absence.plot, day))
   prove every name: Name {
     is_away(absences, name) == holding.is_away(name, day)
@@ -63,9 +68,24 @@ pub fn Scene.observe(dossier: Dossier, chain: Chain, day: Day) -> Scene {
   present = carried.filter(
     each => part.is_spoken_for(each.plot, day) and not is_away(absences, each.holder)
   )
+  prove are_witnesses(present, holding, day) by {
+    prove every each in occupants { dossier.testimony.has(each) and each.from <= day <= each.to }
+    prove every each in carried { occupants.has(each) and chain.includes(each.holder, day) }
+    prove every each in present {
+      carried.has(each)
+        and holding.is_own_plot(each.plot, day)
+        and not holding.is_away(each.holder, day)
+    }
+
+    prove every each in dossier.testimony { occupants.has(each) or not holding.rests_on(each, day) }
+    prove every each in dossier.testimony { carried.has(each) or not holding.rests_on(each, day) }
+  }
+
   prove present.is_empty() == not holding.is_occupied(day)
 
   away = if present.is_empty() { of_all_holders(absences, dossier, chain, day) } else { [] }
+  prove every each in away { absences.has(each) and holding.is_holder(each.holder, day) }
+  prove away.is_empty() or holding.are_all_away(day)
   proof explains_absences(away, holding, day)
   Scene {
     present,
@@ -194,8 +214,9 @@ pub type ReasonKind =
 pub data Reason { kind: ReasonKind, record: Name, person: Name }
 
 pub fn Scene.reasons(self, is_overdue: Bool) -> List<Reason> {
-  var reasons = List<Reason>()
-  for each in @present { reasons.push(reason(:occupation, each.id, each.holder)) }
+  claim if @is_untroubled() { cites_just(result, @present) }
+
+  var reasons = @present.map(each => reason(:occupation, each.id, each.holder))
   if @present.is_empty() {
     for each in @unplaced {
       reasons.push(reason(:merged_plot_testimony, each.id, each.holder))

@@ -7,7 +7,10 @@ import ./count { Effect }
 import ./dossier { Dossier }
 import ./holding { Holding }
 import ./records { Name, Rule, Testimony, rule_on }
-import ./scene { Doubt, Reason, Scene, is_all_or_none, is_steady, days_are_alike }
+import ./scene {
+  Doubt, Reason, Scene, cites_witnesses, days_are_alike, is_all_or_none, is_steady,
+  witnesses_are_cited,
+}
 
 pub data Stretch {
   span: Span,
@@ -108,6 +111,7 @@ spec fn is_ruling_on(stretch: Stretch, day: Day, holding: Holding, rule: Rule) -
   effect == holding.effect_on(day, rule)
     and stretch.required_years == rule.required_years
     and (stretch.doubt is none or stretch.effect == holding.effect_once_settled(day))
+    and (effect != :counts or cites_witnesses(stretch.reasons, holding, day))
 }
 
 // Rules on the days of `whole`, or just on its first ones if a voluntary absence uses up the rule's
@@ -149,6 +153,13 @@ fn next_stretch(
     days_away = 0
   }
 
+  reasons = scene.reasons(is_overdue)
+  prove every day: Day {
+    if whole.has(day) and scene.is_untroubled() { cites_witnesses(reasons, holding, day) }
+  } by {
+    witnesses_are_cited(scene, reasons, holding, whole, day)
+  }
+
   effect = scene.effect(rule, is_overdue)
   Stretch {
     span,
@@ -156,7 +167,7 @@ fn next_stretch(
     required_years: rule.required_years,
     effect,
     doubt: if effect == :restarts { none } else { scene.doubt() },
-    reasons: scene.reasons(is_overdue),
+    reasons,
   }
 }
 
