@@ -3,6 +3,7 @@
 part proofs/harm
 
 import ./calendar { Day, days_to_anniversary }
+import ./cautions { Caution, is_caution, is_on_own_word }
 import ./chain { Chain, is_traced }
 import ./dossier { Dossier, is_gathered }
 import ./holding { Holding }
@@ -90,4 +91,17 @@ spec fn is_on_record(file: CaseFile, part: Part, day: Day) -> Bool {
     or any each in file.absences {
       each.from <= day <= (each.to else day) and part.is_spoken_for(each.plot, day)
     }
+}
+
+// Says that if the claimant is the part's only witness, a verdict of MET comes with a warning.
+pub spec fn is_candid(report: ClaimReport, file: CaseFile, part: Part) -> Bool {
+  opaque
+
+  report.verdict is not :met(_)
+    or any each in file.testimony { part.lies_in(each.plot) and each.witness != report.claimant }
+    or any each in report.parts { warns_of_own_word(each) }
+}
+
+spec fn warns_of_own_word(report: PartReport) -> Bool {
+  any each in report.cautions { each.kind == :own_witness }
 }

@@ -202,6 +202,7 @@ fn Land.divide(edit self, division: Division) {
       fail Refusal { record: division.id, problem: :not_an_earlier_plot(plot) }
     }
 
+    prove any part in parts { is_within(part.route, piece.within) }
     @form(division.id, piece.plot, division.date, taken_by(piece, parts))
   }
 
@@ -232,6 +233,7 @@ fn fits_in(room: Int, pieces: [Piece], parts: [Part]) -> Bool {
 
 fn taken_by(piece: Piece, parts: [Part]) -> List<Part> {
   claim every route: List<Stage> { has_route(result, route) == is_taken(piece, parts, route) }
+  claim if any part in parts { is_within(part.route, piece.within) } { not result.is_empty() }
 
   moved_to(parts.filter(part => takes(piece, part)), Stage { plot: piece.plot })
 }

@@ -6,7 +6,7 @@ import ./chain { Chain }
 import ./checks { check_records }
 import ./conflicts { Conflict, find_conflicts }
 import ./dossier { Archive, is_gathered }
-import ./harm { is_deserved, verdict_is_deserved }
+import ./harm { is_candid, is_deserved, verdict_is_candid, verdict_is_deserved }
 import ./holding { Holding }
 import ./land { Land, Part }
 import ./outcome { Outcome, reckon }
@@ -68,6 +68,17 @@ pub fn assess(file: CaseFile) -> Report {
     }
   } by {
     verdict_is_deserved(result.claims[at], filed, file, part)
+  }
+
+  // Nor is one met on its claimant's word alone, unless the officer is warned.
+  claim if succeeds {
+    every at, filed in file.claims {
+      every part: Part {
+        if is_claimed(part, filed, file) { is_candid(result.claims[at], file, part) }
+      }
+    }
+  } by {
+    verdict_is_candid(result.claims[at], filed, file, part)
   }
 
   // The claims above take a day's rule to be the last on the list that had begun.

@@ -81,6 +81,10 @@ pub fn Scene.observe(dossier: Dossier, chain: Chain, day: Day) -> Scene {
     prove every each in dossier.testimony { carried.has(each) or not holding.rests_on(each, day) }
   }
 
+  prove if present.first() is some(first) {
+    dossier.testimony.has(first) and holding.rests_on(first, day)
+  }
+
   prove present.is_empty() == not holding.is_occupied(day)
 
   away = if present.is_empty() { of_all_holders(absences, dossier, chain, day) } else { [] }
