@@ -75,7 +75,21 @@ def reshuffled(rounds):
     return case, {"met": "1989-12-31"}
 
 
-for make, size in [(district, 20_000 * SCALE), (long_chain, 1_000 * SCALE), (reshuffled, 11 + SCALE)]:
+def marsh(last_shares):
+    """27 plots are pooled and shared out twice. With 106 last shares, the parts just reach the limit."""
+    case = new_case()
+    case["people"] = ["p"]
+    case["plots"] = plots = [f"a{n}" for n in range(27)]
+    for n, shares in enumerate([35, last_shares]):
+        add(case, "mergers", date=day(n), plots=plots, into=f"m{n}")
+        plots = [f"m{n}-{share}" for share in range(shares)]
+        add(case, "divisions", date=day(n), plot=f"m{n}", into=[{"plot": plot} for plot in plots])
+    occupy(case, "p", "m0", "1960-01-01")
+    add(case, "claims", claimant="p", plot="m1")
+    return case, {"met": "1989-12-31"}
+
+
+for make, size in [(district, 20_000 * SCALE), (long_chain, 1_000 * SCALE), (reshuffled, 16), (marsh, 106)]:
     case, verdict = make(size)
     source = json.dumps(case).encode()
     started = time.monotonic()
