@@ -1,7 +1,10 @@
 # Notes
 
 ## Open questions about the spec
-None.
+**Should the length of the parts' routes be limited too?** Only their number is. So 65,536 parts
+that have each been in over 300 plots are allowed, and a 44 kB file can still take 4 GB, even if a
+later division is refused (README.md, "Size"). That matters if files come from people who aren't
+trusted.
 
 ## Rules that must always hold
 1. A predecessor's time is added to mine only through recorded transfers that lead to me.

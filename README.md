@@ -68,7 +68,7 @@ Dates are written as 1994-04-07, and `from` and `to` are both included. A `?` ma
 | `disputes` | `raised_by`, `plot`, `from`, `to`?. |
 | `claims` | `claimant`, `plot`. |
 
-[NOTES.md](NOTES.md) has the finer rules, and the questions that the specification leaves open.
+[NOTES.md](NOTES.md) has the finer rules.
 
 ## The library
 Only src/main.stet reads or prints. From a module in src/:
@@ -109,18 +109,26 @@ files that are named say exactly what each one means.
   (src/period.stet). A period has exactly the days up to its anniversary, by Stet's calendar.
 - **Conflicts.** Every conflict of the six kinds is listed, and nothing else is
   (src/conflicts.stet). If two people claim plots that share a part, both verdicts are CONFLICT.
+- **Cautions.** Every caution of the two kinds is listed, and nothing else is (src/cautions.stet). So
+  if a counted day rests only on the claimant's own word, its part says so. A MET always has that
+  caution if the claimant is some part's only witness (src/harm.stet). The verdicts, dates and counts
+  in this list are all defined without the cautions.
+- **Enough evidence.** The day that's called enough is in a gap. Settling the gap days from it onward
+  meets the period by `as_of`, and settling them only from a later gap day doesn't
+  (src/settling.stet). This supposes that each settled day has its gap's `effect`, and that no other
+  day changes. Real evidence can uncover a further gap or a restart.
 - **Verdicts.** A verdict is the first in the table that applies to any part's report, and the date
   of a MET is that of the last part (src/promises.stet).
 
 These are only tested:
 - Which files are accepted, and that `assess` always finishes without a panic. The proofs would
   hold of a library that refused everything. The checks on a file run on every call, including the
-  one that a transfer names a plot which stood on its day.
+  limit on parts, and the one that a transfer names a plot which stood on its day.
 - For a part that isn't met: whether it's SHORT or NEEDS EVIDENCE, the gaps that are asked about,
-  and the dates that go with those.
+  and its dates other than `enough_from`.
 - The day on which an earlier count had met the period.
 - The history as it's shown, with its kinds of gap and the records that it cites.
-- That no part or conflict is listed twice, and that transfers are listed by date.
+- That no part, conflict or caution is listed twice, and the order of transfers and cautions.
 - Reading the case file, and printing the report.
 
 Besides examples, the tests compare the report with a model that walks through a case a day at a
@@ -131,6 +139,16 @@ supplies the evidence that a gap asks for, and checks a short part's date at a l
 ## Size
 A 92 MB file of 100,000 merged parcels takes about 3 seconds and 650 MB. Each new piece of a merged
 plot gets all of that plot's parts, unless `within` narrows it. So if the same ground is halved and
-merged again n times, it has 2^n parts, even if nobody claims it. At n = 18, a 3 kB file takes 5
-seconds and 2 GB. One very long history is slow too. It takes 2 seconds for 1,000 holders who were
+merged again n times, it has 2^n parts, even if nobody claims it.
+
+A file's ground may fall into 100,000 parts, plus one for each plot name. The division that would
+pass that limit is refused, with exit 1, before any of its parts are made:
+
+    possession: V2: this makes too many parts; use within to say where each new plot lies
+
+A claim to a marsh at the limit takes under a second and 250 MB. The limit doesn't cap memory,
+since each part lists every plot that it has been in, and is reported for each claim to it. Sixteen
+halvings take 400 MB, or 4 GB after 300 earlier divisions, even if a seventeenth is then refused.
+
+One very long history is slow too. It takes 1 second for 5,000 gaps, 2 for 1,000 holders who were
 each away once, and 5 for a parcel that grew by 1,000 mergers.

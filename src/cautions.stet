@@ -8,7 +8,6 @@ import ./dossier { Dossier }
 import ./holding { Holding }
 import ./records { Absence, Name, Rule, Testimony, Transfer }
 import ./scene { cites_witnesses }
-import ./settling { stretches_are_in_order }
 import ./timeline { Stretch, is_consecutive, is_history }
 
 pub type CautionKind =
@@ -98,22 +97,7 @@ fn own_word(testimony: [Testimony], claimant: Name, history: [Stretch]) -> List<
   prove every id: Name { ids.has(id) == is_given_by(claimant, id, testimony) }
 
   unsupported = cited_alone(ids, history)
-  prove every id: Name {
-    unsupported.has(id) == is_cited_alone(id, claimant, testimony, history)
-  }
-
   cited = own.filter(each => unsupported.has(each.id)).sorted_by(each => (each.from, each.id))
-  prove every id: Name {
-    if unsupported.has(id) { ids.has(id) }
-  }
-
-  prove every id: Name {
-    if unsupported.has(id) {
-      any each in own { each.id == id }
-    }
-  }
-
-  prove every each in own { cited.has(each) == unsupported.has(each.id) }
   prove every id: Name {
     unsupported.has(id) == any each in cited { each.id == id }
   }

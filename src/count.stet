@@ -63,6 +63,8 @@ pub fn count(steps: [Step]) -> Tally {
   for at, step in steps {
     invariant tally.days == days_kept(steps[..at])
     invariant tally.since == first_day_kept(steps[..at])
+
+    // If the steps so far have earned the period, the tally has the first day on which they did.
     invariant if are_consecutive(steps) { is_prompt(steps[..at], tally.met_on) }
     invariant if are_consecutive(steps) and tally.met_on is some(day) {
       at > 0 and day <= steps[at - 1].span.to

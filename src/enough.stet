@@ -1,9 +1,7 @@
 // Finds how far back the evidence for a part's gaps has to reach.
 import ./calendar { Day, Span }
 import ./count { Step, Tally }
-import ./settling {
-  Count, count_settling, earlier_day_is_enough, is_enough, is_latest_enough, stretches_are_in_order,
-}
+import ./settling { Count, count_settling, earlier_day_is_enough, is_enough, is_latest_enough }
 import ./timeline { Stretch, is_consecutive }
 
 // Returns the latest gap day such that settling just the gap days from it onward meets the period.
@@ -14,8 +12,6 @@ pub fn find_enough(stretches: [Stretch]) -> Day? {
 
   prove every second in 0..stretches.size {
     every first in 0..second { stretches[first].span.to < stretches[second].span.from }
-  } by {
-    stretches_are_in_order(stretches, first, second)
   }
 
   for at, gap in reverse stretches {
@@ -60,6 +56,8 @@ fn latest_enough(stretches: [Stretch], days: Span) -> Day {
   var enough = days.from, last = days.to
   while enough < last {
     invariant days.from <= enough <= last <= days.to and is_enough(stretches, enough)
+
+    // The answer is never later than `last`.
     invariant last == days.to or not is_enough(stretches, last.plus(1))
 
     middle = enough.plus((last.number - enough.number + 1) / 2)

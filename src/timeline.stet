@@ -40,9 +40,11 @@ pub fn lay_out(dossier: Dossier, chain: Chain, rules: [Rule], as_of: Day) -> Lis
   loop {
     invariant from <= as_of and is_consecutive(stretches)
     invariant if stretches.last() is some(last) { from.number == last.span.to.number + 1 }
-    invariant days_away == holding.days_away_before(from)
     invariant every stretch in stretches { is_faithful(stretch, holding, rules) }
     invariant (stretches.first()?.span.from else from) == start
+
+    // The allowance that's been used is all that one stretch hands on to the next.
+    invariant days_away == holding.days_away_before(from)
 
     rule = rules.last_where(each => each.from <= from)
       else panic("a checked file has a rule for every record")

@@ -56,10 +56,6 @@ pub proof fn cautions_follow(
 
   claim every each: Caution { cautions.has(each) == is_caution(each, holding, as_of) }
 
-  prove every at in 0..history.size - 1 { history[at].span.to <= as_of } by {
-    stretches_are_in_order(history, at, history.size - 1)
-  }
-
   prove every each in history {
     if each.is_counted() {
       each.span.from <= as_of

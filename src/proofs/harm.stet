@@ -106,7 +106,6 @@ proof fn own_word_is_flagged(report: PartReport, holding: Holding, file: CaseFil
 
   if report.outcome is :met(met) {
     prove met.on <= file.as_of and holding.qualifies(met.on)
-    prove is_on_own_word(holding, met.on)
     prove every each in holding.dossier.testimony {
       if holding.rests_on(each, met.on) {
         is_caution(

@@ -109,8 +109,4 @@ pub proof fn witnesses_are_cited(
   require is_steady(holding, span), span.has(day), are_witnesses(scene.present, holding, span.from)
 
   claim if cites_just(reasons, scene.present) { cites_witnesses(reasons, holding, day) }
-
-  prove every each in holding.dossier.testimony {
-    holding.rests_on(each, day) == holding.rests_on(each, span.from)
-  }
 }

@@ -10,11 +10,7 @@ proof fn anniversaries_keep_order(early: Day, late: Day, years: Years) {
 
   first = time.date_of_epoch_day(early.number)
   second = time.date_of_epoch_day(late.number)
-  time.date_round_trip_from_day(early.number)
-  time.date_round_trip_from_day(late.number)
   time.day_number_matches_epoch_day(first)
-  time.day_number_matches_epoch_day(second)
-  time.epoch_day_is_monotonic(second, first)
   later_dates_stay_later(first, second, years)
 }
 
@@ -27,7 +23,7 @@ proof fn later_dates_stay_later(first: time.Date, second: time.Date, years: Year
     <= time.day_number(second.year + years, second.month, second.day)
 }
 
-pub proof fn stretches_are_in_order(history: [Stretch], first: Int, second: Int) {
+proof fn stretches_are_in_order(history: [Stretch], first: Int, second: Int) {
   require is_consecutive(history), 0 <= first < second < history.size
   decreases second
 
