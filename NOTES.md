@@ -1,10 +1,12 @@
 # Notes
 
 ## Open questions about the spec
-**Should the length of the parts' routes be limited too?** Only their number is. So 65,536 parts
-that have each been in over 300 plots are allowed, and a 44 kB file can still take 4 GB, even if a
-later division is refused (README.md, "Size"). That matters if files come from people who aren't
-trusted.
+**Should a caretaker who was forced away put the owner in CONFLICT?** A permission is only about
+testimony, so the caretaker's forced absence is flagged like any outsider's. An officer can set that
+absence aside, but then its days count as occupied.
+
+**Should a short part's date for the future suppose that a caretaker stays?** It supposes only that
+the claimant does. So an owner whose absence has no end gets no date, though her count is going on.
 
 ## Rules that must always hold
 1. A predecessor's time is added to mine only through recorded transfers that lead to me.
@@ -18,6 +20,11 @@ trusted.
 9. If a counted day rests only on the claimant's own word, the report says so.
 10. Settling the gaps from the day that's called enough meets the period, and settling them only
     from a later day doesn't.
+11. No finding changes a part's answer without being listed in that part.
+12. Apart from that list, setting a record aside gives the same report as removing it, and an
+    overturned finding changes nothing.
+13. Days by permission count for the occupant only if recorded transfers lead from the grantor to
+    the occupant.
 
 ## Other rules
 Counting:
@@ -55,9 +62,9 @@ Holders:
   on it, until they next transfer it. So a seller who stays on until buying it back still holds it.
 - An absence doesn't show who held the land. So a refugee with no testimony from before her flight
   has a gap for those years. So may an heir, for the day of a transfer from a parent who was away.
-- An absence overrides the same person's testimony. It pauses or restarts the count only if nobody
-  in the chain was there, and everyone who then held the part was away. If it leaves a gap, the
-  report cites it, and asks who held the part.
+- An absence overrides testimony that the same person was there. It pauses or restarts the count
+  only if nobody in the chain was there, and everyone who then held the part was away. If one in the
+  chain leaves a gap, the report cites it, and asks who held the part.
 - Voluntary absences share one allowance until a day that isn't an absence. Forced days between
   them neither use it up nor renew it.
 
@@ -88,16 +95,41 @@ Cautions:
   claimant as its witness, each gets a caution, whoever its holder is. That includes the days before
   a restart, but no pause or gap.
 - Absences come first, and each kind is in order of `from`, then of id as text, so A10 is before A2.
-  A record appears once at most in a part.
+  A record appears once at most in a part. Testimony that findings have cut goes by the `from` of
+  its first piece that gets a caution.
+
+Findings:
+- A finding stands unless one that stands sets it aside. Its date may be after `as_of`, and never
+  limits which days it affects. Its officer needn't be in `people`.
+- Every claim is assessed as if what a standing `set_aside` covers weren't on file. That record is
+  still checked for mistakes.
+- On the days of a standing `permission`, the testimony is for the grantor, in every claim. The
+  occupant's absence overrides it, and the grantor's doesn't. So a caretaker's absence leaves a gap,
+  unless the owner is on record as there or away.
+- A permission changes no absence. An absent grantor who then transfers the land still gets a
+  caution.
+- Standing findings cut a testimony into pieces, which each act as a testimony, in order of days. A
+  conflict is listed once for each person whom they name. A piece that begins after `as_of` isn't
+  refused, and adds no day, but can still be flagged.
+- A part lists the findings about the records of its ground, with all their appeals, even if they
+  change nothing. They're in order of date, then of id as text.
 
 Refusals, of which only the first is reported:
 - Names are compared exactly. An unknown field, person or plot is refused, as is a repeated id,
   person or plot name, and a name that's blank or holds a control character.
-- No record can begin after `as_of`, and none but a division or a merger before the first rule.
-  Testimony can't speak of days after it was given.
+- No record but a finding can begin after `as_of`, and none but a division or a merger before the
+  first rule. Testimony can't speak of days after it was given.
 - A transfer, a division or a merger has to name plots that stood on its day. On the day of a
   change, a transfer can name the old plots or the new ones. A division has to give every part to
   some new plot.
 - A file's ground, claimed or not, may fall into 100,000 parts, plus one for each plot name, original
   or made. The division that first passes that limit is named, before its parts are made. One day's
-  changes may be taken in any possible order.
+  changes may be taken in any possible order. The length of a part's route isn't limited.
+- A `set_aside` names a testimony, a transfer, an absence, a dispute or a finding. A `permission`
+  names a testimony, and it alone has `granted_by`, who is in `people` and isn't the occupant. Only a
+  finding about testimony can have `from` or `to`, which run forward within the testimony's days. A
+  field that's null counts as missing.
+- A finding can't be dated before its record's `from` or `date`, though it can be before testimony
+  was `given`. An appeal is dated later than its finding. Overturned findings are checked too.
+- Two standing findings can't be about one record, unless they cover separate days of a testimony.
+  That goes for two appeals against one finding too.
