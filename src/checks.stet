@@ -2,7 +2,7 @@
 // otherwise leave a record out of the assessment, and nobody would notice.
 import ./calendar { Day }
 import ./land { Land }
-import ./records { CaseFile, Name, are_in_order }
+import ./records { CaseFile, Finding, Name, are_in_order }
 import ./refusal { Refusal }
 
 pub fn check_records(file: CaseFile, land: Land) {
@@ -29,6 +29,10 @@ pub fn check_records(file: CaseFile, land: Land) {
       }
     }
   }
+
+  // An appeal can be listed before its finding.
+  for finding in file.findings { checker.add_id(finding.id) }
+  for finding in file.findings { checker.check_names_in(finding) }
 }
 
 type Checker {
@@ -76,6 +80,16 @@ fn Checker.add(edit self, id: Name, people: [Name], plot: Name, from: Day) {
 
 fn Checker.add_id(edit self, id: Name) {
   if not @ids.add(id) { fail Refusal { record: id, problem: :repeated(id) } }
+}
+
+fn Checker.check_names_in(self, finding: Finding) {
+  if not @ids.has(finding.record) {
+    fail Refusal { record: finding.id, problem: :unknown_record(finding.record) }
+  }
+
+  if finding.granted_by is some(grantor) and not @people.has(grantor) {
+    fail Refusal { record: finding.id, problem: :unknown_person(grantor) }
+  }
 }
 
 fn Checker.check_has_rule(self, record: Str, day: Day) {

@@ -4,8 +4,8 @@ import ./calendar { Day, Span }
 import ./dossier { Archive, Dossier }
 import ./land { Land }
 import ./records {
-  Absence, AbsenceKind, CaseFile, Claim, Dispute, Division, Merger, Name, Piece, Rule, Testimony,
-  Transfer,
+  Absence, AbsenceKind, CaseFile, Claim, Dispute, Division, Finding, Merger, Name, Piece, Rule,
+  Testimony, Transfer,
 }
 
 pub fn day(text: Str) -> Day {
@@ -132,6 +132,48 @@ pub fn Draft.disputed(take self, raised_by: Name, plot: Name, from: Str, to: Str
 
 pub fn Draft.claimed(take self, claimant: Name, plot: Name) -> Draft {
   @file.claims.push(Claim { id: "C{@file.claims.size + 1}", claimant, plot })
+  self
+}
+
+pub fn Draft.set_aside(
+  take self,
+  record: Name,
+  from: Str? = none,
+  to: Str? = none,
+  date: Str = "2025-06-01",
+  officer: Name = "Uwera",
+) -> Draft {
+  @file.findings.push(Finding {
+    id: "F{@file.findings.size + 1}",
+    date: day(date),
+    officer,
+    kind: :set_aside,
+    record,
+    from: from.map(text => day(text)),
+    to: to.map(text => day(text)),
+  })
+
+  self
+}
+
+pub fn Draft.permitted(
+  take self,
+  record: Name,
+  granted_by: Name,
+  from: Str? = none,
+  to: Str? = none,
+) -> Draft {
+  @file.findings.push(Finding {
+    id: "F{@file.findings.size + 1}",
+    date: day("2025-06-01"),
+    officer: "Uwera",
+    kind: :permission,
+    record,
+    granted_by,
+    from: from.map(text => day(text)),
+    to: to.map(text => day(text)),
+  })
+
   self
 }
 

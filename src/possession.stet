@@ -5,7 +5,9 @@ import ./cautions { Caution, cautions_follow, find_cautions }
 import ./chain { Chain }
 import ./checks { check_records }
 import ./conflicts { Conflict, find_conflicts }
+import ./docket { Docket }
 import ./dossier { Archive, is_gathered }
+import ./finding_checks { check_findings }
 import ./harm { is_candid, is_deserved, verdict_is_candid, verdict_is_deserved }
 import ./holding { Holding }
 import ./land { Land, Part }
@@ -86,6 +88,8 @@ pub fn assess(file: CaseFile) -> Report {
 
   land = Land.trace(file)
   check_records(file, land)
+  docket = Docket.new(file.findings)
+  check_findings(file, docket)
   Report { as_of: file.as_of, claims: assess_claims(file, land.parts()) }
 }
 

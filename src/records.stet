@@ -21,6 +21,7 @@ pub data CaseFile {
   absences: List<Absence> = [],
   disputes: List<Dispute> = [],
   claims: List<Claim> = [],
+  findings: List<Finding> = [],
 }
 
 pub CaseFile is Json
@@ -106,6 +107,27 @@ pub data Dispute { id: Name, raised_by: Name, plot: Name, from: Day, to: Day? = 
 pub fn Dispute.span(self) -> Span { Span.open_ended(@from, @to) }
 
 pub data Claim { id: Name, claimant: Name, plot: Name }
+
+pub type FindingKind = set_aside | permission
+
+// What an officer decided about a record. One that's about another finding is an appeal.
+pub data Finding {
+  id: Name,
+  date: Day,
+  officer: Name,
+  kind: FindingKind,
+  record: Name,
+  granted_by: Name? = none,
+  from: Day? = none,  // `from` and `to` can narrow it to some days of a testimony.
+  to: Day? = none,
+}
+  where (kind == :permission) == (granted_by is not none),
+    "a permission needs granted_by, and no other finding can have it"
+
+// Returns the first and the last day that it covers of the testimony that it's about.
+pub fn Finding.days_of(self, testimony: Testimony) -> (Day, Day) {
+  (@from else testimony.from, @to else testimony.to)
+}
 
 // A record that is about one plot.
 pub trait Filed { filed_under(self) -> Name }

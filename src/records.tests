@@ -39,3 +39,16 @@ test "a dispute can't end before it begins" {
   expect complaint(start + `"1990-01-01"}]`) == "none"
   expect complaint(start + `"1989-12-31"}]`).contains("a dispute can't end before it begins")
 }
+
+test "a finding that lacks a field, or has one that doesn't apply, is refused by its position" {
+  start = `"findings": [{"id": "f", "date": "2021-01-01", "record": "t", `
+  expect complaint(start + `"officer": "Uwera", "kind": "set_aside"}]`) == "none"
+  rest = each(
+    `"kind": "set_aside"}]`,
+    `"officer": "Uwera", "kind": "dismissal"}]`,
+    `"officer": "Uwera", "kind": "permission"}]`,
+    `"officer": "Uwera", "kind": "set_aside", "granted_by": "Keza"}]`,
+    `"officer": "Uwera", "kind": "set_aside", "stands": true}]`,
+  )
+  expect complaint(start + rest).contains("findings[0]")
+}

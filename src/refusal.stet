@@ -17,6 +17,15 @@ pub type Problem =
   | not_an_earlier_plot(Name)
   | ground_left_out(Text)
   | too_many_parts
+  | unknown_record(Name)
+  | closed_to_findings(Name)
+  | permission_without_testimony(Name)
+  | days_without_testimony(Name)
+  | granted_by_occupant(Name)
+  | days_outside_testimony(Name)
+  | days_run_backward
+  | dated_before_record(Name)
+  | appeal_not_later(Name)
 
 Refusal is Shown {
   fn text(self) -> Text { "{@record}: {explain(@problem)}" }
@@ -34,5 +43,14 @@ fn explain(problem: Problem) -> Text {
     :not_an_earlier_plot(plot) => "none of the divided ground was ever in plot {plot}"
     :ground_left_out(route) => "no new plot takes the ground of {route}"
     :too_many_parts => "this makes too many parts; use within to say where each new plot lies"
+    :unknown_record(id) => "there is no record {id}"
+    :closed_to_findings(id) => "{id} isn't a testimony, transfer, absence, dispute or finding"
+    :permission_without_testimony(id) => "a permission has to name a testimony, and {id} isn't one"
+    :days_without_testimony(id) => "from and to only apply to a testimony, and {id} isn't one"
+    :granted_by_occupant(name) => "{name} is the occupant, and so can't have granted the permission"
+    :days_outside_testimony(id) => "its days go outside those of {id}"
+    :days_run_backward => "its days can't end before they begin"
+    :dated_before_record(id) => "it is dated before {id}"
+    :appeal_not_later(id) => "an appeal has to be dated later than {id}"
   }
 }

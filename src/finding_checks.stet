@@ -1,0 +1,67 @@
+// Checks that each finding fits the record that it's about. The ids and names in the file have to
+// have passed `check_records`.
+import ./calendar { Day }
+import ./docket { Docket }
+import ./records { CaseFile, Finding, Testimony }
+import ./refusal { Problem, Refusal }
+
+pub fn check_findings(file: CaseFile, docket: Docket) {
+  for each in file.rules { refuse_any(docket.about(each.id)) }
+  for each in file.divisions { refuse_any(docket.about(each.id)) }
+  for each in file.mergers { refuse_any(docket.about(each.id)) }
+  for each in file.claims { refuse_any(docket.about(each.id)) }
+  for each in file.findings { check_appeals(docket.about(each.id), each.date) }
+  for each in file.transfers { check_on_whole_record(docket.about(each.id), each.date) }
+  for each in file.absences { check_on_whole_record(docket.about(each.id), each.from) }
+  for each in file.disputes { check_on_whole_record(docket.about(each.id), each.from) }
+  for each in file.testimony { check_on_testimony(docket.about(each.id), each) }
+}
+
+fn refuse_any(findings: [Finding]) {
+  if findings.first() is some(finding) {
+    fail refusal_of(finding, :closed_to_findings(finding.record))
+  }
+}
+
+// Since each appeal is later than its finding, appeals can't go in a circle.
+fn check_appeals(appeals: [Finding], found_on: Day) {
+  if appeals.first_where(appeal => appeal.date <= found_on) is some(appeal) {
+    fail refusal_of(appeal, :appeal_not_later(appeal.record))
+  }
+
+  check_on_whole_record(appeals, found_on)
+}
+
+fn check_on_whole_record(findings: [Finding], began: Day) {
+  for finding in findings {
+    id = finding.record
+    if finding.kind == :permission { fail refusal_of(finding, :permission_without_testimony(id)) }
+    if finding.from is not none or finding.to is not none {
+      fail refusal_of(finding, :days_without_testimony(id))
+    }
+
+    if finding.date < began { fail refusal_of(finding, :dated_before_record(id)) }
+  }
+}
+
+fn check_on_testimony(findings: [Finding], testimony: Testimony) {
+  for finding in findings {
+    if finding.granted_by == testimony.holder {
+      fail refusal_of(finding, :granted_by_occupant(testimony.holder))
+    }
+
+    (from, to) = finding.days_of(testimony)
+    if not testimony.span().has(from) or not testimony.span().has(to) {
+      fail refusal_of(finding, :days_outside_testimony(testimony.id))
+    }
+
+    if to < from { fail refusal_of(finding, :days_run_backward) }
+    if finding.date < testimony.from {
+      fail refusal_of(finding, :dated_before_record(testimony.id))
+    }
+  }
+}
+
+fn refusal_of(finding: Finding, problem: Problem) -> Refusal {
+  Refusal { record: finding.id, problem }
+}
