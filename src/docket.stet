@@ -1,12 +1,35 @@
-// Keeps a case file's findings by the record that each is about.
-import ./records { Finding, Name }
+// Keeps a case file's findings by the record that each is about, and works out which of them stand.
+import ./records { Finding, Name, Testimony }
 
-pub type Docket { by_record: Map<Name, List<Finding>> }
+pub type Docket {
+  by_record: Map<Name, List<Finding>>,
+  set_aside: Set<Name>,  // The ids that a standing `set_aside` names.
+}
 
 pub fn Docket.new(findings: [Finding]) -> Docket {
-  Docket { by_record: findings.group_by(finding => finding.record) }
+  Docket {
+    by_record: findings.group_by(finding => finding.record),
+    set_aside: find_set_aside(findings),
+  }
+}
+
+// In a checked file an appeal is later than its finding, so going back in time settles it first.
+fn find_set_aside(findings: [Finding]) -> Set<Name> {
+  var ids = Set<Name>()
+  for finding in findings.sorted_by(each => -each.date.number) {
+    if finding.kind == :set_aside and not ids.has(finding.id) { ids.add(finding.record) }
+  }
+
+  ids
 }
 
 pub fn Docket.about(self, record: Name) -> [Finding] {
   if @by_record.get(record) is some(found) { found } else { [] }
+}
+
+pub fn Docket.stands(self, finding: Finding) -> Bool { not @set_aside.has(finding.id) }
+
+// Returns the standing findings about a testimony, in order of their days.
+pub fn Docket.standing_on(self, testimony: Testimony) -> List<Finding> {
+  @about(testimony.id).filter(each => @stands(each)).sorted_by(each => each.first_day(testimony))
 }

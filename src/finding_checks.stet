@@ -1,8 +1,8 @@
-// Checks that each finding fits the record that it's about. The ids and names in the file have to
-// have passed `check_records`.
+// Checks that each finding fits the record that it's about, and that no two standing ones overlap.
+// The file has to have passed `check_records`.
 import ./calendar { Day }
 import ./docket { Docket }
-import ./records { CaseFile, Finding, Testimony }
+import ./records { CaseFile, Finding, Name, Testimony }
 import ./refusal { Problem, Refusal }
 
 pub fn check_findings(file: CaseFile, docket: Docket) {
@@ -15,6 +15,13 @@ pub fn check_findings(file: CaseFile, docket: Docket) {
   for each in file.absences { check_on_whole_record(docket.about(each.id), each.from) }
   for each in file.disputes { check_on_whole_record(docket.about(each.id), each.from) }
   for each in file.testimony { check_on_testimony(docket.about(each.id), each) }
+
+  // Which findings stand means nothing until each of them is known to fit.
+  for each in file.findings { check_one_stands(each.id, docket) }
+  for each in file.transfers { check_one_stands(each.id, docket) }
+  for each in file.absences { check_one_stands(each.id, docket) }
+  for each in file.disputes { check_one_stands(each.id, docket) }
+  for each in file.testimony { check_separate_days(docket.standing_on(each), each) }
 }
 
 fn refuse_any(findings: [Finding]) {
@@ -50,7 +57,7 @@ fn check_on_testimony(findings: [Finding], testimony: Testimony) {
       fail refusal_of(finding, :granted_by_occupant(testimony.holder))
     }
 
-    (from, to) = finding.days_of(testimony)
+    (from, to) = (finding.first_day(testimony), finding.last_day(testimony))
     if not testimony.span().has(from) or not testimony.span().has(to) {
       fail refusal_of(finding, :days_outside_testimony(testimony.id))
     }
@@ -58,6 +65,21 @@ fn check_on_testimony(findings: [Finding], testimony: Testimony) {
     if to < from { fail refusal_of(finding, :days_run_backward) }
     if finding.date < testimony.from {
       fail refusal_of(finding, :dated_before_record(testimony.id))
+    }
+  }
+}
+
+fn check_one_stands(record: Name, docket: Docket) {
+  if docket.about(record).filter(each => docket.stands(each)) is [first, second, ..] {
+    fail refusal_of(second, :both_stand(first.id, record))
+  }
+}
+
+fn check_separate_days(in_order: [Finding], testimony: Testimony) {
+  for at in 1..in_order.size {
+    (first, second) = (in_order[at - 1], in_order[at])
+    if second.first_day(testimony) <= first.last_day(testimony) {
+      fail refusal_of(second, :both_stand(first.id, testimony.id))
     }
   }
 }

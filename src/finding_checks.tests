@@ -87,3 +87,29 @@ test "what is set aside is still checked for mistakes" {
   expect complaint(filed().set_aside("T1", to: "2000-01-01").set_aside("F1", date: "2026-01-01"))
     == "F1: its days go outside those of T1"
 }
+
+test "two findings about one record are refused just while both stand" {
+  record = each("T1", "S1", "A1", "D1")
+  twice = filed().set_aside(record).set_aside(record)
+  both_stand = "F2: it overlaps F1, another standing finding about {record}"
+  expect complaint(twice) == both_stand
+  appealed = twice.set_aside(each("F1", "F2"), date: "2026-01-01")
+  expect complaint(appealed) == "none"
+  expect complaint(appealed.set_aside("F3", date: "2027-01-01")) == both_stand
+}
+
+test "so are two appeals against one finding" {
+  twice =
+    filed().set_aside("D1").set_aside("F1", date: "2026-01-01").set_aside("F1", date: "2028-01-01")
+  expect complaint(twice) == "F3: it overlaps F2, another standing finding about F1"
+  expect complaint(twice.set_aside("F2", date: "2027-01-01")) == "none"
+}
+
+test "standing findings about a testimony can touch, but can't share a day" {
+  case = filed().set_aside("T1", "1995-01-01", "1995-12-31").set_aside("T1", from: "1999-01-01")
+  expect complaint(case.permitted("T1", "Keza", "1996-01-01", "1998-12-31")) == "none"
+  expect complaint(case.permitted("T1", "Keza", "1995-12-31", "1998-12-31"))
+    == "F3: it overlaps F1, another standing finding about T1"
+  expect complaint(case.permitted("T1", "Keza", to: each("1995-01-01", "1998-12-31")))
+    == "F1: it overlaps F3, another standing finding about T1"
+}

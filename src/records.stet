@@ -124,10 +124,9 @@ pub data Finding {
   where (kind == :permission) == (granted_by is not none),
     "a permission needs granted_by, and no other finding can have it"
 
-// Returns the first and the last day that it covers of the testimony that it's about.
-pub fn Finding.days_of(self, testimony: Testimony) -> (Day, Day) {
-  (@from else testimony.from, @to else testimony.to)
-}
+// The days that it covers of the testimony that it's about.
+pub fn Finding.first_day(self, testimony: Testimony) -> Day { @from else testimony.from }
+pub fn Finding.last_day(self, testimony: Testimony) -> Day { @to else testimony.to }
 
 // A record that is about one plot.
 pub trait Filed { filed_under(self) -> Name }

@@ -26,6 +26,7 @@ pub type Problem =
   | days_run_backward
   | dated_before_record(Name)
   | appeal_not_later(Name)
+  | both_stand(finding: Name, record: Name)
 
 Refusal is Shown {
   fn text(self) -> Text { "{@record}: {explain(@problem)}" }
@@ -52,5 +53,6 @@ fn explain(problem: Problem) -> Text {
     :days_run_backward => "its days can't end before they begin"
     :dated_before_record(id) => "it is dated before {id}"
     :appeal_not_later(id) => "an appeal has to be dated later than {id}"
+    :both_stand(other, id) => "it overlaps {other}, another standing finding about {id}"
   }
 }
