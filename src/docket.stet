@@ -1,5 +1,9 @@
 // Keeps a case file's findings by the record that each is about, and works out which of them stand.
+import format { Flat }
 import ./records { Finding, Name, Testimony }
+
+// A finding as a part lists it. One that's about testimony always has its `from` and `to`.
+pub data FindingReport { finding: Flat<Finding>, stands: Bool }
 
 pub type Docket {
   by_record: Map<Name, List<Finding>>,
@@ -24,6 +28,8 @@ fn find_set_aside(findings: [Finding]) -> Set<Name> {
 }
 
 pub fn Docket.about(self, record: Name) -> [Finding] {
+  from self
+
   if @by_record.get(record) is some(found) { found } else { [] }
 }
 
@@ -32,4 +38,21 @@ pub fn Docket.stands(self, finding: Finding) -> Bool { not @set_aside.has(findin
 // Returns the standing findings about a testimony, in order of their days.
 pub fn Docket.standing_on(self, testimony: Testimony) -> List<Finding> {
   @about(testimony.id).filter(each => @stands(each)).sorted_by(each => each.first_day(testimony))
+}
+
+pub fn Docket.with_days_of(self, testimony: Testimony) -> List<Finding> {
+  @about(testimony.id)
+    .map(each => Finding { ..each, from: each.first_day(testimony), to: each.last_day(testimony) })
+}
+
+// Reports on these findings and on all of their appeals, in order of date and then of id.
+pub fn Docket.report_on(self, take findings: List<Finding>) -> List<FindingReport> {
+  var at = 0
+  while at < findings.size {
+    findings.extend(@about(findings[at].id))
+    at += 1
+  }
+
+  findings.sort_by(each => (each.date, each.id))
+  findings.map(each => FindingReport { finding: Flat(each), stands: @stands(each) })
 }

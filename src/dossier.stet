@@ -1,4 +1,5 @@
 // Gathers the records that are about one part's ground, under any name that it has had.
+import ./docket { Docket, FindingReport }
 import ./land { Part }
 import ./records { Absence, CaseFile, Claim, Dispute, Filed, Name, Testimony, Transfer }
 
@@ -9,6 +10,7 @@ pub data Dossier {
   absences: List<Absence>,
   disputes: List<Dispute>,
   claims: List<Claim>,
+  findings: List<FindingReport>,
 }
 
 // Says that the dossier has all of the file's records about the part's ground, and no others. It
@@ -38,6 +40,7 @@ pub type Archive {
   pub readonly absences: Shelf<Absence>,
   pub readonly disputes: Shelf<Dispute>,
   pub readonly claims: Shelf<Claim>,
+  pub readonly docket: read Docket,
 }
 
 pub spec fn Archive.is_of(self, file: CaseFile) -> Bool {
@@ -48,7 +51,7 @@ pub spec fn Archive.is_of(self, file: CaseFile) -> Bool {
     and @claims.records == file.claims
 }
 
-pub fn Archive.new(file: CaseFile) -> Archive {
+pub fn Archive.new(file: CaseFile, docket: Docket) -> Archive {
   claim result.is_of(file)
 
   Archive {
@@ -57,6 +60,7 @@ pub fn Archive.new(file: CaseFile) -> Archive {
     absences: Shelf.of(file.absences),
     disputes: Shelf.of(file.disputes),
     claims: Shelf.of(file.claims),
+    docket,
   }
 }
 
@@ -65,13 +69,22 @@ pub fn Archive.dossier(self, part: Part) -> Dossier {
     if @is_of(file) { is_gathered(result, file, part) }
   }
 
+  testimony = @testimony.about(part)
+  transfers = @transfers.about(part)
+  absences = @absences.about(part)
+  disputes = @disputes.about(part)
+  findings = testimony.flat_map(each => @docket.with_days_of(each))
+    + transfers.flat_map(each => @docket.about(each.id))
+    + absences.flat_map(each => @docket.about(each.id))
+    + disputes.flat_map(each => @docket.about(each.id))
   Dossier {
     part,
-    testimony: @testimony.about(part),
-    transfers: @transfers.about(part),
-    absences: @absences.about(part),
-    disputes: @disputes.about(part),
+    testimony,
+    transfers,
+    absences,
+    disputes,
     claims: @claims.about(part),
+    findings: @docket.report_on(findings),
   }
 }
 

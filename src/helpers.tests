@@ -1,6 +1,7 @@
 // Short ways to write the values that tests need.
 import time
 import ./calendar { Day, Span }
+import ./docket { Docket }
 import ./dossier { Archive, Dossier }
 import ./land { Land }
 import ./records {
@@ -190,5 +191,5 @@ pub fn Draft.amended(take self, from: Str, change: fn(edit Rule)) -> Draft {
 pub fn Draft.dossier(self, route: Str) -> Dossier {
   parts = Land.trace(@file).parts()
   part = parts.first_where(each => each.plots().join(" ") == route) else panic("that's a part")
-  Archive.new(@file).dossier(part)
+  Archive.new(@file, Docket.new(@file.findings)).dossier(part)
 }

@@ -25,6 +25,7 @@ test "--json prints the whole report" with scenarios {
     expect printed.contains(`"claimant":"Keza","plot":"farm","verdict":"needs_evidence"`)
     expect printed.contains(`"outcome":{"met":{"on":"2010-09-26","since":"1978-02-01"}}`)
     expect printed.contains(`"conflicts":[],"cautions":[],"transfers":`)
+    expect printed.contains(`"to":"Keza"}],"findings":[],"history":`)
     expect printed.contains(`"could_be_met_on":"2017-12-31","enough_from":"2009-01-01"}}`)
   })
 }

@@ -5,7 +5,7 @@ import ./cautions { Caution, cautions_follow, find_cautions }
 import ./chain { Chain }
 import ./checks { check_records }
 import ./conflicts { Conflict, find_conflicts }
-import ./docket { Docket }
+import ./docket { Docket, FindingReport }
 import ./dossier { Archive, is_gathered }
 import ./finding_checks { check_findings }
 import ./harm { is_candid, is_deserved, verdict_is_candid, verdict_is_deserved }
@@ -43,6 +43,7 @@ pub data PartReport {
   conflicts: List<Conflict>,
   cautions: List<Caution>,
   transfers: List<Transfer>,  // The ones that lead to the claimant, from the earliest.
+  findings: List<FindingReport>,
   history: List<Stretch>,
 }
 
@@ -90,15 +91,15 @@ pub fn assess(file: CaseFile) -> Report {
   check_records(file, land)
   docket = Docket.new(file.findings)
   check_findings(file, docket)
-  Report { as_of: file.as_of, claims: assess_claims(file, land.parts()) }
+  Report { as_of: file.as_of, claims: assess_claims(file, docket, land.parts()) }
 }
 
-fn assess_claims(file: CaseFile, parts: [Part]) -> List<ClaimReport> {
+fn assess_claims(file: CaseFile, docket: Docket, parts: [Part]) -> List<ClaimReport> {
   proved require every part: Part { parts.has(part) == is_part_of(file, part.route) }
 
   claim is_report(result, file)
 
-  archive = Archive.new(file)
+  archive = Archive.new(file, docket)
   positions = land.positions_by_plot(parts)
   file.claims.map(each => assess_claim(each, parts_in(each.plot, parts, positions), archive, file))
 }
@@ -146,6 +147,7 @@ fn assess_part(claimant: Name, part: Part, archive: Archive, file: CaseFile) -> 
     conflicts: find_conflicts(dossier, chain, file.as_of),
     cautions: find_cautions(dossier, chain, stretches),
     transfers: chain.links.reversed().sorted_by(link => link.date),
+    findings: copy dossier.findings,
     history: condense(stretches),
   }
 

@@ -2,6 +2,7 @@
 import ./calendar { Span }
 import ./cautions { Caution }
 import ./conflicts { Conflict }
+import ./docket { FindingReport }
 import ./outcome { Outcome }
 import ./possession { ClaimReport, PartReport, Report, Verdict }
 import ./scene { Doubt, Reason }
@@ -48,6 +49,9 @@ fn part_lines(part: PartReport) -> List<Text> {
     lines.push("  {link.date}  {link.kind.name} from {link.from} to {link.to} [{link.id}]")
   }
 
+  if not part.findings.is_empty() { lines.push("Findings:") }
+  for each in part.findings { lines.push("  {word_finding(each)}") }
+
   lines.push("History:")
   for under_rule in part.history.chunks_by(stretch => stretch.rule) {
     period = under_rule[0].required_years.with_noun("year", "years")
@@ -75,6 +79,19 @@ fn word_caution(caution: Caution) -> Text {
     :left_before_transfer => "{caution.person} had left before transferring it"
     :own_witness => "some counted days rest only on {caution.person}'s own word"
   }
+}
+
+fn word_finding(report: FindingReport) -> Text {
+  finding = report.finding.value
+  decided = if finding.granted_by is some(grantor) {
+    "found {finding.record} to be by {grantor}'s permission"
+  } else {
+    "set aside {finding.record}"
+  }
+
+  days = if (finding.from, finding.to) is (some(from), some(to)) { ", {from} to {to}" } else { "" }
+  standing = if report.stands { "" } else { ", overturned" }
+  "{finding.date}  {finding.officer} {decided}{days} [{finding.id}]{standing}"
 }
 
 fn outcome_lines(outcome: Outcome) -> List<Text> {

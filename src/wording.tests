@@ -186,3 +186,24 @@ test "the day that's enough is printed only if it's later than the first day ask
         Days counted:
     """)
 }
+
+test "findings come just before the history, and those about testimony show their days" {
+  case = draft()
+    .occupied("Keza", "A", "1970-01-01", "1999-12-31")
+    .occupied("Gatete", "A", "2000-01-01", "2019-12-31")
+    .sold("Mugabo", "Keza", "A", "1970-01-01")
+    .disputed("Gatete", "A", "2020-01-01", "2020-01-10")
+    .set_aside("D1", date: "2020-01-10")
+    .set_aside("F1", date: "2021-03-01", officer: "Habimana")
+    .set_aside("T1", to: "1974-12-31")
+    .permitted("T2", "Keza")
+  expect worded(case).contains("""
+          1970-01-01  sale from Mugabo to Keza [S1]
+        Findings:
+          2020-01-10  Uwera set aside D1 [F1], overturned
+          2021-03-01  Habimana set aside F1 [F2]
+          2025-06-01  Uwera set aside T1, 1970-01-01 to 1974-12-31 [F3]
+          2025-06-01  Uwera found T2 to be by Keza's permission, 2000-01-01 to 2019-12-31 [F4]
+        History:
+    """)
+}
