@@ -33,7 +33,10 @@ pub fn Docket.about(self, record: Name) -> [Finding] {
   if @by_record.get(record) is some(found) { found } else { [] }
 }
 
-pub fn Docket.stands(self, finding: Finding) -> Bool { not @set_aside.has(finding.id) }
+// A testimony counts even if only some of its days are set aside.
+pub fn Docket.sets_aside(self, record: Name) -> Bool { @set_aside.has(record) }
+
+pub fn Docket.stands(self, finding: Finding) -> Bool { not @sets_aside(finding.id) }
 
 // Returns the standing findings about a testimony, in order of their days.
 pub fn Docket.standing_on(self, testimony: Testimony) -> List<Finding> {

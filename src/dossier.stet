@@ -1,4 +1,5 @@
-// Gathers the records that are about one part's ground, under any name that it has had.
+// Gathers the records that are about one part's ground, under any name that it has had, as the
+// standing findings leave them.
 import ./docket { Docket, FindingReport }
 import ./land { Part }
 import ./records { Absence, CaseFile, Claim, Dispute, Filed, Name, Testimony, Transfer }
@@ -70,13 +71,17 @@ pub fn Archive.dossier(self, part: Part) -> Dossier {
   }
 
   testimony = @testimony.about(part)
-  transfers = @transfers.about(part)
-  absences = @absences.about(part)
-  disputes = @disputes.about(part)
+  var transfers = @transfers.about(part)
+  var absences = @absences.about(part)
+  var disputes = @disputes.about(part)
   findings = testimony.flat_map(each => @docket.with_days_of(each))
     + transfers.flat_map(each => @docket.about(each.id))
     + absences.flat_map(each => @docket.about(each.id))
     + disputes.flat_map(each => @docket.about(each.id))
+
+  transfers.retain(each => not @docket.sets_aside(each.id))
+  absences.retain(each => not @docket.sets_aside(each.id))
+  disputes.retain(each => not @docket.sets_aside(each.id))
   Dossier {
     part,
     testimony,
