@@ -6,7 +6,8 @@ import ./calendar { Day }
 import ./chain { Chain }
 import ./dossier { Dossier }
 import ./holding { Holding }
-import ./records { Absence, Name, Rule, Testimony, Transfer }
+import ./occupation { Occupation }
+import ./records { Absence, Name, Rule, Transfer }
 import ./scene { cites_witnesses }
 import ./timeline { Stretch, is_consecutive, is_history }
 
@@ -52,7 +53,7 @@ pub spec fn is_on_own_word(holding: Holding, day: Day) -> Bool {
   }
 }
 
-spec fn is_given_by(witness: Name, id: Name, testimony: [Testimony]) -> Bool {
+spec fn is_given_by(witness: Name, id: Name, testimony: [Occupation]) -> Bool {
   any each in testimony { each.id == id and each.witness == witness }
 }
 
@@ -84,7 +85,7 @@ fn is_made_after_leaving(transfer: Transfer, absence: Absence) -> Bool {
     and transfer.from == absence.holder
 }
 
-fn own_word(testimony: [Testimony], claimant: Name, history: [Stretch]) -> List<Caution> {
+fn own_word(testimony: [Occupation], claimant: Name, history: [Stretch]) -> List<Caution> {
   claim every each: Caution {
     result.has(each)
       == (each.kind == :own_witness
@@ -96,8 +97,11 @@ fn own_word(testimony: [Testimony], claimant: Name, history: [Stretch]) -> List<
   ids = Set.of(own.map(each => each.id))
   prove every id: Name { ids.has(id) == is_given_by(claimant, id, testimony) }
 
+  // A testimony that's in pieces is listed once, in the place of the first that's cited alone.
   unsupported = cited_alone(ids, history)
-  cited = own.filter(each => unsupported.has(each.id)).sorted_by(each => (each.from, each.id))
+  cited = testimony
+    .filter(each => unsupported.get(each.id) is some(first) and each.span().has(first))
+    .sorted_by(each => (each.from, each.id))
   prove every id: Name {
     unsupported.has(id) == any each in cited { each.id == id }
   }
@@ -105,8 +109,9 @@ fn own_word(testimony: [Testimony], claimant: Name, history: [Stretch]) -> List<
   cited.map(each => Caution { kind: :own_witness, record: each.id, person: claimant })
 }
 
-// Returns the records that are cited for a counted day which cites none but these.
-fn cited_alone(records: Set<Name>, history: [Stretch]) -> Set<Name> {
+// Returns the records that are cited for a counted day which cites none but these, each with the
+// first such day.
+fn cited_alone(records: Set<Name>, history: [Stretch]) -> Map<Name, Day> {
   claim every id: Name {
     result.has(id) == any stretch in history {
       stretch.is_counted()
@@ -115,10 +120,12 @@ fn cited_alone(records: Set<Name>, history: [Stretch]) -> Set<Name> {
     }
   }
 
-  var found = Set<Name>()
+  var found = Map<Name, Day>()
   for stretch in history {
     if stretch.is_counted() and stretch.reasons.all(reason => records.has(reason.record)) {
-      found.extend(stretch.reasons.map(reason => reason.record))
+      for reason in stretch.reasons {
+        if not found.has(reason.record) { found[reason.record] = stretch.span.from }
+      }
     }
   }
 

@@ -90,7 +90,9 @@ fn other_occupants(dossier: Dossier, chain: Chain) -> List<Conflict> {
         and not is_before(each.span().to, arrived)
     )
     .map(each => conflict(:displaced_occupant, each.id, each.holder))
-  present + displaced
+
+  // Several pieces of one testimony can give the same conflict.
+  Set.of(present).keys() + displaced
 }
 
 fn first_arrival(dossier: Dossier, chain: Chain) -> Day? {

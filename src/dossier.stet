@@ -2,11 +2,13 @@
 // standing findings leave them.
 import ./docket { Docket, FindingReport }
 import ./land { Part }
+import ./occupation { Occupation, cut }
 import ./records { Absence, CaseFile, Claim, Dispute, Filed, Name, Testimony, Transfer }
+import ./standing { is_piece_of, is_set_aside }
 
 pub data Dossier {
   part: Part,
-  testimony: List<Testimony>,
+  testimony: List<Occupation>,
   transfers: List<Transfer>,
   absences: List<Absence>,
   disputes: List<Dispute>,
@@ -14,15 +16,32 @@ pub data Dossier {
   findings: List<FindingReport>,
 }
 
-// Says that the dossier has all of the file's records about the part's ground, and no others. It
-// reads each record's plot itself, so that it can't share a mistake in `filed_under`.
+// Says that the dossier has just what the standing findings leave of the records about the part's
+// ground. It reads each record's plot itself, so that it can't share a mistake in `filed_under`.
 pub spec fn is_gathered(dossier: Dossier, file: CaseFile, part: Part) -> Bool {
   dossier.part == part
-    and are_same(dossier.testimony, file.testimony.filter(each => part.lies_in(each.plot)))
-    and are_same(dossier.transfers, file.transfers.filter(each => part.lies_in(each.plot)))
-    and are_same(dossier.absences, file.absences.filter(each => part.lies_in(each.plot)))
-    and are_same(dossier.disputes, file.disputes.filter(each => part.lies_in(each.plot)))
+    and every piece: Occupation {
+      dossier.testimony.has(piece) == any each in file.testimony {
+        part.lies_in(each.plot) and is_piece_of(piece, each, file.findings)
+      }
+    }
+    and are_same(
+      dossier.transfers,
+      file.transfers.filter(each => is_kept(each.id, each.plot, file, part)),
+    )
+    and are_same(
+      dossier.absences,
+      file.absences.filter(each => is_kept(each.id, each.plot, file, part)),
+    )
+    and are_same(
+      dossier.disputes,
+      file.disputes.filter(each => is_kept(each.id, each.plot, file, part)),
+    )
     and are_same(dossier.claims, file.claims.filter(each => part.lies_in(each.plot)))
+}
+
+spec fn is_kept(id: Name, plot: Name, file: CaseFile, part: Part) -> Bool {
+  part.lies_in(plot) and not is_set_aside(id, file.findings)
 }
 
 spec fn are_same<T: Copy + Equal>(chosen: [T], wanted: [T]) -> Bool {
@@ -84,7 +103,7 @@ pub fn Archive.dossier(self, part: Part) -> Dossier {
   disputes.retain(each => not @docket.sets_aside(each.id))
   Dossier {
     part,
-    testimony,
+    testimony: testimony.flat_map(each => cut(each, @docket.standing_on(each))),
     transfers,
     absences,
     disputes,

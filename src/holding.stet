@@ -4,7 +4,8 @@ import ./calendar { Day, first_day }
 import ./chain { Chain }
 import ./count { Effect }
 import ./dossier { Dossier }
-import ./records { Absence, AbsenceKind, Name, Rule, Testimony }
+import ./occupation { Occupation }
+import ./records { Absence, AbsenceKind, Name, Rule }
 
 pub spec data Holding { dossier: Dossier, chain: Chain }
 
@@ -51,11 +52,11 @@ pub spec fn Holding.is_occupied(self, day: Day) -> Bool {
   any each in @dossier.testimony { @rests_on(each, day) }
 }
 
-pub spec fn Holding.rests_on(self, testimony: Testimony, day: Day) -> Bool {
+pub spec fn Holding.rests_on(self, testimony: Occupation, day: Day) -> Bool {
   @vouches(testimony, day) and not @is_away(testimony.holder, day)
 }
 
-pub spec fn Holding.vouches(self, testimony: Testimony, day: Day) -> Bool {
+pub spec fn Holding.vouches(self, testimony: Occupation, day: Day) -> Bool {
   testimony.from <= day <= testimony.to
     and @chain.includes(testimony.holder, day)
     and @is_own_plot(testimony.plot, day)

@@ -6,7 +6,8 @@ import ./chain { Chain }
 import ./count { Effect }
 import ./dossier { Dossier }
 import ./holding { Holding }
-import ./records { Absence, AbsenceKind, Dispute, Name, Rule, Testimony, Transfer }
+import ./occupation { Occupation }
+import ./records { Absence, AbsenceKind, Dispute, Name, Rule, Transfer }
 
 // Why it isn't known that the claimant's chain held the part.
 pub type Doubt =
@@ -18,9 +19,9 @@ pub type Doubt =
 
 // The records that bear on a run of days, in which none of them begins or ends.
 pub data Scene {
-  present: List<Testimony>,
-  unplaced: List<Testimony>,  // These would be in `present`, but for a later merger.
-  outsiders: List<Testimony>,
+  present: List<Occupation>,
+  unplaced: List<Occupation>,  // These would be in `present`, but for a later merger.
+  outsiders: List<Occupation>,
   absences: List<Absence>,               // This is empty unless every holder was away.
   unplaced_absences: List<Absence>,      // Those of `absences` that a later merger leaves in doubt.
   inconclusive_absences: List<Absence>,  // The chain's other absences, if nobody is present.

@@ -6,7 +6,8 @@ import ./chain { Chain }
 import ./count { Effect }
 import ./dossier { Dossier }
 import ./holding { Holding }
-import ./records { Name, Rule, Testimony, rule_on }
+import ./occupation { Occupation }
+import ./records { Name, Rule, rule_on }
 import ./scene {
   Doubt, Reason, Scene, cites_witnesses, days_are_alike, is_all_or_none, is_steady,
   witnesses_are_cited,
@@ -71,10 +72,9 @@ pub fn lay_out_forecast(
 
   var supposed = copy dossier
   if as_of < last_day {
-    supposed.testimony.push(Testimony {
+    supposed.testimony.push(Occupation {
       id: "forecast",
       witness: "forecast",
-      given: last_day,
       holder: chain.claimant,
       plot: dossier.part.route[0].plot,
       from: as_of.plus(1),

@@ -4,7 +4,7 @@ part of cautions
 spec fn is_cited_alone(
   id: Name,
   claimant: Name,
-  testimony: [Testimony],
+  testimony: [Occupation],
   history: [Stretch],
 ) -> Bool {
   opaque

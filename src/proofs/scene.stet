@@ -60,7 +60,7 @@ proof fn explains_absences(away: [Absence], holding: Holding, day: Day) {
   }
 }
 
-spec fn are_witnesses(present: [Testimony], holding: Holding, day: Day) -> Bool {
+spec fn are_witnesses(present: [Occupation], holding: Holding, day: Day) -> Bool {
   opaque
 
   every each in present {
@@ -80,7 +80,7 @@ pub spec fn Scene.is_untroubled(self) -> Bool {
     and @transfers_away.is_empty()
 }
 
-spec fn cites_just(reasons: [Reason], testimony: [Testimony]) -> Bool {
+spec fn cites_just(reasons: [Reason], testimony: [Occupation]) -> Bool {
   reasons.size == testimony.size and every at, each in testimony { reasons[at].record == each.id }
 }
 

@@ -1,0 +1,44 @@
+// Cuts a testimony into the pieces that its standing findings leave.
+import ./calendar { Day, Span }
+import ./records { Finding, Name, Testimony }
+
+// A testimony, or a piece of one, as it's assessed. The pieces of a testimony share its id.
+pub data Occupation { id: Name, witness: Name, holder: Name, plot: Name, from: Day, to: Day }
+  where from <= to
+
+pub fn Occupation.span(self) -> Span { Span { from: @from, to: @to } }
+
+// `standing` has the standing findings about this testimony, in order of their days.
+pub fn cut(testimony: Testimony, standing: [Finding]) -> List<Occupation> {
+  var pieces = List<Occupation>()
+  var next: Int = testimony.from.number  // This may end up past the end of the calendar.
+  for finding in standing {
+    (from, to) = (finding.first_day(testimony), finding.last_day(testimony))
+    if not (next <= from.number and from <= to <= testimony.to) {
+      panic("a checked file's standing findings cover separate days of their testimony")
+    }
+
+    if next < from.number {
+      pieces.push(piece(testimony, Day { number: next }, from.plus(-1)))
+    }
+
+    next = to.number + 1
+  }
+
+  if next <= testimony.to.number {
+    pieces.push(piece(testimony, Day { number: next }, testimony.to))
+  }
+
+  pieces
+}
+
+fn piece(testimony: Testimony, from: Day, to: Day) -> Occupation {
+  Occupation {
+    id: testimony.id,
+    witness: testimony.witness,
+    holder: testimony.holder,
+    plot: testimony.plot,
+    from,
+    to,
+  }
+}

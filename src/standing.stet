@@ -1,0 +1,44 @@
+// Says which findings stand, and what they leave of a record, for the claims of `assess`. None of
+// this runs, and it has to stay apart from the code that it judges.
+import ./calendar { Day, last_day }
+import ./occupation { Occupation }
+import ./records { Finding, Name, Testimony }
+
+// A finding stands unless one that stands sets it aside.
+pub spec fn stands(finding: Finding, findings: [Finding]) -> Bool {
+  decreases last_day.number - finding.date.number
+
+  not any appeal in findings {
+    appeal.kind == :set_aside
+      and appeal.record == finding.id
+      and finding.date < appeal.date
+      and stands(appeal, findings)
+  }
+}
+
+pub spec fn is_set_aside(record: Name, findings: [Finding]) -> Bool {
+  any each in findings {
+    each.kind == :set_aside and each.record == record and stands(each, findings)
+  }
+}
+
+// Says that the piece is a whole run of the testimony's days that no standing finding covers.
+pub spec fn is_piece_of(piece: Occupation, testimony: Testimony, findings: [Finding]) -> Bool {
+  standing = findings.filter(each => each.record == testimony.id and stands(each, findings))
+  (piece.id, piece.witness, piece.plot) == (testimony.id, testimony.witness, testimony.plot)
+    and testimony.from <= piece.from
+    and piece.to <= testimony.to
+    and is_left_over(piece, testimony, standing)
+}
+
+spec fn is_left_over(piece: Occupation, testimony: Testimony, standing: [Finding]) -> Bool {
+  piece.holder == testimony.holder
+    and every each in standing {
+      (each.to else testimony.to) < piece.from or piece.to < (each.from else testimony.from)
+    }
+    and (piece.from == testimony.from
+      or any each in standing { (each.to else testimony.to).number + 1 == piece.from.number })
+    and (piece.to == testimony.to or any each in standing {
+      (each.from else testimony.from).number - 1 == piece.to.number
+    })
+}
