@@ -1,6 +1,8 @@
 // What findings do to a whole report.
+import json
 import ./helpers { Draft, day, draft }
 import ./possession { PartReport, assess }
+import ./records { AbsenceKind }
 import ./wording { word_report }
 
 fn hearing() -> Draft {
@@ -170,4 +172,151 @@ test "a finding can cover the calendar's first day or its last" {
     .set_aside("T1", from: "2024-12-31")
   case.file.rules[0].from = day("0000-01-01")
   expect heard(case).counted_days == 365
+}
+
+test "an absent owner's count goes on while her caretaker is there, and he gains nothing" {
+  case = hearing()
+    .claimed("Keza", "a")
+    .claimed("Gatete", "b")
+    .occupied("Keza", "a", "1980-01-01", "1999-12-31")
+    .occupied("Gatete", "a", "2000-01-01", "2024-12-31")
+    .occupied("Gatete", "b", "1980-01-01", "2024-12-31")
+    .away("Keza", "a", :voluntary, "2000-01-01", none)
+    .away("Gatete", "a", :voluntary, "2005-01-01", "2005-03-31")
+    .permitted("T2", "Keza")
+    .permitted("T3", "Mugabo")
+  expect worded(case) == """
+    2 claims as of 2024-12-31, for an officer's review
+
+    Claim C1 by Keza to plot a: MET on 2010-03-31
+      Part 1 of 1: a
+        The period was met on 2010-03-31, counting from 1980-01-01.
+        Days counted: 16,347
+        Findings:
+          2025-06-01  Uwera found T2 to be by Keza's permission, 2000-01-01 to 2024-12-31 [F1]
+        History:
+          Under R, which requires 30 years:
+            1980-01-01 to 1999-12-31  7,305 d  counts   occupied by Keza [T1]
+            2000-01-01 to 2004-12-31  1,827 d  counts   occupied by Keza [T2]
+            2005-01-01 to 2005-03-31     90 d  pause    Keza away [A1]
+            2005-04-01 to 2024-12-31  7,215 d  counts   occupied by Keza [T2]
+
+    Claim C2 by Gatete to plot b: CONFLICT
+      Part 1 of 1: b
+        Conflict: there is testimony that Mugabo occupied it [T3].
+        The period could be met on 2009-12-31, given evidence for:
+          1980-01-01 to 2024-12-31  a recorded transfer from the other occupant
+        Evidence from 1995-01-01 onward would be enough.
+        Days counted: 0
+        Findings:
+          2025-06-01  Uwera found T3 to be by Mugabo's permission, 1980-01-01 to 2024-12-31 [F2]
+        History:
+          Under R, which requires 30 years:
+            1980-01-01 to 2024-12-31 16,437 d  gap      occupied by Mugabo, with no transfer to the claimant [T3]
+
+    """
+}
+
+test "a permission on a merged plot lends nothing to a part before the merger" {
+  case = hearing()
+    .claimed("Keza", "m")
+    .merged("a", "b", "m", "2010-01-01")
+    .occupied("Keza", "a", "1980-01-01", "2009-12-31")
+    .occupied("Gatete", "m", "1980-01-01", "2024-12-31")
+    .permitted("T2", "Keza")
+  expect worded(case) == """
+    1 claim as of 2024-12-31, for an officer's review
+
+    Claim C1 by Keza to plot m: NEEDS EVIDENCE
+      Part 1 of 2: a > m
+        The period was met on 2009-12-31, counting from 1980-01-01.
+        Days counted: 16,437
+        Findings:
+          2025-06-01  Uwera found T2 to be by Keza's permission, 1980-01-01 to 2024-12-31 [F1]
+        History:
+          Under R, which requires 30 years:
+            1980-01-01 to 2009-12-31 10,958 d  counts   occupied by Keza [T1]
+            2010-01-01 to 2024-12-31  5,479 d  counts   occupied by Keza [T2]
+      Part 2 of 2: b > m
+        The period could be met on 2009-12-31, given evidence for:
+          1980-01-01 to 2009-12-31  testimony or a record of absence for this part by itself, before the merger
+        Evidence from 1995-01-01 onward would be enough.
+        Days counted: 5,479
+        Findings:
+          2025-06-01  Uwera found T2 to be by Keza's permission, 1980-01-01 to 2024-12-31 [F1]
+        History:
+          Under R, which requires 30 years:
+            1980-01-01 to 2009-12-31 10,958 d  gap      Keza is placed only on the plot that was merged later [T2]
+            2010-01-01 to 2024-12-31  5,479 d  counts   occupied by Keza [T2]
+
+    """
+}
+
+test "a giver who stays on by permission is no conflict, and JSON lists the findings" {
+  var case = hearing()
+    .claimed("Keza", "a")
+    .occupied("Mugabo", "a", "1980-01-01", "2005-12-31")
+    .occupied("Keza", "a", "2006-01-01", "2024-12-31")
+    .sold("Mugabo", "Keza", "a", "2000-01-01")
+    .permitted("T1", "Keza", from: "2000-01-02")
+    .set_aside("S1", date: "2020-01-10")
+    .set_aside("F2", date: "2021-03-01", officer: "Habimana")
+  case.file.transfers[0].kind = :gift
+  expect json.encode(assess(case.file))
+    == `{"as_of":"2024-12-31","claims":[{"id":"C1","claimant":"Keza","plot":"a",`
+      + `"verdict":{"met":"2009-12-31"},"parts":[{"route":["a"],`
+      + `"outcome":{"met":{"on":"2009-12-31","since":"1980-01-01"}},"counted_days":16437,`
+      + `"conflicts":[],"cautions":[],`
+      + `"transfers":[{"id":"S1","date":"2000-01-01","kind":"gift","plot":"a","from":"Mugabo",`
+      + `"to":"Keza"}],`
+      + `"findings":[{"id":"F2","date":"2020-01-10","officer":"Uwera","kind":"set_aside",`
+      + `"record":"S1","stands":false},`
+      + `{"id":"F3","date":"2021-03-01","officer":"Habimana","kind":"set_aside","record":"F2",`
+      + `"stands":true},`
+      + `{"id":"F1","date":"2025-06-01","officer":"Uwera","kind":"permission","record":"T1",`
+      + `"granted_by":"Keza","from":"2000-01-02","to":"2005-12-31","stands":true}],`
+      + `"history":[{"span":{"from":"1980-01-01","to":"2000-01-01"},"rule":"R",`
+      + `"required_years":30,"effect":"counts","reasons":[{"kind":"occupation","record":"T1",`
+      + `"person":"Mugabo"}]},`
+      + `{"span":{"from":"2000-01-02","to":"2005-12-31"},"rule":"R","required_years":30,`
+      + `"effect":"counts","reasons":[{"kind":"occupation","record":"T1","person":"Keza"}]},`
+      + `{"span":{"from":"2006-01-01","to":"2024-12-31"},"rule":"R","required_years":30,`
+      + `"effect":"counts","reasons":[{"kind":"occupation","record":"T2","person":"Keza"}]}]}]}]}`
+}
+
+test "days by permission reach the occupant only by transfers, and only up to the grantor's" {
+  case = hearing().occupied("Keza", "a", "2024-01-01", "2024-12-31").permitted("T1", "Mugabo")
+  expect heard(case).counted_days == 0
+  expect heard(case.occupied("Keza", "a", "2024-01-01", "2024-12-31")).counted_days == 0
+  sold = case.sold("Mugabo", "Uwase", "a", "2024-01-31")
+  expect heard(sold).counted_days == 0
+  expect heard(sold.sold("Uwase", "Keza", "a", "2024-06-01")).counted_days == 31
+}
+
+test "the grantor's absence doesn't hand those days to the occupant" {
+  case = hearing()
+    .occupied("Keza", "a", "1980-01-01")
+    .occupied("Keza", "a", "1980-01-01")
+    .away("Mugabo", "a", :voluntary, "1980-01-01", none)
+    .permitted("T1", "Mugabo")
+  expect heard(case).counted_days == 0
+  expect conflicts(case) == ["T1 Mugabo"]
+}
+
+test "a caretaker's absence leaves a gap, and is flagged if it was forced" {
+  kind = each(AbsenceKind.all)
+  case = hearing()
+    .occupied("Gatete", "a", "1980-01-01", "2024-12-31")
+    .away("Gatete", "a", kind, "2005-01-01", "2005-03-31")
+    .permitted("T1", "Keza")
+  expect heard(case).history.map(each => each.doubt) == [none, :no_testimony, none]
+  expect conflicts(case).join("") == if kind == :forced { "A1 Gatete" } else { "" }
+}
+
+test "one testimony is a conflict once for each person whom its pieces name" {
+  case = hearing()
+    .occupied("Gatete", "a", "1980-01-01")
+    .permitted("T1", "Mugabo", "2000-01-01", "2000-12-31")
+    .permitted("T1", "Mugabo", to: "1989-12-31")
+  expect conflicts(case) == ["T1 Mugabo", "T1 Gatete"]
 }

@@ -47,13 +47,13 @@ pub spec fn Holding.restarts(self, day: Day, rule: Rule) -> Bool {
     or (@is_left(:voluntary, day) and (rule.voluntary_absence == :restart or is_overdue))
 }
 
-// Says that a witness puts the claimant or a predecessor there, and no record has that person away.
+// Says that there's testimony for the claimant or a predecessor, whose occupant no record has away.
 pub spec fn Holding.is_occupied(self, day: Day) -> Bool {
   any each in @dossier.testimony { @rests_on(each, day) }
 }
 
 pub spec fn Holding.rests_on(self, testimony: Occupation, day: Day) -> Bool {
-  @vouches(testimony, day) and not @is_away(testimony.holder, day)
+  @vouches(testimony, day) and not @is_away(testimony.occupant, day)
 }
 
 pub spec fn Holding.vouches(self, testimony: Occupation, day: Day) -> Bool {
@@ -74,7 +74,7 @@ pub spec fn Holding.is_contested(self, day: Day) -> Bool {
   any each in @dossier.testimony {
     each.from <= day <= each.to
       and not @chain.includes(each.holder, day)
-      and not @is_away_from_part(each.holder, day)
+      and not @is_away_from_part(each.occupant, day)
   }
 }
 
@@ -128,7 +128,7 @@ pub spec fn Holding.has_own_record(self, day: Day) -> Bool {
 
 pub spec fn Holding.has_own_testimony(self, day: Day) -> Bool {
   any each in @dossier.testimony {
-    @vouches(each, day) and not @is_away_from_part(each.holder, day)
+    @vouches(each, day) and not @is_away_from_part(each.occupant, day)
   }
 }
 

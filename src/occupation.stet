@@ -3,8 +3,15 @@ import ./calendar { Day, Span }
 import ./records { Finding, Name, Testimony }
 
 // A testimony, or a piece of one, as it's assessed. The pieces of a testimony share its id.
-pub data Occupation { id: Name, witness: Name, holder: Name, plot: Name, from: Day, to: Day }
-  where from <= to
+pub data Occupation {
+  id: Name,
+  witness: Name,
+  holder: Name,    // Whose time it is. On days by permission, that's the grantor.
+  occupant: Name,  // Who the witness says was there. Only their absence overrides it.
+  plot: Name,
+  from: Day,
+  to: Day,
+} where from <= to
 
 pub fn Occupation.span(self) -> Span { Span { from: @from, to: @to } }
 
@@ -22,6 +29,10 @@ pub fn cut(testimony: Testimony, standing: [Finding]) -> List<Occupation> {
       pieces.push(piece(testimony, Day { number: next }, from.plus(-1)))
     }
 
+    if finding.granted_by is some(grantor) {
+      pieces.push(Occupation { ..piece(testimony, from, to), holder: grantor })
+    }
+
     next = to.number + 1
   }
 
@@ -37,6 +48,7 @@ fn piece(testimony: Testimony, from: Day, to: Day) -> Occupation {
     id: testimony.id,
     witness: testimony.witness,
     holder: testimony.holder,
+    occupant: testimony.holder,
     plot: testimony.plot,
     from,
     to,

@@ -41,7 +41,7 @@ pub fn Scene.observe(dossier: Dossier, chain: Chain, day: Day) -> Scene {
   claim result.unplaced_absences.is_empty()
     == (result.absences.is_empty() or holding.has_own_record(day))
 
-  // An absence is an exception to the same person's testimony. One that names a plot which was
+  // An absence is an exception to testimony about that occupant. One that names a plot which was
   // merged later may be about another part, so only `own_absences` can ever help the claimant.
   part = dossier.part
   absences = dossier.absences.filter(absence => absence.span().has(day))
@@ -57,7 +57,7 @@ pub fn Scene.observe(dossier: Dossier, chain: Chain, day: Day) -> Scene {
   }
 
   occupants = dossier.testimony.filter(
-    each => each.span().has(day) and not is_away(own_absences, each.holder)
+    each => each.span().has(day) and not is_away(own_absences, each.occupant)
   )
   outsiders = occupants.filter(each => not chain.carries(each.holder, day))
   prove outsiders.is_empty() == not holding.is_contested(day)
@@ -67,7 +67,7 @@ pub fn Scene.observe(dossier: Dossier, chain: Chain, day: Day) -> Scene {
   prove has_own_testimony == holding.has_own_testimony(day)
 
   present = carried.filter(
-    each => part.is_spoken_for(each.plot, day) and not is_away(absences, each.holder)
+    each => part.is_spoken_for(each.plot, day) and not is_away(absences, each.occupant)
   )
   prove are_witnesses(present, holding, day) by {
     prove every each in occupants { dossier.testimony.has(each) and each.from <= day <= each.to }
@@ -75,7 +75,7 @@ pub fn Scene.observe(dossier: Dossier, chain: Chain, day: Day) -> Scene {
     prove every each in present {
       carried.has(each)
         and holding.is_own_plot(each.plot, day)
-        and not holding.is_away(each.holder, day)
+        and not holding.is_away(each.occupant, day)
     }
 
     prove every each in dossier.testimony { occupants.has(each) or not holding.rests_on(each, day) }
@@ -95,7 +95,7 @@ pub fn Scene.observe(dossier: Dossier, chain: Chain, day: Day) -> Scene {
   Scene {
     present,
     unplaced: carried.filter(
-      each => not part.is_spoken_for(each.plot, day) and not is_away(absences, each.holder)
+      each => not part.is_spoken_for(each.plot, day) and not is_away(absences, each.occupant)
     ),
     outsiders,
     absences: away,

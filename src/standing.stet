@@ -22,13 +22,23 @@ pub spec fn is_set_aside(record: Name, findings: [Finding]) -> Bool {
   }
 }
 
-// Says that the piece is a whole run of the testimony's days that no standing finding covers.
+// Says that the piece is just the days of a standing permission, and is for its grantor, or else is
+// a whole run of the testimony's days that no standing finding covers.
 pub spec fn is_piece_of(piece: Occupation, testimony: Testimony, findings: [Finding]) -> Bool {
   standing = findings.filter(each => each.record == testimony.id and stands(each, findings))
   (piece.id, piece.witness, piece.plot) == (testimony.id, testimony.witness, testimony.plot)
+    and piece.occupant == testimony.holder
     and testimony.from <= piece.from
     and piece.to <= testimony.to
-    and is_left_over(piece, testimony, standing)
+    and (is_granted(piece, testimony, standing) or is_left_over(piece, testimony, standing))
+}
+
+spec fn is_granted(piece: Occupation, testimony: Testimony, standing: [Finding]) -> Bool {
+  any each in standing {
+    each.granted_by == piece.holder
+      and piece.from == (each.from else testimony.from)
+      and piece.to == (each.to else testimony.to)
+  }
 }
 
 spec fn is_left_over(piece: Occupation, testimony: Testimony, standing: [Finding]) -> Bool {

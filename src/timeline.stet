@@ -76,6 +76,7 @@ pub fn lay_out_forecast(
       id: "forecast",
       witness: "forecast",
       holder: chain.claimant,
+      occupant: chain.claimant,
       plot: dossier.part.route[0].plot,
       from: as_of.plus(1),
       to: last_day,
