@@ -5,17 +5,20 @@ import time
 import ./calendar { Day, Span }
 import ./cautions { CautionKind }
 import ./conflicts { ConflictKind }
+import ./findings_model { as_found, has_overlap, listed_for }
 import ./helpers { draft }
 import ./land_model { Route, is_merged_later, routes }
 import ./outcome { NeedsEvidence, Outcome, Short }
 import ./possession { ClaimReport, PartReport, Verdict, assess }
-import ./random_case { random_case, random_case_with_returns }
+import ./random_case { random_case, random_case_with_findings, random_case_with_returns }
 import ./records { Absence, CaseFile, Interruption, Name, Rule, Testimony, Transfer }
+import ./refusal { Refusal }
 import ./scene { Doubt, ReasonKind }
 import ./timeline { Stretch }
 
-// One claimant on one part.
-type Model { file: CaseFile, plots: Route, claimant: Name }
+// One claimant on one part. `file` is as the findings leave it, and `as_given` is its testimony
+// before them.
+type Model { file: CaseFile, as_given: List<Testimony>, plots: Route, claimant: Name }
 
 // `effect` is "counts", "pauses" or "restarts".
 data Ruling { day: Day, effect: Text, doubt: Doubt?, rule: Name, years: Int }
@@ -23,6 +26,11 @@ data Ruling { day: Day, effect: Text, doubt: Doubt?, rule: Name, years: Int }
 fn is_during(day: Day, from: Day, to: Day?) -> Bool { from <= day and day <= (to else day) }
 
 fn Model.transfers(self) -> List<Transfer> { @file.transfers.filter(each => @plots.has(each.plot)) }
+
+// Returns the person whom the witness named, whoever the testimony is now for.
+fn Model.occupant(self, testimony: Testimony) -> Name {
+  @as_given.first_where(each => each.id == testimony.id)?.holder else testimony.holder
+}
 
 // Follows transfers forward, using each at most once.
 fn Model.reaches(self, person: Str, day: Day, unused: [Transfer]) -> Bool {
@@ -62,8 +70,8 @@ fn Model.rule_on(self, day: Day, edit days_away: Int) -> Ruling {
   var is_present = false, has_stranger = false, is_unplaced = false, has_own_record = false
   for each in @file.testimony {
     if not @plots.has(each.plot) or not is_during(day, each.from, each.to) { continue }
-    if own_absences.any(absence => absence.holder == each.holder) { continue }
-    is_home = not absences.any(absence => absence.holder == each.holder)
+    if own_absences.any(absence => absence.holder == @occupant(each)) { continue }
+    is_home = not absences.any(absence => absence.holder == @occupant(each))
     if not @is_in_chain(each.holder, day) {
       has_stranger = true
     } else if not is_merged_later(@file, @plots, each.plot, day) {
@@ -150,7 +158,7 @@ fn Model.rulings(self) -> List<Ruling> {
   rulings
 }
 
-// Returns the kind, the record and the person of each conflict.
+// Returns the kind, the record and the person of each conflict, once.
 fn Model.conflicts(self) -> List<Text> {
   var found = List<Text>()
   for each in @file.claims {
@@ -189,7 +197,7 @@ fn Model.conflicts(self) -> List<Text> {
     }
   }
 
-  found.sorted()
+  Set.of(found).keys().sorted()
 }
 
 fn Model.is_returned(self, link: Transfer) -> Bool {
@@ -231,7 +239,7 @@ fn Model.own_word(self, rulings: [Ruling]) -> List<Text> {
     }
   }
 
-  found.keys().sorted().map(((_, id)) => "own_witness {id} {@claimant}")
+  Set.of(found.keys().sorted().map(((_, id)) => "own_witness {id} {@claimant}")).keys()
 }
 
 fn Model.is_cited(self, testimony: Testimony, counted: Day) -> Bool {
@@ -240,7 +248,7 @@ fn Model.is_cited(self, testimony: Testimony, counted: Day) -> Bool {
     and not is_merged_later(@file, @plots, testimony.plot, counted)
     and @is_in_chain(testimony.holder, counted)
     and not @file.absences.any(
-      each => each.holder == testimony.holder
+      each => each.holder == @occupant(testimony)
         and @plots.has(each.plot)
         and is_during(counted, each.from, each.to)
     )
@@ -442,12 +450,17 @@ fn check_case(file: CaseFile) {
     expect assessed.parts.map(part => part.route).sorted()
       == routes(file).filter(route => route.has(assessed.plot))
     verdicts = assessed.parts.map(part => compare(part, Model {
-      file,
+      file: as_found(file),
+      as_given: file.testimony,
       plots: part.route,
       claimant: assessed.claimant,
     }))
 
     expect assessed.verdict == verdicts.min_by(rank)
+    for part in assessed.parts {
+      expect part.findings.map(each => (each.finding.value, each.stands))
+        == listed_for(file, part.route)
+    }
   }
 }
 
@@ -455,6 +468,39 @@ test "the whole report matches the model's" (seed: u64) { check_case(random_case
 
 test "it matches where land comes back, too" (seed: u64) {
   check_case(random_case_with_returns(seed))
+}
+
+test "it matches where officers have made findings, unless two overlap" (seed: u64) {
+  file = random_case_with_findings(seed, may_overlap: true)
+  if has_overlap(file) {
+    expect assess(file) fails Refusal { problem: :both_stand(_, _), .. }
+  } else {
+    check_case(file)
+  }
+}
+
+test "it matches on fixed cases with findings, where days count while their grantor is away" {
+  set_time_limit(120s)
+  var with_absent_grantor = 0
+  for seed in 0..800 {
+    file = random_case_with_findings(u64(seed))
+    check_case(file)
+    parts = assess(file).claims.flat_map(each => each.parts)
+    if parts.any(part => counts_for_absent_holder(part, file)) { with_absent_grantor += 1 }
+  }
+
+  expect with_absent_grantor >= 10
+}
+
+fn counts_for_absent_holder(part: PartReport, file: CaseFile) -> Bool {
+  as_found(file).absences.any(
+    absence => part.route.has(absence.plot)
+      and part.history.any(
+        each => each.is_counted()
+          and each.reasons[0].person == absence.holder
+          and is_during(each.span.from, absence.from, absence.to)
+      )
+  )
 }
 
 fn features_of(assessed: ClaimReport) -> List<Text> {

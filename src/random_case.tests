@@ -1,11 +1,12 @@
 // Makes up small, crowded case files, whose dates often fall on or beside each other.
 import random
 import ./calendar { Day }
+import ./findings_model { has_overlap }
 import ./helpers { day, draft }
 import ./land_model { plot_names, routes_to, standing_on }
 import ./records {
-  Absence, AbsenceKind, CaseFile, Claim, Dispute, Division, Interruption, Merger, Name, Piece, Rule,
-  Testimony, Transfer, TransferKind,
+  Absence, AbsenceKind, CaseFile, Claim, Dispute, Division, Finding, Interruption, Merger, Name,
+  Piece, Rule, Testimony, Transfer, TransferKind,
 }
 
 const people: List<Name> = ["Keza", "Keza", "Keza", "Mugabo", "Mugabo", "Uwase", "Gatete"]
@@ -79,6 +80,29 @@ pub fn random_case_with_returns(seed: u64) -> CaseFile {
     file.transfers.push(Transfer { ..other, id: "{first.id} back", from: first.to, to: first.from })
   }
 
+  file
+}
+
+// Each finding fits its record. Unless `may_overlap` is set, the whole file is one to accept.
+pub fn random_case_with_findings(seed: u64, may_overlap: Bool = false) -> CaseFile {
+  var file = random_case(seed), dice = Dice { rng: random.new(~seed) }
+  records = file.testimony.flat_map(each => List.filled(4, each.id))
+    + file.transfers.map(each => each.id)
+    + file.absences.map(each => each.id)
+    + file.disputes.map(each => each.id)
+  if records.is_empty() { return file }
+
+  for n in 0..=dice.rng.below(8) {
+    size_before = file.findings.size
+    file.findings.push(dice.finding("F{n}", dice.pick(records), file))
+    for appeal in 0..dice.pick([0, 0, 0, 0, 1, 2, 3]) {
+      file.findings.push(dice.appeal("F{n}.{appeal}", dice.pick(file.findings[size_before..])))
+    }
+
+    if not may_overlap and has_overlap(file) { file.findings.truncate(size_before) }
+  }
+
+  dice.rng.shuffle(edit file.findings)
   file
 }
 
@@ -177,4 +201,24 @@ fn Dice.interruption(edit self) -> (Day, Day?) {
   from = @day()
   to = from.plus(@pick([0, 1, 95, 96, 192]))
   (from, if @rng.chance(0.15) { none } else { to })
+}
+
+fn Dice.finding(edit self, id: Name, record: Name, file: CaseFile) -> Finding {
+  date = as_of().plus(@rng.below(3))
+  var finding = Finding { id, date, officer: "O", kind: :set_aside, record }
+  testimony = file.testimony.first_where(each => each.id == record) else return finding
+  ends = [@day(), @day()].sorted()
+  if testimony.span().has(ends[0]) { finding.from = ends[0] }
+  if testimony.span().has(ends[1]) { finding.to = ends[1] }
+  if @rng.chance(0.4) { return finding }
+
+  // Grantors are often people who were away.
+  away = file.absences.flat_map(each => List.filled(people.size, each.holder))
+  granted_by = @pick((people + away).filter(person => person != testimony.holder))
+  Finding { ..finding, kind: :permission, granted_by }
+}
+
+fn Dice.appeal(edit self, id: Name, finding: Finding) -> Finding {
+  date = finding.date.plus(1 + @rng.below(2))
+  Finding { id, date, officer: "P", kind: :set_aside, record: finding.id }
 }
