@@ -14,7 +14,8 @@ AS_OF = "2024-12-31"
 def new_case():
     rule = {"id": "rule", "from": "1900-01-01", "required_years": 30, "dispute": "restart",
             "forced_absence": "pause", "voluntary_absence": "pause"}
-    lists = ["people", "plots", "divisions", "mergers", "transfers", "testimony", "absences", "claims"]
+    lists = ["people", "plots", "divisions", "mergers", "transfers", "testimony", "absences", "claims",
+             "findings"]
     return {"as_of": AS_OF, "rules": [rule], **{name: [] for name in lists}}
 
 
@@ -25,6 +26,10 @@ def add(case, section, **fields):
 
 def occupy(case, holder, plot, first, last=AS_OF):
     add(case, "testimony", witness="W", given=AS_OF, holder=holder, plot=plot, from_=first, to=last)
+
+
+def find(case, kind, record, date=AS_OF, **fields):
+    add(case, "findings", date=date, officer="O", kind=kind, record=record["id"], **fields)
 
 
 def day(number):
@@ -89,7 +94,46 @@ def marsh(last_shares):
     return case, {"met": "1989-12-31"}
 
 
-for make, size in [(district, 20_000 * SCALE), (long_chain, 1_000 * SCALE), (reshuffled, 16), (marsh, 106)]:
+def caretakers(parcels):
+    """A district in which every testimony turns out to be about a caretaker."""
+    case, verdict = district(parcels)
+    case["people"].append("caretaker")
+    for testimony in case["testimony"]:
+        find(case, "permission", testimony, granted_by=testimony["holder"])
+        testimony["holder"] = "caretaker"
+    return case, verdict
+
+
+def kept_plot():
+    """The only testimony for the owner's plot is about her caretaker."""
+    case = new_case()
+    case["people"] = ["owner", "caretaker"]
+    case["plots"] = ["a"]
+    occupy(case, "caretaker", "a", day(0))
+    add(case, "claims", claimant="owner", plot="a")
+    return case
+
+
+def appeals(rounds):
+    """A permission is overturned and restored again and again."""
+    case = kept_plot()
+    find(case, "permission", case["testimony"][0], day(0), granted_by="owner")
+    for n in range(rounds * 2):
+        find(case, "set_aside", case["findings"][-1], day(n + 1))
+    return case, {"met": "1989-12-31"}
+
+
+def pieces(days):
+    """Each of a testimony's first days has a permission of its own."""
+    case = kept_plot()
+    for n in range(days):
+        find(case, "permission", case["testimony"][0], granted_by="owner", from_=day(n), to=day(n))
+    find(case, "permission", case["testimony"][0], granted_by="owner", from_=day(days))
+    return case, {"met": "1989-12-31"}
+
+
+for make, size in [(district, 20_000 * SCALE), (long_chain, 1_000 * SCALE), (reshuffled, 16), (marsh, 106),
+                   (caretakers, 20_000 * SCALE), (appeals, 100_000 * SCALE), (pieces, 20_000)]:
     case, verdict = make(size)
     source = json.dumps(case).encode()
     started = time.monotonic()
