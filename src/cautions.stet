@@ -58,7 +58,9 @@ spec fn is_given_by(witness: Name, id: Name, testimony: [Occupation]) -> Bool {
 }
 
 pub fn find_cautions(dossier: Dossier, chain: Chain, history: [Stretch]) -> List<Caution> {
-  claim are_cautions_of(result, dossier, chain, history)
+  claim if cites_own_days(history, dossier.testimony) {
+    are_cautions_of(result, dossier, chain, history)
+  }
 
   departures(dossier.absences, chain) + own_word(dossier.testimony, chain.claimant, history)
 }
@@ -86,11 +88,13 @@ fn is_made_after_leaving(transfer: Transfer, absence: Absence) -> Bool {
 }
 
 fn own_word(testimony: [Occupation], claimant: Name, history: [Stretch]) -> List<Caution> {
-  claim every each: Caution {
-    result.has(each)
-      == (each.kind == :own_witness
-        and each.person == claimant
-        and is_cited_alone(each.record, claimant, testimony, history))
+  claim if cites_own_days(history, testimony) {
+    every each: Caution {
+      result.has(each)
+        == (each.kind == :own_witness
+          and each.person == claimant
+          and is_cited_alone(each.record, claimant, testimony, history))
+    }
   }
 
   own = testimony.filter(each => each.witness == claimant)
@@ -102,8 +106,10 @@ fn own_word(testimony: [Occupation], claimant: Name, history: [Stretch]) -> List
   cited = testimony
     .filter(each => unsupported.get(each.id) is some(first) and each.span().has(first))
     .sorted_by(each => (each.from, each.id))
-  prove every id: Name {
-    unsupported.has(id) == any each in cited { each.id == id }
+  prove if cites_own_days(history, testimony) {
+    every id: Name {
+      unsupported.has(id) == any each in cited { each.id == id }
+    }
   }
 
   cited.map(each => Caution { kind: :own_witness, record: each.id, person: claimant })
@@ -116,6 +122,14 @@ fn cited_alone(records: Set<Name>, history: [Stretch]) -> Map<Name, Day> {
     result.has(id) == any stretch in history {
       stretch.is_counted()
         and every reason in stretch.reasons { records.has(reason.record) }
+        and any reason in stretch.reasons { reason.record == id }
+    }
+  }
+
+  claim every id, day in result {
+    any stretch in history {
+      stretch.is_counted()
+        and stretch.span.from == day
         and any reason in stretch.reasons { reason.record == id }
     }
   }

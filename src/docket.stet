@@ -1,17 +1,36 @@
 // Keeps a case file's findings by the record that each is about, and works out which of them stand.
 import format { Flat }
+import ./occupation { Occupation, cut }
 import ./records { Finding, Name, Testimony }
+import ./standing { are_appeals_later, is_piece_of, is_set_aside, standing_about, stands }
 
 // A finding as a part lists it. One that's about testimony always has its `from` and `to`.
 pub data FindingReport { finding: Flat<Finding>, stands: Bool }
 
 pub type Docket {
+  pub readonly findings: [Finding],
   by_record: Map<Name, List<Finding>>,
   set_aside: Set<Name>,  // The ids that a standing `set_aside` names.
 }
+  claim every each in @findings {
+    @by_record.get(each.record) is some(found) and found.has(each)
+  }
+  claim every record, found in @by_record {
+    every each in found { each.record == record and @findings.has(each) }
+  }
+  claim if are_appeals_later(@findings) {
+    every id: Name { @set_aside.has(id) == is_set_aside(id, @findings) }
+  }
+
+pub spec fn Docket.is_of(self, findings: [Finding]) -> Bool {
+  @findings == findings and are_appeals_later(findings)
+}
 
 pub fn Docket.new(findings: [Finding]) -> Docket {
+  claim result.findings == findings
+
   Docket {
+    findings,
     by_record: findings.group_by(finding => finding.record),
     set_aside: find_set_aside(findings),
   }
@@ -19,8 +38,25 @@ pub fn Docket.new(findings: [Finding]) -> Docket {
 
 // In a checked file an appeal is later than its finding, so going back in time settles it first.
 fn find_set_aside(findings: [Finding]) -> Set<Name> {
+  claim if are_appeals_later(findings) {
+    every id: Name { result.has(id) == is_set_aside(id, findings) }
+  }
+
+  latest_first = findings.sorted_by(each => -each.date.number)
   var ids = Set<Name>()
-  for finding in findings.sorted_by(each => -each.date.number) {
+  for at, finding in latest_first {
+    invariant if are_appeals_later(findings) {
+      every id: Name {
+        ids.has(id) == any each in latest_first[..at] {
+          each.kind == :set_aside and each.record == id and stands(each, findings)
+        }
+      }
+    }
+
+    prove findings.has(finding)
+    prove every each in findings { each.date <= finding.date or latest_first[..at].has(each) }
+    prove every each in latest_first[..at] { findings.has(each) }
+    prove if are_appeals_later(findings) { stands(finding, findings) == not ids.has(finding.id) }
     if finding.kind == :set_aside and not ids.has(finding.id) { ids.add(finding.record) }
   }
 
@@ -30,17 +66,45 @@ fn find_set_aside(findings: [Finding]) -> Set<Name> {
 pub fn Docket.about(self, record: Name) -> [Finding] {
   from self
 
+  claim every each: Finding {
+    result.has(each) == (@findings.has(each) and each.record == record)
+  }
+
   if @by_record.get(record) is some(found) { found } else { [] }
 }
 
 // A testimony counts even if only some of its days are set aside.
-pub fn Docket.sets_aside(self, record: Name) -> Bool { @set_aside.has(record) }
+pub fn Docket.sets_aside(self, record: Name) -> Bool {
+  claim if are_appeals_later(@findings) { result == is_set_aside(record, @findings) }
 
-pub fn Docket.stands(self, finding: Finding) -> Bool { not @sets_aside(finding.id) }
+  @set_aside.has(record)
+}
+
+pub fn Docket.stands(self, finding: Finding) -> Bool {
+  claim if are_appeals_later(@findings) and @findings.has(finding) {
+    result == stands(finding, @findings)
+  }
+
+  not @sets_aside(finding.id)
+}
 
 // Returns the standing findings about a testimony, in order of their days.
 pub fn Docket.standing_on(self, testimony: Testimony) -> List<Finding> {
+  claim if are_appeals_later(@findings) {
+    every each: Finding {
+      result.has(each) == standing_about(testimony.id, @findings).has(each)
+    }
+  }
+
   @about(testimony.id).filter(each => @stands(each)).sorted_by(each => each.first_day(testimony))
+}
+
+pub fn Docket.pieces_of(self, testimony: Testimony) -> List<Occupation> {
+  claim if are_appeals_later(@findings) {
+    every each: Occupation { result.has(each) == is_piece_of(each, testimony, @findings) }
+  }
+
+  cut(testimony, @standing_on(testimony))
 }
 
 pub fn Docket.with_days_of(self, testimony: Testimony) -> List<Finding> {

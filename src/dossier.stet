@@ -2,7 +2,7 @@
 // standing findings leave them.
 import ./docket { Docket, FindingReport }
 import ./land { Part }
-import ./occupation { Occupation, cut }
+import ./occupation { Occupation }
 import ./records { Absence, CaseFile, Claim, Dispute, Filed, Name, Testimony, Transfer }
 import ./standing { is_piece_of, is_set_aside }
 
@@ -69,10 +69,11 @@ pub spec fn Archive.is_of(self, file: CaseFile) -> Bool {
     and @absences.records == file.absences
     and @disputes.records == file.disputes
     and @claims.records == file.claims
+    and @docket.is_of(file.findings)
 }
 
 pub fn Archive.new(file: CaseFile, docket: Docket) -> Archive {
-  claim result.is_of(file)
+  claim if docket.is_of(file.findings) { result.is_of(file) }
 
   Archive {
     testimony: Shelf.of(file.testimony),
@@ -103,7 +104,7 @@ pub fn Archive.dossier(self, part: Part) -> Dossier {
   disputes.retain(each => not @docket.sets_aside(each.id))
   Dossier {
     part,
-    testimony: testimony.flat_map(each => cut(each, @docket.standing_on(each))),
+    testimony: testimony.flat_map(each => @docket.pieces_of(each)),
     transfers,
     absences,
     disputes,

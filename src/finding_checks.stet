@@ -4,13 +4,25 @@ import ./calendar { Day }
 import ./docket { Docket }
 import ./records { CaseFile, Finding, Name, Testimony }
 import ./refusal { Problem, Refusal }
+import ./standing { are_appeals_later }
 
 pub fn check_findings(file: CaseFile, docket: Docket) {
+  proved require docket.findings == file.findings
+
+  claim if succeeds { are_appeals_later(file.findings) }
+
   for each in file.rules { refuse_any(docket.about(each.id)) }
   for each in file.divisions { refuse_any(docket.about(each.id)) }
   for each in file.mergers { refuse_any(docket.about(each.id)) }
   for each in file.claims { refuse_any(docket.about(each.id)) }
-  for each in file.findings { check_appeals(docket.about(each.id), each.date) }
+  for at, each in file.findings {
+    invariant every earlier in file.findings[..at] {
+      every appeal in file.findings { appeal.record != earlier.id or earlier.date < appeal.date }
+    }
+
+    check_appeals(docket.about(each.id), each.date)
+  }
+
   for each in file.transfers { check_on_whole_record(docket.about(each.id), each.date) }
   for each in file.absences { check_on_whole_record(docket.about(each.id), each.from) }
   for each in file.disputes { check_on_whole_record(docket.about(each.id), each.from) }
@@ -32,6 +44,10 @@ fn refuse_any(findings: [Finding]) {
 
 // Since each appeal is later than its finding, appeals can't go in a circle.
 fn check_appeals(appeals: [Finding], found_on: Day) {
+  claim if succeeds {
+    every appeal in appeals { found_on < appeal.date }
+  }
+
   if appeals.first_where(appeal => appeal.date <= found_on) is some(appeal) {
     fail refusal_of(appeal, :appeal_not_later(appeal.record))
   }

@@ -1,6 +1,7 @@
 // Cuts a testimony into the pieces that its standing findings leave.
 import ./calendar { Day, Span }
 import ./records { Finding, Name, Testimony }
+import ./standing { is_cut_from }
 
 // A testimony, or a piece of one, as it's assessed. The pieces of a testimony share its id.
 pub data Occupation {
@@ -15,11 +16,30 @@ pub data Occupation {
 
 pub fn Occupation.span(self) -> Span { Span { from: @from, to: @to } }
 
-// `standing` has the standing findings about this testimony, in order of their days.
-pub fn cut(testimony: Testimony, standing: [Finding]) -> List<Occupation> {
+// `findings` has the standing findings about this testimony, in order of their days.
+pub fn cut(testimony: Testimony, findings: [Finding]) -> List<Occupation> {
+  claim every each: Occupation { result.has(each) == is_cut_from(each, testimony, findings) }
+
   var pieces = List<Occupation>()
   var next: Int = testimony.from.number  // This may end up past the end of the calendar.
-  for finding in standing {
+  for at, finding in findings {
+    invariant testimony.from.number <= next <= testimony.to.number + 1
+    invariant every each in findings[..at] {
+      each.first_day(testimony) <= each.last_day(testimony)
+        and each.last_day(testimony).number < next
+    }
+
+    invariant next
+      == if at == 0 {
+        testimony.from.number
+      } else {
+        findings[at - 1].last_day(testimony).number + 1
+      }
+
+    invariant every each: Occupation {
+      pieces.has(each) == (each.to.number < next and is_cut_from(each, testimony, findings[..at]))
+    }
+
     (from, to) = (finding.first_day(testimony), finding.last_day(testimony))
     if not (next <= from.number and from <= to <= testimony.to) {
       panic("a checked file's standing findings cover separate days of their testimony")

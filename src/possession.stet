@@ -18,6 +18,7 @@ import ./promises {
 }
 import ./records { CaseFile, Claim, Name, Transfer, are_in_order }
 import ./routes { is_part_of }
+import ./standing { are_appeals_later }
 import ./timeline { Stretch, condense, lay_out, lay_out_forecast }
 
 pub data Report { as_of: Day, claims: List<ClaimReport> }
@@ -87,6 +88,9 @@ pub fn assess(file: CaseFile) -> Report {
   // The claims above take a day's rule to be the last on the list that had begun.
   claim if succeeds { are_in_order(file.rules) }
 
+  // They also take each appeal to be later than its finding.
+  claim if succeeds { are_appeals_later(file.findings) }
+
   land = Land.trace(file)
   check_records(file, land)
   docket = Docket.new(file.findings)
@@ -95,6 +99,7 @@ pub fn assess(file: CaseFile) -> Report {
 }
 
 fn assess_claims(file: CaseFile, docket: Docket, parts: [Part]) -> List<ClaimReport> {
+  proved require docket.is_of(file.findings)
   proved require every part: Part { parts.has(part) == is_part_of(file, part.route) }
 
   claim is_report(result, file)

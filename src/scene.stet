@@ -90,6 +90,7 @@ pub fn Scene.observe(dossier: Dossier, chain: Chain, day: Day) -> Scene {
 
   away = if present.is_empty() { of_all_holders(absences, dossier, chain, day) } else { [] }
   prove every each in away { absences.has(each) and holding.is_holder(each.holder, day) }
+  prove if away.first() is some(first) { away.has(first) and holding.are_all_away(day) }
   prove away.is_empty() or holding.are_all_away(day)
   proof explains_absences(away, holding, day)
   Scene {

@@ -4,6 +4,14 @@ import ./calendar { Day, last_day }
 import ./occupation { Occupation }
 import ./records { Finding, Name, Testimony }
 
+pub spec fn are_appeals_later(findings: [Finding]) -> Bool {
+  opaque
+
+  every finding in findings {
+    every appeal in findings { appeal.record != finding.id or finding.date < appeal.date }
+  }
+}
+
 // A finding stands unless one that stands sets it aside.
 pub spec fn stands(finding: Finding, findings: [Finding]) -> Bool {
   decreases last_day.number - finding.date.number
@@ -17,15 +25,26 @@ pub spec fn stands(finding: Finding, findings: [Finding]) -> Bool {
 }
 
 pub spec fn is_set_aside(record: Name, findings: [Finding]) -> Bool {
+  opaque
+
   any each in findings {
     each.kind == :set_aside and each.record == record and stands(each, findings)
   }
 }
 
+pub spec fn is_piece_of(piece: Occupation, testimony: Testimony, findings: [Finding]) -> Bool {
+  opaque
+
+  is_cut_from(piece, testimony, standing_about(testimony.id, findings))
+}
+
+pub spec fn standing_about(record: Name, findings: [Finding]) -> [Finding] {
+  findings.filter(each => each.record == record and stands(each, findings))
+}
+
 // Says that the piece is just the days of a standing permission, and is for its grantor, or else is
 // a whole run of the testimony's days that no standing finding covers.
-pub spec fn is_piece_of(piece: Occupation, testimony: Testimony, findings: [Finding]) -> Bool {
-  standing = findings.filter(each => each.record == testimony.id and stands(each, findings))
+pub spec fn is_cut_from(piece: Occupation, testimony: Testimony, standing: [Finding]) -> Bool {
   (piece.id, piece.witness, piece.plot) == (testimony.id, testimony.witness, testimony.plot)
     and piece.occupant == testimony.holder
     and testimony.from <= piece.from

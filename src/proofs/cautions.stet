@@ -16,6 +16,21 @@ spec fn is_cited_alone(
   }
 }
 
+// Says that whatever a counted stretch cites has a piece that covers its first day.
+spec fn cites_own_days(history: [Stretch], testimony: [Occupation]) -> Bool {
+  opaque
+
+  every stretch in history {
+    if stretch.is_counted() {
+      every reason in stretch.reasons {
+        any each in testimony {
+          each.id == reason.record and each.from <= stretch.span.from <= each.to
+        }
+      }
+    }
+  }
+}
+
 spec fn are_cautions_of(
   cautions: [Caution],
   dossier: Dossier,
@@ -52,7 +67,9 @@ pub proof fn cautions_follow(
   as_of: Day,
 ) {
   require is_history(history, holding, rules, as_of)
-  require are_cautions_of(cautions, holding.dossier, holding.chain, history)
+  require if cites_own_days(history, holding.dossier.testimony) {
+    are_cautions_of(cautions, holding.dossier, holding.chain, history)
+  }
 
   claim every each: Caution { cautions.has(each) == is_caution(each, holding, as_of) }
 
@@ -64,6 +81,7 @@ pub proof fn cautions_follow(
     }
   }
 
+  prove cites_own_days(history, holding.dossier.testimony)
   prove every day: Day {
     if day <= as_of and holding.qualifies(day) {
       any each in history {

@@ -1,6 +1,36 @@
 // Shows that the finer rules never give a verdict of MET that isn't deserved.
 part of harm
 
+proof fn piece_is_testimony(piece: Occupation, testimony: Testimony, day: Day, file: CaseFile) {
+  require is_piece_of(piece, testimony, file.findings)
+
+  claim (piece.witness, piece.occupant, piece.plot)
+    == (testimony.witness, testimony.holder, testimony.plot)
+  claim if piece.from <= day <= piece.to {
+    testimony.from <= day <= testimony.to and is_testimony_for(piece.holder, testimony, day, file)
+  }
+}
+
+proof fn pieces_are_on_file(dossier: Dossier, file: CaseFile, part: Part, day: Day) {
+  require is_gathered(dossier, file, part)
+
+  claim every piece in dossier.testimony {
+    any each in file.testimony {
+      part.lies_in(each.plot)
+        and (piece.witness, piece.occupant, piece.plot) == (each.witness, each.holder, each.plot)
+        and (if piece.from <= day <= piece.to {
+          each.from <= day <= each.to and is_testimony_for(piece.holder, each, day, file)
+        })
+    }
+  } by {
+    if file.testimony.first_where(
+      each => part.lies_in(each.plot) and is_piece_of(piece, each, file.findings)
+    ) is some(whole) {
+      piece_is_testimony(piece, whole, day, file)
+    }
+  }
+}
+
 proof fn day_is_deserved(holding: Holding, file: CaseFile, part: Part, claimant: Name, day: Day) {
   require is_gathered(holding.dossier, file, part)
   require is_traced(holding.chain, claimant, holding.dossier.transfers)
@@ -11,8 +41,17 @@ proof fn day_is_deserved(holding: Holding, file: CaseFile, part: Part, claimant:
     is_on_record(file, part, day) and not is_cleared_by_dispute(file, part, day)
   }
 
+  pieces_are_on_file(holding.dossier, file, part, day)
   prove every plot: Name {
     part.is_spoken_for(plot, day) == holding.is_own_plot(plot, day)
+  }
+
+  prove if holding.is_occupied(day) or holding.has_own_testimony(day) {
+    is_on_record(file, part, day)
+  }
+
+  prove every person: Name {
+    if holding.is_away_from_part(person, day) { is_on_record(file, part, day) }
   }
 }
 
@@ -133,6 +172,7 @@ proof fn part_is_candid(report: PartReport, part: Part, claimant: Name, file: Ca
       }
     }
   } by {
+    pieces_are_on_file(dossier, file, part, file.as_of)
     own_word_is_flagged(report, Holding { dossier, chain }, file)
   }
 }
