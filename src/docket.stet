@@ -1,5 +1,6 @@
 // Keeps a case file's findings by the record that each is about, and works out which of them stand.
 import format { Flat }
+import ./listing { findings_in, is_appeal, shows_days }
 import ./occupation { Occupation, cut }
 import ./records { Finding, Name, Testimony }
 import ./standing { are_appeals_later, is_piece_of, is_set_aside, standing_about, stands }
@@ -108,14 +109,32 @@ pub fn Docket.pieces_of(self, testimony: Testimony) -> List<Occupation> {
 }
 
 pub fn Docket.with_days_of(self, testimony: Testimony) -> List<Finding> {
+  claim every each: Finding { result.has(each) == shows_days(each, testimony, @findings) }
+
   @about(testimony.id)
     .map(each => Finding { ..each, from: each.first_day(testimony), to: each.last_day(testimony) })
 }
 
 // Reports on these findings and on all of their appeals, in order of date and then of id.
 pub fn Docket.report_on(self, take findings: List<Finding>) -> List<FindingReport> {
+  claim every each: Finding {
+    findings_in(result).has(each)
+      == ((old findings).has(each) or is_appeal(each, findings_in(result), @findings))
+  }
+
+  claim if are_appeals_later(@findings) {
+    every each in result {
+      each.stands == not is_set_aside(each.finding.value.id, @findings)
+    }
+  }
+
   var at = 0
   while at < findings.size {
+    invariant 0 <= at <= findings.size
+    invariant every each: Finding {
+      findings.has(each) == ((old findings).has(each) or is_appeal(each, findings[..at], @findings))
+    }
+
     findings.extend(@about(findings[at].id))
     at += 1
   }

@@ -2,9 +2,10 @@
 // standing findings leave them.
 import ./docket { Docket, FindingReport }
 import ./land { Part }
+import ./listing { is_about_ground, lists_findings, shows_days }
 import ./occupation { Occupation }
-import ./records { Absence, CaseFile, Claim, Dispute, Filed, Name, Testimony, Transfer }
-import ./standing { is_piece_of, is_set_aside }
+import ./records { Absence, CaseFile, Claim, Dispute, Filed, Finding, Name, Testimony, Transfer }
+import ./standing { are_appeals_later, is_piece_of, is_set_aside }
 
 pub data Dossier {
   part: Part,
@@ -87,30 +88,68 @@ pub fn Archive.new(file: CaseFile, docket: Docket) -> Archive {
 
 pub fn Archive.dossier(self, part: Part) -> Dossier {
   claim every file: CaseFile {
-    if @is_of(file) { is_gathered(result, file, part) }
+    if @is_of(file) {
+      is_gathered(result, file, part) and lists_findings(result.findings, file, part)
+    }
   }
 
   testimony = @testimony.about(part)
   var transfers = @transfers.about(part)
   var absences = @absences.about(part)
   var disputes = @disputes.about(part)
-  findings = testimony.flat_map(each => @docket.with_days_of(each))
-    + transfers.flat_map(each => @docket.about(each.id))
-    + absences.flat_map(each => @docket.about(each.id))
-    + disputes.flat_map(each => @docket.about(each.id))
+  findings = findings_about(testimony, transfers, absences, disputes, @docket)
+  prove every file: CaseFile {
+    if @is_of(file) {
+      every each: Finding { findings.has(each) == is_about_ground(each, file, part) }
+    }
+  }
 
   transfers.retain(each => not @docket.sets_aside(each.id))
   absences.retain(each => not @docket.sets_aside(each.id))
   disputes.retain(each => not @docket.sets_aside(each.id))
   Dossier {
     part,
-    testimony: testimony.flat_map(each => @docket.pieces_of(each)),
+    testimony: pieces_of(testimony, @docket),
     transfers,
     absences,
     disputes,
     claims: @claims.about(part),
     findings: @docket.report_on(findings),
   }
+}
+
+fn findings_about(
+  testimony: [Testimony],
+  transfers: [Transfer],
+  absences: [Absence],
+  disputes: [Dispute],
+  docket: Docket,
+) -> List<Finding> {
+  claim every found: Finding {
+    result.has(found)
+      == (any each in testimony { shows_days(found, each, docket.findings) }
+        or (docket.findings.has(found)
+          and (any each in transfers { each.id == found.record }
+            or any each in absences { each.id == found.record }
+            or any each in disputes { each.id == found.record })))
+  }
+
+  var findings = List<Finding>()
+  for each in testimony { findings.append(docket.with_days_of(each)) }
+  for each in transfers { findings.extend(docket.about(each.id)) }
+  for each in absences { findings.extend(docket.about(each.id)) }
+  for each in disputes { findings.extend(docket.about(each.id)) }
+  findings
+}
+
+fn pieces_of(testimony: [Testimony], docket: Docket) -> List<Occupation> {
+  claim if are_appeals_later(docket.findings) {
+    every piece: Occupation {
+      result.has(piece) == any each in testimony { is_piece_of(piece, each, docket.findings) }
+    }
+  }
+
+  testimony.flat_map(each => docket.pieces_of(each))
 }
 
 pub type Shelf<T: Filed + Copy + Equal> { pub readonly records: [T], by_plot: Map<Name, List<T>> }

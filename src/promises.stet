@@ -9,6 +9,7 @@ import ./conflicts { Conflict, is_conflict }
 import ./dossier { Dossier, is_gathered }
 import ./holding { Holding }
 import ./land { Part }
+import ./listing { lists_findings }
 import ./period { is_day_count, is_met_in_time }
 import ./possession { ClaimReport, PartReport, Verdict }
 import ./records { CaseFile, Claim, Name }
@@ -86,6 +87,7 @@ pub spec fn follows_from(
       is_just_enough(needed.enough_from, holding, file)
     })
     and is_permutation(report.transfers, chain.links)
+    and lists_findings(report.findings, file, dossier.part)
     and every each: Conflict {
       report.conflicts.has(each) == is_conflict(each, dossier, chain, file.as_of)
     }
