@@ -1,5 +1,5 @@
 // Says the least that a case file has to show before anyone is told that they've met the period.
-// This is a check on the finer rules in holding.stet and period.stet, so only its proof uses them.
+// This is a check on the finer rules in holding.stet and period.stet, so only its proofs use them.
 part proofs/harm
 
 import ./calendar { Day, days_to_anniversary }
@@ -13,7 +13,7 @@ import ./outcome { Met }
 import ./period { is_met_in_time, qualifying_days }
 import ./possession { ClaimReport, PartReport }
 import ./promises { follows_from, is_claim_report, is_claimed, is_part_report }
-import ./records { CaseFile, Claim, Name, Testimony, rule_on }
+import ./records { CaseFile, Claim, Finding, Name, Testimony, rule_on }
 import ./standing { is_piece_of, is_set_aside, standing_about }
 
 // Says that witnesses vouch for a whole period on this very part by `day`. Since that period
@@ -134,4 +134,41 @@ pub spec fn is_candid(report: ClaimReport, file: CaseFile, part: Part) -> Bool {
 
 spec fn warns_of_own_word(report: PartReport) -> Bool {
   any each in report.cautions { each.kind == :own_witness }
+}
+
+// While someone is there by permission, no day counts for a claimant whom the grantor's time
+// doesn't reach, even if there's other testimony for that claimant.
+pub proof fn permission_binds(
+  holding: Holding,
+  file: CaseFile,
+  testimony: Testimony,
+  permission: Finding,
+  grantor: Name,
+  day: Day,
+) {
+  spec part = holding.dossier.part
+  spec from = permission.from else testimony.from
+  spec to = permission.to else testimony.to
+
+  require is_gathered(holding.dossier, file, part)
+  require file.testimony.has(testimony), part.lies_in(testimony.plot)
+  require standing_about(testimony.id, file.findings).has(permission)
+  require permission.granted_by == grantor, testimony.from <= from <= day <= to <= testimony.to
+
+  claim if holding.qualifies(day) and not is_recorded_away(file, part, testimony.holder, day) {
+    holding.chain.includes(grantor, day)
+  }
+
+  spec piece = Occupation {
+    id: testimony.id,
+    witness: testimony.witness,
+    holder: grantor,
+    occupant: testimony.holder,
+    plot: testimony.plot,
+    from,
+    to,
+  }
+
+  prove is_piece_of(piece, testimony, file.findings)
+  prove holding.dossier.testimony.has(piece)
 }
