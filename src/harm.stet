@@ -128,8 +128,17 @@ pub spec fn is_candid(report: ClaimReport, file: CaseFile, part: Part) -> Bool {
   opaque
 
   report.verdict is not :met(_)
-    or any each in file.testimony { part.lies_in(each.plot) and each.witness != report.claimant }
+    or has_other_witness(file, part, report.claimant)
     or any each in report.parts { warns_of_own_word(each) }
+}
+
+// A witness whose testimony is all set aside doesn't count.
+spec fn has_other_witness(file: CaseFile, part: Part, claimant: Name) -> Bool {
+  any each in file.testimony {
+    part.lies_in(each.plot)
+      and each.witness != claimant
+      and any piece: Occupation { is_piece_of(piece, each, file.findings) }
+  }
 }
 
 spec fn warns_of_own_word(report: PartReport) -> Bool {

@@ -4,8 +4,7 @@ part of harm
 proof fn piece_is_testimony(piece: Occupation, testimony: Testimony, day: Day, file: CaseFile) {
   require is_piece_of(piece, testimony, file.findings)
 
-  claim (piece.witness, piece.occupant, piece.plot)
-    == (testimony.witness, testimony.holder, testimony.plot)
+  claim (piece.occupant, piece.plot) == (testimony.holder, testimony.plot)
   claim if piece.from <= day <= piece.to {
     testimony.from <= day <= testimony.to and is_testimony_for(piece.holder, testimony, day, file)
   }
@@ -17,7 +16,7 @@ proof fn pieces_are_on_file(dossier: Dossier, file: CaseFile, part: Part, day: D
   claim every piece in dossier.testimony {
     any each in file.testimony {
       part.lies_in(each.plot)
-        and (piece.witness, piece.occupant, piece.plot) == (each.witness, each.holder, each.plot)
+        and (piece.occupant, piece.plot) == (each.holder, each.plot)
         and (if piece.from <= day <= piece.to {
           each.from <= day <= each.to and is_testimony_for(piece.holder, each, day, file)
         })
@@ -159,7 +158,7 @@ proof fn own_word_is_flagged(report: PartReport, holding: Holding, file: CaseFil
 
 proof fn part_is_candid(report: PartReport, part: Part, claimant: Name, file: CaseFile) {
   require is_part_report(report, part, claimant, file), report.outcome is :met(_)
-  require every each in file.testimony { each.witness == claimant or not part.lies_in(each.plot) }
+  require not has_other_witness(file, part, claimant)
 
   claim warns_of_own_word(report)
 
@@ -172,7 +171,6 @@ proof fn part_is_candid(report: PartReport, part: Part, claimant: Name, file: Ca
       }
     }
   } by {
-    pieces_are_on_file(dossier, file, part, file.as_of)
     own_word_is_flagged(report, Holding { dossier, chain }, file)
   }
 }
@@ -182,9 +180,7 @@ pub proof fn verdict_is_candid(report: ClaimReport, filed: Claim, file: CaseFile
 
   claim is_candid(report, file, part)
 
-  if report.verdict is :met(_) and every each in file.testimony {
-    each.witness == filed.claimant or not part.lies_in(each.plot)
-  } {
+  if report.verdict is :met(_) and not has_other_witness(file, part, filed.claimant) {
     prove every each in report.parts {
       if is_part_report(each, part, filed.claimant, file) { warns_of_own_word(each) }
     } by {
