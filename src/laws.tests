@@ -9,20 +9,20 @@ import ./records { CaseFile, Name, Testimony, Transfer }
 import ./timeline { Stretch }
 
 // One part of one claim, as it was reported. Only records are changed, so it keeps its place.
-type Finding { file: read CaseFile, claim_at: Int, part_at: Int, part: read PartReport }
+type Reported { file: read CaseFile, claim_at: Int, part_at: Int, part: read PartReport }
 
-fn Finding.claimant(self) -> Name { @file.claims[@claim_at].claimant }
+fn Reported.claimant(self) -> Name { @file.claims[@claim_at].claimant }
 
-fn Finding.again(self, changed: CaseFile) -> PartReport {
+fn Reported.again(self, changed: CaseFile) -> PartReport {
   assess(changed).claims[@claim_at].parts[@part_at]
 }
 
 // Several records have to meet before a law can break, so this takes many cases.
-fn for_each_finding(check: fn(Finding)) {
+fn for_each_part(check: fn(Reported)) {
   for seed in 0..3000 {
     file = if seed % 2 == 0 { random_case(u64(seed)) } else { random_case_with_returns(u64(seed)) }
     for claim_at, assessed in assess(file).claims {
-      for part_at, part in assessed.parts { check(Finding { file, claim_at, part_at, part }) }
+      for part_at, part in assessed.parts { check(Reported { file, claim_at, part_at, part }) }
     }
   }
 }
@@ -38,9 +38,9 @@ fn count_of(part: PartReport) -> (Int, Day?, Day?) {
 
 test "testimony means the same when it's written as several shorter records" {
   set_time_limit(120s)
-  for_each_finding(finding => {
-    var cut = CaseFile { ..finding.file, testimony: [] }
-    for whole in finding.file.testimony {
+  for_each_part(reported => {
+    var cut = CaseFile { ..reported.file, testimony: [] }
+    for whole in reported.file.testimony {
       for number in whole.from.number..=whole.to.number by 40 {
         from = Day { number }
         cut.testimony.push(Testimony {
@@ -52,19 +52,19 @@ test "testimony means the same when it's written as several shorter records" {
       }
     }
 
-    expect count_of(finding.again(cut)) == count_of(finding.part)
+    expect count_of(reported.again(cut)) == count_of(reported.part)
   })
 }
 
 test "placing the claimant on a merged plot before its merger does nothing to a part's count" {
   set_time_limit(120s)
-  for_each_finding(finding => {
-    var lent = copy finding.file
-    for merger in finding.file.mergers {
+  for_each_part(reported => {
+    var lent = copy reported.file
+    for merger in reported.file.mergers {
       lent.testimony.push(
         testimony(
           "before {merger.id}",
-          finding.claimant(),
+          reported.claimant(),
           merger.into,
           lent.rules[0].from,
           merger.date.plus(-1),
@@ -72,7 +72,7 @@ test "placing the claimant on a merged plot before its merger does nothing to a 
       )
     }
 
-    expect count_of(finding.again(lent)) == count_of(finding.part)
+    expect count_of(reported.again(lent)) == count_of(reported.part)
   })
 }
 
@@ -86,32 +86,32 @@ fn last_owners(transfer: Transfer, transfers: [Transfer]) -> List<Name> {
 
 test "a part is flagged if its transfers could have left it with anyone else" {
   set_time_limit(120s)
-  for_each_finding(finding => {
-    if not finding.part.conflicts.is_empty() { return }
-    transfers = finding.file.transfers.filter(each => finding.part.route.has(each.plot))
+  for_each_part(reported => {
+    if not reported.part.conflicts.is_empty() { return }
+    transfers = reported.file.transfers.filter(each => reported.part.route.has(each.plot))
     for transfer in transfers {
-      expect Set.of(last_owners(transfer, transfers)) == Set.of([finding.claimant()])
+      expect Set.of(last_owners(transfer, transfers)) == Set.of([reported.claimant()])
     }
   })
 }
 
 test "a short part's date is the one that a later hearing finds, if the claimant stays" {
   set_time_limit(120s)
-  for_each_finding(finding => {
-    :short(short) = finding.part.outcome else return
-    as_of = finding.file.as_of
+  for_each_part(reported => {
+    :short(short) = reported.part.outcome else return
+    as_of = reported.file.as_of
 
     // That is longer than any random period and interruption together.
-    var later = CaseFile { ..finding.file, as_of: as_of.plus(10_000) }
+    var later = CaseFile { ..reported.file, as_of: as_of.plus(10_000) }
     later.testimony.push(
-      testimony("stayed", finding.claimant(), finding.part.route[0], as_of.plus(1), later.as_of)
+      testimony("stayed", reported.claimant(), reported.part.route[0], as_of.plus(1), later.as_of)
     )
-    expect short.on_course_for == finding.again(later).met_on()
+    expect short.on_course_for == reported.again(later).met_on()
   })
 }
 
 // The gap has to close, and its days have to do what the outcome supposed that they would.
-fn Finding.check_settled(self, gap: Stretch, supplied: CaseFile) {
+fn Reported.check_settled(self, gap: Stretch, supplied: CaseFile) {
   for stretch in @again(supplied).history {
     if stretch.span.to < gap.span.from or gap.span.to < stretch.span.from { continue }
     expect stretch.doubt is none
@@ -121,35 +121,35 @@ fn Finding.check_settled(self, gap: Stretch, supplied: CaseFile) {
 
 test "a gap that asks for testimony is settled by a witness for the claimant" {
   set_time_limit(120s)
-  for_each_finding(finding => {
-    for gap in finding.part.history.filter(stretch => stretch.doubt == :no_testimony) {
-      var supplied = copy finding.file
+  for_each_part(reported => {
+    for gap in reported.part.history.filter(stretch => stretch.doubt == :no_testimony) {
+      var supplied = copy reported.file
       supplied.testimony.push(
         testimony(
           "asked for",
-          finding.claimant(),
-          finding.part.route[0],
+          reported.claimant(),
+          reported.part.route[0],
           gap.span.from,
           gap.span.to,
         )
       )
-      finding.check_settled(gap, supplied)
+      reported.check_settled(gap, supplied)
     }
   })
 }
 
 test "testimony from the day that's called enough meets the period, and from a day later doesn't" {
   set_time_limit(120s)
-  for_each_finding(finding => {
-    :needs_evidence(needed) = finding.part.outcome else return
+  for_each_part(reported => {
+    :needs_evidence(needed) = reported.part.outcome else return
     gaps = needed.gaps.filter(gap => gap.span.to >= needed.enough_from)
     if gaps.any(gap => gap.doubt != :no_testimony) { return }
-    expect finding.witnessed_from(needed.enough_from, gaps).met_on() is not none
-    expect finding.witnessed_from(needed.enough_from.plus(1), gaps).met_on() is none
+    expect reported.witnessed_from(needed.enough_from, gaps).met_on() is not none
+    expect reported.witnessed_from(needed.enough_from.plus(1), gaps).met_on() is none
   })
 }
 
-fn Finding.witnessed_from(self, first: Day, gaps: [Stretch]) -> PartReport {
+fn Reported.witnessed_from(self, first: Day, gaps: [Stretch]) -> PartReport {
   var supplied = copy @file
   for gap in gaps.filter(each => each.span.to >= first) {
     from = max(gap.span.from, first)
@@ -163,18 +163,18 @@ fn Finding.witnessed_from(self, first: Day, gaps: [Stretch]) -> PartReport {
 
 test "a gap that asks for a transfer is settled by one from each occupant" {
   set_time_limit(120s)
-  for_each_finding(finding => {
-    route = finding.part.route
+  for_each_part(reported => {
+    route = reported.part.route
     plot = route[route.size - 1]
-    for gap in finding.part.history.filter(stretch => stretch.doubt == :other_occupant) {
+    for gap in reported.part.history.filter(stretch => stretch.doubt == :other_occupant) {
       // Before a merger, the occupant may also need a record for this part by itself.
-      if is_merged_later(finding.file, route, plot, gap.span.from) { continue }
-      var supplied = copy finding.file
+      if is_merged_later(reported.file, route, plot, gap.span.from) { continue }
+      var supplied = copy reported.file
 
       // An occupant may have transferred it to someone else, who then has to pass it on too.
       occupants =
         gap.reasons.filter(reason => reason.kind == :other_occupation).map(reason => reason.person)
-      buyers = finding.part.conflicts
+      buyers = reported.part.conflicts
         .filter(each => each.kind == :transfer_elsewhere)
         .map(each => each.person)
       for from in Set.of(occupants + buyers) {
@@ -184,25 +184,25 @@ test "a gap that asks for a transfer is settled by one from each occupant" {
           kind: :sale,
           plot,
           from,
-          to: finding.claimant(),
+          to: reported.claimant(),
         })
       }
 
-      finding.check_settled(gap, supplied)
+      reported.check_settled(gap, supplied)
     }
   })
 }
 
 test "a gap cites each absence in the chain, unless someone in the chain was there" {
   set_time_limit(120s)
-  for_each_finding(finding => {
-    part = finding.part
+  for_each_part(reported => {
+    part = reported.part
     for gap in part.history.filter(
       stretch => stretch.doubt is not none and stretch.doubt != :contested
     ) {
-      for absence in finding.file.absences.filter(each => part.route.has(each.plot)) {
+      for absence in reported.file.absences.filter(each => part.route.has(each.plot)) {
         day = max(gap.span.from, absence.from)
-        is_in_chain = absence.holder == finding.claimant()
+        is_in_chain = absence.holder == reported.claimant()
           or part.transfers.any(link => link.from == absence.holder and day <= link.date)
         if is_in_chain and gap.span.has(day) and absence.span().has(day) {
           expect gap.reasons.any(reason => reason.record == absence.id)
@@ -228,11 +228,11 @@ test "who the witnesses are changes nothing in a report but the cautions about t
 
 test "a part warns of the claimant's own word just if a counted day is lost without it" {
   set_time_limit(120s)
-  for_each_finding(finding => {
-    var struck = copy finding.file
-    struck.testimony.retain(each => each.witness != finding.claimant())
-    expect finding.part.cautions.any(each => each.kind == :own_witness)
-      == not counted_days(finding.again(struck)).has_all(counted_days(finding.part))
+  for_each_part(reported => {
+    var struck = copy reported.file
+    struck.testimony.retain(each => each.witness != reported.claimant())
+    expect reported.part.cautions.any(each => each.kind == :own_witness)
+      == not counted_days(reported.again(struck)).has_all(counted_days(reported.part))
   })
 }
 
