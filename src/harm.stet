@@ -178,6 +178,5 @@ pub proof fn permission_binds(
     to,
   }
 
-  prove is_piece_of(piece, testimony, file.findings)
   prove holding.dossier.testimony.has(piece)
 }

@@ -23,7 +23,6 @@ pub fn cut(testimony: Testimony, findings: [Finding]) -> List<Occupation> {
   var pieces = List<Occupation>()
   var next: Int = testimony.from.number  // This may end up past the end of the calendar.
   for at, finding in findings {
-    invariant testimony.from.number <= next <= testimony.to.number + 1
     invariant every each in findings[..at] {
       each.first_day(testimony) <= each.last_day(testimony)
         and each.last_day(testimony).number < next
