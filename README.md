@@ -42,6 +42,16 @@ they're in each part's `cautions`, with a `kind`, a `record` and a `person`.
 | `left_before_transfer` | Caution: Mugabo had left before transferring it [A1]. | A departure that isn't recorded, or was forced. |
 | `own_witness` | Caution: some counted days rest only on Keza's own word [T1]. | A witness's name that's spelled differently from the claimant's. |
 
+Just before its history, a part lists the officers' findings about its records, with their appeals:
+
+    Findings:
+      2020-01-10  Uwera set aside D1 [F1], overturned
+      2021-03-01  Habimana set aside F1 [F2]
+      2025-06-01  Uwera found T2 to be by Keza's permission, 2000-01-01 to 2019-12-31 [F4]
+
+In JSON, every part has `findings`. Each is as in the case file, with `stands` added, and one about
+testimony always has `from` and `to`.
+
 The command exits with 0 for a report, whatever its verdicts, with 1 for a mistake in the case file,
 with 2 for a wrong option or a file that can't be read, and with 3 if the output was lost. A closed
 pipe ends it with 141.
@@ -67,6 +77,12 @@ Dates are written as 1994-04-07, and `from` and `to` are both included. A `?` ma
 | `absences` | `kind` (`forced` or `voluntary`), `holder`, `plot`, `from`, `to`?. |
 | `disputes` | `raised_by`, `plot`, `from`, `to`?. |
 | `claims` | `claimant`, `plot`. |
+| `findings` | `date`, `officer`, `kind` (`set_aside` or `permission`), and `record`, the id of what it's about. A permission has `granted_by`. With `from`? or `to`?, a finding covers only some days of a testimony. |
+
+A `set_aside` leaves a testimony, transfer, absence or dispute out of every claim. It can also name
+an earlier finding, as an appeal, and a finding stands unless one that stands sets it aside. A
+`permission` makes a testimony count for the grantor in place of the occupant, even while the
+grantor is away.
 
 [NOTES.md](NOTES.md) has the finer rules.
 
@@ -84,16 +100,25 @@ Only src/main.stet reads or prints. From a module in src/:
 A `CaseFile` can also be built from the types in src/records.stet. `assess` fails with a `Refusal`,
 which names the record at fault, if the records don't fit together.
 
-For each part (`land`), it gathers the records (`dossier`), traces the transfers (`chain`), rules on
-each run of days (`scene`, `timeline`), adds them up (`count`, `outcome`) and looks for `conflicts`
-and `cautions`.
+For each part (`land`), it gathers the records (`dossier`) as the findings leave them (`docket`,
+`occupation`), traces the transfers (`chain`), rules on each run of days (`scene`, `timeline`), adds
+them up (`count`, `outcome`) and looks for `conflicts` and `cautions`.
 
 ## What's proved, and what's tested
 These are proved of the report that `assess` returns, for every case file that it accepts. The
-files that are named say exactly what each one means.
+files that are named say exactly what each one means. After the first three, a record means what the
+standing findings leave of it.
+- **Findings.** A finding stands unless one that stands sets it aside. A part is judged without what
+  standing findings set aside, and with the days of a standing permission as testimony for the
+  grantor. No other finding changes a record (src/standing.stet).
+- **No hidden finding.** A part lists just the findings about the records of its ground and all
+  their appeals, and says rightly which of them stand (src/listing.stet).
+- **Permission.** If a standing permission lies within its testimony's days, one of its days counts
+  only for the grantor, or for a claimant to whom transfers lead from the grantor. That holds
+  whatever other testimony there is, unless the occupant is recorded as away (src/harm.stet).
 - **No unearned MET.** If a verdict is MET, then by that date each part of the plot had a whole
   period of undisputed days, with testimony for the claimant or for someone who then transferred
-  that ground, and no record that this person was away. Every day from the start of that period to
+  that ground, and no record that its occupant was away. Every day from the start of that period to
   `as_of` has testimony or an absence, and no dispute that its rule treats as a restart. Testimony or
   an absence that names a plot which was only merged later doesn't supply such a day (src/harm.stet).
 - **Parts.** A claim's parts are just those that the recorded divisions and mergers make of its
@@ -123,18 +148,23 @@ files that are named say exactly what each one means.
 These are only tested:
 - Which files are accepted, and that `assess` always finishes without a panic. The proofs would
   hold of a library that refused everything. The checks on a file run on every call, including the
-  limit on parts, and the one that a transfer names a plot which stood on its day.
+  limit on parts, the one that a transfer names a plot which stood on its day, and those that a
+  finding fits its record and overlaps no other that stands.
+- That the whole report, apart from its list of findings, is the same whether a record is set aside
+  or removed, and with or without an overturned finding.
 - For a part that isn't met: whether it's SHORT or NEEDS EVIDENCE, the gaps that are asked about,
   and its dates other than `enough_from`.
 - The day on which an earlier count had met the period.
 - The history as it's shown, with its kinds of gap and the records that it cites.
-- That no part, conflict or caution is listed twice, and the order of transfers and cautions.
+- That no part, conflict, caution or finding is listed twice, and the order of transfers, cautions
+  and findings.
 - Reading the case file, and printing the report.
 
 Besides examples, the tests compare the report with a model that walks through a case a day at a
-time. Its random cases each have their own divisions, mergers and rules. The model reads the rules
-just as the code does, so src/laws.tests also changes cases and hears them again. For example, it
-supplies the evidence that a gap asks for, and checks a short part's date at a later hearing.
+time. Its random cases each have their own divisions, mergers and rules, and some have findings. The
+model reads the rules just as the code does, so src/laws.tests and src/finding_laws.tests also change
+cases and hear them again. For example, they supply the evidence that a gap asks for, and check a
+short part's date at a later hearing.
 
 ## Size
 A 92 MB file of 100,000 merged parcels takes about 3 seconds and 650 MB. Each new piece of a merged
@@ -152,3 +182,7 @@ halvings take 400 MB, or 4 GB after 300 earlier divisions, even if a seventeenth
 
 One very long history is slow too. It takes 1 second for 5,000 gaps, 2 for 1,000 holders who were
 each away once, and 5 for a parcel that grew by 1,000 mergers.
+
+With a permission for each of its 300,000 testimonies, the large file above takes 4 seconds and
+860 MB. A finding is listed in every part that its record reaches, so 100 findings about a marsh at
+the limit make a 650 MB report, which takes 6 seconds and 3 GB.

@@ -45,7 +45,8 @@ spec fn is_departure(found: Caution, absences: [Absence], chain: Chain) -> Bool 
 }
 
 // Says that the day is counted, and that the claimant gave all of the testimony that it rests on.
-// This goes by ids, which no two records of an accepted file share.
+// This goes by ids, which no two records of an accepted file share. A testimony's pieces share its
+// id, but also its witness.
 pub spec fn is_on_own_word(holding: Holding, day: Day) -> Bool {
   testimony = holding.dossier.testimony
   holding.qualifies(day) and every each in testimony {

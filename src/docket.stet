@@ -73,7 +73,7 @@ pub fn Docket.about(self, record: Name) -> [Finding] {
   if @by_record.get(record) is some(found) { found } else { [] }
 }
 
-// A testimony counts even if only some of its days are set aside.
+// For a testimony, this is true even if only some days are set aside. Use `pieces_of` for those.
 pub fn Docket.sets_aside(self, record: Name) -> Bool {
   claim if are_appeals_later(@findings) { result == is_set_aside(record, @findings) }
 
