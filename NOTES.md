@@ -1,19 +1,18 @@
 # Notes
 
 ## Open questions about the spec
-**Should a caretaker who was forced away put the owner in CONFLICT?** A permission is only about
-testimony, so the caretaker's forced absence is flagged like any outsider's. An officer can set that
-absence aside, but then its days count as occupied.
-
-**Should a short part's date for the future suppose that a caretaker stays?** It supposes only that
-the claimant does. So an owner whose absence has no end gets no date, though her count is going on.
+**Should a chosen claim still show a rival's claim that wasn't chosen?** `--claim` was asked to
+report "as though the chosen claims were the only ones on file". That would turn a contested claim
+from CONFLICT to MET, against rule 5 and SPEC.md's "conflicting claims are always flagged". So the
+rival's claim is still flagged in the chosen one's report, though it gets no report of its own.
 
 ## Rules that must always hold
 1. A predecessor's time is added to mine only through recorded transfers that lead to me.
 2. A pause keeps the days that I have already counted, and adds none.
 3. A restart clears the days that I have already counted.
 4. A merged parcel never lends one part's longer history to another.
-5. If somebody else claims any of the same ground, both claims are flagged.
+5. If somebody else claims any of the same ground, both claims are flagged. Choosing only one of
+   them doesn't lift its flag.
 6. No day is counted without testimony, and no day is counted twice.
 7. A part is never reported as met before the required period has been counted.
 8. A caution never changes a verdict, a date or a count.
@@ -25,6 +24,8 @@ the claimant does. So an owner whose absence has no end gets no date, though her
     overturned finding changes nothing.
 13. Days by permission count for the occupant only if recorded transfers lead from the grantor to
     the occupant.
+14. Each chosen claim gets exactly one report, and no other claim gets one.
+15. A file that's refused without a choice of claims is refused with one, in the same words.
 
 ## Other rules
 Counting:
@@ -49,7 +50,7 @@ Counting:
   A restart is never a gap, so no evidence is asked for that might lift one.
 - A short part's date for the future supposes that the claimant stays, and that nothing new is
   filed. It uses every rule and record that's on file for those years, so there's no date while a
-  dispute or the claimant's absence has no end.
+  dispute or the claimant's absence has no end. It never supposes that a caretaker stays.
 
 Holders:
 - A predecessor's time is added up to and including the day of their transfer. A gift carries time
@@ -108,11 +109,18 @@ Findings:
   unless the owner is on record as there or away.
 - A permission changes no absence. An absent grantor who then transfers the land still gets a
   caution.
+- A caretaker's forced absence is flagged like any outsider's. An officer can set it aside, along
+  with the same days of the testimony.
 - Standing findings cut a testimony into pieces, which each act as a testimony, in order of days. A
   conflict is listed once for each person whom they name. A piece that begins after `as_of` isn't
   refused, and adds no day, but can still be flagged.
 - A part lists the findings about the records of its ground, with all their appeals, even if they
   change nothing. They're in order of date, then of id as text.
+
+Choosing claims:
+- Each `--claim` takes the next argument as one whole id, even if it's blank, holds a comma or
+  begins with a dash.
+- A program that chooses an empty list of ids gets a report on no claims.
 
 Refusals, of which only the first is reported:
 - Names are compared exactly. An unknown field, person or plot is refused, as is a repeated id,
