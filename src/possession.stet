@@ -4,6 +4,7 @@ import ./calendar { Day }
 import ./cautions { Caution, cautions_follow, find_cautions }
 import ./chain { Chain }
 import ./checks { check_records }
+import ./choice { choose_claims }
 import ./conflicts { Conflict, find_conflicts }
 import ./docket { Docket, FindingReport }
 import ./dossier { Archive, is_gathered }
@@ -50,7 +51,7 @@ pub data PartReport {
 
 // Fails with a Refusal if the records don't fit together.
 pub fn assess(file: CaseFile) -> Report {
-  claim if succeeds { is_report(result.claims, file) }
+  claim if succeeds { is_report(result.claims, file.claims, file) }
 
   // Whenever two people claim any of the same ground, each claim's verdict says so.
   claim if succeeds {
@@ -91,22 +92,40 @@ pub fn assess(file: CaseFile) -> Report {
   // They also take each appeal to be later than its finding.
   claim if succeeds { are_appeals_later(file.findings) }
 
+  (land, docket) = check_file(file)
+  Report { as_of: file.as_of, claims: assess_claims(file.claims, file, docket, land.parts()) }
+}
+
+// Assesses just the claims with these ids. The others aren't assessed, but still count as rivals.
+// Fails with a Refusal as `assess` does, or else with an UnknownClaim.
+pub fn assess_chosen(file: CaseFile, ids: [Text]) -> Report {
+  (land, docket) = check_file(file)
+  chosen = choose_claims(file.claims, ids)
+  Report { as_of: file.as_of, claims: assess_claims(chosen, file, docket, land.parts()) }
+}
+
+fn check_file(file: CaseFile) -> (Land, Docket) {
   land = Land.trace(file)
   check_records(file, land)
   docket = Docket.new(file.findings)
   check_findings(file, docket)
-  Report { as_of: file.as_of, claims: assess_claims(file, docket, land.parts()) }
+  (land, docket)
 }
 
-fn assess_claims(file: CaseFile, docket: Docket, parts: [Part]) -> List<ClaimReport> {
+fn assess_claims(
+  heard: [Claim],
+  file: CaseFile,
+  docket: Docket,
+  parts: [Part],
+) -> List<ClaimReport> {
   proved require docket.is_of(file.findings)
   proved require every part: Part { parts.has(part) == is_part_of(file, part.route) }
 
-  claim is_report(result, file)
+  claim is_report(result, heard, file)
 
   archive = Archive.new(file, docket)
   positions = land.positions_by_plot(parts)
-  file.claims.map(each => assess_claim(each, parts_in(each.plot, parts, positions), archive, file))
+  heard.map(each => assess_claim(each, parts_in(each.plot, parts, positions), archive, file))
 }
 
 fn parts_in(plot: Name, parts: [Part], positions: land.Positions) -> List<Part> {

@@ -17,9 +17,10 @@ import ./routes { is_part_of }
 import ./settling { is_latest_enough }
 import ./timeline { Stretch, is_history }
 
-pub spec fn is_report(reports: [ClaimReport], file: CaseFile) -> Bool {
-  reports.size == file.claims.size
-    and every at, filed in file.claims { is_claim_report(reports[at], filed, file) }
+// Says that each claim that's heard has one report, in order, and is judged on the whole file.
+pub spec fn is_report(reports: [ClaimReport], heard: [Claim], file: CaseFile) -> Bool {
+  reports.size == heard.size
+    and every at, filed in heard { is_claim_report(reports[at], filed, file) }
 }
 
 // Says that the report covers just the parts of the claimed plot, and judges it by the weakest.

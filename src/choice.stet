@@ -1,0 +1,18 @@
+// Picks out the claims that a hearing takes up.
+import ./records { Claim }
+
+// An id that was chosen, but that no claim has. The case file itself is in order.
+pub data UnknownClaim { id: Text }
+
+UnknownClaim is Shown {
+  fn text(self) -> Text { "there is no claim \"{@id}\"" }
+}
+
+// Returns the claims with these ids, in the file's order. Fails on the first id that none has.
+pub fn choose_claims(claims: [Claim], ids: [Text]) -> List<Claim> {
+  wanted = Set.of(ids)
+  chosen = claims.filter(each => wanted.has(each.id))
+  found = Set<Text>.of(chosen.map(each => each.id))
+  if ids.first_where(id => not found.has(id)) is some(id) { fail UnknownClaim { id } }
+  chosen
+}
