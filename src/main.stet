@@ -1,11 +1,12 @@
-// possession [--json] [FILE]
+// possession [--json] [--claim ID]... [FILE]
 //
 // Reads a case file, or standard input if none is named, and prints the report on its claims.
 import cli
 import io
 import json
 import system
-import ./possession { assess }
+import ./choice { UnknownClaim }
+import ./possession { assess, assess_chosen }
 import ./records { CaseFile }
 import ./refusal { Refusal }
 import ./wording { word_report }
@@ -13,13 +14,15 @@ import ./wording { word_report }
 // Counts each land claimant's years of unbroken possession, from a case file in JSON.
 data Options {
   file: cli.File?,
-  json: Bool,  // print the report as JSON
+  json: Bool,                 // print the report as JSON
+  claims: List<cli.AnyText>,  // report only the claim with this id
 }
 
-Options is cli.Cli { file as "FILE" }
+Options is cli.Cli { file as "FILE", claims as "--claim ID" }
 
-fn report_on(source: [u8], as_json: Bool = false) -> Text {
-  report = assess(CaseFile.from_json(source))
+fn report_on(source: [u8], as_json: Bool = false, ids: [Text] = []) -> Text {
+  file = CaseFile.from_json(source)
+  report = if ids.is_empty() { assess(file) } else { assess_chosen(file, ids) }
   if as_json { json.encode(report) + "\n" } else { word_report(report) }
 }
 
@@ -33,10 +36,12 @@ fn main() -> u8 {
     return report_error(2, "{e}")
   }
 
-  report = report_on(source, options.json) catch e {
+  ids = options.claims.map(id => id.text())
+  report = report_on(source, options.json, ids) catch e {
     return match e {
       json.Error(error) => report_error(1, "{error}")
       Refusal(refusal) => report_error(1, "{refusal}")
+      UnknownClaim(unknown) => report_error(2, "{unknown}")
     }
   }
 

@@ -6,9 +6,11 @@ import ./possession { Report }
 
 const hillside: Str = embed "../examples/hillside.json"
 const hillside_report: Str = embed "../examples/hillside.txt"
+const district: Str = embed "../examples/district.json"
 
 fn with_tool(scene: fn()) {
-  scenarios.run(main, autostart: false, files: [("case.json", hillside)], scene)
+  files = [("case.json", hillside.bytes), ("district.json", district.bytes)]
+  scenarios.run(main, autostart: false, files: files, scene)
 }
 
 test "the example's report, from a file or from standard input" with scenarios {
@@ -65,6 +67,119 @@ test "a marsh that's shared out twice without within is refused" with scenarios 
     expect run_command("", input: json.encode(marsh(150, 150, 150).file)) == CommandResult {
       exit_code: 1,
       stderr: "possession: V2: this makes too many parts; use within to say where each new plot lies\n",
+    }
+  })
+}
+
+const report_on_c2 = """
+  Claim C2 by Keza to plot a: MET on 1999-12-31
+    Part 1 of 1: a
+      The period was met on 1999-12-31, counting from 1970-01-01.
+      Days counted: 20,089
+      Transfers:
+        2000-01-01  inheritance from Mugabo to Keza [S1]
+      History:
+        Under R, which requires 30 years:
+          1970-01-01 to 1999-12-31 10,957 d  counts   occupied by Mugabo [T1]
+          2000-01-01 to 2024-12-31  9,132 d  counts   occupied by Keza [T2]
+  """
+
+const report_on_c10 = """
+  Claim C10 by Gatete to plot b: SHORT
+    Part 1 of 1: b
+      The period is not met.
+      If occupation goes on unbroken, it will be met on 2029-12-31.
+      Evidence of occupation before 2000-01-01 could add to the count.
+      Days counted: 9,132
+      History:
+        Under R, which requires 30 years:
+          2000-01-01 to 2024-12-31  9,132 d  counts   occupied by Gatete [T3]
+  """
+
+const report_on_c1 = """
+  Claim C1 by Uwase to plot farm: MET on 2019-12-31
+    Part 1 of 2: c > farm
+      The period was met on 2009-12-31, counting from 1980-01-01.
+      Days counted: 16,437
+      Findings:
+        2020-01-10  Uwera set aside D1 [F1]
+      History:
+        Under R, which requires 30 years:
+          1980-01-01 to 2024-12-31 16,437 d  counts   occupied by Uwase [T4]
+    Part 2 of 2: d > farm
+      Caution: some counted days rest only on Uwase's own word [T5].
+      The period was met on 2019-12-31, counting from 1990-01-01.
+      Days counted: 12,784
+      History:
+        Under R, which requires 30 years:
+          1990-01-01 to 2024-12-31 12,784 d  counts   occupied by Uwase [T5]
+  """
+
+fn reporting(count: Str, claims: [Str]) -> CommandResult {
+  heading = "{count} as of 2024-12-31, for an officer's review"
+  CommandResult { stdout: "{heading}\n\n{claims.join("\n\n")}\n" }
+}
+
+test "--claim reports the chosen claims, each once and in the file's order" with scenarios {
+  with_tool(() => {
+    expect run_command("--claim C2", input: district) == reporting("1 claim", [report_on_c2])
+    expect run_command("--claim C1 district.json") == reporting("1 claim", [report_on_c1])
+    expect run_command("--claim C1 --claim C10 --claim C1", input: district)
+      == reporting("2 claims", [report_on_c10, report_on_c1])
+  })
+}
+
+test "--json holds just the chosen claims" with scenarios {
+  with_tool(() => {
+    expect run_command("--json --claim C10", input: district) == CommandResult {
+      stdout: `{"as_of":"2024-12-31","claims":[{"id":"C10","claimant":"Gatete","plot":"b",`
+        + `"verdict":"short","parts":[{"route":["b"],"outcome":{"short":{"on_course_for":"2029-12-31",`
+        + `"evidence_before":"2000-01-01"}},"counted_days":9132,"conflicts":[],"cautions":[],`
+        + `"transfers":[],"findings":[],"history":[{"span":{"from":"2000-01-01","to":"2024-12-31"},`
+        + `"rule":"R","required_years":30,"effect":"counts","reasons":[`
+        + `{"kind":"occupation","record":"T3","person":"Gatete"}]}]}]}]}`
+        + "\n",
+    }
+  })
+}
+
+test "--claim still flags a rival's claim that wasn't chosen" with scenarios {
+  contested = district.replace(`"Gatete", "plot": "b"}`, `"Gatete", "plot": "a"}`)
+  flagged = report_on_c2.replace(
+    "MET on 1999-12-31\n  Part 1 of 1: a",
+    "CONFLICT\n  Part 1 of 1: a\n    Conflict: Gatete also claims this ground [C10].",
+  )
+  with_tool(() => {
+    expect run_command("--claim C2", input: contested) == reporting("1 claim", [flagged])
+  })
+}
+
+test "--claim takes an id that looks like an option" with scenarios {
+  with_tool(() => {
+    expect run_command("--claim -C2", input: district.replace("C2", "-C2"))
+      == reporting("1 claim", [report_on_c2.replace("C2", "-C2")])
+  })
+}
+
+test "the first id that isn't a claim's is named, with exit 2" with scenarios {
+  (arguments, named) =
+    each(("--claim C2 --claim T1", "T1"), ("--claim c2 --claim C7", "c2"), ("--claim=", ""))
+  with_tool(() => {
+    expect run_command(arguments, input: district)
+      == CommandResult { exit_code: 2, stderr: "possession: there is no claim \"{named}\"\n" }
+  })
+}
+
+test "--claim changes nothing in how a file is refused, even with a wrong id" with scenarios {
+  (right, wrong, complaint) = each(
+    (`"plot": "b"}`, `"plot": "nowhere"}`, "C10: there is no plot nowhere"),
+    (`"holder": "Gatete"`, `"holder": "Gatette"`, "T3: Gatette isn't listed in people"),
+    ("1950-01-01", "1950-02-30", `"rules[0].from": must be a date such as 1994-04-07`),
+  )
+  with_tool(() => {
+    for arguments in ["", "--claim C2", "--claim C7", "--claim="] {
+      expect run_command(arguments, input: district.replace(right, wrong))
+        == CommandResult { exit_code: 1, stderr: "possession: {complaint}\n" }
     }
   })
 }
