@@ -263,13 +263,15 @@ fn Land.merge(edit self, merger: Merger) {
   @form(merger.id, merger.into, merger.date, moved_to(parts, stage))
 }
 
-fn moved_to(parts: [Part], stage: Stage) -> List<Part> {
+// Lengthens the routes in place, or a parcel that grew by many mergers would be copied at each one.
+fn moved_to(take parts: List<Part>, stage: Stage) -> List<Part> {
   claim every route: List<Stage> {
     has_route(result, route)
-      == (route.last() == stage and has_route(parts, route[..route.size - 1]))
+      == (route.last() == stage and has_route(old parts, route[..route.size - 1]))
   }
 
-  parts.map(part => Part { route: part.route + [stage] })
+  for edit part in parts { part.route.push(stage) }
+  parts
 }
 
 fn Land.form(edit self, record: Str, plot: Name, formed: Day?, take parts: List<Part>) {

@@ -132,6 +132,25 @@ def pieces(days):
     return case, {"met": "1989-12-31"}
 
 
+def troubled_chain(holders):
+    """A long chain in which each holder was away once."""
+    case, _ = long_chain(holders)
+    for n in range(holders):
+        add(case, "absences", kind="forced", holder=f"p{n}", plot="a", from_=day(n * 2 + 1), to=day(n * 2 + 1))
+    return case
+
+
+def grown(mergers):
+    """One parcel takes in a new plot every day."""
+    case = new_case()
+    case["people"] = ["p"]
+    case["plots"] = ["m0"] + [f"a{n}" for n in range(mergers)]
+    for n in range(mergers):
+        add(case, "mergers", date=day(n), plots=[f"m{n}", f"a{n}"], into=f"m{n + 1}")
+    add(case, "claims", claimant="p", plot=f"m{mergers}")
+    return case
+
+
 for make, size in [(district, 20_000 * SCALE), (long_chain, 1_000 * SCALE), (reshuffled, 16), (marsh, 106),
                    (caretakers, 20_000 * SCALE), (appeals, 100_000 * SCALE), (pieces, 20_000)]:
     case, verdict = make(size)
@@ -147,3 +166,18 @@ source = json.dumps(reshuffled(200)[0])
 run = subprocess.run([os.environ["PROGRAM"]], input=source, capture_output=True, text=True, timeout=60)
 refusal = "possession: divisions-16: this makes too many parts; use within to say where each new plot lies\n"
 assert (run.returncode, run.stdout, run.stderr) == (1, "", refusal), run
+
+# A simple claim doesn't wait for its neighbour. Assessing the chain would pass the time limit, and
+# so would copying the parcel's routes at each merger.
+for make, size in [(troubled_chain, 10_000), (grown, 3_000)]:
+    case = make(size)
+    case["people"].append("simple")
+    case["plots"].append("z")
+    occupy(case, "simple", "z", day(0))
+    add(case, "claims", claimant="simple", plot="z")
+    started = time.monotonic()
+    run = subprocess.run([os.environ["PROGRAM"], "--json", "--claim", "claims-1"],
+                         input=json.dumps(case).encode(), stdout=subprocess.PIPE, check=True, timeout=30)
+    print(f"a claim beside {make.__name__} of {size}: {time.monotonic() - started:.2f} s")
+    reported = [(claim["id"], claim["verdict"]) for claim in json.loads(run.stdout)["claims"]]
+    assert reported == [("claims-1", {"met": "1989-12-31"})], reported
