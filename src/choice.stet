@@ -10,6 +10,13 @@ UnknownClaim is Shown {
 
 // Returns the claims with these ids, in the file's order. Fails on the first id that none has.
 pub fn choose_claims(claims: [Claim], ids: [Text]) -> List<Claim> {
+  claim if succeeds { result == claims.filter(each => ids.has(each.id)) }
+  claim if ids.first_where(id => not claims.any(each => each.id == id)) is some(wrong) {
+    fails UnknownClaim { id: wrong }
+  } else {
+    succeeds
+  }
+
   wanted = Set.of(ids)
   chosen = claims.filter(each => wanted.has(each.id))
   found = Set<Text>.of(chosen.map(each => each.id))

@@ -99,12 +99,58 @@ pub fn assess(file: CaseFile) -> Report {
 // Assesses just the claims with these ids. The others aren't assessed, but still count as rivals.
 // Fails with a Refusal as `assess` does, or else with an UnknownClaim.
 pub fn assess_chosen(file: CaseFile, ids: [Text]) -> Report {
+  spec heard = file.claims.filter(each => ids.has(each.id))
+
+  claim if succeeds { is_report(result.claims, heard, file) }
+
+  // No id is passed over in silence, and nobody is reported on who wasn't chosen.
+  claim if succeeds {
+    every id: Text {
+      ids.has(id) == any each in result.claims { each.id == id }
+    }
+  }
+
+  // Leaving a rival out of the hearing doesn't hide their claim.
+  claim if succeeds {
+    every at, filed in heard {
+      if any rival in file.claims { contend(filed, rival, file) } {
+        result.claims[at].verdict == :conflict
+      }
+    }
+  }
+
+  // A MET is as well earned as in `assess`, and has the same warning.
+  claim if succeeds {
+    every at, filed in heard {
+      every part: Part {
+        if is_claimed(part, filed, file) {
+          is_candid(result.claims[at], file, part)
+            and if result.claims[at].verdict is :met(day) {
+              is_deserved(file, part, filed.claimant, day)
+            }
+        }
+      }
+    }
+  } by {
+    verdict_is_deserved(result.claims[at], filed, file, part)
+    verdict_is_candid(result.claims[at], filed, file, part)
+  }
+
+  claim if succeeds {
+    are_in_order(file.rules) and are_appeals_later(file.findings)
+  }
+
   (land, docket) = check_file(file)
   chosen = choose_claims(file.claims, ids)
   Report { as_of: file.as_of, claims: assess_claims(chosen, file, docket, land.parts()) }
 }
 
 fn check_file(file: CaseFile) -> (Land, Docket) {
+  claim if succeeds { are_in_order(file.rules) and result.1.is_of(file.findings) }
+  claim if succeeds {
+    every part: Part { result.0.has_part(part) == is_part_of(file, part.route) }
+  }
+
   land = Land.trace(file)
   check_records(file, land)
   docket = Docket.new(file.findings)
