@@ -56,6 +56,8 @@ fn find_set_aside(findings: [Finding]) -> Set<Name> {
 
     // Every later finding has been seen, and so each appeal against this one.
     prove every each in findings { each.date <= finding.date or latest_first[..at].has(each) }
+
+    // So it's already settled whether this one stands.
     prove if are_appeals_later(findings) { stands(finding, findings) == not ids.has(finding.id) }
     if finding.kind == :set_aside and not ids.has(finding.id) { ids.add(finding.record) }
   }

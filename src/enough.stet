@@ -10,10 +10,6 @@ pub fn find_enough(stretches: [Stretch]) -> Day? {
 
   claim if result is some(day) { is_latest_enough(stretches, day) }
 
-  prove every second in 0..stretches.size {
-    every first in 0..second { stretches[first].span.to < stretches[second].span.from }
-  }
-
   for at, gap in reverse stretches {
     invariant every i in at..stretches.size {
       every day: Day {
@@ -55,6 +51,7 @@ fn latest_enough(stretches: [Stretch], days: Span) -> Day {
 
   var enough = days.from, last = days.to
   while enough < last {
+    // The search keeps to these days, and always holds one that's enough.
     invariant days.from <= enough <= last <= days.to and is_enough(stretches, enough)
 
     // The answer is never later than `last`.

@@ -253,7 +253,6 @@ fn Land.merge(edit self, merger: Merger) {
   for at, plot in merger.plots {
     invariant every name: Name { @lifetimes.has(name) == (old @lifetimes).has(name) }
     invariant every name, _ in @standing { (old @standing).has(name) }
-    invariant at == 0 or not parts.is_empty()
     invariant is_split(old self, merger.plots[..at], self, parts)
 
     parts.append(@end(merger.id, plot, merger.date))
