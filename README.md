@@ -9,8 +9,9 @@ built in: the rules come from the case file, and the example's are made up.
     stet build
     tmp/main examples/hillside.json           # prints examples/hillside.txt
     tmp/main --json < examples/hillside.json  # the same report, for another program
+    tmp/main --claim C1 --claim C10 examples/district.json  # just those claims
 
-The report begins like this:
+The first report begins like this:
 
     Claim C1 by Keza to plot farm: NEEDS EVIDENCE
       Part 1 of 2: hill > lower > farm
@@ -52,9 +53,14 @@ Just before its history, a part lists the officers' findings about its records, 
 In JSON, every part has `findings`. Each is as in the case file, with `stands` added, and one about
 testimony always has `from` and `to`.
 
+With `--claim ID`, which can be repeated, only the chosen claims are assessed, counted and reported,
+each once and in the file's order. Each has the report that it would have without the option, so **a
+rival's claim is flagged even if it wasn't chosen**. The whole file is checked first. Then the first
+id that isn't exactly a claim's is named, and nothing is reported.
+
 The command exits with 0 for a report, whatever its verdicts, with 1 for a mistake in the case file,
-with 2 for a wrong option or a file that can't be read, and with 3 if the output was lost. A closed
-pipe ends it with 141.
+with 2 for a wrong option, a wrong id or a file that can't be read, and with 3 if the output was
+lost. A closed pipe ends it with 141.
 
 In JSON, a stretch of history whose `doubt` is set is a gap, and its days weren't counted. Its
 `effect` says what they would do if the gap were filled.
@@ -100,14 +106,17 @@ Only src/main.stet reads or prints. From a module in src/:
 A `CaseFile` can also be built from the types in src/records.stet. `assess` fails with a `Refusal`,
 which names the record at fault, if the records don't fit together.
 
+`assess_chosen(file, ids)` does what `--claim` does, and reports on no claims if `ids` is empty. It
+fails with the same `Refusal`, or else with an `UnknownClaim` (src/choice.stet) that has the wrong id.
+
 For each part (`land`), it gathers the records (`dossier`) as the findings leave them (`docket`,
 `occupation`), traces the transfers (`chain`), rules on each run of days (`scene`, `timeline`), adds
 them up (`count`, `outcome`) and looks for `conflicts` and `cautions`.
 
 ## What's proved, and what's tested
-These are proved of the report that `assess` returns, for every case file that it accepts. The
-files that are named say exactly what each one means. After the first three, a record means what the
-standing findings leave of it.
+These are proved of the report that `assess` or `assess_chosen` returns, for every case file that it
+accepts. The files that are named say exactly what each one means. After the first three, a record
+means what the standing findings leave of it.
 - **Findings.** A finding stands unless one that stands sets it aside. A part is judged without what
   standing findings set aside, and with the days of a standing permission as testimony for the
   grantor. No other finding changes a record (src/standing.stet).
@@ -133,7 +142,8 @@ standing findings leave of it.
   reached the period in force, and the date is the first counted day on which it did
   (src/period.stet). A period has exactly the days up to its anniversary, by Stet's calendar.
 - **Conflicts.** Every conflict of the six kinds is listed, and nothing else is
-  (src/conflicts.stet). If two people claim plots that share a part, both verdicts are CONFLICT.
+  (src/conflicts.stet). If two people claim plots that share a part, both verdicts are CONFLICT,
+  and either is still CONFLICT if it's chosen without the other.
 - **Cautions.** Every caution of the two kinds is listed, and nothing else is (src/cautions.stet). So
   if a counted day rests only on the claimant's own word, its part says so. A MET always has that
   caution if the claimant is some part's only witness (src/harm.stet). The verdicts, dates and counts
@@ -144,12 +154,17 @@ standing findings leave of it.
   day changes. Real evidence can uncover a further gap or a restart.
 - **Verdicts.** A verdict is the first in the table that applies to any part's report, and the date
   of a MET is that of the last part (src/promises.stet).
+- **Chosen claims.** `assess_chosen` has one report for each claim whose id was given, in the file's
+  order, and no other. It returns no report if an id isn't a claim's (src/possession.stet), and the
+  step that picks the claims fails only then, with the first such id (src/choice.stet).
 
 These are only tested:
 - Which files are accepted, and that `assess` always finishes without a panic. The proofs would
   hold of a library that refused everything. The checks on a file run on every call, including the
   limit on parts, the one that a transfer names a plot which stood on its day, and those that a
   finding fits its record and overlaps no other that stands.
+- That a choice of claims changes neither a file's refusal nor anything in a chosen claim's report,
+  that a refusal comes ahead of a wrong id, and that the other claims aren't assessed.
 - That the whole report, apart from its list of findings, is the same whether a record is set aside
   or removed, and with or without an overturned finding.
 - For a part that isn't met: whether it's SHORT or NEEDS EVIDENCE, the gaps that are asked about,
@@ -158,7 +173,7 @@ These are only tested:
 - The history as it's shown, with its kinds of gap and the records that it cites.
 - That no part, conflict, caution or finding is listed twice, and the order of transfers, cautions
   and findings.
-- Reading the case file, and printing the report.
+- Reading the options and the case file, and printing the report.
 
 Besides examples, the tests compare the report with a model that walks through a case a day at a
 time. Its random cases each have their own divisions, mergers and rules, and some have findings. The
@@ -181,7 +196,10 @@ since each part lists every plot that it has been in, and is reported for each c
 halvings take 400 MB, or 4 GB after 300 earlier divisions, even if a seventeenth is then refused.
 
 One very long history is slow too. It takes 1 second for 5,000 gaps, 2 for 1,000 holders who were
-each away once, and 5 for a parcel that grew by 1,000 mergers.
+each away once, and 1 for a parcel that grew by 1,000 mergers. With `--claim`, a simple claim beside
+any of those takes a tenth of a second at most. The whole file is still read, checked and indexed,
+and its ground cut into parts, so one claim takes 1 second in the 92 MB file, and half a second
+beside sixteen halvings.
 
 With a permission for each of its 300,000 testimonies, the large file above takes 4 seconds and
 860 MB. A finding is listed in every part that its record reaches, so 100 findings about a marsh at
