@@ -26,7 +26,7 @@ history that cites the record behind every day.
 
 | Verdict | Meaning |
 |-|-|
-| CONFLICT | Some of the ground is in an open dispute, or someone else claims it, was transferred it, occupied it, or was forced off it. |
+| CONFLICT | Some of the ground is in an open dispute, or someone else claims it, was transferred it, occupied it, or was forced off it. Some earlier occupants aren't flagged: see "Other conflicts" below. |
 | SHORT | A part wouldn't meet the period even if its gaps were filled. |
 | NEEDS EVIDENCE | A part would meet it if the listed gaps were filled. |
 | MET | Every part has met it. The date is that of the last one. |
@@ -115,16 +115,16 @@ them up (`count`, `outcome`) and looks for `conflicts` and `cautions`.
 
 ## What's proved, and what's tested
 These are proved of the report that `assess` or `assess_chosen` returns, for every case file that it
-accepts. The files that are named say exactly what each one means. After the first three, a record
-means what the standing findings leave of it.
+accepts. The files that are named say exactly what each one means. From "No unearned MET" onward,
+whatever is set aside counts as not on file, and days by permission count as the grantor's.
 - **Findings.** A finding stands unless one that stands sets it aside. A part is judged without what
   standing findings set aside, and with the days of a standing permission as testimony for the
   grantor. No other finding changes a record (src/standing.stet).
 - **No hidden finding.** A part lists just the findings about the records of its ground and all
   their appeals, and says rightly which of them stand (src/listing.stet).
-- **Permission.** If a standing permission lies within its testimony's days, one of its days counts
-  only for the grantor, or for a claimant to whom transfers lead from the grantor. That holds
-  whatever other testimony there is, unless the occupant is recorded as away (src/harm.stet).
+- **Permission.** The days of a standing permission can count only for the grantor, or for a claimant
+  to whom transfers lead from the grantor. That holds whatever other testimony there is, unless the
+  occupant is recorded as away (src/harm.stet).
 - **No unearned MET.** If a verdict is MET, then by that date each part of the plot had a whole
   period of undisputed days, with testimony for the claimant or for someone who then transferred
   that ground, and no record that its occupant was away. Every day from the start of that period to
@@ -133,36 +133,43 @@ means what the standing findings leave of it.
 - **Parts.** A claim's parts are just those that the recorded divisions and mergers make of its
   plot (src/routes.stet). Each is judged on all of the records about the plots that it has been in,
   and on no others (src/dossier.stet).
-- **Predecessors.** A part's transfers are just the recorded ones that lead to the claimant in order
-  of date, and nobody else's time is added (src/chain.stet).
+- **Predecessors.** A part's transfers are just the recorded ones that lead to the claimant without
+  going back in time. Only the time of those who made them is added to the claimant's own
+  (src/chain.stet).
 - **Counted days.** "Days counted" is exactly the number of qualifying days since the last restart,
-  so a pause keeps the count and no day is counted twice. Whether a day qualifies, pauses, restarts
-  or is a gap follows from the part's records and the rule of that day (src/holding.stet).
+  on both sides of any pause or gap, and no day is counted twice. Whether a day qualifies, pauses,
+  restarts or is a gap follows from the part's records and the rule of that day (src/holding.stet).
 - **Meeting the period.** A part is met if and only if its count since the last restart or gap has
   reached the period in force, and the date is the first counted day on which it did
   (src/period.stet). A period has exactly the days up to its anniversary, by Stet's calendar.
-- **Conflicts.** Every conflict of the six kinds is listed, and nothing else is
-  (src/conflicts.stet). If two people claim plots that share a part, both verdicts are CONFLICT,
-  and either is still CONFLICT if it's chosen without the other.
+- **Rival claims.** If two people claim plots that share a part, both verdicts are CONFLICT, and
+  either is still CONFLICT if it's chosen without the other (src/possession.stet).
+- **Other conflicts.** A part lists every open dispute, every transfer that may have left it with
+  someone else, and every record that someone else occupied it or was forced off it. There are two
+  exceptions. An occupation or a forced absence isn't flagged if it ended before the first testimony
+  or transfer of the claimant and their predecessors. Nor is a predecessor's occupation up to their
+  transfer, or a forced absence of theirs that had begun by then. Besides these conflicts and rival
+  claims, none is listed (src/conflicts.stet).
 - **Cautions.** Every caution of the two kinds is listed, and nothing else is (src/cautions.stet). So
   if a counted day rests only on the claimant's own word, its part says so. A MET always has that
   caution if the claimant is some part's only witness (src/harm.stet). The verdicts, dates and counts
   in this list are all defined without the cautions.
-- **Enough evidence.** The day that's called enough is in a gap. Settling the gap days from it onward
-  meets the period by `as_of`, and settling them only from a later gap day doesn't
-  (src/settling.stet). This supposes that each settled day has its gap's `effect`, and that no other
-  day changes. Real evidence can uncover a further gap or a restart.
+- **Enough evidence.** The day in "Evidence from … onward would be enough" is in a gap. Filling the
+  gaps from that day onward meets the period by `as_of`, and filling them only from a later gap day
+  doesn't (src/settling.stet). This supposes that each filled day has its gap's `effect`, and that no
+  other day changes. Real evidence can uncover a further gap or a restart.
 - **Verdicts.** A verdict is the first in the table that applies to any part's report, and the date
   of a MET is that of the last part (src/promises.stet).
 - **Chosen claims.** `assess_chosen` has one report for each claim whose id was given, in the file's
-  order, and no other. It returns no report if an id isn't a claim's (src/possession.stet), and the
-  step that picks the claims fails only then, with the first such id (src/choice.stet).
+  order, and no other. If an id isn't a claim's, nothing is reported (src/possession.stet). The check
+  of the ids names the first wrong one, and never rejects a right one (src/choice.stet).
 
 These are only tested:
 - Which files are accepted, and that `assess` always finishes without a panic. The proofs would
   hold of a library that refused everything. The checks on a file run on every call, including the
   limit on parts, the one that a transfer names a plot which stood on its day, and those that a
-  finding fits its record and overlaps no other that stands.
+  finding fits its record and overlaps no other that stands. "Permission" relies on the check that a
+  finding's days lie within its testimony's.
 - That a choice of claims changes neither a file's refusal nor anything in a chosen claim's report,
   that a refusal comes ahead of a wrong id, and that the other claims aren't assessed.
 - That the whole report, apart from its list of findings, is the same whether a record is set aside
