@@ -34,6 +34,16 @@ pub fn draft() -> Draft {
   Draft { file: CaseFile { as_of: day("2020-12-31"), rules: [rule], people, plots: ["A", "B"] } }
 }
 
+// Starts Keza's claim to hill. It's heard at the end of 2025, and no absence or dispute restarts it.
+pub fn hill() -> Draft {
+  var case = draft().heard_on("2025-12-31").claimed("Keza", "hill")
+  case.file.people = ["Keza", "Mugabo", "Gasana"]
+  case.file.plots = ["hill", "marsh"]
+  edit rule = case.file.rules[0]
+  rule = Rule { ..rule, from: day("1900-01-01"), dispute: :pause, restart_after_days_away: none }
+  case
+}
+
 // A marsh of that many plots, which is pooled and shared out twice, with no `within`.
 pub fn marsh(plots: Size, first_shares: Size, second_shares: Size) -> Draft {
   var file = CaseFile { ..draft().file, plots: List.filled_by(plots, n => plot_name(0, n)) }
@@ -94,6 +104,12 @@ pub fn Draft.occupied(
 pub fn Draft.sold(take self, from: Name, to: Name, plot: Name, date: Str) -> Draft {
   id: Name = "S{@file.transfers.size + 1}"
   @file.transfers.push(Transfer { id, date: day(date), kind: :sale, plot, from, to })
+  self
+}
+
+pub fn Draft.inherited(take self, from: Name, to: Name, plot: Name, date: Str) -> Draft {
+  id: Name = "S{@file.transfers.size + 1}"
+  @file.transfers.push(Transfer { id, date: day(date), kind: :inheritance, plot, from, to })
   self
 }
 
