@@ -13,7 +13,7 @@ import ./outcome { Met }
 import ./period { is_met_in_time, qualifying_days }
 import ./possession { ClaimReport, PartReport }
 import ./promises { follows_from, is_claim_report, is_claimed, is_part_report }
-import ./records { CaseFile, Claim, Finding, Name, Testimony, rule_on }
+import ./records { CaseFile, Claim, Finding, Name, Rule, Testimony, Transfer, rule_on }
 import ./standing { is_piece_of, is_set_aside, standing_about }
 
 // Says that witnesses vouch for a whole period on this very part by `day`. Since that period
@@ -179,4 +179,45 @@ pub proof fn permission_binds(
   }
 
   prove holding.dossier.testimony.has(piece)
+}
+
+// A transfer to the claimant, from someone who left before she came, changes no day since she came.
+pub proof fn late_deed_is_harmless(
+  before: Holding,
+  after: Holding,
+  deed: Transfer,
+  came: Day,
+  day: Day,
+  rule: Rule,
+) {
+  require adds_deed(before, deed, after), had_left(deed.from, came, before), came <= day
+
+  claim after.effect_on(day, rule) == before.effect_on(day, rule)
+
+  deed_changes_no_scene(before, after, deed, came, day)
+  deed_changes_no_allowance(before, after, deed, came, day)
+}
+
+// Says that the two differ by just this transfer to the claimant.
+pub spec fn adds_deed(before: Holding, deed: Transfer, after: Holding) -> Bool {
+  (was, now) = (before.dossier, after.dossier)
+  deed.to == before.chain.claimant
+    and deed.to == after.chain.claimant
+    and now.part == was.part
+    and now.testimony == was.testimony
+    and now.absences == was.absences
+    and now.disputes == was.disputes
+    and every each: Transfer {
+      now.transfers.has(each) == (each == deed or was.transfers.has(each))
+        and after.chain.links.has(each) == (each == deed or before.chain.links.has(each))
+    }
+}
+
+// Says that the claimant or a predecessor was there on that day, and that every testimony for this
+// person and every transfer by or to them is earlier.
+pub spec fn had_left(person: Name, day: Day, holding: Holding) -> Bool {
+  holding.is_occupied(day)
+    and every each in holding.dossier.testimony { each.holder != person or each.to < day }
+    and every each in holding.dossier.transfers { each.from != person or each.date < day }
+    and every link in holding.chain.links { link.to != person or link.date < day }
 }

@@ -34,7 +34,8 @@ pub fn draft() -> Draft {
   Draft { file: CaseFile { as_of: day("2020-12-31"), rules: [rule], people, plots: ["A", "B"] } }
 }
 
-// Starts Keza's claim to hill. It's heard at the end of 2025, and no absence or dispute restarts it.
+// Starts Keza's claim to hill. It's heard at the end of 2025, and no absence or dispute restarts
+// it.
 pub fn hill() -> Draft {
   var case = draft().heard_on("2025-12-31").claimed("Keza", "hill")
   case.file.people = ["Keza", "Mugabo", "Gasana"]

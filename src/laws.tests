@@ -1,11 +1,13 @@
 // Laws that every report has to obey, most of them about what a change to its case may do. They
 // don't define how a day is judged, so they can catch a misreading that the code, the claims and
 // the model all share.
+import random
 import ./calendar { Day }
-import ./land_model { is_merged_later }
+import ./count { Effect }
+import ./land_model { is_merged_later, standing_on }
 import ./possession { PartReport, assess }
 import ./random_case { random_case, random_case_with_returns }
-import ./records { CaseFile, Name, Testimony, Transfer }
+import ./records { Absence, AbsenceKind, CaseFile, Name, Testimony, Transfer }
 import ./timeline { Stretch }
 
 // One part of one claim, as it was reported. Only records are changed, so it keeps its place.
@@ -244,4 +246,64 @@ fn counted_days(part: PartReport) -> Set<Int> {
   }
 
   days
+}
+
+test "a late transfer from someone who left before the claimant came never breaks her own count" {
+  set_time_limit(120s)
+  var rng = random.new(0), with_absence = 0
+  for_each_part(reported => {
+    arrival = reported.part.history.first_where(
+      each => each.reasons.any(
+        cited => (cited.kind, cited.person) == (:occupation, reported.claimant())
+      )
+    ) else return
+    came = arrival.span.from
+    var file = reported.with_elder(came, edit rng)
+    before = reported.again(file)
+
+    date = came.plus(rng.below(file.as_of.number - came.number + 1))
+    plot = standing_on(file, date).first_where(each => reported.part.route.has(each))
+      else panic("a part is always in some plot")
+    file.transfers.push(Transfer {
+      id: "deed",
+      date,
+      kind: :inheritance,
+      plot,
+      from: "Elder",
+      to: reported.claimant(),
+    })
+
+    after = reported.again(file)
+    expect rulings_from(came, after) == rulings_from(came, before)
+    if before.met_on() is some(met_on) { expect after.met_on() is some(day) and day <= met_on }
+    if after.history.any(
+      each => came < each.span.from < date
+        and each.reasons.any(cited => cited.kind == :forced_absence)
+    ) {
+      with_absence += 1
+    }
+  })
+
+  expect with_absence >= 100
+}
+
+// Adds an occupant who had gone before that day, and who may be on record as away ever since.
+fn Reported.with_elder(self, gone_by: Day, edit rng: random.Rng) -> CaseFile {
+  var file = copy @file
+  (plot, left) = (@part.route[0], gone_by.plus(-1 - 30 * rng.below(2)))
+  file.people.push("Elder")
+  file.testimony.push(testimony("elder", "Elder", plot, file.rules[0].from, left))
+  if AbsenceKind.all.get(rng.below(4)) is some(kind) {
+    file.absences.push(Absence { id: "gone", kind, holder: "Elder", plot, from: left.plus(1) })
+  }
+
+  file
+}
+
+// Returns the effect of each day from that one onward, and whether it's a gap.
+fn rulings_from(first: Day, part: PartReport) -> List<(Effect, Bool)> {
+  part.history.filter(each => first <= each.span.to).flat_map(each => {
+    days = each.span.to.number - max(each.span.from, first).number + 1
+    List.filled(days, (each.effect, each.doubt is not none))
+  })
 }

@@ -188,3 +188,44 @@ pub proof fn verdict_is_candid(report: ClaimReport, filed: Claim, file: CaseFile
     }
   }
 }
+
+proof fn deed_changes_no_scene(
+  before: Holding,
+  after: Holding,
+  deed: Transfer,
+  came: Day,
+  day: Day,
+) {
+  require adds_deed(before, deed, after), had_left(deed.from, came, before), came <= day
+
+  claim after.is_occupied(day) == before.is_occupied(day)
+    and after.is_contested(day) == before.is_contested(day)
+    and after.is_disputed(day) == before.is_disputed(day)
+    and after.is_handed_away(day) == before.is_handed_away(day)
+    and after.is_left(:forced, day) == before.is_left(:forced, day)
+    and after.is_left(:voluntary, day) == before.is_left(:voluntary, day)
+    and after.has_own_record(day) == before.has_own_record(day)
+
+  prove every person: Name {
+    after.is_holder(person, day) == before.is_holder(person, day)
+  }
+}
+
+proof fn deed_changes_no_allowance(
+  before: Holding,
+  after: Holding,
+  deed: Transfer,
+  came: Day,
+  day: Day,
+) {
+  require adds_deed(before, deed, after), had_left(deed.from, came, before), came <= day
+  decreases day.number - came.number
+
+  claim day == came or after.days_away_before(day) == before.days_away_before(day)
+
+  if day > came {
+    eve = Day { number: day.number - 1 }
+    deed_changes_no_scene(before, after, deed, came, eve)
+    deed_changes_no_allowance(before, after, deed, came, eve)
+  }
+}
