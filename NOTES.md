@@ -1,10 +1,13 @@
 # Notes
 
 ## Open questions about the spec
-**Should a chosen claim still show a rival's claim that wasn't chosen?** `--claim` was asked to
-report "as though the chosen claims were the only ones on file". That would turn a contested claim
-from CONFLICT to MET, against rule 5 and SPEC.md's "conflicting claims are always flagged". So the
-rival's claim is still flagged in the chosen one's report, though it gets no report of its own.
+**Should rule 16 also hold where the land was sold in between?** The ticket asked for one rule, on
+when a predecessor stops holding, and that leaves two cases. In both, Mugabo left in 1969 and Keza
+came in 1970.
+- He sells to Gasana in 2000. Her inheritance from him in 2010 puts him in her chain, so that sale
+  restarts her count. She is CONFLICT with or without the inheritance.
+- She sells to Gasana in 1990, and later buys it back. An inheritance dated 1992 makes her a holder
+  again, so Gasana's flight in 1994 is a gap unless she is on record as there or away.
 
 ## Rules that must always hold
 1. A predecessor's time is added to mine only through recorded transfers that lead to me.
@@ -26,6 +29,8 @@ rival's claim is still flagged in the chosen one's report, though it gets no rep
     the occupant.
 14. Each chosen claim gets exactly one report, and no other claim gets one.
 15. A file that's refused without a choice of claims is refused with one, in the same words.
+16. A late transfer from someone who left before I came never breaks my own count. The open question
+    has its two limits.
 
 ## Other rules
 Counting:
@@ -61,6 +66,11 @@ Holders:
   that outsider to the claimant.
 - Someone in the chain holds a part from any day on which they received it or a witness places them
   on it, until they next transfer it. So a seller who stays on until buying it back still holds it.
+- A predecessor also stops holding a part once someone else in the chain is there, and not away, on
+  a day after all of the predecessor's testimony and after they last received it. Receiving it later
+  makes them a holder again. Their time is still added. The claimant never stops in this way.
+- Their testimony includes days by their permission, and days after their transfer or `as_of`. It
+  leaves out days on a merged plot before the merger, which make nobody a holder.
 - An absence doesn't show who held the land. So a refugee with no testimony from before her flight
   has a gap for those years. So may an heir, for the day of a transfer from a parent who was away.
 - An absence overrides testimony that the same person was there. It pauses or restarts the count

@@ -35,6 +35,12 @@ Where only the later days of those gaps are needed, the list is followed by a li
 from 1995-01-01 onward would be enough." In JSON, `needs_evidence` always has that day, as
 `enough_from`.
 
+An absence explains a day only if everyone who then held the part was away. A predecessor whose
+transfer came late stops holding it once someone else in the chain is there, and not away, on a day
+after all of that predecessor's testimony and after they last received it. **Without such a day, the
+gap stays.** So if a parent's testimony runs up to the eve of the heir's flight, and the inheritance
+is later, the officer is still asked who held the land during that flight.
+
 A part can also have cautions, after its conflicts. They change no verdict, date or count. In JSON
 they're in each part's `cautions`, with a `kind`, a `record` and a `person`.
 

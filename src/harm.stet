@@ -181,7 +181,8 @@ pub proof fn permission_binds(
   prove holding.dossier.testimony.has(piece)
 }
 
-// A transfer to the claimant, from someone who left before she came, changes no day since she came.
+// A transfer that the claimant gets while she holds the part, from someone who left before she
+// came, changes no day since she came.
 pub proof fn late_deed_is_harmless(
   before: Holding,
   after: Holding,
@@ -198,11 +199,12 @@ pub proof fn late_deed_is_harmless(
   deed_changes_no_allowance(before, after, deed, came, day)
 }
 
-// Says that the two differ by just this transfer to the claimant.
+// Says that the two differ by just this transfer to the claimant, who held the part on its day.
 pub spec fn adds_deed(before: Holding, deed: Transfer, after: Holding) -> Bool {
   (was, now) = (before.dossier, after.dossier)
   deed.to == before.chain.claimant
     and deed.to == after.chain.claimant
+    and before.is_holder(deed.to, deed.date)
     and now.part == was.part
     and now.testimony == was.testimony
     and now.absences == was.absences
@@ -218,6 +220,12 @@ pub spec fn adds_deed(before: Holding, deed: Transfer, after: Holding) -> Bool {
 pub spec fn had_left(person: Name, day: Day, holding: Holding) -> Bool {
   holding.is_occupied(day)
     and every each in holding.dossier.testimony { each.holder != person or each.to < day }
-    and every each in holding.dossier.transfers { each.from != person or each.date < day }
-    and every link in holding.chain.links { link.to != person or link.date < day }
+    and are_earlier(holding.dossier.transfers, person, day)
+    and are_earlier(holding.chain.links, person, day)
+}
+
+spec fn are_earlier(transfers: [Transfer], person: Name, day: Day) -> Bool {
+  every each in transfers {
+    each.date < day or (each.from != person and each.to != person)
+  }
 }

@@ -132,16 +132,42 @@ pub spec fn Holding.has_own_testimony(self, day: Day) -> Bool {
   }
 }
 
-// Says that this member of the chain had occupied or received the part, and not passed it on since.
+// Says that this member of the chain had occupied or received the part, and had neither passed it
+// on nor been succeeded since.
 pub spec fn Holding.is_holder(self, person: Str, day: Day) -> Bool {
   opaque
 
   @chain.includes(person, day)
+    and not @is_succeeded(person, day)
     and (any each in @dossier.testimony {
       each.holder == person
         and @vouches(each, min(each.to, day))
         and @has_kept(person, min(each.to, day), day)
     } or any link in @chain.links { link.to == person and @has_kept(person, link.date, day) })
+}
+
+// Says that by that day, someone in the chain had been there after this predecessor had gone.
+pub spec fn Holding.is_succeeded(self, person: Str, day: Day) -> Bool {
+  opaque
+
+  person != @chain.claimant and any there: Day {
+    there <= day and @is_occupied(there) and @had_gone(person, there, day)
+  }
+}
+
+// Says that `from` is after all of the person's testimony for this very part, and that they didn't
+// receive it from then until `to`.
+pub spec fn Holding.had_gone(self, person: Str, from: Day, to: Day) -> Bool {
+  not any each in @dossier.testimony {
+    each.holder == person and from <= each.to and @is_own_plot(each.plot, each.to)
+  } and not any link in @chain.links { link.to == person and from <= link.date <= to }
+}
+
+// Says that `last` is the last day before this one on which anyone in the chain was there.
+pub spec fn Holding.is_last_occupied(self, last: Day?, day: Day) -> Bool {
+  (if last is some(there) { there < day and @is_occupied(there) }) and every other: Day {
+    if other < day and @is_occupied(other) { last is some(there) and other <= there }
+  }
 }
 
 pub spec fn Holding.has_kept(self, person: Str, from: Day, to: Day) -> Bool {

@@ -153,3 +153,20 @@ test "the claimant doesn't stop holding it because a predecessor is there after 
     .inherited("Mugabo", "Keza", "hill", "2025-12-31")
   expect verdict(case) == :needs_evidence
 }
+
+test "a deed that reaches the claimant after she has sold the land makes her a holder again" {
+  case = hill()
+    .occupied("Mugabo", "hill", "1950-01-01", "1969-12-31")
+    .occupied("Keza", "hill", "1970-01-01", "1989-12-31")
+    .sold("Keza", "Gasana", "hill", "1990-01-01")
+    .occupied("Gasana", "hill", "1990-01-01", "2025-12-31")
+    .away("Gasana", "hill", :forced, "1994-04-07", "1996-11-30")
+    .sold("Gasana", "Keza", "hill", "2025-12-31")
+  expect verdict(case.inherited("Mugabo", "Keza", "hill", "1989-01-01")) == :met(day("1979-12-31"))
+  expect verdict(case.inherited("Mugabo", "Keza", "hill", "1992-01-01")) == :needs_evidence
+}
+
+test "a predecessor's sale to an outsider restarts the count, even after he had left" {
+  part = assess(heir().sold("Mugabo", "Gasana", "hill", "2000-01-01").file).claims[0].parts[0]
+  expect part.outcome is :short(_) and part.conflicts.map(each => each.record) == ["S2"]
+}

@@ -261,7 +261,10 @@ test "a late transfer from someone who left before the claimant came never break
     var file = reported.with_elder(came, edit rng)
     before = reported.again(file)
 
+    // Any transfer that reaches her after she has sold the land makes her its holder again.
     date = came.plus(rng.below(file.as_of.number - came.number + 1))
+    if reported.has_sold(came, date) { return }
+
     plot = standing_on(file, date).first_where(each => reported.part.route.has(each))
       else panic("a part is always in some plot")
     file.transfers.push(Transfer {
@@ -285,6 +288,14 @@ test "a late transfer from someone who left before the claimant came never break
   })
 
   expect with_absence >= 100
+}
+
+// Says whether the claimant transferred the part on one of these days, and hadn't got it back on a
+// later one.
+fn Reported.has_sold(self, from: Day, to: Day) -> Bool {
+  links = @part.transfers.filter(link => from <= link.date <= to)
+  sale = links.last_where(link => link.from == @claimant()) else return false
+  not links.any(link => link.to == @claimant() and link.date > sale.date)
 }
 
 // Adds an occupant who had gone before that day, and who may be on record as away ever since.

@@ -47,6 +47,17 @@ fn Model.links(self) -> List<Transfer> {
   @transfers().filter(each => @is_in_chain(each.to, each.date))
 }
 
+// `seen` has the latest day so far on which each member of the chain was there.
+fn Model.is_succeeded(self, person: Str, day: Day, seen: Map<Name, Day>) -> Bool {
+  own_days = @file.testimony
+      .filter(each => @plots.has(each.plot) and each.holder == person)
+      .filter(each => not is_merged_later(@file, @plots, each.plot, each.to))
+      .map(each => each.to)
+    + @transfers().filter(each => each.to == person and each.date <= day).map(each => each.date)
+  person != @claimant
+    and seen.any((other, there) => other != person and own_days.all(own => own < there))
+}
+
 fn Model.is_holder(self, person: Str, day: Day) -> Bool {
   links = @links().filter(link => link.date <= day)
   days_held = @file.testimony
@@ -62,7 +73,7 @@ fn Model.law_on(self, day: Day) -> Rule {
   @file.rules[@file.rules.count(rule => rule.from <= day) - 1]
 }
 
-fn Model.rule_on(self, day: Day, edit days_away: Int) -> Ruling {
+fn Model.rule_on(self, day: Day, edit days_away: Int, edit seen: Map<Name, Day>) -> Ruling {
   rule = @law_on(day)
   absences =
     @file.absences.filter(each => @plots.has(each.plot) and is_during(day, each.from, each.to))
@@ -76,15 +87,18 @@ fn Model.rule_on(self, day: Day, edit days_away: Int) -> Ruling {
       has_stranger = true
     } else if not is_merged_later(@file, @plots, each.plot, day) {
       has_own_record = true
-      if is_home { is_present = true }
+      if is_home {
+        is_present = true
+        seen[each.holder] = day
+      }
     } else if is_home {
       is_unplaced = true
     }
   }
 
   // Any absence can interrupt the count, but only the part's own records can explain a day.
-  away = if is_present { [] } else { @holders_away(day, absences) }
-  if not @holders_away(day, own_absences).is_empty() { has_own_record = true }
+  away = if is_present { [] } else { @holders_away(day, absences, seen) }
+  if not @holders_away(day, own_absences, seen).is_empty() { has_own_record = true }
   is_explained = has_own_record and not away.is_empty()
   var events = List<Interruption>()
   if away.is_empty() { days_away = 0 }
@@ -136,9 +150,10 @@ table doubt_of(
   _     | _     | _     | _     | _     => none
 }
 
-fn Model.holders_away(self, day: Day, absences: [Absence]) -> List<Absence> {
+fn Model.holders_away(self, day: Day, absences: [Absence], seen: Map<Name, Day>) -> List<Absence> {
   if absences.is_empty() { return [] }
-  holders = @file.people.filter(person => @is_holder(person, day))
+  holders =
+    @file.people.filter(person => @is_holder(person, day) and not @is_succeeded(person, day, seen))
   away = absences.filter(absence => holders.has(absence.holder))
   if holders.all(holder => away.any(absence => absence.holder == holder)) { away } else { [] }
 }
@@ -150,9 +165,9 @@ fn Model.rulings(self) -> List<Ruling> {
     + file.absences.map(each => (each.from, each.plot))
     + file.disputes.map(each => (each.from, each.plot))
   first = starts.filter(start => @plots.has(start.1)).map(start => start.0).min() else file.as_of
-  var rulings = List<Ruling>(), days_away = 0
+  var rulings = List<Ruling>(), days_away = 0, seen = Map<Name, Day>()
   for number in first.number..=file.as_of.number {
-    rulings.push(@rule_on(Day { number }, edit days_away))
+    rulings.push(@rule_on(Day { number }, edit days_away, edit seen))
   }
 
   rulings

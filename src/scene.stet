@@ -30,8 +30,11 @@ pub data Scene {
 }
 
 // Looks at one day. The scene holds until the next day on which a record begins or ends.
-pub fn Scene.observe(dossier: Dossier, chain: Chain, day: Day) -> Scene {
+// `last_occupied` is the last earlier day on which anyone in the chain was there.
+pub fn Scene.observe(dossier: Dossier, chain: Chain, day: Day, last_occupied: Day?) -> Scene {
   spec holding = Holding { dossier, chain }
+  proved require holding.is_last_occupied(last_occupied, day)
+
   claim result.present.is_empty() == not holding.is_occupied(day)
   claim are_witnesses(result.present, holding, day)
   claim result.outsiders.is_empty() == not holding.is_contested(day)
@@ -40,6 +43,13 @@ pub fn Scene.observe(dossier: Dossier, chain: Chain, day: Day) -> Scene {
   claim every kind: AbsenceKind { result.has_absence(kind) == holding.is_left(kind, day) }
   claim result.unplaced_absences.is_empty()
     == (result.absences.is_empty() or holding.has_own_record(day))
+
+  disputes = dossier.disputes.filter(dispute => dispute.span().has(day))
+  prove disputes.is_empty() == not holding.is_disputed(day)
+
+  transfers_away =
+    dossier.transfers.filter(transfer => transfer.date == day and chain.is_broken_by(transfer))
+  prove transfers_away.is_empty() == not holding.is_handed_away(day)
 
   // An absence is an exception to testimony about that occupant. One that names a plot which was
   // merged later may be about another part, so only `own_absences` can ever help the claimant.
@@ -88,7 +98,12 @@ pub fn Scene.observe(dossier: Dossier, chain: Chain, day: Day) -> Scene {
 
   prove present.is_empty() == not holding.is_occupied(day)
 
-  away = if present.is_empty() { of_all_holders(absences, dossier, chain, day) } else { [] }
+  away = if present.is_empty() {
+    of_all_holders(absences, dossier, chain, day, last_occupied)
+  } else {
+    []
+  }
+
   prove every each in away { absences.has(each) and holding.is_holder(each.holder, day) }
   prove if away.first() is some(first) { away.has(first) and holding.are_all_away(day) }
   prove away.is_empty() or holding.are_all_away(day)
@@ -106,10 +121,8 @@ pub fn Scene.observe(dossier: Dossier, chain: Chain, day: Day) -> Scene {
     inconclusive_absences: absences.filter(
       each => present.is_empty() and chain.carries(each.holder, day) and not away.has(each)
     ),
-    disputes: dossier.disputes.filter(dispute => dispute.span().has(day)),
-    transfers_away: dossier.transfers.filter(
-      transfer => transfer.date == day and chain.is_broken_by(transfer)
-    ),
+    disputes,
+    transfers_away,
   }
 }
 
@@ -119,11 +132,19 @@ fn is_away(absences: [Absence], person: Str) -> Bool {
 
 // Returns the absences of that day's holders, or nothing if one of them isn't accounted for. So
 // an heir's travels before they inherited can't explain a gap in their parent's time.
-fn of_all_holders(absences: [Absence], dossier: Dossier, chain: Chain, day: Day) -> List<Absence> {
+fn of_all_holders(
+  absences: [Absence],
+  dossier: Dossier,
+  chain: Chain,
+  day: Day,
+  last_occupied: Day?,
+) -> List<Absence> {
   spec holding = Holding { dossier, chain }
   spec are_all_away = every person: Name {
     is_away(absences, person) or not holding.is_holder(person, day)
   }
+
+  proved require holding.is_last_occupied(last_occupied, day) and not holding.is_occupied(day)
 
   claim every each: Absence {
     result.has(each)
@@ -131,14 +152,17 @@ fn of_all_holders(absences: [Absence], dossier: Dossier, chain: Chain, day: Day)
   }
 
   if absences.is_empty() { return [] }
-  holders = holders_on(dossier, chain, day)
+  holders = holders_on(dossier, chain, day, last_occupied)
   if not holders.all(holder => is_away(absences, holder)) { return [] }
   absences.filter(absence => holders.has(absence.holder))
 }
 
-// Returns those in the chain who had occupied or received the part, and hadn't passed it on since.
-fn holders_on(dossier: Dossier, chain: Chain, day: Day) -> Set<Name> {
+// Returns those in the chain who had occupied or received the part, and had neither passed it on
+// nor been succeeded since.
+fn holders_on(dossier: Dossier, chain: Chain, day: Day, last_occupied: Day?) -> Set<Name> {
   spec holding = Holding { dossier, chain }
+  proved require holding.is_last_occupied(last_occupied, day) and not holding.is_occupied(day)
+
   claim every person: Name { result.has(person) == holding.is_holder(person, day) }
 
   sightings = last_seen(dossier, day) + chain.links.map(link => (link.to, link.date))
@@ -156,7 +180,23 @@ fn holders_on(dossier: Dossier, chain: Chain, day: Day) -> Set<Name> {
     holders.add(person)
   }
 
+  if last_occupied is some(there) {
+    holders.retain(
+      person => person == chain.claimant or not had_gone(person, there, day, dossier, chain)
+    )
+  }
+
   holders
+}
+
+fn had_gone(person: Str, from: Day, to: Day, dossier: Dossier, chain: Chain) -> Bool {
+  claim result == Holding { dossier, chain }.had_gone(person, from, to)
+
+  not dossier.testimony.any(
+    each => from <= each.to
+      and each.holder == person
+      and dossier.part.is_spoken_for(each.plot, each.to)
+  ) and not chain.links.any(link => from <= link.date <= to and link.to == person)
 }
 
 // Returns whom each testimony has placed on this very part by that day, and when it last did.

@@ -1,10 +1,14 @@
 import ./helpers { Draft, day, draft }
 import ./records { Interruption }
+import ./timeline { lay_out }
 
 // Looks at one day of Keza's claim.
 fn scene_on(date: Str, case: Draft, route: Str = "A") -> Scene {
   dossier = case.dossier(route)
-  Scene.observe(dossier, Chain.trace("Keza", dossier.transfers), day(date))
+  chain = Chain.trace("Keza", dossier.transfers)
+  earlier = lay_out(dossier, chain, case.file.rules, day(date).plus(-1))
+  occupied = earlier.last_where(each => each.reasons.any(cited => cited.kind == :occupation))
+  Scene.observe(dossier, chain, day(date), occupied?.span.to)
 }
 
 fn ruling(date: Str, case: Draft, route: Str = "A") -> (Effect, Doubt?) {
