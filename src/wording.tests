@@ -1,4 +1,4 @@
-import ./helpers { Draft, draft }
+import ./helpers { Draft, draft, hill }
 import ./possession { assess }
 
 fn worded(case: Draft) -> Text { word_report(assess(case.claimed("Keza", "A").file)) }
@@ -206,4 +206,45 @@ test "findings come just before the history, and those about testimony show thei
           2025-06-01  Uwera found T2 to be by Keza's permission, 2000-01-01 to 2019-12-31 [F4]
         History:
     """)
+}
+
+test "a gap is asked about whole, with or without records that change none of its days" {
+  case = hill()
+    .claimed("Keza", "marsh")
+    .occupied("Keza", "hill", "1997-01-01", "2025-12-31")
+    .occupied("Mugabo", "marsh", "1950-01-01", "1979-12-31")
+    .occupied("Keza", "marsh", "1997-01-01", "2025-12-31")
+    .sold("Mugabo", "Keza", "hill", "1965-01-01")
+  with_stranger = case
+    .away("Gasana", "hill", :voluntary, "1990-01-01", "1990-01-02")
+    .away("Gasana", "marsh", :voluntary, "1990-01-01", "1990-01-02")
+  expect word_report(assess(each(case, with_stranger).file)) == """
+    2 claims as of 2025-12-31, for an officer's review
+
+    Claim C1 by Keza to plot hill: NEEDS EVIDENCE
+      Part 1 of 1: hill
+        The period could be met on 1994-12-31, given evidence for:
+          1965-01-01 to 1996-12-31  testimony of occupation, or a record of absence
+        Evidence from 1996-01-01 onward would be enough.
+        Days counted: 10,592
+        Transfers:
+          1965-01-01  sale from Mugabo to Keza [S1]
+        History:
+          Under R1, which requires 30 years:
+            1965-01-01 to 1996-12-31 11,688 d  gap      no testimony
+            1997-01-01 to 2025-12-31 10,592 d  counts   occupied by Keza [T1]
+
+    Claim C2 by Keza to plot marsh: NEEDS EVIDENCE
+      Part 1 of 1: marsh
+        The period could be met on 2009-12-31, given evidence for:
+          1980-01-01 to 1996-12-31  testimony of occupation, or a record of absence
+        Evidence from 1996-01-01 onward would be enough.
+        Days counted: 10,592
+        History:
+          Under R1, which requires 30 years:
+            1950-01-01 to 1979-12-31 10,957 d  gap      occupied by Mugabo, with no transfer to the claimant [T2]
+            1980-01-01 to 1996-12-31  6,210 d  gap      no testimony
+            1997-01-01 to 2025-12-31 10,592 d  counts   occupied by Keza [T3]
+
+    """
 }
