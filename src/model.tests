@@ -385,6 +385,10 @@ fn compare(part: PartReport, model: Model) -> Verdict {
   expect part.cautions.map(each => "{each.kind.name} {each.record} {each.person}")
     == model.departures() + model.own_word(rulings)
 
+  if part.outcome is :needs_evidence(needed) {
+    expect needed.gaps.all(gap => part.history.has(gap))
+  }
+
   conflicts = model.conflicts()
   expect part.conflicts.map(each => "{each.kind.name} {each.record} {each.person}").sorted()
     == conflicts

@@ -38,6 +38,7 @@ pub fn reckon(stretches: [Stretch], forecast: fn() -> List<Stretch>) -> Reckonin
   claim is_outcome_of(result.outcome, steps_of(stretches, if_in_doubt: :restarts))
   claim if result.outcome is :needs_evidence(needed) {
     is_latest_enough(stretches, needed.enough_from)
+      and are_latest_gaps(needed.gaps, condense(stretches))
   }
 
   claim result.counted_days == days_kept(steps_of(stretches, if_in_doubt: :pauses))
@@ -68,6 +69,15 @@ pub spec fn is_outcome_of(outcome: Outcome, steps: [Step]) -> Bool {
     and is_prompt(steps, met.on)
 }
 
+// Says that these are whole lines of the history, and are just its gaps from some line onward.
+pub spec fn are_latest_gaps(gaps: [Stretch], history: [Stretch]) -> Bool {
+  opaque
+
+  any start in 0..history.size {
+    gaps == history[start..].filter(line => line.doubt is not none)
+  }
+}
+
 pub spec fn steps_of(stretches: [Stretch], if_in_doubt: Effect?) -> [Step] {
   stretches.map(each => Step {
     span: each.span,
@@ -95,7 +105,10 @@ pub fn steps(stretches: [Stretch], if_in_doubt: Effect?) -> List<Step> {
 fn find_gaps(stretches: [Stretch]) -> NeedsEvidence? {
   proved require is_consecutive(stretches)
 
-  claim if result is some(needed) { is_latest_enough(stretches, needed.enough_from) }
+  claim if result is some(needed) {
+    is_latest_enough(stretches, needed.enough_from)
+      and are_latest_gaps(needed.gaps, condense(stretches))
+  }
 
   settled = steps(stretches, if_in_doubt: none)
   for start in reverse 0..stretches.size {

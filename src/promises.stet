@@ -10,6 +10,7 @@ import ./dossier { Dossier, is_gathered }
 import ./holding { Holding }
 import ./land { Part }
 import ./listing { lists_findings }
+import ./outcome { are_latest_gaps }
 import ./period { is_day_count, is_met_in_time }
 import ./possession { ClaimReport, PartReport, Verdict }
 import ./records { CaseFile, Claim, Name }
@@ -86,6 +87,7 @@ pub spec fn follows_from(
     and is_day_count(report.counted_days, holding, file.rules, file.as_of)
     and (if report.outcome is :needs_evidence(needed) {
       is_just_enough(needed.enough_from, holding, file)
+        and are_latest_gaps(needed.gaps, report.history)
     })
     and is_permutation(report.transfers, chain.links)
     and lists_findings(report.findings, file, dossier.part)
