@@ -31,6 +31,7 @@ came in 1970.
 15. A file that's refused without a choice of claims is refused with one, in the same words.
 16. A late transfer from someone who left before I came never breaks my own count. The open question
     has its two limits.
+17. Each gap that I'm asked about is a whole line of my history.
 
 ## Other rules
 Counting:
@@ -45,7 +46,8 @@ Counting:
 - Each day of an absence or a dispute is under the rule of that day. A restart outweighs a pause,
   and the new count begins only when the event has ended.
 - A day is a gap if nobody in the chain is known to have been there or away, or if there's testimony
-  for an outsider who wasn't away. Only the latest gaps are asked about, as many as it takes.
+  for an outsider who wasn't away. Only the latest gaps are asked about, as many as it takes, and
+  the date that's offered is the one that filling all of those would bring.
 - A gap is neither a pause nor a restart. Its days aren't counted and it clears nothing, but a part
   isn't met across it, even if it comes just before `as_of`.
 - The day that's called enough is the latest gap day such that settling only the gap days from it

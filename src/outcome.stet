@@ -101,7 +101,8 @@ pub fn steps(stretches: [Stretch], if_in_doubt: Effect?) -> List<Step> {
   })
 }
 
-// Settles the gaps one at a time, from the latest back, until the period is met.
+// Settles the gaps one at a time, from the latest back, until the period is met. It goes by the
+// lines of the history, since any record cuts the stretches, even one that changes no day.
 fn find_gaps(stretches: [Stretch]) -> NeedsEvidence? {
   proved require is_consecutive(stretches)
 
@@ -110,11 +111,12 @@ fn find_gaps(stretches: [Stretch]) -> NeedsEvidence? {
       and are_latest_gaps(needed.gaps, condense(stretches))
   }
 
-  settled = steps(stretches, if_in_doubt: none)
-  for start in reverse 0..stretches.size {
-    if start > 0 and stretches[start - 1].doubt is none { continue }
+  history = condense(stretches)
+  settled = steps(history, if_in_doubt: none)
+  for start in reverse 0..history.size {
+    if start > 0 and history[start - 1].doubt is none { continue }
     if count(settled[start..]).met_on is some(could_be_met_on) {
-      gaps = condense(stretches[start..]).filter(stretch => stretch.doubt is not none)
+      gaps = history[start..].filter(line => line.doubt is not none)
       enough_from = find_enough(stretches) else panic("settling all of these gaps is enough")
       return NeedsEvidence { gaps, could_be_met_on, enough_from }
     }

@@ -176,7 +176,7 @@ test "cautions come between the conflicts and the outcome, with absences first" 
 
 test "the day that's enough is printed only if it's later than the first day asked about" {
   case = draft().occupied("Keza", "A", "1992-01-01")
-  expect worded(case.sold("Gatete", "Keza", "A", "1990-12-30")).contains("""
+  expect worded(case.sold("Gatete", "Keza", "A", "1990-12-31")).contains("""
           1990-12-31 to 1991-12-31  testimony of occupation, or a record of absence
         Evidence from 1991-01-01 onward would be enough.
         Days counted:
