@@ -1,6 +1,6 @@
 // What findings do to a whole report.
 import json
-import ./helpers { Draft, day, draft }
+import ./helpers { Draft, day, draft, hill }
 import ./possession { PartReport, assess }
 import ./records { AbsenceKind }
 import ./wording { word_report }
@@ -198,7 +198,7 @@ test "an absent owner's count goes on while her caretaker is there, and he gains
           Under R, which requires 30 years:
             1980-01-01 to 1999-12-31  7,305 d  counts   occupied by Keza [T1]
             2000-01-01 to 2004-12-31  1,827 d  counts   occupied by Keza [T2]
-            2005-01-01 to 2005-03-31     90 d  pause    Keza away [A1]
+            2005-01-01 to 2005-03-31     90 d  pause    Keza away [A1]; caretaker Gatete away [A2]
             2005-04-01 to 2024-12-31  7,215 d  counts   occupied by Keza [T2]
 
     Claim C2 by Gatete to plot b: CONFLICT
@@ -319,4 +319,105 @@ test "one testimony is a conflict once for each person whom its pieces name" {
     .permitted("T1", "Mugabo", "2000-01-01", "2000-12-31")
     .permitted("T1", "Mugabo", to: "1989-12-31")
   expect conflicts(case) == ["T1 Mugabo", "T1 Gatete"]
+}
+
+// Gasana is there by Keza's permission, and is away for a week.
+fn kept_by_gasana() -> Draft {
+  var case = hill()
+    .occupied("Gasana", "hill", "1980-01-01", "2025-12-31")
+    .away("Gasana", "hill", :voluntary, "2005-08-01", "2005-08-07")
+    .permitted("T1", "Keza")
+  case.file.findings[0].date = day("2025-12-31")
+  case
+}
+
+test "a caretaker's absence is cited in the gap or the restart that it brings" {
+  var case = kept_by_gasana()
+    .claimed("Keza", "marsh")
+    .occupied("Gasana", "marsh", "1980-01-01", "2025-12-31")
+    .away("Gasana", "marsh", :voluntary, "2005-08-01", "2005-08-07")
+    .away("Keza", "marsh", :voluntary, "1980-01-01", none)
+    .permitted("T2", "Keza")
+  case.file.findings[1].date = day("2025-12-31")
+  case.file.rules[0].voluntary_absence = :restart
+  expect worded(case) == """
+    2 claims as of 2025-12-31, for an officer's review
+
+    Claim C1 by Keza to plot hill: NEEDS EVIDENCE
+      Part 1 of 1: hill
+        The period could be met on 2009-12-31, given evidence for:
+          2005-08-01 to 2005-08-07  whether the grantor was there or away
+        Days counted: 16,795
+        Findings:
+          2025-12-31  Uwera found T1 to be by Keza's permission, 1980-01-01 to 2025-12-31 [F1]
+        History:
+          Under R1, which requires 30 years:
+            1980-01-01 to 2005-07-31  9,344 d  counts   occupied by Keza [T1]
+            2005-08-01 to 2005-08-07      7 d  gap      caretaker Gasana away [A1]
+            2005-08-08 to 2025-12-31  7,451 d  counts   occupied by Keza [T1]
+
+    Claim C2 by Keza to plot marsh: SHORT
+      Part 1 of 1: marsh
+        The period is not met.
+        Days counted: 7,451
+        Findings:
+          2025-12-31  Uwera found T2 to be by Keza's permission, 1980-01-01 to 2025-12-31 [F2]
+        History:
+          Under R1, which requires 30 years:
+            1980-01-01 to 2005-07-31  9,344 d  counts   occupied by Keza [T2]
+            2005-08-01 to 2005-08-07      7 d  restart  Keza away [A3]; caretaker Gasana away [A2]
+            2005-08-08 to 2025-12-31  7,451 d  counts   occupied by Keza [T2]
+
+    """
+}
+
+test "in JSON, that gap has a doubt of its own, and that absence a kind of its own" {
+  expect json.encode(assess(kept_by_gasana().file))
+    == `{"as_of":"2025-12-31","claims":[{"id":"C1","claimant":"Keza","plot":"hill",`
+      + `"verdict":"needs_evidence","parts":[{"route":["hill"],`
+      + `"outcome":{"needs_evidence":{"gaps":[{"span":{"from":"2005-08-01","to":"2005-08-07"},`
+      + `"rule":"R1","required_years":30,"effect":"counts","doubt":"caretaker_away",`
+      + `"reasons":[{"kind":"caretaker_absence","record":"A1","person":"Gasana"}]}],`
+      + `"could_be_met_on":"2009-12-31","enough_from":"2005-08-01"}},"counted_days":16795,`
+      + `"conflicts":[],"cautions":[],"transfers":[],"findings":[{"id":"F1","date":"2025-12-31",`
+      + `"officer":"Uwera","kind":"permission","record":"T1","granted_by":"Keza",`
+      + `"from":"1980-01-01","to":"2025-12-31","stands":true}],`
+      + `"history":[{"span":{"from":"1980-01-01","to":"2005-07-31"},"rule":"R1",`
+      + `"required_years":30,"effect":"counts","reasons":[{"kind":"occupation","record":"T1",`
+      + `"person":"Keza"}]},{"span":{"from":"2005-08-01","to":"2005-08-07"},"rule":"R1",`
+      + `"required_years":30,"effect":"counts","doubt":"caretaker_away",`
+      + `"reasons":[{"kind":"caretaker_absence","record":"A1","person":"Gasana"}]},`
+      + `{"span":{"from":"2005-08-08","to":"2025-12-31"},"rule":"R1","required_years":30,`
+      + `"effect":"counts","reasons":[{"kind":"occupation","record":"T1","person":"Keza"}]}]}]}]}`
+}
+
+test "it comes last and once, and only where nobody in the chain is there" {
+  kept = kept_by_gasana()
+  (from, to) = ("2005-08-01", "2005-08-07")
+  (case, line) = each(
+    (kept.occupied("Keza", "hill", from, to), "counts   occupied by Keza [T2]"),
+    (
+      kept.occupied("Gasana", "hill", from, to).permitted("T2", "Keza"),
+      "gap      caretaker Gasana away [A1]",
+    ),
+    (
+      kept.disputed("Mugabo", "hill", from, to),
+      "gap      disputed by Mugabo [D1]; caretaker Gasana away [A1]",
+    ),
+    (
+      kept.occupied("Mugabo", "hill", from, to),
+      "gap      occupied by Mugabo, with no transfer to the claimant [T2]; caretaker Gasana away [A1]",
+    ),
+    (
+      kept.sold("Gasana", "Keza", "hill", "2020-01-01"),
+      "gap      Gasana away, but not known to be the only holder [A1]",
+    ),
+  )
+  expect worded(case).contains("{from} to {to}      7 d  {line}\n")
+}
+
+test "the absence of an outsider's caretaker isn't cited" {
+  var case = kept_by_gasana()
+  case.file.findings[0].granted_by = "Mugabo"
+  expect worded(case).contains("7 d  gap      no testimony\n")
 }
