@@ -1,8 +1,9 @@
 // The rules that findings must always keep, on random cases.
 import ./findings_model { has_overlap, stands }
 import ./possession { PartReport, Report, assess }
-import ./random_case { random_case_with_findings }
+import ./random_case { random_case_with_caretakers_away, random_case_with_findings }
 import ./records { CaseFile, Finding, Name }
+import ./timeline { Stretch }
 
 fn for_each_case(check: fn(CaseFile)) {
   for seed in 0..1000 { check(random_case_with_findings(u64(seed))) }
@@ -94,4 +95,39 @@ fn check_days_by_permission(part: PartReport, claimant: Name, file: CaseFile) {
       }
     }
   }
+}
+
+test "if a caretaker's absence costs a day, the line for that day cites it" {
+  set_time_limit(120s)
+  var lost_to = Set<Text>()
+  for seed in 0..2000 {
+    file = random_case_with_caretakers_away(u64(seed))
+    parts = parts_of(file)
+    for absence in file.absences {
+      for at, stayed in parts_of(without(file, absence.id)) {
+        kept = stayed.history.filter(line => is_kept_by(absence.holder, line, file))
+        for line in parts[at].history.filter(each => not each.is_counted()) {
+          if not kept.any(
+            each => each.span.from <= line.span.to and line.span.from <= each.span.to
+          ) {
+            continue
+          }
+
+          expect line.reasons.any(cited => cited.record == absence.id)
+          lost_to.add(if line.doubt is none { line.effect.name } else { "gap" })
+        }
+      }
+    }
+  }
+
+  expect lost_to.keys().sorted() == ["gap", "pauses", "restarts"]
+}
+
+// Says whether these days are counted for someone else, on testimony about this person.
+fn is_kept_by(caretaker: Name, line: Stretch, file: CaseFile) -> Bool {
+  line.is_counted()
+    and line.reasons.any(
+      cited => cited.person != caretaker
+        and file.testimony.any(each => each.id == cited.record and each.holder == caretaker)
+    )
 }

@@ -106,6 +106,23 @@ pub fn random_case_with_findings(seed: u64, may_overlap: Bool = false) -> CaseFi
   file
 }
 
+// Returns a case with findings, in which everyone who was there by permission was also away.
+pub fn random_case_with_caretakers_away(seed: u64) -> CaseFile {
+  var file = random_case_with_findings(seed), dice = Dice { rng: random.new(seed) }
+  plots = file.plots + plot_names(file)
+  for each in file.testimony {
+    if not file.findings.any(found => found.record == each.id and found.kind == :permission) {
+      continue
+    }
+
+    (from, to) = dice.interruption()
+    (kind, plot) = (dice.pick(AbsenceKind.all), dice.pick([each.plot, dice.pick(plots)]))
+    file.absences.push(Absence { id: "{each.id} away", kind, holder: each.holder, plot, from, to })
+  }
+
+  file
+}
+
 // Returns a file that has only plots, but more divisions and mergers than a whole case does.
 pub fn random_land(seed: u64) -> CaseFile {
   var dice = Dice { rng: random.new(seed) }
