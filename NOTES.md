@@ -32,6 +32,7 @@ came in 1970.
 16. A late transfer from someone who left before I came never breaks my own count. The open question
     has its two limits.
 17. Each gap that I'm asked about is a whole line of my history.
+18. If my caretaker's absence costs me a day, the report cites it.
 
 ## Other rules
 Counting:
@@ -119,6 +120,7 @@ Findings:
 - On the days of a standing `permission`, the testimony is for the grantor, in every claim. The
   occupant's absence overrides it, and the grantor's doesn't. So a caretaker's absence leaves a gap,
   unless the owner is on record as there or away.
+- A caretaker's absence is cited even if it, or the testimony, names a plot that was merged later.
 - A permission changes no absence. An absent grantor who then transfers the land still gets a
   caution.
 - A caretaker's forced absence is flagged like any outsider's. An officer can set it aside, along

@@ -59,6 +59,13 @@ Just before its history, a part lists the officers' findings about its records, 
 In JSON, every part has `findings`. Each is as in the case file, with `stands` added, and one about
 testimony always has `from` and `to`.
 
+Wherever nobody in the chain is there, a line of the history ends with each absence that overrides
+testimony which a permission gives to the chain, unless the line cites it already. In JSON its kind
+is `caretaker_absence`. If the line would otherwise be a gap with "no testimony", its doubt is
+`caretaker_away`, and the officer is asked "whether the grantor was there or away".
+
+    2005-08-01 to 2005-08-07      7 d  gap      caretaker Gasana away [A1]
+
 With `--claim ID`, which can be repeated, only the chosen claims are assessed, counted and reported,
 each once and in the file's order. Each has the report that it would have without the option, so **a
 rival's claim is flagged even if it wasn't chosen**. The whole file is checked first. Then the first

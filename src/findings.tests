@@ -309,7 +309,7 @@ test "a caretaker's absence leaves a gap, and is flagged if it was forced" {
     .occupied("Gatete", "a", "1980-01-01", "2024-12-31")
     .away("Gatete", "a", kind, "2005-01-01", "2005-03-31")
     .permitted("T1", "Keza")
-  expect heard(case).history.map(each => each.doubt) == [none, :no_testimony, none]
+  expect heard(case).history.map(each => each.doubt) == [none, :caretaker_away, none]
   expect conflicts(case).join("") == if kind == :forced { "A1 Gatete" } else { "" }
 }
 

@@ -10,7 +10,10 @@ import ./helpers { draft }
 import ./land_model { Route, is_merged_later, routes }
 import ./outcome { NeedsEvidence, Outcome, Short }
 import ./possession { ClaimReport, PartReport, Verdict, assess }
-import ./random_case { random_case, random_case_with_findings, random_case_with_returns }
+import ./random_case {
+  random_case, random_case_with_caretakers_away, random_case_with_findings,
+  random_case_with_returns,
+}
 import ./records { Absence, CaseFile, Interruption, Name, Rule, Testimony, Transfer }
 import ./refusal { Refusal }
 import ./scene { Doubt, ReasonKind }
@@ -132,7 +135,26 @@ fn Model.rule_on(self, day: Day, edit days_away: Int, edit seen: Map<Name, Day>)
     is_unplaced or not away.is_empty(),
   )
   effect = if events.is_empty() or (has_stranger and not is_disputed) { "counts" } else { "pauses" }
-  Ruling { day, effect, doubt, rule: rule.id, years }
+  is_unkept = doubt == :no_testimony and absences.any(each => @is_of_caretaker(each, day))
+  Ruling {
+    day,
+    effect,
+    doubt: if is_unkept { :caretaker_away } else { doubt },
+    rule: rule.id,
+    years,
+  }
+}
+
+fn Model.is_of_caretaker(self, absence: Absence, day: Day) -> Bool {
+  @plots.has(absence.plot)
+    and is_during(day, absence.from, absence.to)
+    and @file.testimony.any(
+      each => @plots.has(each.plot)
+        and is_during(day, each.from, each.to)
+        and @occupant(each) == absence.holder
+        and each.holder != absence.holder
+        and @is_in_chain(each.holder, day)
+    )
 }
 
 table doubt_of(
@@ -347,7 +369,7 @@ fn citable(file: CaseFile, kind: ReasonKind, day: Day) -> List<(Name, Name, Name
       .filter(each => is_during(day, each.from, each.to))
       .filter(each => (each.kind == :forced) == (kind == :forced_absence))
       .map(each => (each.id, each.holder, each.plot))
-    :merged_plot_absence | :inconclusive_absence => file.absences
+    :merged_plot_absence | :inconclusive_absence | :caretaker_absence => file.absences
       .filter(each => is_during(day, each.from, each.to))
       .map(each => (each.id, each.holder, each.plot))
     :dispute => file.disputes
@@ -371,13 +393,29 @@ fn check_citations(stretch: Stretch, model: Model) {
   }
 }
 
+// Unless the chain was there, a line ends with each caretaker's absence that it hasn't yet cited.
+fn check_caretakers(stretch: Stretch, model: Model) {
+  others = stretch.reasons.filter(each => each.kind != :caretaker_absence)
+  uncited = model.file.absences.filter(
+    absence => not others.any(each => each.kind == :occupation or each.record == absence.id)
+  )
+  for day in [stretch.span.from, stretch.span.to] {
+    expect stretch.reasons[others.size..].map(each => each.record).sorted()
+      == uncited.filter(each => model.is_of_caretaker(each, day)).map(each => each.id).sorted()
+  }
+}
+
 // Returns the verdict that the model would give this part by itself.
 fn compare(part: PartReport, model: Model) -> Verdict {
   rulings = model.rulings()
   reported = day_by_day(part.history)
   expect reported.size == rulings.size
   for at, ruling in rulings { expect reported[at] == ruling }
-  for stretch in part.history { check_citations(stretch, model) }
+  for stretch in part.history {
+    check_citations(stretch, model)
+    check_caretakers(stretch, model)
+  }
+
   expect part.counted_days == walk(rulings, "pauses").days
   expect part.met_earlier_on == walk(rulings, "restarts").cleared.first()
   expect part.transfers.sorted_by(link => link.id) == model.links().sorted_by(link => link.id)
@@ -498,6 +536,10 @@ test "it matches where officers have made findings, unless two overlap" (seed: u
   }
 }
 
+test "it matches where caretakers are away" (seed: u64) {
+  check_case(random_case_with_caretakers_away(seed))
+}
+
 test "it matches on fixed cases with findings, where days count while their grantor is away" {
   set_time_limit(120s)
   var with_absent_grantor = 0
@@ -548,8 +590,13 @@ fn features_of(assessed: ClaimReport) -> List<Text> {
 test "it matches on fixed cases too, which reach every kind of finding" {
   set_time_limit(120s)
   var seen = Set<Text>()
-  for seed in 0..1000 {
-    file = random_case(u64(seed))
+  for seed in 0..1200 {
+    file = if seed < 1000 {
+      random_case(u64(seed))
+    } else {
+      random_case_with_caretakers_away(u64(seed))
+    }
+
     check_case(file)
     for assessed in assess(file).claims { seen.extend(features_of(assessed)) }
   }

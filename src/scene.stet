@@ -12,6 +12,7 @@ import ./records { Absence, AbsenceKind, Dispute, Name, Rule, Transfer }
 // Why it isn't known that the claimant's chain held the part.
 pub type Doubt =
   | no_testimony
+  | caretaker_away    // Someone was there by the chain's permission, but for their absence.
   | holder_unknown    // Someone in the chain was away, but it may have been held by another.
   | merged_plot_only  // The only record is about a merged plot, before its merger.
   | other_occupant    // Someone else occupied it, and no transfer leads from them to the claimant.
@@ -25,6 +26,7 @@ pub data Scene {
   absences: List<Absence>,               // This is empty unless every holder was away.
   unplaced_absences: List<Absence>,      // Those of `absences` that a later merger leaves in doubt.
   inconclusive_absences: List<Absence>,  // The chain's other absences, if nobody is present.
+  caretaker_absences: List<Absence>,     // Those of the chain's caretakers, if nobody is present.
   disputes: List<Dispute>,
   transfers_away: List<Transfer>,
 }
@@ -37,6 +39,7 @@ pub fn Scene.observe(dossier: Dossier, chain: Chain, day: Day, last_occupied: Da
 
   claim result.present.is_empty() == not holding.is_occupied(day)
   claim are_witnesses(result.present, holding, day)
+  claim result.present.is_empty() or result.caretaker_absences.is_empty()
   claim result.outsiders.is_empty() == not holding.is_contested(day)
   claim result.disputes.is_empty() == not holding.is_disputed(day)
   claim result.transfers_away.is_empty() == not holding.is_handed_away(day)
@@ -121,6 +124,11 @@ pub fn Scene.observe(dossier: Dossier, chain: Chain, day: Day, last_occupied: Da
     inconclusive_absences: absences.filter(
       each => present.is_empty() and chain.carries(each.holder, day) and not away.has(each)
     ),
+    caretaker_absences: if present.is_empty() {
+      of_caretakers(absences, dossier, chain, day)
+    } else {
+      []
+    },
     disputes,
     transfers_away,
   }
@@ -128,6 +136,17 @@ pub fn Scene.observe(dossier: Dossier, chain: Chain, day: Day, last_occupied: Da
 
 fn is_away(absences: [Absence], person: Str) -> Bool {
   absences.any(absence => absence.holder == person)
+}
+
+// Returns the absences that override testimony which a permission gives to the chain on that day.
+fn of_caretakers(absences: [Absence], dossier: Dossier, chain: Chain, day: Day) -> List<Absence> {
+  if absences.is_empty() { return [] }
+  permitted = dossier.testimony.filter(
+    each => each.span().has(day)
+      and each.occupant != each.holder
+      and chain.carries(each.holder, day)
+  )
+  absences.filter(absence => permitted.any(each => each.occupant == absence.holder))
 }
 
 // Returns the absences of that day's holders, or nothing if one of them isn't accounted for. So
@@ -241,7 +260,8 @@ pub fn Scene.doubt(self) -> Doubt? {
   if not @unplaced_absences.is_empty() { return :merged_plot_only }
   if not @absences.is_empty() { return none }
   if not @inconclusive_absences.is_empty() { return :holder_unknown }
-  if @unplaced.is_empty() { :no_testimony } else { :merged_plot_only }
+  if not @unplaced.is_empty() { return :merged_plot_only }
+  if @caretaker_absences.is_empty() { :no_testimony } else { :caretaker_away }
 }
 
 pub type ReasonKind =
@@ -255,6 +275,7 @@ pub type ReasonKind =
   | inconclusive_absence
   | dispute
   | transfer_away
+  | caretaker_absence
 
 // A record that an officer can look up, and the person who occupied, left, disputed or received.
 pub data Reason { kind: ReasonKind, record: Name, person: Name }
@@ -298,6 +319,12 @@ pub fn Scene.reasons(self, is_overdue: Bool) -> List<Reason> {
 
   for transfer in @transfers_away {
     reasons.push(reason(:transfer_away, transfer.id, transfer.to))
+  }
+
+  for absence in @caretaker_absences {
+    if not reasons.any(cited => cited.record == absence.id) {
+      reasons.push(reason(:caretaker_absence, absence.id, absence.holder))
+    }
   }
 
   reasons

@@ -126,6 +126,7 @@ fn outcome_lines(outcome: Outcome) -> List<Text> {
 
 table evidence_wanted(doubt: Doubt) -> Str {
   :no_testimony     => "testimony of occupation, or a record of absence"
+  :caretaker_away   => "whether the grantor was there or away"
   :holder_unknown   => "who held it during the absence on file, and whether they were there or away"
   :merged_plot_only => "testimony or a record of absence for this part by itself, before the merger"
   :other_occupant   => "a recorded transfer from the other occupant"
@@ -159,6 +160,7 @@ fn word_reason(reason: Reason) -> Text {
     :inconclusive_absence => "{person} away, but not known to be the only holder"
     :dispute => "disputed by {person}"
     :transfer_away => "transferred away to {person}"
+    :caretaker_absence => "caretaker {person} away"
   }
 }
 

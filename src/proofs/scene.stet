@@ -76,6 +76,7 @@ pub spec fn Scene.is_untroubled(self) -> Bool {
     and @outsiders.is_empty()
     and @absences.is_empty()
     and @unplaced_absences.is_empty()
+    and @caretaker_absences.is_empty()
     and @disputes.is_empty()
     and @transfers_away.is_empty()
 }
