@@ -59,6 +59,23 @@ test "only a standing plot can be divided or merged" {
   expect complaint(circle) == "V1: there was no plot M on 2000-01-01"
 }
 
+test "a misspelled plot is named, and not one that is only waiting to be formed" {
+  case = draft().merged("A", "b", "M", "2000-01-01").divided("M", "X", "Y", "2000-01-01")
+  expect complaint(case) == "M1: there was no plot b on 2000-01-01"
+  with_both = draft().merged("M", "c", "N", "2000-01-01").merged("A", "b", "M", "2000-01-01")
+  expect complaint(with_both) == "M1: there was no plot c on 2000-01-01"
+}
+
+test "a change that waits for a plot's second use, or for a circle, isn't named" {
+  case = draft().divided("Y", "P", "Q", "2000-01-01")
+  twice = case.divided("A", "V", "W", "2000-01-01").merged("A", "B", "Y", "2000-01-01")
+  expect complaint(twice) == "M1: there was no plot A on 2000-01-01"
+  circle = case.merged("A", "X", "M", "2000-01-01").divided("M", "X", "Y", "2000-01-01")
+  expect complaint(circle) == "V2: there was no plot M on 2000-01-01"
+  expect complaint(case.merged("A", "Y", "Y", "2000-01-01"))
+    == "M1: there was no plot Y on 2000-01-01"
+}
+
 test "a plot's name is never used again" {
   expect complaint(draft().divided("A", "A", "X", "2000-01-01")) == "V1: A is used twice"
 }

@@ -1,7 +1,7 @@
 // These tests run the real main on a simulated machine.
 import tasks
 import server/scenarios { CommandResult, run_command, start_command }
-import ./helpers { draft, marsh }
+import ./helpers { draft, hill, marsh }
 import ./possession { Report }
 
 const hillside: Str = embed "../examples/hillside.json"
@@ -58,6 +58,21 @@ test "a mistake in the case file is named, and nothing is reported" with scenari
     expect run_command("", input: hillside.replace("2023-05-02", "2023-02-30")) == CommandResult {
       exit_code: 1,
       stderr: "possession: \"disputes[0].from\": must be a date such as 1994-04-07\n",
+    }
+  })
+}
+
+test "a merger's misspelling is named, and not that day's divisions of its plot" with scenarios {
+  case = hill()
+    .merged("hill", "marhs", "farm", "2000-01-01")
+    .divided("farm", "x", "y", "2000-01-01")
+    .divided("x", "x1", "x2", "2000-01-01")
+  with_tool(() => {
+    for arguments in ["", "--claim C1"] {
+      expect run_command(arguments, input: json.encode(case.file)) == CommandResult {
+        exit_code: 1,
+        stderr: "possession: M1: there was no plot marhs on 2000-01-01\n",
+      }
     }
   })
 }
