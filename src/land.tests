@@ -160,3 +160,53 @@ test "land of any shape fits a limit of just the model's parts, and the first to
 fn parts_on(file: CaseFile, date: Day) -> Int {
   land_model.routes(CaseFile { ..file, as_of: date }).size
 }
+
+// Calls `check` with the id of each change in some sound land, and a plot that it forms. In half of
+// the files every change is on one day, so that many of them wait for others.
+fn for_each_change(check: fn(CaseFile, Name, Name)) {
+  for seed in 0..300 {
+    var file = random_land(u64(seed))
+    if seed % 2 == 0 {
+      for edit each in file.divisions { each.date = file.as_of }
+      for edit each in file.mergers { each.date = file.as_of }
+    }
+
+    for each in file.divisions { check(file, each.id, each.into[0].plot) }
+    for each in file.mergers { check(file, each.id, each.into) }
+  }
+}
+
+// Returns the refusal if that change names this plot in place of one of its own.
+fn refusal_if_naming(take file: CaseFile, id: Name, plot: Name) -> Refusal {
+  for edit each in file.divisions {
+    if each.id == id { each.plot = plot }
+  }
+
+  for edit each in file.mergers {
+    if each.id == id { each.plots[1] = plot }
+  }
+
+  _ = Land.trace(file) catch refusal { return refusal }
+  panic("the mistake was accepted")
+}
+
+test "a plot that's misspelled in any one change is refused in that change's name" {
+  for_each_change((file, id, _) => {
+    refusal = refusal_if_naming(file, id, "marhs")
+    expect refusal.record == id and refusal.problem is :plot_not_standing("marhs", _)
+  })
+}
+
+test "if a change names a plot that comes from its own, a change in that circle is refused" {
+  for_each_change((file, id, formed) => {
+    routes = land_model.routes(file).filter(route => route.has(formed))
+    last = routes[0][routes[0].size - 1]
+    circle = routes.filter(route => route.has(last)).flat_map(route => {
+      copy route[route.find(formed) else panic("it's on the route")..route.size - 1]
+    })
+
+    refusal = refusal_if_naming(file, id, last)
+    :plot_not_standing(plot, _) = refusal.problem else panic("a plot is missing")
+    expect circle.has(plot) or (refusal.record == id and plot == last)
+  })
+}
