@@ -144,6 +144,9 @@ Refusals, of which only the first is reported:
 - A transfer, a division or a merger has to name plots that stood on its day. On the day of a
   change, a transfer can name the old plots or the new ones. A division has to give every part to
   some new plot.
+- A change that only waits for a mistaken one is never named. Of one day's changes that can't be
+  made, with divisions before mergers, the first is named that lacks a plot which none of them would
+  form. If there's none, the first is named that's in a circle of changes waiting for each other.
 - A file's ground, claimed or not, may fall into 100,000 parts, plus one for each plot name, original
   or made. The division that first passes that limit is named, before its parts are made. One day's
   changes may be taken in any possible order. The length of a part's route isn't limited.

@@ -3,6 +3,7 @@
 part proofs/land
 
 import ./calendar { Day }
+import ./change { Change, blame }
 import ./records { CaseFile, Division, Merger, Name, Piece }
 import ./refusal { Refusal }
 import ./routes {
@@ -117,15 +118,6 @@ pub fn Land.stood_on(self, plot: Str, day: Day) -> Bool {
   (lifetime.formed else day) <= day <= (lifetime.ended else day)
 }
 
-pub type Change = division(Division) | merger(Merger)
-
-fn Change.date(self) -> Day {
-  match self {
-    :division(division) => division.date
-    :merger(merger) => merger.date
-  }
-}
-
 // One day's changes can be listed in any order, so each waits until its plots have been formed.
 fn Land.apply_all(edit self, changes: [Change]) {
   proved require @is_up_to_date()
@@ -149,8 +141,7 @@ fn Land.apply_all(edit self, changes: [Change]) {
       if @is_ready_for(change) { @apply(change) } else { blocked.push(change) }
     }
 
-    // Nothing can form the missing plot now, so this fails and names it.
-    if blocked.size == waiting.size { @apply(blocked[0]) }
+    if blocked.size == waiting.size { fail blame(blocked, plot => @standing.has(plot)) }
     waiting = blocked
   }
 }

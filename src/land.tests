@@ -161,9 +161,9 @@ fn parts_on(file: CaseFile, date: Day) -> Int {
   land_model.routes(CaseFile { ..file, as_of: date }).size
 }
 
-// Calls `check` with the id of each change in some sound land, and a plot that it forms. In half of
-// the files every change is on one day, so that many of them wait for others.
-fn for_each_change(check: fn(CaseFile, Name, Name)) {
+// Calls `check` with the id of each change in some sound land, and the plots that it forms. In half
+// of the files every change is on one day, so that many of them wait for others.
+fn for_each_change(check: fn(CaseFile, Name, List<Name>)) {
   for seed in 0..300 {
     var file = random_land(u64(seed))
     if seed % 2 == 0 {
@@ -171,8 +171,8 @@ fn for_each_change(check: fn(CaseFile, Name, Name)) {
       for edit each in file.mergers { each.date = file.as_of }
     }
 
-    for each in file.divisions { check(file, each.id, each.into[0].plot) }
-    for each in file.mergers { check(file, each.id, each.into) }
+    for each in file.divisions { check(file, each.id, each.into.map(piece => piece.plot)) }
+    for each in file.mergers { check(file, each.id, [each.into]) }
   }
 }
 
@@ -199,14 +199,17 @@ test "a plot that's misspelled in any one change is refused in that change's nam
 
 test "if a change names a plot that comes from its own, a change in that circle is refused" {
   for_each_change((file, id, formed) => {
-    routes = land_model.routes(file).filter(route => route.has(formed))
-    last = routes[0][routes[0].size - 1]
-    circle = routes.filter(route => route.has(last)).flat_map(route => {
-      copy route[route.find(formed) else panic("it's on the route")..route.size - 1]
-    })
+    // A change waits for its plots, whichever ground `within` gives them.
+    var unnarrowed = copy file
+    for edit division in unnarrowed.divisions {
+      for edit piece in division.into { piece.within.clear() }
+    }
 
+    onward = land_model.routes(unnarrowed)
+      .filter_map(route => route.find_where(plot => formed.has(plot)).map(at => copy route[at..]))
+    last = onward[0][onward[0].size - 1]
+    circle = onward.filter(route => route.has(last)).flat_map(route => route)
     refusal = refusal_if_naming(file, id, last)
-    :plot_not_standing(plot, _) = refusal.problem else panic("a plot is missing")
-    expect circle.has(plot) or (refusal.record == id and plot == last)
+    expect refusal.problem is :plot_not_standing(plot, _) and circle.has(plot)
   })
 }

@@ -1,6 +1,7 @@
 // Says what the parts of a case file's land are, for the claims in land.stet. None of this runs,
 // and it has to stay apart from the code that it judges.
-import ./land { Change, Stage }
+import ./change { Change }
+import ./land { Stage }
 import ./records { CaseFile, Name }
 
 // A part is ground that went from an original plot, by recorded changes, to a plot that still
