@@ -3,6 +3,7 @@
 import datetime
 import json
 import os
+import resource
 import subprocess
 import sys
 import time
@@ -151,6 +152,56 @@ def grown(mergers):
     return case
 
 
+def estate(cuts):
+    """One plot is cut off an estate every day."""
+    case = new_case()
+    case["plots"] = ["r0"]
+    for n in range(cuts):
+        add(case, "divisions", date=day(n), plot=f"r{n}", into=[{"plot": f"p{n}"}, {"plot": f"r{n + 1}"}])
+    return case
+
+
+def pooled(plots):
+    """Plots are pooled by one merger, and divided back with `within`."""
+    case = new_case()
+    case["plots"] = [f"a{n}" for n in range(plots)]
+    add(case, "mergers", date=day(0), plots=list(case["plots"]), into="pool")
+    return divided_back(case, "pool")
+
+
+def divided_back(case, parcel):
+    add(case, "divisions", date=AS_OF, plot=parcel,
+        into=[{"plot": f"new {plot}", "within": [plot]} for plot in case["plots"]])
+    return case
+
+
+def hear_chosen(case):
+    """Returns the run for the last claim alone, and its seconds of processor time."""
+    before = resource.getrusage(resource.RUSAGE_CHILDREN)
+    run = subprocess.run([os.environ["PROGRAM"], "--json", "--claim", case["claims"][-1]["id"]],
+                         input=json.dumps(case), capture_output=True, text=True, timeout=30)
+    after = resource.getrusage(resource.RUSAGE_CHILDREN)
+    return run, after.ru_utime + after.ru_stime - before.ru_utime - before.ru_stime
+
+
+def check_simple_claim(name, case):
+    """A claim to an untouched plot has to cost about as much as reading the file."""
+    case["people"].append("simple")
+    case["plots"].append("z")
+    occupy(case, "simple", "z", day(0))
+    add(case, "claims", claimant="simple", plot="z")
+
+    # This is refused as soon as it has been read.
+    run, reading = hear_chosen({**case, "plots": ["z", "z"] + case["plots"]})
+    assert run.stderr == "possession: plots: z is used twice\n", run
+
+    run, hearing = hear_chosen(case)
+    print(f"a claim beside {name}: {hearing:.2f} s, of which reading is {reading:.2f} s")
+    reported = [(claim["id"], claim["verdict"]) for claim in json.loads(run.stdout)["claims"]]
+    assert (run.returncode, reported) == (0, [(case["claims"][-1]["id"], {"met": "1989-12-31"})]), run
+    assert hearing <= 10 * reading + 0.2, f"the claim waited for {name}"
+
+
 for make, size in [(district, 20_000 * SCALE), (long_chain, 1_000 * SCALE), (reshuffled, 16), (marsh, 106),
                    (caretakers, 20_000 * SCALE), (appeals, 100_000 * SCALE), (pieces, 20_000)]:
     case, verdict = make(size)
@@ -167,17 +218,5 @@ run = subprocess.run([os.environ["PROGRAM"]], input=source, capture_output=True,
 refusal = "possession: divisions-16: this makes too many parts; use within to say where each new plot lies\n"
 assert (run.returncode, run.stdout, run.stderr) == (1, "", refusal), run
 
-# A simple claim doesn't wait for its neighbour. Assessing the chain would pass the time limit, and
-# so would copying the parcel's routes at each merger.
-for make, size in [(troubled_chain, 10_000), (grown, 3_000)]:
-    case = make(size)
-    case["people"].append("simple")
-    case["plots"].append("z")
-    occupy(case, "simple", "z", day(0))
-    add(case, "claims", claimant="simple", plot="z")
-    started = time.monotonic()
-    run = subprocess.run([os.environ["PROGRAM"], "--json", "--claim", "claims-1"],
-                         input=json.dumps(case).encode(), stdout=subprocess.PIPE, check=True, timeout=30)
-    print(f"a claim beside {make.__name__} of {size}: {time.monotonic() - started:.2f} s")
-    reported = [(claim["id"], claim["verdict"]) for claim in json.loads(run.stdout)["claims"]]
-    assert reported == [("claims-1", {"met": "1989-12-31"})], reported
+for make, size in [(troubled_chain, 10_000), (estate, 10_000), (grown, 10_000), (pooled, 20_000)]:
+    check_simple_claim(f"{make.__name__} of {size}", make(size))
