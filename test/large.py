@@ -3,6 +3,7 @@
 import datetime
 import json
 import os
+import random
 import resource
 import subprocess
 import sys
@@ -161,17 +162,61 @@ def estate(cuts):
     return case
 
 
-def pooled(plots):
-    """Plots are pooled by one merger, and divided back with `within`."""
+def pool(plots):
     case = new_case()
     case["plots"] = [f"a{n}" for n in range(plots)]
-    add(case, "mergers", date=day(0), plots=list(case["plots"]), into="pool")
-    return divided_back(case, "pool")
+    add(case, "mergers", date=day(0), plots=list(case["plots"]), into="r0")
+    return case
 
 
-def divided_back(case, parcel):
-    add(case, "divisions", date=AS_OF, plot=parcel,
+def divided_back(case):
+    add(case, "divisions", date=AS_OF, plot=case["mergers"][-1]["into"],
         into=[{"plot": f"new {plot}", "within": [plot]} for plot in case["plots"]])
+    return case
+
+
+def pooled(plots):
+    """Plots are pooled by one merger, and divided back with `within`."""
+    return divided_back(pool(plots))
+
+
+def grown_and_divided(mergers):
+    return divided_back(grown(mergers))
+
+
+def pooled_and_cut(plots):
+    """Plots are pooled, and a piece of each is cut off in turn."""
+    case = {**pool(plots), "divisions": estate(plots)["divisions"]}
+    for plot, division in zip(case["plots"], case["divisions"]):
+        division["into"][0]["within"] = [plot]
+    return case
+
+
+def cut_on_one_side(cuts):
+    """An estate was once two plots, and every cut is from the first."""
+    case = {**pool(2), "divisions": estate(cuts)["divisions"]}
+    for division in case["divisions"]:
+        division["into"][0]["within"] = ["a0"]
+    return case
+
+
+def as_made(case):
+    return case
+
+
+def mirrored(case):
+    for division in case["divisions"]:
+        division["into"].reverse()
+    for merger in case["mergers"]:
+        merger["plots"].reverse()
+    return case
+
+
+def shuffled_on_one_day(case):
+    for changes in [case["divisions"], case["mergers"]]:
+        random.Random(0).shuffle(changes)
+        for change in changes:
+            change["date"] = day(0)
     return case
 
 
@@ -218,5 +263,8 @@ run = subprocess.run([os.environ["PROGRAM"]], input=source, capture_output=True,
 refusal = "possession: divisions-16: this makes too many parts; use within to say where each new plot lies\n"
 assert (run.returncode, run.stdout, run.stderr) == (1, "", refusal), run
 
-for make, size in [(troubled_chain, 10_000), (estate, 10_000), (grown, 10_000), (pooled, 20_000)]:
-    check_simple_claim(f"{make.__name__} of {size}", make(size))
+check_simple_claim("troubled_chain of 10000", troubled_chain(10_000))
+for make, size in [(estate, 10_000), (grown, 10_000), (pooled, 20_000), (grown_and_divided, 10_000),
+                   (pooled_and_cut, 10_000), (cut_on_one_side, 10_000)]:
+    for arrange in [as_made, mirrored, shuffled_on_one_day]:
+        check_simple_claim(f"{make.__name__} of {size}, {arrange.__name__}", arrange(make(size)))
