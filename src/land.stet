@@ -3,6 +3,7 @@
 part proofs/land
 
 import ./calendar { Day }
+import ./census { Census }
 import ./change { Change, blame }
 import ./records { CaseFile, Division, Merger, Name, Piece }
 import ./refusal { Refusal }
@@ -46,7 +47,7 @@ data Lifetime { formed: Day?, ended: Day? = none }
 pub type Land {
   standing: Map<Name, List<Part>> = Map(),
   lifetimes: Map<Name, Lifetime> = Map(),
-  room: Int,  // How many more parts the limit allows.
+  census: Census,
 
   // The plots that it began with, and the changes so far.
   originals: ProofOnly<List<Name>>,
@@ -60,7 +61,7 @@ pub fn Land.trace(file: CaseFile, extra_parts: Int = max_extra_parts) -> Land {
   }
 
   plot_names = file.plots.size + file.divisions.sum(each => each.into.size) + file.mergers.size
-  var land = Land.of_originals(file.plots, room: plot_names + extra_parts)
+  var land = Land.of_originals(file.plots, max_parts: plot_names + extra_parts)
   var changes = file.divisions.map(division => Change.division(division))
   changes.append(file.mergers.map(merger => Change.merger(merger)))
   changes.sort_by(change => change.date())
@@ -80,12 +81,12 @@ pub fn Land.trace(file: CaseFile, extra_parts: Int = max_extra_parts) -> Land {
   land
 }
 
-fn Land.of_originals(plots: [Name], room: Int) -> Land {
+fn Land.of_originals(plots: [Name], max_parts: Int) -> Land {
   claim if succeeds {
     result.is_up_to_date() and result.originals == plots and result.applied.is_empty()
   }
 
-  var land = Land { room, originals: proof_only(plots) }
+  var land = Land { census: Census.new(max_parts), originals: proof_only(plots) }
   for at, plot in plots {
     invariant every route: List<Stage> {
       land.holds(route)
@@ -93,6 +94,7 @@ fn Land.of_originals(plots: [Name], room: Int) -> Land {
     }
 
     land.form("plots", plot, none, [Part { route: [Stage { plot }] }])
+    land.census.add_original(plot)
   }
 
   land
@@ -181,45 +183,34 @@ fn Land.divide(edit self, division: Division) {
   }
 
   parts = @end(division.id, division.plot, division.date)
-  if not fits_in(@room, division.into, parts) {
-    fail Refusal { record: division.id, problem: :too_many_parts }
-  }
-
+  @census.divide(division)
   spec ended = self
   for at, piece in division.into {
     invariant has_formed(ended, division.into[..at], parts, self)
 
-    if piece.within.first_where(plot => not parts.any(part => part.lies_in(plot))) is some(plot) {
-      fail Refusal { record: division.id, problem: :not_an_earlier_plot(plot) }
+    if not parts.any(part => takes(piece, part)) {
+      panic("the census refuses a piece with no ground")
     }
 
     prove any part in parts { is_within(part.route, piece.within) }
     @form(division.id, piece.plot, division.date, taken_by(piece, parts))
   }
 
-  if parts.first_where(part => not division.into.any(piece => takes(piece, part))) is some(part) {
-    fail Refusal { record: division.id, problem: :ground_left_out(part.plots().join(" > ")) }
+  if not takes_all(division.into, parts) {
+    panic("the census refuses a division that loses ground")
   }
 }
 
-// Counts the parts that the pieces would have, without making any, and stops once there are too
-// many.
-fn fits_in(room: Int, pieces: [Piece], parts: [Part]) -> Bool {
-  if pieces.size * parts.size <= room { return true }
-
-  positions = positions_by_plot(parts)
-  var total = 0
-  for piece in pieces {
-    var taken = Set<Size>()
-    for plot in Set.of(piece.within) {
-      if positions.get(plot) is some(held) { taken.extend(held) }
+fn takes_all(pieces: [Piece], parts: [Part]) -> Bool {
+  claim if result {
+    every part in parts {
+      any piece in pieces { is_within(part.route, piece.within) }
     }
-
-    total += if piece.within.is_empty() { parts.size } else { taken.size }
-    if total > room { return false }
   }
 
-  true
+  if pieces.any(piece => piece.within.is_empty()) { return true }
+  named = Set.of(pieces.flat_map(piece => piece.within))
+  parts.all(part => part.route.any(stage => named.has(stage.plot)))
 }
 
 fn taken_by(piece: Piece, parts: [Part]) -> List<Part> {
@@ -251,6 +242,7 @@ fn Land.merge(edit self, merger: Merger) {
 
   stage = Stage { plot: merger.into, merged_on: merger.date }
   @form(merger.id, merger.into, merger.date, moved_to(parts, stage))
+  @census.merge(merger)
 }
 
 // Lengthens the routes in place, or a parcel that grew by many mergers would be copied at each one.
@@ -273,7 +265,6 @@ fn Land.form(edit self, record: Str, plot: Name, formed: Day?, take parts: List<
 
   if @lifetimes.has(plot) { fail Refusal { record, problem: :repeated(plot) } }
   @lifetimes[plot] = Lifetime { formed }
-  @room -= parts.size
   @standing[plot] = parts
 }
 
@@ -290,7 +281,6 @@ fn Land.end(edit self, record: Str, plot: Name, day: Day) -> List<Part> {
     else fail Refusal { record, problem: :plot_not_standing(plot, day) }
   edit lifetime = @lifetimes.get(plot) else panic("a standing plot has been formed")
   lifetime.ended = day
-  @room += parts.size
   parts
 }
 
