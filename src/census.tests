@@ -19,7 +19,7 @@ fn mistake_in(division: Division, file: CaseFile) -> Problem? {
 }
 
 fn problem_in(file: CaseFile) -> Problem? {
-  _ = Land.trace(file) catch refusal { return refusal.problem }
+  _ = Land.trace(file, []) catch refusal { return refusal.problem }
   none
 }
 

@@ -1,7 +1,7 @@
 import ./helpers { Draft, draft }
 
 fn complaint(case: Draft) -> Text {
-  check_records(case.file, Land.trace(case.file)) catch refusal { return "{refusal}" }
+  check_records(case.file, Land.trace(case.file, [])) catch refusal { return "{refusal}" }
   "none"
 }
 

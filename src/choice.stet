@@ -17,9 +17,15 @@ pub fn choose_claims(claims: [Claim], ids: [Text]) -> List<Claim> {
     succeeds
   }
 
-  wanted = Set.of(ids)
-  chosen = claims.filter(each => wanted.has(each.id))
+  chosen = claims_with(ids, claims)
   found = Set<Text>.of(chosen.map(each => each.id))
   if ids.first_where(id => not found.has(id)) is some(id) { fail UnknownClaim { id } }
   chosen
+}
+
+pub fn claims_with(ids: [Text], claims: [Claim]) -> List<Claim> {
+  claim result == claims.filter(each => ids.has(each.id))
+
+  wanted = Set.of(ids)
+  claims.filter(each => wanted.has(each.id))
 }

@@ -206,7 +206,7 @@ pub fn Draft.amended(take self, from: Str, change: fn(edit Rule)) -> Draft {
 
 // `route` is the part's plots, with spaces between them.
 pub fn Draft.dossier(self, route: Str) -> Dossier {
-  parts = Land.trace(@file).parts()
+  parts = Land.trace(@file, @file.plots).parts()
   part = parts.first_where(each => each.plots().join(" ") == route) else panic("that's a part")
   Archive.new(@file, Docket.new(@file.findings)).dossier(part)
 }

@@ -1,10 +1,11 @@
-// Follows the ground through divisions and mergers, and cuts it into parts that each have one
-// history.
+// Checks every division and merger, and cuts the ground that's claimed into parts that each have
+// one history.
 part proofs/land
 
 import ./calendar { Day }
 import ./census { Census }
 import ./change { Change, blame }
+import ./lineage { lineage_of }
 import ./records { CaseFile, Division, Merger, Name, Piece }
 import ./refusal { Refusal }
 import ./routes {
@@ -48,20 +49,27 @@ pub type Land {
   standing: Map<Name, List<Part>> = Map(),
   lifetimes: Map<Name, Lifetime> = Map(),
   census: Census,
+  traced: Set<Name>,  // A route is dropped when it enters any other plot.
 
   // The plots that it began with, and the changes so far.
   originals: ProofOnly<List<Name>>,
   applied: ProofOnly<List<Change>> = proof_only([]),
 }
 
-pub fn Land.trace(file: CaseFile, extra_parts: Int = max_extra_parts) -> Land {
-  // The parts are just those that the recorded changes make, with the day of each merger.
+// Other parts may be left out, but no choice of plots changes a refusal, or the order of the parts.
+pub fn Land.trace(file: CaseFile, claimed: [Name], extra_parts: Int = max_extra_parts) -> Land {
+  // A claimed plot's parts are just those that the recorded changes make, with each merger's day.
   claim if succeeds {
-    every part: Part { result.has_part(part) == is_part_of(file, part.route) }
+    every plot in claimed {
+      every part: Part {
+        if part.lies_in(plot) { result.has_part(part) == is_part_of(file, part.route) }
+      }
+    }
   }
 
   plot_names = file.plots.size + file.divisions.sum(each => each.into.size) + file.mergers.size
-  var land = Land.of_originals(file.plots, max_parts: plot_names + extra_parts)
+  var land =
+    Land.of_originals(file.plots, lineage_of(claimed, file), max_parts: plot_names + extra_parts)
   var changes = file.divisions.map(division => Change.division(division))
   changes.append(file.mergers.map(merger => Change.merger(merger)))
   changes.sort_by(change => change.date())
@@ -81,19 +89,20 @@ pub fn Land.trace(file: CaseFile, extra_parts: Int = max_extra_parts) -> Land {
   land
 }
 
-fn Land.of_originals(plots: [Name], max_parts: Int) -> Land {
+fn Land.of_originals(plots: [Name], take traced: Set<Name>, max_parts: Int) -> Land {
   claim if succeeds {
     result.is_up_to_date() and result.originals == plots and result.applied.is_empty()
   }
 
-  var land = Land { census: Census.new(max_parts), originals: proof_only(plots) }
+  var land = Land { census: Census.new(max_parts), traced, originals: proof_only(plots) }
   for at, plot in plots {
     invariant every route: List<Stage> {
       land.holds(route)
         == (route.size == 1 and plots[..at].has(route[0].plot) and route[0].merged_on is none)
     }
 
-    land.form("plots", plot, none, [Part { route: [Stage { plot }] }])
+    parts: List<Part> = if land.traced.has(plot) { [Part { route: [Stage { plot }] }] } else { [] }
+    land.form("plots", plot, none, parts)
     land.census.add_original(plot)
   }
 
@@ -188,12 +197,8 @@ fn Land.divide(edit self, division: Division) {
   for at, piece in division.into {
     invariant has_formed(ended, division.into[..at], parts, self)
 
-    if not parts.any(part => takes(piece, part)) {
-      panic("the census refuses a piece with no ground")
-    }
-
-    prove any part in parts { is_within(part.route, piece.within) }
-    @form(division.id, piece.plot, division.date, taken_by(piece, parts))
+    taken = if @traced.has(piece.plot) { taken_by(piece, parts) } else { [] }
+    @form(division.id, piece.plot, division.date, taken)
   }
 
   if not takes_all(division.into, parts) {
@@ -215,7 +220,6 @@ fn takes_all(pieces: [Piece], parts: [Part]) -> Bool {
 
 fn taken_by(piece: Piece, parts: [Part]) -> List<Part> {
   claim every route: List<Stage> { has_route(result, route) == is_taken(piece, parts, route) }
-  claim if any part in parts { is_within(part.route, piece.within) } { not result.is_empty() }
 
   moved_to(parts.filter(part => takes(piece, part)), Stage { plot: piece.plot })
 }
@@ -241,7 +245,8 @@ fn Land.merge(edit self, merger: Merger) {
   }
 
   stage = Stage { plot: merger.into, merged_on: merger.date }
-  @form(merger.id, merger.into, merger.date, moved_to(parts, stage))
+  moved = if @traced.has(merger.into) { moved_to(parts, stage) } else { [] }
+  @form(merger.id, merger.into, merger.date, moved)
   @census.merge(merger)
 }
 
@@ -257,9 +262,7 @@ fn moved_to(take parts: List<Part>, stage: Stage) -> List<Part> {
 }
 
 fn Land.form(edit self, record: Str, plot: Name, formed: Day?, take parts: List<Part>) {
-  proved require @is_tidy()
-    and not parts.is_empty()
-    and every part in parts { ends_in(part.route, plot) }
+  proved require @is_tidy() and every part in parts { ends_in(part.route, plot) }
 
   claim if succeeds { has_added(old self, plot, old parts, self) }
 

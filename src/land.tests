@@ -2,12 +2,14 @@ import ./helpers { Draft, day, draft, marsh }
 import ./land_model
 import ./random_case { random_land }
 
+fn all_parts(file: CaseFile) -> List<Part> { Land.trace(file, file.plots).parts() }
+
 fn routes(case: Draft) -> List<Text> {
-  Land.trace(case.file).parts().map(part => part.plots().join(" ")).sorted()
+  all_parts(case.file).map(part => part.plots().join(" ")).sorted()
 }
 
 fn complaint(case: Draft) -> Text {
-  _ = Land.trace(case.file) catch refusal { return "{refusal}" }
+  _ = Land.trace(case.file, []) catch refusal { return "{refusal}" }
   "none"
 }
 
@@ -81,7 +83,7 @@ test "a plot's name is never used again" {
 }
 
 test "a witness speaks for a merged plot's parts only from the merger on" {
-  parts = Land.trace(merged_and_divided().file).parts()
+  parts = all_parts(merged_and_divided().file)
   part = parts.first_where(each => each.plots() == ["B", "M", "X"]) else panic("it's a part")
   plot = each("M", "X")
   expect part.is_spoken_for(plot, day("2000-01-01"))
@@ -91,7 +93,7 @@ test "a witness speaks for a merged plot's parts only from the merger on" {
 }
 
 fn check_land(file: CaseFile) {
-  parts = Land.trace(file).parts()
+  parts = all_parts(file)
   expect parts.map(part => part.plots()).sorted() == land_model.routes(file)
   for stage in parts.flat_map(part => part.route) {
     expect stage.merged_on == file.mergers.first_where(merger => merger.into == stage.plot)?.date
@@ -107,7 +109,7 @@ test "so are fixed shapes, which include ground that is rejoined, or merged twic
     check_land(file)
     ends = land_model.routes(file).map(route => (route[0], route[route.size - 1]))
     if Set.of(ends).size < ends.size { is_rejoined = true }
-    for part in Land.trace(file).parts() {
+    for part in all_parts(file) {
       dates = part.route.filter_map(stage => stage.merged_on)
       if Set.of(dates).size < dates.size { is_merged_twice = true }
     }
@@ -116,8 +118,24 @@ test "so are fixed shapes, which include ground that is rejoined, or merged twic
   expect is_rejoined and is_merged_twice
 }
 
+test "a plot that's claimed alone has the same parts, in the same order, as when all of them are" {
+  for seed in 0..300 {
+    file = random_land(u64(seed))
+    parts = all_parts(file)
+    for plot in land_model.plot_names(file) {
+      expect Land.trace(file, [plot]).parts().filter(part => part.lies_in(plot))
+        == parts.filter(part => part.lies_in(plot))
+    }
+  }
+}
+
+test "no route is made for a neighbour's ground" {
+  case = draft().divided("A", "X", "Y", "2000-01-01").merged("X", "B", "M", "2010-01-01")
+  expect Land.trace(case.file, ["X"]).parts().map(part => part.plots().join(" ")) == ["A X M"]
+}
+
 test "the ground may fall into 100,000 parts plus one for each plot name, and no more" {
-  expect Land.trace(marsh(27, 35, 106).file).parts().size == 100_000 + 27 + 35 + 106 + 2
+  expect all_parts(marsh(27, 35, 106).file).size == 100_000 + 27 + 35 + 106 + 2
 
   // This has 100,188 parts, and 187 names.
   expect complaint(marsh(18, 46, 121))
@@ -134,7 +152,7 @@ test "within brings a marsh under the limit" {
     case.file.divisions[0].into[at].within = [case.file.plots[at]]
   }
 
-  expect Land.trace(case.file).parts().size == 150 * 150
+  expect all_parts(case.file).size == 150 * 150
 }
 
 test "land of any shape fits a limit of just the model's parts, and the first to pass one is named" {
@@ -142,9 +160,9 @@ test "land of any shape fits a limit of just the model's parts, and the first to
     file = random_land(u64(seed))
     names = land_model.plot_names(file).size
     needed = land_model.routes(file).size
-    expect Land.trace(file, extra_parts: needed - names) succeeds
+    expect Land.trace(file, [], extra_parts: needed - names) succeeds
     for limit in file.plots.size..needed {
-      _ = Land.trace(file, extra_parts: limit - names) catch refusal {
+      _ = Land.trace(file, [], extra_parts: limit - names) catch refusal {
         named = file.divisions.first_where(each => each.id == refusal.record)
           else panic("a division is named")
         expect refusal.problem == :too_many_parts
@@ -186,7 +204,7 @@ fn refusal_if_naming(take file: CaseFile, id: Name, plot: Name) -> Refusal {
     if each.id == id { each.plots[1] = plot }
   }
 
-  _ = Land.trace(file) catch refusal { return refusal }
+  _ = Land.trace(file, []) catch refusal { return refusal }
   panic("the mistake was accepted")
 }
 

@@ -4,7 +4,7 @@ import ./calendar { Day }
 import ./cautions { Caution, cautions_follow, find_cautions }
 import ./chain { Chain }
 import ./checks { check_records }
-import ./choice { choose_claims }
+import ./choice { choose_claims, claims_with }
 import ./conflicts { Conflict, find_conflicts }
 import ./docket { Docket, FindingReport }
 import ./dossier { Archive, is_gathered }
@@ -92,7 +92,7 @@ pub fn assess(file: CaseFile) -> Report {
   // They also take each appeal to be later than its finding.
   claim if succeeds { are_appeals_later(file.findings) }
 
-  (land, docket) = check_file(file)
+  (land, docket) = check_file(file, file.claims)
   Report { as_of: file.as_of, claims: assess_claims(file.claims, file, docket, land.parts()) }
 }
 
@@ -140,18 +140,23 @@ pub fn assess_chosen(file: CaseFile, ids: [Text]) -> Report {
     are_in_order(file.rules) and are_appeals_later(file.findings)
   }
 
-  (land, docket) = check_file(file)
+  (land, docket) = check_file(file, claims_with(ids, file.claims))
   chosen = choose_claims(file.claims, ids)
   Report { as_of: file.as_of, claims: assess_claims(chosen, file, docket, land.parts()) }
 }
 
-fn check_file(file: CaseFile) -> (Land, Docket) {
+// Checks the whole file, but only traces the ground of the claims that are heard.
+fn check_file(file: CaseFile, heard: [Claim]) -> (Land, Docket) {
   claim if succeeds { are_in_order(file.rules) and result.1.is_of(file.findings) }
   claim if succeeds {
-    every part: Part { result.0.has_part(part) == is_part_of(file, part.route) }
+    every filed in heard {
+      every part: Part {
+        if part.lies_in(filed.plot) { result.0.has_part(part) == is_part_of(file, part.route) }
+      }
+    }
   }
 
-  land = Land.trace(file)
+  land = Land.trace(file, heard.map(filed => filed.plot))
   check_records(file, land)
   docket = Docket.new(file.findings)
   check_findings(file, docket)
@@ -165,7 +170,11 @@ fn assess_claims(
   parts: [Part],
 ) -> List<ClaimReport> {
   proved require docket.is_of(file.findings)
-  proved require every part: Part { parts.has(part) == is_part_of(file, part.route) }
+  proved require every filed in heard {
+    every part: Part {
+      if part.lies_in(filed.plot) { parts.has(part) == is_part_of(file, part.route) }
+    }
+  }
 
   claim is_report(result, heard, file)
 
