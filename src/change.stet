@@ -1,4 +1,5 @@
-// A division or a merger, and which one is at fault when some of a day's can't be made.
+// A division or a merger, the order in which one day's are made, and which is at fault when some of
+// them can't be.
 import graph
 import ./calendar { Day }
 import ./records { Division, Merger, Name }
@@ -33,6 +34,51 @@ fn Change.new_plots(self) -> List<Name> {
     :merger(merger) => [merger.into]
   }
 }
+
+// The round in which a change is due, and its position in the day's list.
+type Turn = (Int, Size)
+
+// Gives one day's changes in the order of going round and round their list, and taking each once
+// its plots have been formed. A report's parts are numbered by that order.
+pub type Agenda {
+  due: Heap<Turn> = Heap(),
+  now: Turn = (0, 0),
+  missing: List<Int> = [],  // How many plots each change is still waiting for.
+  waiting: Map<Name, List<Size>> = Map(),
+}
+
+pub fn Agenda.new(changes: [Change], stands: fn(Name) -> Bool) -> Agenda {
+  var agenda = Agenda {}
+  for at, change in changes {
+    missing = change.old_plots().filter(plot => not stands(plot))
+    for plot in missing { agenda.waiting.get_or_insert(plot, []).push(at) }
+    agenda.missing.push(missing.size)
+    if missing.is_empty() { agenda.due.push((0, at), is_sooner) }
+  }
+
+  agenda
+}
+
+// Returns the position of the next change. One of its plots may have ended since it was formed.
+pub fn Agenda.next(edit self) -> Size? {
+  @now = try @due.pop(is_sooner)
+  @now.1
+}
+
+pub fn Agenda.note_made(edit self, change: Change) {
+  (round, made) = @now
+  for plot in change.new_plots() {
+    waiting = @waiting.swap_remove(plot) else continue
+    for at in waiting {
+      @missing[at] -= 1
+      if @missing[at] == 0 {
+        @due.push((if at > made { round } else { round + 1 }, at), is_sooner)
+      }
+    }
+  }
+}
+
+fn is_sooner(one: Turn, other: Turn) -> Bool { one < other }
 
 // Each of these changes lacks a plot. This names the first that lacks one which none of them would
 // form. If they all wait for each other, it names the first that's in a circle.

@@ -4,7 +4,7 @@ part proofs/land
 
 import ./calendar { Day }
 import ./census { Census }
-import ./change { Change, blame }
+import ./change { Agenda, Change, blame }
 import ./lineage { lineage_of }
 import ./records { CaseFile, Division, Merger, Name, Piece }
 import ./refusal { Refusal }
@@ -140,20 +140,28 @@ fn Land.apply_all(edit self, changes: [Change]) {
     }
   }
 
-  spec wanted = @applied + changes
-  var waiting = copy changes
-  while not waiting.is_empty() {
-    var blocked = List<Change>()
-    for at, change in waiting {
-      invariant every each: Change {
-        wanted.has(each) == (@applied.has(each) or blocked.has(each) or waiting[at..].has(each))
-      }
-
-      if @is_ready_for(change) { @apply(change) } else { blocked.push(change) }
+  var agenda = Agenda.new(changes, plot => @standing.has(plot))
+  var is_made = List.filled(changes.size, false)
+  while agenda.next() is some(next) {
+    invariant is_made.size == changes.size and every each: Change {
+      @applied.has(each)
+        == ((old @applied).has(each)
+          or any at, change in changes { is_made[at] and change == each })
     }
 
-    if blocked.size == waiting.size { fail blame(blocked, plot => @standing.has(plot)) }
-    waiting = blocked
+    if not @is_ready_for(changes[next]) { continue }
+    @apply(changes[next])
+    agenda.note_made(changes[next])
+    is_made[next] = true
+  }
+
+  if is_made.has(false) {
+    var blocked = List<Change>()
+    for at, change in changes {
+      if not is_made[at] { blocked.push(change) }
+    }
+
+    fail blame(blocked, plot => @standing.has(plot))
   }
 }
 
