@@ -4,6 +4,7 @@ import graph
 import ./calendar { Day }
 import ./records { Division, Merger, Name }
 import ./refusal { Refusal }
+import ./routes { ends, forms }
 
 pub type Change = division(Division) | merger(Merger)
 
@@ -32,6 +33,20 @@ fn Change.new_plots(self) -> List<Name> {
   match self {
     :division(division) => division.into.map(piece => piece.plot)
     :merger(merger) => [merger.into]
+  }
+}
+
+// Pairs each old plot with each new one.
+pub fn Change.moves(self) -> List<(Name, Name)> {
+  claim every from: Name {
+    every to: Name {
+      result.has((from, to)) == (ends(self, from) and forms(self, to))
+    }
+  }
+
+  match self {
+    :division(division) => division.into.map(piece => (division.plot, piece.plot))
+    :merger(merger) => merger.plots.map(plot => (plot, merger.into))
   }
 }
 
@@ -90,23 +105,15 @@ pub fn blame(blocked: [Change], stands: fn(Name) -> Bool) -> Refusal {
     }
   }
 
-  var waits = List<(Name, Name)>()
-  for change in blocked {
-    for missing in change.old_plots().filter(plot => not stands(plot)) {
-      for formed in change.new_plots() { waits.push((formed, missing)) }
-    }
-  }
-
+  waits = blocked.flat_map(change => change.moves()).filter(move => not stands(move.0))
   var circles = Map<Name, Size>()
   for at, circle in graph.strongly_connected_components(awaited.keys(), waits) {
     for plot in circle { circles[plot] = at }
   }
 
   for change in blocked {
-    for missing in change.old_plots().filter(plot => not stands(plot)) {
-      if change.new_plots().any(formed => circles[formed] == circles[missing]) {
-        return change.lacks(missing)
-      }
+    for (plot, formed) in change.moves() {
+      if not stands(plot) and circles[plot] == circles[formed] { return change.lacks(plot) }
     }
   }
 

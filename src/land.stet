@@ -9,7 +9,7 @@ import ./lineage { lineage_of }
 import ./records { CaseFile, Division, Merger, Name, Piece }
 import ./refusal { Refusal }
 import ./routes {
-  changes_in, ends, forms, is_last_move, is_part_of, is_route, is_whole_route, is_within,
+  changes_in, ends, forms, is_last_move, is_part_of, is_route, is_whole_route, is_within, stays_in,
 }
 
 // A file's ground may fall into this many parts, plus one for each of its plot names.
@@ -67,15 +67,16 @@ pub fn Land.trace(file: CaseFile, claimed: [Name], extra_parts: Int = max_extra_
     }
   }
 
-  plot_names = file.plots.size + file.divisions.sum(each => each.into.size) + file.mergers.size
-  var land =
-    Land.of_originals(file.plots, lineage_of(claimed, file), max_parts: plot_names + extra_parts)
   var changes = file.divisions.map(division => Change.division(division))
   changes.append(file.mergers.map(merger => Change.merger(merger)))
   changes.sort_by(change => change.date())
+  plot_names = file.plots.size + file.divisions.sum(each => each.into.size) + file.mergers.size
+  var land =
+    Land.of_originals(file.plots, lineage_of(claimed, changes), max_parts: plot_names + extra_parts)
+  spec traced = land.traced
   days = changes.chunks_by(change => change.date())
   for at, same_day in days {
-    invariant land.is_up_to_date() and land.originals == file.plots
+    invariant land.is_up_to_date() and land.originals == file.plots and land.traced == traced
     invariant every change: Change {
       land.applied.has(change) == any run in days[..at] { run.has(change) }
     }
@@ -85,20 +86,26 @@ pub fn Land.trace(file: CaseFile, claimed: [Name], extra_parts: Int = max_extra_
 
   prove days.flat_map(run => run) == changes
   prove every change: Change { land.applied.has(change) == changes.has(change) }
-  proof has_every_part(land, file)
+  proof has_every_part(land, file, changes)
   land
 }
 
 fn Land.of_originals(plots: [Name], take traced: Set<Name>, max_parts: Int) -> Land {
   claim if succeeds {
-    result.is_up_to_date() and result.originals == plots and result.applied.is_empty()
+    result.is_up_to_date()
+      and result.originals == plots
+      and result.applied.is_empty()
+      and result.traced == old traced
   }
 
   var land = Land { census: Census.new(max_parts), traced, originals: proof_only(plots) }
   for at, plot in plots {
     invariant every route: List<Stage> {
       land.holds(route)
-        == (route.size == 1 and plots[..at].has(route[0].plot) and route[0].merged_on is none)
+        == (route.size == 1
+          and plots[..at].has(route[0].plot)
+          and route[0].merged_on is none
+          and land.traced.has(route[0].plot))
     }
 
     parts: List<Part> = if land.traced.has(plot) { [Part { route: [Stage { plot }] }] } else { [] }
@@ -133,7 +140,10 @@ pub fn Land.stood_on(self, plot: Str, day: Day) -> Bool {
 fn Land.apply_all(edit self, changes: [Change]) {
   proved require @is_up_to_date()
 
-  claim if succeeds { @is_up_to_date() and @originals == old @originals }
+  claim if succeeds {
+    @is_up_to_date() and @originals == old @originals and @traced == old @traced
+  }
+
   claim if succeeds {
     every each: Change {
       @applied.has(each) == ((old @applied).has(each) or changes.has(each))
@@ -175,7 +185,10 @@ fn Land.is_ready_for(self, change: Change) -> Bool {
 fn Land.apply(edit self, change: Change) {
   proved require @is_up_to_date()
 
-  claim if succeeds { @is_up_to_date() and @originals == old @originals }
+  claim if succeeds {
+    @is_up_to_date() and @originals == old @originals and @traced == old @traced
+  }
+
   claim if succeeds { @applied == old @applied + [change] }
 
   match change {
@@ -246,7 +259,10 @@ fn Land.merge(edit self, merger: Merger) {
   var parts = List<Part>()
   for at, plot in merger.plots {
     invariant every name: Name { @lifetimes.has(name) == (old @lifetimes).has(name) }
-    invariant every name, _ in @standing { (old @standing).has(name) }
+    invariant every name, _ in @standing {
+      (old @standing).has(name) and not merger.plots[..at].has(name)
+    }
+
     invariant is_split(old self, merger.plots[..at], self, parts)
 
     parts.append(@end(merger.id, plot, merger.date))

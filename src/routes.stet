@@ -51,6 +51,10 @@ pub spec fn is_within(route: [Stage], plots: [Name]) -> Bool {
   plots.is_empty() or any stage in route { plots.has(stage.plot) }
 }
 
+pub spec fn stays_in(plots: Set<Name>, route: [Stage]) -> Bool {
+  every stage in route { plots.has(stage.plot) }
+}
+
 pub spec fn ends(change: Change, plot: Name) -> Bool {
   match change {
     :merger(merger) => merger.plots.has(plot)

@@ -15,12 +15,10 @@ spec fn Land.holds(self, route: [Stage]) -> Bool {
     and has_route(held, route)
 }
 
-// Says that each part is kept under the plot that it's now in, and that no plot is empty.
+// Says that each part is kept under the plot that it's now in.
 spec fn Land.is_tidy(self) -> Bool {
   every plot, held in @standing {
-    @lifetimes.has(plot)
-      and not held.is_empty()
-      and every part in held { ends_in(part.route, plot) }
+    @lifetimes.has(plot) and every part in held { ends_in(part.route, plot) }
   }
 }
 
@@ -36,16 +34,28 @@ spec fn Land.knows_every_name(self) -> Bool {
 spec fn Land.is_up_to_date(self) -> Bool {
   @is_tidy()
     and @knows_every_name()
-    and every route: List<Stage> { @holds(route) == is_whole_route(@originals, @applied, route) }
+    and every plot, _ in @standing {
+      every change in @applied { not ends(change, plot) }
+    }
+    and every route: List<Stage> {
+      @holds(route) == (is_whole_route(@originals, @applied, route) and stays_in(@traced, route))
+    }
 }
 
 // Says that `after` is what this one change makes of `land`.
 spec fn is_changed(land: Land, change: Change, after: Land) -> Bool {
-  after.is_tidy() and has_new_names(land, change, after) and every route: List<Stage> {
-    after.holds(route)
-      == ((land.holds(route) and not ends(change, route[route.size - 1].plot))
-        or (is_last_move(change, route) and land.holds(route[..route.size - 1])))
-  }
+  after.is_tidy()
+    and has_new_names(land, change, after)
+    and every plot, _ in after.standing {
+      forms(change, plot) or (land.standing.has(plot) and not ends(change, plot))
+    }
+    and every route: List<Stage> {
+      after.holds(route)
+        == ((land.holds(route) and not ends(change, route[route.size - 1].plot))
+          or (is_last_move(change, route)
+            and land.holds(route[..route.size - 1])
+            and land.traced.has(route[route.size - 1].plot)))
+    }
 }
 
 spec fn has_new_names(land: Land, change: Change, after: Land) -> Bool {
@@ -70,6 +80,7 @@ spec fn has_added(land: Land, plot: Name, parts: [Part], after: Land) -> Bool {
     and not land.lifetimes.has(plot)
     and every name: Name {
       after.lifetimes.has(name) == (name == plot or land.lifetimes.has(name))
+        and after.standing.has(name) == (name == plot or land.standing.has(name))
     }
     and every route: List<Stage> {
       after.holds(route) == (land.holds(route) or has_route(parts, route))
@@ -82,11 +93,15 @@ spec fn has_formed(land: Land, pieces: [Piece], parts: [Part], after: Land) -> B
     and every piece in pieces { not land.lifetimes.has(piece.plot) }
     and every name: Name {
       after.lifetimes.has(name)
-        == (land.lifetimes.has(name) or any piece in pieces { piece.plot == name })
+          == (land.lifetimes.has(name) or any piece in pieces { piece.plot == name })
+        and after.standing.has(name)
+          == (land.standing.has(name) or any piece in pieces { piece.plot == name })
     }
     and every route: List<Stage> {
       after.holds(route)
-        == (land.holds(route) or any piece in pieces { is_taken(piece, parts, route) })
+        == (land.holds(route) or any piece in pieces {
+          land.traced.has(piece.plot) and is_taken(piece, parts, route)
+        })
     }
 }
 
@@ -118,15 +133,13 @@ proof fn routes_grow_at_the_end(land: Land, change: Change, after: Land, route: 
 proof fn stays_up_to_date(land: Land, change: Change, after: Land) {
   require land.is_up_to_date(), is_changed(land, change, after)
   require after.originals == land.originals, after.applied == land.applied + [change]
+  require after.traced == land.traced
 
   claim after.is_up_to_date()
 
-  prove every plot, held in land.standing {
-    land.holds(held[0].route) and every earlier in land.applied { not ends(earlier, plot) }
-  }
-
   prove every route: List<Stage> {
-    after.holds(route) == is_whole_route(after.originals, after.applied, route)
+    after.holds(route)
+      == (is_whole_route(after.originals, after.applied, route) and stays_in(after.traced, route))
   } by {
     routes_grow_at_the_end(land, change, after, route)
   }
@@ -139,11 +152,22 @@ proof fn order_is_ignored(originals: [Name], changes: [Change], others: [Change]
   claim is_route(originals, changes, route) == is_route(originals, others, route)
 }
 
-proof fn has_every_part(land: Land, file: CaseFile) {
+proof fn has_every_part(land: Land, file: CaseFile, changes: [Change]) {
   require land.is_up_to_date(), land.originals == file.plots
-  require every change: Change { land.applied.has(change) == changes_in(file).has(change) }
+  require every change: Change {
+    land.applied.has(change) == changes_in(file).has(change)
+      and land.applied.has(change) == changes.has(change)
+  }
 
-  claim every part: Part { land.has_part(part) == is_part_of(file, part.route) } by {
+  claim every part: Part {
+    land.has_part(part) == (is_part_of(file, part.route) and stays_in(land.traced, part.route))
+  } by {
     order_is_ignored(file.plots, land.applied, changes_in(file), part.route)
+  }
+
+  claim every part: Part {
+    if is_part_of(file, part.route) { is_route(file.plots, changes, part.route) }
+  } by {
+    order_is_ignored(file.plots, changes, changes_in(file), part.route)
   }
 }
