@@ -36,7 +36,6 @@ pub fn lay_out(dossier: Dossier, chain: Chain, rules: [Rule], as_of: Day) -> Lis
   cuts = find_cuts(spans, dossier, rules)
   var from = first_day(spans, as_of)
   spec start = from
-  proof nobody_was_away_before(holding, start)
   var stretches = List<Stretch>(), days_away = 0, last_occupied: Day? = none
   loop {
     invariant from <= as_of and is_consecutive(stretches)

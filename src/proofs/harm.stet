@@ -209,8 +209,6 @@ proof fn deed_changes_no_holder(
     prove every on: Day {
       after.has_kept(person, on, day) == before.has_kept(person, on, day)
     }
-
-    if before.has_kept(person, deed.date, day) { claimant_keeps_holding(before, deed.date, day) }
   } else {
     prove every on: Day {
       if came <= on { after.is_occupied(on) == before.is_occupied(on) }
@@ -220,11 +218,9 @@ proof fn deed_changes_no_holder(
       after.had_gone(person, on, day) == before.had_gone(person, on, day)
     }
 
-    prove every on: Day {
-      if on <= came and before.had_gone(person, on, day) { before.had_gone(person, came, day) }
-    }
-
     prove after.is_succeeded(person, day) == before.is_succeeded(person, day)
+
+    // This is why the deed's giver, though now in the chain, doesn't hold the part.
     prove before.had_gone(deed.from, came, day) and before.is_succeeded(deed.from, day)
     if person != deed.from {
       prove every on: Day {
@@ -233,14 +229,6 @@ proof fn deed_changes_no_holder(
       }
     }
   }
-}
-
-proof fn claimant_keeps_holding(holding: Holding, from: Day, to: Day) {
-  spec claimant = holding.chain.claimant
-
-  require holding.is_holder(claimant, from), holding.has_kept(claimant, from, to)
-
-  claim holding.is_holder(claimant, to)
 }
 
 proof fn deed_changes_no_scene(
@@ -270,14 +258,8 @@ proof fn deed_changes_no_scene(
     person == deed.from or after.chain.includes(person, day) == before.chain.includes(person, day)
   }
 
-  prove every each in before.dossier.testimony {
-    after.dossier.testimony.has(each) and after.vouches(each, day) == before.vouches(each, day)
-  }
-
-  prove every each in after.dossier.testimony { before.dossier.testimony.has(each) }
   prove every each in before.dossier.transfers { after.dossier.transfers.has(each) }
   prove every each in after.dossier.transfers { each == deed or before.dossier.transfers.has(each) }
-  prove after.has_own_testimony(day) == before.has_own_testimony(day)
   prove every person: Name {
     after.is_holder(person, day) == before.is_holder(person, day)
   } by {

@@ -37,12 +37,6 @@ proof fn nothing_changes_between_cuts(
   }
 }
 
-proof fn nobody_was_away_before(holding: Holding, day: Day) {
-  require every each in holding.dossier.absences { day <= each.from }
-
-  claim holding.days_away_before(day) == 0
-}
-
 proof fn absence_grows(holding: Holding, span: Span, day: Day) {
   require is_steady(holding, span), span.has(day)
   decreases day.number - span.from.number
