@@ -122,6 +122,7 @@ which names the record at fault, if the records don't fit together.
 `assess_chosen(file, ids)` does what `--claim` does, and reports on no claims if `ids` is empty. It
 fails with the same `Refusal`, or else with an `UnknownClaim` (src/choice.stet) that has the wrong id.
 
+It checks every division and merger (`change`, `census`), but traces only claimed ground (`lineage`).
 For each part (`land`), it gathers the records (`dossier`) as the findings leave them (`docket`,
 `occupation`), traces the transfers (`chain`), rules on each run of days (`scene`, `timeline`), adds
 them up (`count`, `outcome`) and looks for `conflicts` and `cautions`.
@@ -149,6 +150,10 @@ whatever is set aside counts as not on file, and days by permission count as the
 - **Predecessors.** A part's transfers are just the recorded ones that lead to the claimant without
   going back in time. Only the time of those who made them is added to the claimant's own
   (src/chain.stet).
+- **Late deeds.** Say that someone's testimony and other transfers all ended before a day on which the
+  claimant was there. A transfer from them, which she gets while she holds the part, doesn't change
+  whether any day from that one onward counts, pauses, restarts or is a gap (src/harm.stet). This
+  doesn't cover a deed that also brings earlier transfers into her chain.
 - **Counted days.** "Days counted" is exactly the number of qualifying days since the last restart,
   on both sides of any pause or gap, and no day is counted twice. Whether a day qualifies, pauses,
   restarts or is a gap follows from the part's records and the rule of that day (src/holding.stet).
@@ -167,6 +172,8 @@ whatever is set aside counts as not on file, and days by permission count as the
   if a counted day rests only on the claimant's own word, its part says so. A MET always has that
   caution if the claimant is some part's only witness (src/harm.stet). The verdicts, dates and counts
   in this list are all defined without the cautions.
+- **Whole gaps.** Each gap that's asked about is a whole line of the part's history, and every later
+  gap is asked about too (src/outcome.stet).
 - **Enough evidence.** The day in "Evidence from … onward would be enough" is in a gap. Filling the
   gaps from that day onward meets the period by `as_of`, and filling them only from a later gap day
   doesn't (src/settling.stet). This supposes that each filled day has its gap's `effect`, and that no
@@ -178,6 +185,7 @@ whatever is set aside counts as not on file, and days by permission count as the
   of the ids names the first wrong one, and never rejects a right one (src/choice.stet).
 
 These are only tested:
+- Which record a refusal names.
 - Which files are accepted, and that `assess` always finishes without a panic. The proofs would
   hold of a library that refused everything. The checks on a file run on every call, including the
   limit on parts, the one that a transfer names a plot which stood on its day, and those that a
@@ -187,10 +195,12 @@ These are only tested:
   that a refusal comes ahead of a wrong id, and that the other claims aren't assessed.
 - That the whole report, apart from its list of findings, is the same whether a record is set aside
   or removed, and with or without an overturned finding.
-- For a part that isn't met: whether it's SHORT or NEEDS EVIDENCE, the gaps that are asked about,
+- For a part that isn't met: whether it's SHORT or NEEDS EVIDENCE, how many gaps are asked about,
   and its dates other than `enough_from`.
 - The day on which an earlier count had met the period.
-- The history as it's shown, with its kinds of gap and the records that it cites.
+- The history as it's shown, with its kinds of gap and the records that it cites. That includes
+  citing a caretaker's absence on each day that it costs.
+- That a late deed never takes away a part's met date, or makes it later, in the cases above.
 - That no part, conflict, caution or finding is listed twice, and the order of transfers, cautions
   and findings.
 - Reading the options and the case file, and printing the report.
@@ -212,14 +222,20 @@ pass that limit is refused, with exit 1, before any of its parts are made:
     possession: V2: this makes too many parts; use within to say where each new plot lies
 
 A claim to a marsh at the limit takes under a second and 250 MB. The limit doesn't cap memory,
-since each part lists every plot that it has been in, and is reported for each claim to it. Sixteen
-halvings take 400 MB, or 4 GB after 300 earlier divisions, even if a seventeenth is then refused.
+since each part of claimed ground lists every plot that it has been in, and is reported for each
+claim to it. A claim to sixteen halvings takes 400 MB, or 4 GB after 300 earlier divisions, even if a
+seventeenth is then refused.
 
 One very long history is slow too. It takes 1 second for 5,000 gaps, 2 for 1,000 holders who were
-each away once, and 1 for a parcel that grew by 1,000 mergers. With `--claim`, a simple claim beside
-any of those takes a tenth of a second at most. The whole file is still read, checked and indexed,
-and its ground cut into parts, so one claim takes 1 second in the 92 MB file, and half a second
-beside sixteen halvings.
+each away once, and 1 for a parcel that grew by 1,000 mergers. A claim also pays for the whole history
+of any parcel that its plot was cut from.
+
+A claim that's heard doesn't wait for its neighbours' parts. The whole file is still read, checked and
+indexed, so with `--claim`, one takes 1 second in the 92 MB file. Beside 10,000 plots cut off in turn,
+10,000 mergers, or 20,000 plots pooled and divided back, it takes under a twentieth of a second and
+30 MB. Checking thousands of divisions in a row can still cost the square of their number, if each has
+`within` and the plot's parts change between them. The slowest 1 MB file that was tried, 4,000
+mergers undone one at a time, takes half a second and 100 MB.
 
 With a permission for each of its 300,000 testimonies, the large file above takes 4 seconds and
 860 MB. A finding is listed in every part that its record reaches, so 100 findings about a marsh at

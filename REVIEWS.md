@@ -1,4 +1,6 @@
 # Reviews
+All three bugs below have been fixed. The owner has settled the first review's question 8, and the
+second's questions 1 and 5. The other questions are still open.
 
 ## 2027-01-08, at 9e1ccca
 I found one bug, in time and memory. I found no wrong verdict, count or met date, and no panic.
