@@ -233,9 +233,9 @@ of any parcel that its plot was cut from.
 A claim that's heard doesn't wait for its neighbours' parts. The whole file is still read, checked and
 indexed, so with `--claim`, one takes 1 second in the 92 MB file. Beside 10,000 plots cut off in turn,
 10,000 mergers, or 20,000 plots pooled and divided back, it takes under a twentieth of a second and
-30 MB. Checking thousands of divisions in a row can still cost the square of their number, if each has
-`within` and the plot's parts change between them. The slowest 1 MB file that was tried, 4,000
-mergers undone one at a time, takes half a second and 100 MB.
+30 MB. Checking a `within` can still take a step for each part of the plots concerned, which adds up
+over thousands of divisions of a large parcel. The slowest 1 MB file that was tried, 4,000 mergers
+undone one at a time, takes half a second and 100 MB.
 
 With a permission for each of its 300,000 testimonies, the large file above takes 4 seconds and
 860 MB. A finding is listed in every part that its record reaches, so 100 findings about a marsh at
