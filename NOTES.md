@@ -1,14 +1,5 @@
 # Notes
 
-## Open questions about the spec
-**Should rule 16 also hold where the land was sold in between?** The ticket asked for one rule, on
-when a predecessor stops holding, and that leaves two cases. In both, Mugabo left in 1969 and Keza
-came in 1970.
-- He sells to Gasana in 2000. Her inheritance from him in 2010 puts him in her chain, so that sale
-  restarts her count. She is CONFLICT with or without the inheritance.
-- She sells to Gasana in 1990, and later buys it back. An inheritance dated 1992 makes her a holder
-  again, so Gasana's flight in 1994 is a gap unless she is on record as there or away.
-
 ## Rules that must always hold
 1. A predecessor's time is added to mine only through recorded transfers that lead to me.
 2. A pause keeps the days that I have already counted, and adds none.
@@ -29,8 +20,13 @@ came in 1970.
     the occupant.
 14. Each chosen claim gets exactly one report, and no other claim gets one.
 15. A file that's refused without a choice of claims is refused with one, in the same words.
-16. A late transfer from someone who left before I came never breaks my own count. The open question
-    has its two limits.
+16. A late transfer from someone who left before I came never breaks my own count. This has three
+    limits. Say that Mugabo left in 1969, and Keza came in 1970.
+    - He sells to Gasana in 2000. Her inheritance from him in 2010 puts him in her chain, so that
+      sale restarts her count. She is CONFLICT with or without the inheritance.
+    - She sells to Gasana in 1990, and later buys it back. An inheritance dated 1992 makes her a
+      holder again, so Gasana's flight in 1994 is a gap unless she is on record as there or away.
+    - The rule doesn't cover a deed that also brings earlier transfers into her chain.
 17. Each gap that I'm asked about is a whole line of my history.
 18. If my caretaker's absence costs me a day, the report cites it.
 
@@ -58,7 +54,8 @@ Counting:
   A restart is never a gap, so no evidence is asked for that might lift one.
 - A short part's date for the future supposes that the claimant stays, and that nothing new is
   filed. It uses every rule and record that's on file for those years, so there's no date while a
-  dispute or the claimant's absence has no end. It never supposes that a caretaker stays.
+  dispute has no end. Nor is there while the claimant's absence has none, unless a caretaker's
+  testimony on file completes the period. It never supposes that a caretaker stays beyond that.
 
 Holders:
 - A predecessor's time is added up to and including the day of their transfer. A gift carries time
@@ -152,8 +149,8 @@ Refusals, of which only the first is reported:
   changes may be taken in any possible order. The length of a part's route isn't limited.
 - A `set_aside` names a testimony, a transfer, an absence, a dispute or a finding. A `permission`
   names a testimony, and it alone has `granted_by`, who is in `people` and isn't the occupant. Only a
-  finding about testimony can have `from` or `to`, which run forward within the testimony's days. A
-  field that's null counts as missing.
+  finding about testimony can have `from` or `to`, which run forward within the testimony's days.
+- An optional list that's null is refused. Any other optional field that's null counts as missing.
 - A finding can't be dated before its record's `from` or `date`, though it can be before testimony
   was `given`. An appeal is dated later than its finding. Overturned findings are checked too.
 - Two standing findings can't be about one record, unless they cover separate days of a testimony.
