@@ -42,6 +42,19 @@ test "a division can't lose ground, or take it from elsewhere" {
   expect complaint(case) == "V1: none of the divided ground was ever in plot Z"
 }
 
+test "a division's pieces are checked in order, each for its within and then for its name" {
+  var case = merged_and_divided()
+  case.file.divisions[0].into = [
+    Piece { plot: "B", within: ["A"] },
+    Piece { plot: "Y", within: ["A"] },
+  ]
+  expect complaint(case) == "V1: B is used twice"
+  case.file.divisions[0].into[1].within = ["Z"]
+  expect complaint(case) == "V1: B is used twice"
+  case.file.divisions[0].into[0].within = ["Z"]
+  expect complaint(case) == "V1: none of the divided ground was ever in plot Z"
+}
+
 test "one day's changes can be listed in any order" {
   case = draft()
     .divided("X", "P", "Q", "2000-01-01")
@@ -80,6 +93,8 @@ test "a change that waits for a plot's second use, or for a circle, isn't named"
 
 test "a plot's name is never used again" {
   expect complaint(draft().divided("A", "A", "X", "2000-01-01")) == "V1: A is used twice"
+  expect complaint(draft().divided("A", "X", "X", "2000-01-01")) == "V1: X is used twice"
+  expect complaint(draft().merged("A", "B", "A", "2000-01-01")) == "M1: A is used twice"
 }
 
 test "a witness speaks for a merged plot's parts only from the merger on" {

@@ -3,6 +3,7 @@ import tasks
 import server/scenarios { CommandResult, run_command, start_command }
 import ./helpers { draft, hill, marsh }
 import ./possession { Report }
+import ./records { Piece }
 
 const hillside: Str = embed "../examples/hillside.json"
 const hillside_report: Str = embed "../examples/hillside.txt"
@@ -196,6 +197,24 @@ test "--claim changes nothing in how a file is refused, even with a wrong id" wi
       expect run_command(arguments, input: district.replace(right, wrong))
         == CommandResult { exit_code: 1, stderr: "possession: {complaint}\n" }
     }
+  })
+}
+
+test "--claim still refuses a mistake in the division of a neighbour's ground" with scenarios {
+  var case = draft()
+    .claimed("Keza", "C")
+    .occupied("Keza", "C", "1980-01-01")
+    .merged("A", "B", "M", "2000-01-01")
+    .divided("M", "X", "Y", "2010-01-01")
+  case.file.plots.push("C")
+  (first, within, complaint) = each(
+    (Piece { plot: "X", within: ["A"] }, "A", "no new plot takes the ground of B > M"),
+    (Piece { plot: "B" }, "C", "B is used twice"),
+  )
+  case.file.divisions[0].into = [first, Piece { plot: "Y", within: [within] }]
+  with_tool(() => {
+    expect run_command("--claim C1", input: json.encode(case.file))
+      == CommandResult { exit_code: 1, stderr: "possession: V1: {complaint}\n" }
   })
 }
 

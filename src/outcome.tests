@@ -95,6 +95,15 @@ test "no date is promised while a dispute or an absence has no end" {
   expect reckoning(interrupted).outcome is :short(short) and short.on_course_for is none
 }
 
+test "but there is a date if a caretaker's testimony on file completes the period" {
+  case = draft()
+    .occupied("Keza", "A", "1992-01-01", "2019-12-31")
+    .away("Keza", "A", :forced, "2020-01-01", none)
+    .occupied("Gatete", "A", "2020-01-01", "2021-12-31")
+    .permitted("T2", "Keza")
+  expect reckoning(case).outcome is :short(short) and short.on_course_for == day("2021-12-31")
+}
+
 test "no evidence from before a restart can help" {
   case =
     draft().occupied("Keza", "A", "1960-01-01").disputed("Gatete", "A", "2000-01-01", "2000-12-31")

@@ -21,6 +21,12 @@ test "an absence with no end runs on" {
 
 test "a misspelled field is refused" { expect complaint(`"dispute": []`).contains("dispute") }
 
+test "an optional list can't be null, though an optional date can" {
+  expect complaint(`"findings": null`).contains(`"findings": is null`)
+  start = `"disputes": [{"id": "d", "raised_by": "Keza", "plot": "A", "from": "1990-01-01", `
+  expect read_with(start + `"to": null}]`).disputes[0].to is none
+}
+
 test "a name can't be blank or forge a line of the report" {
   name = each(`""`, `" "`, `"Keza\nMET"`)
   claims = `"claims": [{"id": "c", "plot": "A", "claimant": ` + name + "}]"
