@@ -1,7 +1,26 @@
-// Checks each division against the parts of the plot that it divides. A part is just a number here,
-// and a plot shares its list of them where it can, so a long history doesn't cost its square.
+// Counts the parts of all the file's ground, and says what a division would do to them. It refuses
+// nothing itself, as land.stet does that from its answers. Routes would give the same answers, but
+// a long history would cost its square, so a part is just a number here.
+//
+// Numbers. An original plot is one part, and a merger makes no new ones. In a division, each part
+// keeps its number in one piece, and any other piece that takes some of it gets a new part, which
+// is an offshoot of the first.
+//
+// Lists. A plot lists its parts only if they can't be read off its sources. A merged plot has those
+// of its sources. A piece that keeps all of a plot's numbers has that plot's, and `same_as` skips
+// to the earliest plot in a run of such pieces, such as what remains of an estate after each cut.
+//
+// Marks. A `within` asks which of the divided plot's parts have been in some earlier plot. Those
+// are the earlier plot's own numbers, and the offshoots that have come from them since. To search
+// no other offshoots, `line_up` first marks the divided plot's parts, and climbs from each through
+// its parents, noting the way back down. `lined_up_from` then starts at the earlier plot's parts,
+// and follows the marks down. Each mark says which plot it was made for, so old ones needn't be
+// cleared, and they serve again for a plot with the same `same_as`.
+//
+// For example, A and B are parts 0 and 1, and are merged into M, which is divided into X and Y. Y
+// keeps 0 and 1, and X gets their offshoots, 2 and 3. Lining up X marks 2 and 3, and notes that 0
+// leads to 2, and 1 to 3. So a piece of X within A starts from 0, and takes 2.
 import ./records { Division, Merger, Name, Piece }
-import ./refusal { Refusal }
 
 // Plots are numbered as they're formed, so the numbers rise along any route.
 type PlotNumber = Size
@@ -15,7 +34,7 @@ data Plot {
   listed: List<PartNumber> = [],  // This is empty if it has just the parts of its sources.
 }
 
-// A part keeps its number in one piece of a division, and any other piece gets an offshoot of it.
+// The part that an offshoot came from, and the plot whose division made it.
 data Origin { parent: PartNumber, divided: PlotNumber }
 
 // What a part had to do with the plot that was lined up when this was written.
@@ -25,10 +44,13 @@ data Mark {
   offshoots: List<PartNumber> = [],  // Those that are in that plot, or lead to one that is.
 }
 
+// A part's position among those of the plot that's lined up, and its number.
+type Member = (Size, PartNumber)
+
 // What a piece takes of a divided plot.
-data Share {
-  parts: List<PartNumber>? = none,  // This is none if it takes them all.
-  stranger: Name? = none,           // The first plot of its `within` that none of them was ever in.
+pub type Share {
+  parts: List<Member>? = none,          // This is none if it takes them all.
+  pub readonly stranger: Name? = none,  // The first plot of its `within` that no part was ever in.
 }
 
 pub type Census {
@@ -53,66 +75,65 @@ pub fn Census.merge(edit self, merger: Merger) {
   @plots[merger.into] = Plot { sources, size, same_as: @plots.size }
 }
 
-// The division's plot has to stand. This fails with a Refusal for any other mistake in it.
-pub fn Census.divide(edit self, division: Division) {
+// Finds each piece's share of a standing plot, without making any part. Returns none as soon as the
+// ground would have too many.
+pub fn Census.share_out(edit self, division: Division) -> List<Share>? {
   whole = @number_of(division.plot)
-  shares = @share_out(division, whole)
-
-  // A piece that takes every part keeps their numbers, and so needs no list of its own. If there's
-  // no such piece, each number goes to the first that takes its part.
-  heir = shares.find_last_where(share => share.parts is none)
-  var kept = Set<PartNumber>()
-  for at, piece in division.into {
-    if shares[at].stranger is some(plot) {
-      fail Refusal { record: division.id, problem: :not_an_earlier_plot(plot) }
-    }
-
-    if @plots.has(piece.plot) {
-      fail Refusal { record: division.id, problem: :repeated(piece.plot) }
-    }
-
-    if at == heir {
-      Plot { size, same_as, .. } = @plots.value_at(whole)
-      @plots[piece.plot] = Plot { sources: [whole], size, same_as }
-      continue
-    }
-
-    var listed = List<PartNumber>()
-    for part in shares[at].parts else @parts_of(whole) {
-      is_kept = heir is none and kept.add(part)
-      listed.push(if is_kept { part } else { @add_part(Origin { parent: part, divided: whole }) })
-    }
-
-    @plots[piece.plot] = Plot { sources: [whole], size: listed.size, same_as: @plots.size, listed }
-  }
-
-  if heir is none and @parts_of(whole).find_where(part => not kept.has(part)) is some(lost) {
-    fail Refusal { record: division.id, problem: :ground_left_out(@route(whole, lost).join(" > ")) }
-  }
-}
-
-// Finds each piece's share without making any part, and stops once there would be too many.
-fn Census.share_out(edit self, division: Division, whole: PlotNumber) -> List<Share> {
   size = @plots.value_at(whole).size
   var shares = List<Share>(), total: Int = @origins.size - size
   for piece in division.into {
     share = @share_of(piece, whole)
     total += share.parts?.size else size
-    if total > @max_parts {
-      fail Refusal { record: division.id, problem: :too_many_parts }
-    }
-
+    if total > @max_parts { return none }
     shares.push(share)
   }
 
   shares
 }
 
+// Returns the route of the plot's first part that's in none of these shares of it.
+pub fn Census.left_out(self, plot: Name, shares: [Share]) -> List<Name>? {
+  if shares.any(share => share.parts is none) { return none }
+
+  whole = @number_of(plot)
+  var is_taken = List.filled(@plots.value_at(whole).size, false)
+  for share in shares {
+    for (position, _) in share.parts else [] { is_taken[position] = true }
+  }
+
+  @route(whole, try is_taken.find(false))
+}
+
+// The shares have to leave no part out, and the pieces' names have to be unused.
+pub fn Census.divide(edit self, division: Division, shares: [Share]) {
+  whole = @number_of(division.plot)
+
+  // A piece that takes every part keeps their numbers, and so needs no list of its own. If there's
+  // no such piece, each number goes to the first that takes its part.
+  keeper = shares.find_last_where(share => share.parts is none)
+  var kept = Set<PartNumber>()
+  for at, piece in division.into {
+    if at == keeper {
+      Plot { size, same_as, .. } = @plots.value_at(whole)
+      @plots[piece.plot] = Plot { sources: [whole], size, same_as }
+      continue
+    }
+
+    var listed = shares[at].parts.map(parts => parts.map(each => each.1)) else @parts_of(whole)
+    for edit part in listed {
+      is_kept = keeper is none and kept.add(part)
+      if not is_kept { part = @add_part(Origin { parent: part, divided: whole }) }
+    }
+
+    @plots[piece.plot] = Plot { sources: [whole], size: listed.size, same_as: @plots.size, listed }
+  }
+}
+
 fn Census.share_of(edit self, piece: Piece, whole: PlotNumber) -> Share {
   if piece.within.is_empty() { return Share {} }
 
   @line_up(whole)
-  var taken = Set<(Size, PartNumber)>(), stranger: Name? = none
+  var taken = Set<Member>(), stranger: Name? = none
   for name in Set.of(piece.within) {
     found = if @plots.position(name) is some(plot) { @lined_up_from(plot) } else { [] }
     if found.is_empty() and stranger is none { stranger = name }
@@ -120,7 +141,7 @@ fn Census.share_of(edit self, piece: Piece, whole: PlotNumber) -> Share {
   }
 
   if taken.size == @plots.value_at(whole).size { return Share { stranger } }
-  Share { parts: taken.keys().sorted().map(((_, part)) => part), stranger }
+  Share { parts: taken.keys().sorted(), stranger }
 }
 
 // Marks the plot's parts, and all that they are offshoots of. The marks last while pieces are cut
@@ -152,9 +173,9 @@ fn Census.mark(edit self, part: PartNumber) -> Bool {
   true
 }
 
-// Returns the position and the number of each lined-up part whose ground has been in this plot.
-fn Census.lined_up_from(self, plot: PlotNumber) -> List<(Size, PartNumber)> {
-  var found = List<(Size, PartNumber)>(), pending = @parts_of(plot)
+// Returns each lined-up part whose ground has been in this plot.
+fn Census.lined_up_from(self, plot: PlotNumber) -> List<Member> {
+  var found = List<Member>(), pending = @parts_of(plot)
   while pending.pop() is some(part) {
     mark = @marks[part]
     if mark.lined_up != @lined_up { continue }

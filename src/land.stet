@@ -1,5 +1,10 @@
 // Checks every division and merger, and cuts the ground that's claimed into parts that each have
 // one history.
+//
+// A change that doesn't fit the land is refused here, and never by the census. A Land knows the
+// names and the days of all the plots, but has routes only for claimed ground, since routes are
+// large. So for a division's ground it asks the census, which has a number for every part, claimed
+// or not. The routes are proved, and the census is only tested.
 part proofs/land
 
 import ./calendar { Day }
@@ -46,7 +51,7 @@ pub fn Part.is_spoken_for(self, plot: Str, day: Day) -> Bool {
 data Lifetime { formed: Day?, ended: Day? = none }
 
 pub type Land {
-  standing: Map<Name, List<Part>> = Map(),
+  standing: Map<Name, List<Part>> = Map(),  // A plot that isn't traced stands with no parts.
   lifetimes: Map<Name, Lifetime> = Map(),
   census: Census,
   traced: Set<Name>,  // A route is dropped when it enters any other plot.
@@ -205,7 +210,7 @@ fn Land.divide(edit self, division: Division) {
 
   claim if succeeds { is_changed(old self, :division(division), self) }
 
-  // A division that would lose ground is refused.
+  // No traced ground is lost. That of a neighbor has no routes, so it's left to the census.
   claim if succeeds and (old @standing).get(division.plot) is some(held) {
     every part in held {
       any piece in division.into { is_within(part.route, piece.within) }
@@ -213,18 +218,47 @@ fn Land.divide(edit self, division: Division) {
   }
 
   parts = @end(division.id, division.plot, division.date)
-  @census.divide(division)
-  spec ended = self
-  for at, piece in division.into {
-    invariant has_formed(ended, division.into[..at], parts, self)
+  @form_pieces(division)
 
-    taken = if @traced.has(piece.plot) { taken_by(piece, parts) } else { [] }
-    @form(division.id, piece.plot, division.date, taken)
-  }
-
+  // The census isn't proved, so the claim above rests on this second look at the traced ground.
   if not takes_all(division.into, parts) {
-    panic("the census refuses a division that loses ground")
+    panic("the census finds any ground that a division leaves out")
   }
+
+  spec formed = self
+  for at, piece in division.into {
+    invariant has_filled(formed, division.into[..at], parts, self)
+
+    if not @traced.has(piece.plot) { continue }
+    edit held = @standing.get(piece.plot) else panic("each piece has just been formed")
+    held.append(taken_by(piece, parts))
+  }
+}
+
+// Refuses the division's first mistake, or else forms its pieces. They get no routes yet, so that a
+// refusal doesn't wait for any.
+fn Land.form_pieces(edit self, division: Division) {
+  proved require @is_tidy()
+
+  claim if succeeds { has_formed(old self, division.into, self) }
+
+  record = division.id
+  shares = @census.share_out(division) else fail Refusal { record, problem: :too_many_parts }
+  for at, piece in division.into {
+    invariant has_formed(old self, division.into[..at], self)
+
+    if shares[at].stranger is some(plot) {
+      fail Refusal { record, problem: :not_an_earlier_plot(plot) }
+    }
+
+    @form(record, piece.plot, division.date, [])
+  }
+
+  if @census.left_out(division.plot, shares) is some(route) {
+    fail Refusal { record, problem: :ground_left_out(route.join(" > ")) }
+  }
+
+  @census.divide(division, shares)
 }
 
 fn takes_all(pieces: [Piece], parts: [Part]) -> Bool {

@@ -87,8 +87,8 @@ spec fn has_added(land: Land, plot: Name, parts: [Part], after: Land) -> Bool {
     }
 }
 
-// Says that `after` is the land with a new plot for each piece, which holds its share of the parts.
-spec fn has_formed(land: Land, pieces: [Piece], parts: [Part], after: Land) -> Bool {
+// Says that `after` is the land with a new plot for each piece, which holds nothing yet.
+spec fn has_formed(land: Land, pieces: [Piece], after: Land) -> Bool {
   after.is_tidy()
     and every piece in pieces { not land.lifetimes.has(piece.plot) }
     and every name: Name {
@@ -96,6 +96,16 @@ spec fn has_formed(land: Land, pieces: [Piece], parts: [Part], after: Land) -> B
           == (land.lifetimes.has(name) or any piece in pieces { piece.plot == name })
         and after.standing.has(name)
           == (land.standing.has(name) or any piece in pieces { piece.plot == name })
+    }
+    and every route: List<Stage> { after.holds(route) == land.holds(route) }
+}
+
+// Says that `after` is the land with its share of the parts in each of these pieces that's traced.
+spec fn has_filled(land: Land, pieces: [Piece], parts: [Part], after: Land) -> Bool {
+  after.is_tidy()
+    and every name: Name {
+      after.lifetimes.has(name) == land.lifetimes.has(name)
+        and after.standing.has(name) == land.standing.has(name)
     }
     and every route: List<Stage> {
       after.holds(route)
