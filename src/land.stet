@@ -344,26 +344,3 @@ fn Land.end(edit self, record: Str, plot: Name, day: Day) -> List<Part> {
   lifetime.ended = day
   parts
 }
-
-// Where each plot's parts are in a list of them.
-pub type Positions = Map<Name, List<Size>>
-
-pub spec fn are_positions_of(positions: Positions, parts: [Part]) -> Bool {
-  every at, part in parts {
-    every stage in part.route { positions.get(stage.plot) is some(held) and held.has(at) }
-  }
-    and every plot, held in positions {
-      every at in held { at < parts.size and parts[at].lies_in(plot) }
-    }
-}
-
-pub fn positions_by_plot(parts: [Part]) -> Positions {
-  claim are_positions_of(result, parts)
-
-  var positions = Map<Name, List<Size>>()
-  for at, part in parts {
-    for stage in part.route { positions.get_or_insert(stage.plot, []).push(at) }
-  }
-
-  positions
-}

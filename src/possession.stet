@@ -179,12 +179,35 @@ fn assess_claims(
   claim is_report(result, heard, file)
 
   archive = Archive.new(file, docket)
-  positions = land.positions_by_plot(parts)
+  positions = positions_by_plot(parts)
   heard.map(each => assess_claim(each, parts_in(each.plot, parts, positions), archive, file))
 }
 
-fn parts_in(plot: Name, parts: [Part], positions: land.Positions) -> List<Part> {
-  proved require land.are_positions_of(positions, parts)
+// Where each plot's parts are in a list of them.
+type Positions = Map<Name, List<Size>>
+
+spec fn are_positions_of(positions: Positions, parts: [Part]) -> Bool {
+  every at, part in parts {
+    every stage in part.route { positions.get(stage.plot) is some(held) and held.has(at) }
+  }
+    and every plot, held in positions {
+      every at in held { at < parts.size and parts[at].lies_in(plot) }
+    }
+}
+
+fn positions_by_plot(parts: [Part]) -> Positions {
+  claim are_positions_of(result, parts)
+
+  var positions = Map<Name, List<Size>>()
+  for at, part in parts {
+    for stage in part.route { positions.get_or_insert(stage.plot, []).push(at) }
+  }
+
+  positions
+}
+
+fn parts_in(plot: Name, parts: [Part], positions: Positions) -> List<Part> {
+  proved require are_positions_of(positions, parts)
 
   claim every part: Part { result.has(part) == (parts.has(part) and part.lies_in(plot)) }
 
