@@ -8,6 +8,7 @@ import ./dossier { Dossier }
 import ./holding { Holding }
 import ./occupation { Occupation }
 import ./records { Absence, AbsenceKind, Dispute, Name, Rule, Transfer }
+import ./succession { Succession }
 
 // Why it isn't known that the claimant's chain held the part.
 pub type Doubt =
@@ -32,10 +33,9 @@ pub data Scene {
 }
 
 // Looks at one day. The scene holds until the next day on which a record begins or ends.
-// `last_occupied` is the last earlier day on which anyone in the chain was there.
-pub fn Scene.observe(dossier: Dossier, chain: Chain, day: Day, last_occupied: Day?) -> Scene {
-  spec holding = Holding { dossier, chain }
-  proved require holding.is_last_occupied(last_occupied, day)
+pub fn Scene.observe(succession: Succession, day: Day) -> Scene {
+  spec holding = succession.holding()
+  proved require succession.has_reached(day)
 
   claim result.present.is_empty() == not holding.is_occupied(day)
   claim are_witnesses(result.present, holding, day)
@@ -47,6 +47,7 @@ pub fn Scene.observe(dossier: Dossier, chain: Chain, day: Day, last_occupied: Da
   claim result.unplaced_absences.is_empty()
     == (result.absences.is_empty() or holding.has_own_record(day))
 
+  Succession { dossier, chain, .. } = succession
   disputes = dossier.disputes.filter(dispute => dispute.span().has(day))
   prove disputes.is_empty() == not holding.is_disputed(day)
 
@@ -101,11 +102,7 @@ pub fn Scene.observe(dossier: Dossier, chain: Chain, day: Day, last_occupied: Da
 
   prove present.is_empty() == not holding.is_occupied(day)
 
-  away = if present.is_empty() {
-    of_all_holders(absences, dossier, chain, day, last_occupied)
-  } else {
-    []
-  }
+  away = if present.is_empty() { of_all_holders(absences, succession, day) } else { [] }
 
   prove every each in away { absences.has(each) and holding.is_holder(each.holder, day) }
   prove if away.first() is some(first) { away.has(first) and holding.are_all_away(day) }
@@ -151,19 +148,13 @@ fn of_caretakers(absences: [Absence], dossier: Dossier, chain: Chain, day: Day) 
 
 // Returns the absences of that day's holders, or nothing if one of them isn't accounted for. So
 // an heir's travels before they inherited can't explain a gap in their parent's time.
-fn of_all_holders(
-  absences: [Absence],
-  dossier: Dossier,
-  chain: Chain,
-  day: Day,
-  last_occupied: Day?,
-) -> List<Absence> {
-  spec holding = Holding { dossier, chain }
+fn of_all_holders(absences: [Absence], succession: Succession, day: Day) -> List<Absence> {
+  spec holding = succession.holding()
   spec are_all_away = every person: Name {
     is_away(absences, person) or not holding.is_holder(person, day)
   }
 
-  proved require holding.is_last_occupied(last_occupied, day) and not holding.is_occupied(day)
+  proved require succession.has_reached(day) and not holding.is_occupied(day)
 
   claim every each: Absence {
     result.has(each)
@@ -171,58 +162,9 @@ fn of_all_holders(
   }
 
   if absences.is_empty() { return [] }
-  holders = holders_on(dossier, chain, day, last_occupied)
+  holders = succession.holders_on(day)
   if not holders.all(holder => is_away(absences, holder)) { return [] }
   absences.filter(absence => holders.has(absence.holder))
-}
-
-// Returns those in the chain who had occupied or received the part, and had neither passed it on
-// nor been succeeded since.
-fn holders_on(dossier: Dossier, chain: Chain, day: Day, last_occupied: Day?) -> Set<Name> {
-  spec holding = Holding { dossier, chain }
-  proved require holding.is_last_occupied(last_occupied, day) and not holding.is_occupied(day)
-
-  claim every person: Name { result.has(person) == holding.is_holder(person, day) }
-
-  sightings = last_seen(dossier, day) + chain.links.map(link => (link.to, link.date))
-  var holders = Set<Name>()
-  for at, (person, seen) in sightings {
-    invariant every name: Name {
-      holders.has(name)
-        == (chain.includes(name, day) and any each in sightings[..at] {
-          each.0 == name and holding.has_kept(name, each.1, day)
-        })
-    }
-
-    if seen > day or not chain.carries(person, day) { continue }
-    if chain.links.any(link => link.from == person and seen <= link.date <= day) { continue }
-    holders.add(person)
-  }
-
-  if last_occupied is some(there) {
-    holders.retain(
-      person => person == chain.claimant or not had_gone(person, there, day, dossier, chain)
-    )
-  }
-
-  holders
-}
-
-fn had_gone(person: Str, from: Day, to: Day, dossier: Dossier, chain: Chain) -> Bool {
-  claim result == Holding { dossier, chain }.had_gone(person, from, to)
-
-  not dossier.testimony.any(
-    each => from <= each.to
-      and each.holder == person
-      and dossier.part.is_spoken_for(each.plot, each.to)
-  ) and not chain.links.any(link => from <= link.date <= to and link.to == person)
-}
-
-// Returns whom each testimony has placed on this very part by that day, and when it last did.
-fn last_seen(dossier: Dossier, day: Day) -> List<(Name, Day)> {
-  dossier.testimony
-    .filter(each => each.from <= day and dossier.part.is_spoken_for(each.plot, min(each.to, day)))
-    .map(each => (each.holder, min(each.to, day)))
 }
 
 pub fn Scene.has_absence(self, kind: AbsenceKind) -> Bool {

@@ -7,8 +7,12 @@ fn scene_on(date: Str, case: Draft, route: Str = "A") -> Scene {
   dossier = case.dossier(route)
   chain = Chain.trace("Keza", dossier.transfers)
   earlier = lay_out(dossier, chain, case.file.rules, day(date).plus(-1))
-  occupied = earlier.last_where(each => each.reasons.any(cited => cited.kind == :occupation))
-  Scene.observe(dossier, chain, day(date), occupied?.span.to)
+  var succession = Succession(dossier, chain)
+  for stretch in earlier.filter(each => each.reasons.any(cited => cited.kind == :occupation)) {
+    succession.note_occupied(stretch.span.to)
+  }
+
+  Scene.observe(succession, day(date))
 }
 
 fn ruling(date: Str, case: Draft, route: Str = "A") -> (Effect, Doubt?) {

@@ -12,6 +12,7 @@ import ./scene {
   Doubt, Reason, Scene, cites_witnesses, days_are_alike, is_all_or_none, is_steady,
   witnesses_are_cited,
 }
+import ./succession { Succession }
 
 pub data Stretch {
   span: Span,
@@ -36,7 +37,7 @@ pub fn lay_out(dossier: Dossier, chain: Chain, rules: [Rule], as_of: Day) -> Lis
   cuts = find_cuts(spans, dossier, rules)
   var from = first_day(spans, as_of)
   spec start = from
-  var stretches = List<Stretch>(), days_away = 0, last_occupied: Day? = none
+  var stretches = List<Stretch>(), days_away = 0, succession = Succession(dossier, chain)
   loop {
     invariant from <= as_of and is_consecutive(stretches)
     invariant if stretches.last() is some(last) { from.number == last.span.to.number + 1 }
@@ -44,15 +45,14 @@ pub fn lay_out(dossier: Dossier, chain: Chain, rules: [Rule], as_of: Day) -> Lis
     invariant (stretches.first()?.span.from else from) == start
 
     // These two are all that one stretch hands on to the next.
-    invariant days_away == holding.days_away_before(from)
-      and holding.is_last_occupied(last_occupied, from)
+    invariant days_away == holding.days_away_before(from) and succession.has_reached(from)
 
     rule = rules.last_where(each => each.from <= from)
       else panic("a checked file has a rule for every record")
     whole = until_next_cut(from, cuts, as_of)
     proof nothing_changes_between_cuts(holding, rules, spans, cuts, whole)
     prove rule_on(rules, from) == rule
-    stretch = next_stretch(dossier, chain, rule, whole, edit days_away, edit last_occupied)
+    stretch = next_stretch(edit succession, rule, whole, edit days_away)
     to = stretch.span.to
     stretches.push(stretch)
     if to == as_of { return stretches }
@@ -118,19 +118,16 @@ spec fn is_ruling_on(stretch: Stretch, day: Day, holding: Holding, rule: Rule) -
 }
 
 // Rules on the days of `whole`, or just on its first ones if a voluntary absence uses up the rule's
-// allowance partway through. `days_away` is how much of that has been used, and `last_occupied` is
-// the last day so far on which anyone in the chain was there.
+// allowance partway through. `days_away` is how much of that has been used.
 fn next_stretch(
-  dossier: Dossier,
-  chain: Chain,
+  edit succession: Succession,
   rule: Rule,
   whole: Span,
   edit days_away: Int,
-  edit last_occupied: Day?,
 ) -> Stretch {
-  spec holding = Holding { dossier, chain }
+  spec holding = (old succession).holding()
   proved require is_steady(holding, whole) and days_away == holding.days_away_before(whole.from)
-  proved require holding.is_last_occupied(last_occupied, whole.from)
+  proved require succession.has_reached(whole.from)
 
   claim result.span.from == whole.from and result.span.to <= whole.to
   claim every day: Day {
@@ -146,11 +143,9 @@ fn next_stretch(
     absence_grows(holding, whole, result.span.to)
   }
 
-  claim if result.span.to < last_day {
-    holding.is_last_occupied(last_occupied, result.span.to.plus(1))
-  }
+  claim if result.span.to < last_day { succession.has_reached(result.span.to.plus(1)) }
 
-  scene = Scene.observe(dossier, chain, whole.from, last_occupied)
+  scene = Scene.observe(succession, whole.from)
   is_away_by_choice = scene.has_absence(:voluntary)
   days_left = if is_away_by_choice { rule.days_away_left(days_away) } else { none }
   span = if days_left is some(days) and days > 0 { whole.first_days(days) } else { whole }
@@ -163,7 +158,7 @@ fn next_stretch(
     days_away = 0
   }
 
-  if not scene.present.is_empty() { last_occupied = span.to }
+  if not scene.present.is_empty() { succession.note_occupied(span.to) }
 
   reasons = scene.reasons(is_overdue)
   prove every day: Day {
