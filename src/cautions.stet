@@ -7,8 +7,8 @@ import ./chain { Chain }
 import ./dossier { Dossier }
 import ./holding { Holding }
 import ./occupation { Occupation }
+import ./reasons { cites_witnesses }
 import ./records { Absence, Name, Rule, Transfer }
-import ./scene { cites_witnesses }
 import ./timeline { Stretch, is_consecutive, is_history }
 
 pub type CautionKind =

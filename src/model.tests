@@ -14,9 +14,10 @@ import ./random_case {
   random_case, random_case_with_caretakers_away, random_case_with_findings,
   random_case_with_returns,
 }
+import ./reasons { ReasonKind }
 import ./records { Absence, CaseFile, Interruption, Name, Rule, Testimony, Transfer }
 import ./refusal { Refusal }
-import ./scene { Doubt, ReasonKind }
+import ./scene { Doubt }
 import ./timeline { Stretch }
 
 // One claimant on one part. `file` is as the findings leave it, and `as_given` is its testimony

@@ -205,73 +205,3 @@ pub fn Scene.doubt(self) -> Doubt? {
   if not @unplaced.is_empty() { return :merged_plot_only }
   if @caretaker_absences.is_empty() { :no_testimony } else { :caretaker_away }
 }
-
-pub type ReasonKind =
-  | occupation
-  | merged_plot_testimony
-  | other_occupation
-  | forced_absence
-  | voluntary_absence
-  | overlong_absence
-  | merged_plot_absence
-  | inconclusive_absence
-  | dispute
-  | transfer_away
-  | caretaker_absence
-
-// A record that an officer can look up, and the person who occupied, left, disputed or received.
-pub data Reason { kind: ReasonKind, record: Name, person: Name }
-
-pub fn Scene.reasons(self, is_overdue: Bool) -> List<Reason> {
-  claim if @is_untroubled() { cites_just(result, @present) }
-
-  var reasons = @present.map(each => reason(:occupation, each.id, each.holder))
-  if @present.is_empty() {
-    for each in @unplaced {
-      reasons.push(reason(:merged_plot_testimony, each.id, each.holder))
-    }
-  }
-
-  for each in @outsiders {
-    reasons.push(reason(:other_occupation, each.id, each.holder))
-  }
-
-  for absence in @absences {
-    kind: ReasonKind = match absence.kind {
-      :forced => :forced_absence
-      :voluntary => if is_overdue { :overlong_absence } else { :voluntary_absence }
-    }
-
-    reasons.push(reason(kind, absence.id, absence.holder))
-  }
-
-  for absence in @unplaced_absences {
-    reasons.push(reason(:merged_plot_absence, absence.id, absence.holder))
-  }
-
-  if @doubt() is not none {
-    for absence in @inconclusive_absences {
-      reasons.push(reason(:inconclusive_absence, absence.id, absence.holder))
-    }
-  }
-
-  for dispute in @disputes {
-    reasons.push(reason(:dispute, dispute.id, dispute.raised_by))
-  }
-
-  for transfer in @transfers_away {
-    reasons.push(reason(:transfer_away, transfer.id, transfer.to))
-  }
-
-  for absence in @caretaker_absences {
-    if not reasons.any(cited => cited.record == absence.id) {
-      reasons.push(reason(:caretaker_absence, absence.id, absence.holder))
-    }
-  }
-
-  reasons
-}
-
-fn reason(kind: ReasonKind, record: Name, person: Name) -> Reason {
-  Reason { kind, record, person }
-}

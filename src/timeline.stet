@@ -7,11 +7,9 @@ import ./count { Effect }
 import ./dossier { Dossier }
 import ./holding { Holding }
 import ./occupation { Occupation }
+import ./reasons { Reason, cites_witnesses, is_untroubled, reasons_for, witnesses_are_cited }
 import ./records { Name, Rule, rule_on }
-import ./scene {
-  Doubt, Reason, Scene, cites_witnesses, days_are_alike, is_all_or_none, is_steady,
-  witnesses_are_cited,
-}
+import ./scene { Doubt, Scene, days_are_alike, is_all_or_none, is_steady }
 import ./succession { Succession }
 
 pub data Stretch {
@@ -160,9 +158,9 @@ fn next_stretch(
 
   if not scene.present.is_empty() { succession.note_occupied(span.to) }
 
-  reasons = scene.reasons(is_overdue)
+  reasons = reasons_for(scene, is_overdue)
   prove every day: Day {
-    if whole.has(day) and scene.is_untroubled() { cites_witnesses(reasons, holding, day) }
+    if whole.has(day) and is_untroubled(scene) { cites_witnesses(reasons, holding, day) }
   } by {
     witnesses_are_cited(scene, reasons, holding, whole, day)
   }

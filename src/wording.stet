@@ -5,7 +5,8 @@ import ./conflicts { Conflict }
 import ./docket { FindingReport }
 import ./outcome { Outcome }
 import ./possession { ClaimReport, PartReport, Report, Verdict }
-import ./scene { Doubt, Reason }
+import ./reasons { Reason }
+import ./scene { Doubt }
 import ./timeline { Stretch }
 
 pub fn word_report(report: Report) -> Text {

@@ -60,7 +60,7 @@ proof fn explains_absences(away: [Absence], holding: Holding, day: Day) {
   }
 }
 
-spec fn are_witnesses(present: [Occupation], holding: Holding, day: Day) -> Bool {
+pub spec fn are_witnesses(present: [Occupation], holding: Holding, day: Day) -> Bool {
   opaque
 
   every each in present {
@@ -69,45 +69,4 @@ spec fn are_witnesses(present: [Occupation], holding: Holding, day: Day) -> Bool
     and every each in holding.dossier.testimony {
       present.has(each) or not holding.rests_on(each, day)
     }
-}
-
-pub spec fn Scene.is_untroubled(self) -> Bool {
-  not @present.is_empty()
-    and @outsiders.is_empty()
-    and @absences.is_empty()
-    and @unplaced_absences.is_empty()
-    and @caretaker_absences.is_empty()
-    and @disputes.is_empty()
-    and @transfers_away.is_empty()
-}
-
-spec fn cites_just(reasons: [Reason], testimony: [Occupation]) -> Bool {
-  reasons.size == testimony.size and every at, each in testimony { reasons[at].record == each.id }
-}
-
-// Says that the reasons cite just the testimony that the day rests on.
-pub spec fn cites_witnesses(reasons: [Reason], holding: Holding, day: Day) -> Bool {
-  opaque
-
-  testimony = holding.dossier.testimony
-  every cited in reasons {
-    any each in testimony { each.id == cited.record and holding.rests_on(each, day) }
-  }
-    and every each in testimony {
-      if holding.rests_on(each, day) {
-        any cited in reasons { each.id == cited.record }
-      }
-    }
-}
-
-pub proof fn witnesses_are_cited(
-  scene: Scene,
-  reasons: [Reason],
-  holding: Holding,
-  span: Span,
-  day: Day,
-) {
-  require is_steady(holding, span), span.has(day), are_witnesses(scene.present, holding, span.from)
-
-  claim if cites_just(reasons, scene.present) { cites_witnesses(reasons, holding, day) }
 }

@@ -1,0 +1,43 @@
+// Shows that a counted day cites just the testimony that it rests on.
+part of reasons
+
+pub spec fn is_untroubled(scene: Scene) -> Bool {
+  not scene.present.is_empty()
+    and scene.outsiders.is_empty()
+    and scene.absences.is_empty()
+    and scene.unplaced_absences.is_empty()
+    and scene.caretaker_absences.is_empty()
+    and scene.disputes.is_empty()
+    and scene.transfers_away.is_empty()
+}
+
+spec fn cites_just(reasons: [Reason], testimony: [Occupation]) -> Bool {
+  reasons.size == testimony.size and every at, each in testimony { reasons[at].record == each.id }
+}
+
+// Says that the reasons cite just the testimony that the day rests on.
+pub spec fn cites_witnesses(reasons: [Reason], holding: Holding, day: Day) -> Bool {
+  opaque
+
+  testimony = holding.dossier.testimony
+  every cited in reasons {
+    any each in testimony { each.id == cited.record and holding.rests_on(each, day) }
+  }
+    and every each in testimony {
+      if holding.rests_on(each, day) {
+        any cited in reasons { each.id == cited.record }
+      }
+    }
+}
+
+pub proof fn witnesses_are_cited(
+  scene: Scene,
+  reasons: [Reason],
+  holding: Holding,
+  span: Span,
+  day: Day,
+) {
+  require is_steady(holding, span), span.has(day), are_witnesses(scene.present, holding, span.from)
+
+  claim if cites_just(reasons, scene.present) { cites_witnesses(reasons, holding, day) }
+}
