@@ -1,5 +1,5 @@
-// Says what one day does to a claimant's count on one part, for the claims in scene.stet and
-// timeline.stet. None of this runs, and it has to stay apart from the code that it judges.
+// Says what one day does to a claimant's count on one part, for the claims of the code that makes
+// a Scene and a timeline. None of this runs, and it has to stay apart from the code that it judges.
 import ./calendar { Day, first_day }
 import ./chain { Chain }
 import ./count { Effect }

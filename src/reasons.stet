@@ -4,8 +4,9 @@ part proofs/reasons
 import ./calendar { Day, Span }
 import ./holding { Holding }
 import ./occupation { Occupation }
+import ./presence { are_witnesses }
 import ./records { Name }
-import ./scene { Scene, are_witnesses, is_steady }
+import ./scene { Scene, is_steady }
 
 pub type ReasonKind =
   | occupation
@@ -24,20 +25,21 @@ pub type ReasonKind =
 pub data Reason { kind: ReasonKind, record: Name, person: Name }
 
 pub fn reasons_for(scene: Scene, is_overdue: Bool) -> List<Reason> {
-  claim if is_untroubled(scene) { cites_just(result, scene.present) }
+  claim if is_untroubled(scene) { cites_just(result, scene.presence.present) }
 
-  var reasons = scene.present.map(each => reason(:occupation, each.id, each.holder))
-  if scene.present.is_empty() {
-    for each in scene.unplaced {
+  Scene { presence, vacancy, .. } = scene
+  var reasons = presence.present.map(each => reason(:occupation, each.id, each.holder))
+  if not scene.is_occupied() {
+    for each in presence.unplaced {
       reasons.push(reason(:merged_plot_testimony, each.id, each.holder))
     }
   }
 
-  for each in scene.outsiders {
+  for each in presence.outsiders {
     reasons.push(reason(:other_occupation, each.id, each.holder))
   }
 
-  for absence in scene.absences {
+  for absence in vacancy.of_holders {
     kind: ReasonKind = match absence.kind {
       :forced => :forced_absence
       :voluntary => if is_overdue { :overlong_absence } else { :voluntary_absence }
@@ -46,12 +48,12 @@ pub fn reasons_for(scene: Scene, is_overdue: Bool) -> List<Reason> {
     reasons.push(reason(kind, absence.id, absence.holder))
   }
 
-  for absence in scene.unplaced_absences {
+  for absence in vacancy.unplaced {
     reasons.push(reason(:merged_plot_absence, absence.id, absence.holder))
   }
 
   if scene.doubt() is not none {
-    for absence in scene.inconclusive_absences {
+    for absence in vacancy.inconclusive {
       reasons.push(reason(:inconclusive_absence, absence.id, absence.holder))
     }
   }
@@ -64,7 +66,7 @@ pub fn reasons_for(scene: Scene, is_overdue: Bool) -> List<Reason> {
     reasons.push(reason(:transfer_away, transfer.id, transfer.to))
   }
 
-  for absence in scene.caretaker_absences {
+  for absence in vacancy.of_caretakers {
     if not reasons.any(cited => cited.record == absence.id) {
       reasons.push(reason(:caretaker_absence, absence.id, absence.holder))
     }

@@ -1,5 +1,6 @@
+import ./chain { Chain }
 import ./helpers { Draft, day, draft }
-import ./records { Interruption }
+import ./records { AbsenceKind, Interruption }
 import ./timeline { lay_out }
 
 // Looks at one day of Keza's claim.

@@ -144,7 +144,7 @@ fn next_stretch(
   claim if result.span.to < last_day { succession.has_reached(result.span.to.plus(1)) }
 
   scene = Scene.observe(succession, whole.from)
-  is_away_by_choice = scene.has_absence(:voluntary)
+  is_away_by_choice = scene.vacancy.has_absence(:voluntary)
   days_left = if is_away_by_choice { rule.days_away_left(days_away) } else { none }
   span = if days_left is some(days) and days > 0 { whole.first_days(days) } else { whole }
   is_overdue = days_left == 0
@@ -152,11 +152,11 @@ fn next_stretch(
   // Forced days don't use up the allowance, but only a return renews it.
   if is_away_by_choice {
     days_away += span.days()
-  } else if scene.absences.is_empty() {
+  } else if not scene.vacancy.is_left() {
     days_away = 0
   }
 
-  if not scene.present.is_empty() { succession.note_occupied(span.to) }
+  if scene.is_occupied() { succession.note_occupied(span.to) }
 
   reasons = reasons_for(scene, is_overdue)
   prove every day: Day {

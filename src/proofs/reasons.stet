@@ -2,11 +2,9 @@
 part of reasons
 
 pub spec fn is_untroubled(scene: Scene) -> Bool {
-  not scene.present.is_empty()
-    and scene.outsiders.is_empty()
-    and scene.absences.is_empty()
-    and scene.unplaced_absences.is_empty()
-    and scene.caretaker_absences.is_empty()
+  scene.is_occupied()
+    and not scene.is_contested()
+    and scene.vacancy.is_empty()
     and scene.disputes.is_empty()
     and scene.transfers_away.is_empty()
 }
@@ -37,7 +35,9 @@ pub proof fn witnesses_are_cited(
   span: Span,
   day: Day,
 ) {
-  require is_steady(holding, span), span.has(day), are_witnesses(scene.present, holding, span.from)
+  require is_steady(holding, span),
+    span.has(day),
+    are_witnesses(scene.presence.present, holding, span.from)
 
-  claim if cites_just(reasons, scene.present) { cites_witnesses(reasons, holding, day) }
+  claim if cites_just(reasons, scene.presence.present) { cites_witnesses(reasons, holding, day) }
 }

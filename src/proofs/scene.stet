@@ -40,33 +40,3 @@ pub proof fn days_are_alike(holding: Holding, span: Span, day: Day) {
       and holding.is_holder(name, day) == holding.is_holder(name, span.from)
   }
 }
-
-spec fn has_kind(absences: [Absence], kind: AbsenceKind) -> Bool {
-  any each in absences { each.kind == kind }
-}
-
-proof fn explains_absences(away: [Absence], holding: Holding, day: Day) {
-  require every each in away {
-    holding.dossier.absences.has(each) and holding.interrupts(each, day)
-  }
-
-  require every each in holding.dossier.absences {
-    away.has(each) or not holding.interrupts(each, day)
-  }
-
-  claim every kind: AbsenceKind { has_kind(away, kind) == holding.is_left(kind, day) }
-  claim (away.is_empty() or holding.has_own_record(day)) == every each in away {
-    holding.has_own_testimony(day) or holding.is_away_from_part(each.holder, day)
-  }
-}
-
-pub spec fn are_witnesses(present: [Occupation], holding: Holding, day: Day) -> Bool {
-  opaque
-
-  every each in present {
-    holding.dossier.testimony.has(each) and holding.rests_on(each, day)
-  }
-    and every each in holding.dossier.testimony {
-      present.has(each) or not holding.rests_on(each, day)
-    }
-}
