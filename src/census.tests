@@ -1,5 +1,5 @@
 import random
-import ./land { Land }
+import ./helpers { refusal_of }
 import ./land_model { plot_names, routes_to }
 import ./random_case { random_land }
 import ./records { CaseFile }
@@ -16,11 +16,6 @@ fn mistake_in(division: Division, file: CaseFile) -> Problem? {
   if division.into.any(piece => piece.within.is_empty()) { return none }
   lost = try routes.first_where(route => not route.any(plot => named.has(plot)))
   :ground_left_out(lost.join(" > "))
-}
-
-fn problem_in(file: CaseFile) -> Problem? {
-  _ = Land.trace(file, []) catch refusal { return refusal.problem }
-  none
 }
 
 test "one more division of any land, within any plots, is refused just as the model says" {
@@ -43,7 +38,7 @@ test "one more division of any land, within any plots, is refused just as the mo
     division = Division { id: "last", date: file.as_of, plot, into }
     expected = mistake_in(division, file)
     file.divisions.push(division)
-    expect problem_in(file) == expected
+    expect refusal_of(file)?.problem == expected
     match expected {
       none => accepted += 1
       some(:ground_left_out(_)) => lost += 1

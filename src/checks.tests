@@ -1,9 +1,4 @@
-import ./helpers { Draft, draft }
-
-fn complaint(case: Draft) -> Text {
-  check_records(case.file, Land.trace(case.file, [])) catch refusal { return "{refusal}" }
-  "none"
-}
+import ./helpers { complaint, draft }
 
 test "a file with each kind of record is accepted" {
   case = draft()

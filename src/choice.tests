@@ -1,6 +1,6 @@
 import random
-import ./helpers { Draft, day, draft }
-import ./possession { Report, assess, assess_chosen }
+import ./helpers { Draft, day, draft, refusal_of }
+import ./possession { assess, assess_chosen }
 import ./random_case { random_case_with_findings }
 import ./refusal { Refusal }
 
@@ -45,11 +45,6 @@ test "a rival's claim is flagged even if it isn't chosen" {
     == ["rival_claim C2 Gatete"]
 }
 
-fn refusal_of(hearing: fn() -> Report fails Refusal | UnknownClaim) -> Refusal? {
-  _ = hearing() catch Refusal(refusal) { return refusal }
-  none
-}
-
 test "a mistake anywhere in the file is refused in the same words, ahead of a wrong id" {
   var repeated = neighbors()
   repeated.file.claims[2].id = "C2"
@@ -60,9 +55,10 @@ test "a mistake anywhere in the file is refused in the same words, ahead of a wr
     neighbors().divided("Z", "X", "Y", "2000-01-01"),
     neighbors().set_aside("C2"),
   )
-  refusal = refusal_of(() => assess(mistaken.file)) else panic("each of those is a mistake")
+  refusal = refusal_of(mistaken.file) else panic("each of those is a mistake")
   ids: List<Text> = each(["C1"], ["C9"], [])
-  expect refusal_of(() => assess_chosen(mistaken.file, ids)) == refusal
+  expect assess_chosen(mistaken.file, ids) fails Refusal { record, problem }
+    and Refusal { record, problem } == refusal
 }
 
 test "a chosen claim has the report that it has among all the others" {

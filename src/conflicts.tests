@@ -2,8 +2,7 @@ import ./helpers { Draft, draft }
 
 // Returns the conflicts with Keza's claim on plot A.
 fn flags(case: Draft) -> List<Text> {
-  dossier = case.dossier("A")
-  chain = Chain.trace("Keza", dossier.transfers)
+  (dossier, chain) = case.traced_to_keza()
   found = find_conflicts(dossier, chain, case.file.as_of)
   found.map(each => "{each.kind.name} {each.record} {each.person}")
 }

@@ -1,10 +1,4 @@
-import ./helpers { Draft, draft }
-import ./possession { assess }
-
-fn complaint(case: Draft) -> Text {
-  _ = assess(case.file) catch refusal { return "{refusal}" }
-  "none"
-}
+import ./helpers { Draft, complaint, draft }
 
 // A case with one record of each sort. Those that a finding can name all begin on 1990-01-01.
 fn filed() -> Draft {

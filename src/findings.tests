@@ -1,9 +1,8 @@
 // What findings do to a whole report.
 import json
-import ./helpers { Draft, day, draft, hill }
+import ./helpers { Draft, day, draft, hill, worded }
 import ./possession { PartReport, assess }
 import ./records { AbsenceKind }
-import ./wording { word_report }
 
 fn hearing() -> Draft {
   var case = draft().heard_on("2024-12-31")
@@ -11,8 +10,6 @@ fn hearing() -> Draft {
   case.file.rules[0].id = "R"
   case
 }
-
-fn worded(case: Draft) -> Text { word_report(assess(case.file)) }
 
 // Returns the report on Keza's claim to plot a.
 fn heard(case: Draft) -> PartReport { assess(case.claimed("Keza", "a").file).claims[0].parts[0] }

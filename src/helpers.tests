@@ -1,13 +1,17 @@
-// Short ways to write the values that tests need.
+// Short ways to write the cases that tests need, and to hear them.
 import time
 import ./calendar { Day, Span }
+import ./chain { Chain }
 import ./docket { Docket }
 import ./dossier { Archive, Dossier }
 import ./land { Land }
+import ./possession { assess }
 import ./records {
   Absence, AbsenceKind, CaseFile, Claim, Dispute, Division, Finding, Merger, Name, Piece, Rule,
   Testimony, Transfer,
 }
+import ./refusal { Refusal }
+import ./wording { word_report }
 
 pub fn day(text: Str) -> Day {
   Day.of(time.Date.parse(text) else panic("a test's dates are real"))
@@ -209,4 +213,23 @@ pub fn Draft.dossier(self, route: Str) -> Dossier {
   parts = Land.trace(@file, @file.plots).parts()
   part = parts.first_where(each => each.plots().join(" ") == route) else panic("that's a part")
   Archive.new(@file, Docket.new(@file.findings)).dossier(part)
+}
+
+// Returns the part's dossier, and the chain that leads to Keza on it.
+pub fn Draft.traced_to_keza(self, route: Str = "A") -> (Dossier, Chain) {
+  dossier = @dossier(route)
+  chain = Chain.trace("Keza", dossier.transfers)
+  (dossier, chain)
+}
+
+pub fn worded(case: Draft) -> Text { word_report(assess(case.file)) }
+
+pub fn refusal_of(file: CaseFile) -> Refusal? {
+  _ = assess(file) catch refusal { return refusal }
+  none
+}
+
+// Returns the refusal as it's printed, or "none".
+pub fn complaint(case: Draft) -> Text {
+  if refusal_of(case.file) is some(refusal) { "{refusal}" } else { "none" }
 }

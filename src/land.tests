@@ -1,4 +1,4 @@
-import ./helpers { Draft, day, draft, marsh }
+import ./helpers { Draft, complaint, day, draft, marsh, refusal_of }
 import ./land_model
 import ./random_case { random_land }
 
@@ -6,11 +6,6 @@ fn all_parts(file: CaseFile) -> List<Part> { Land.trace(file, file.plots).parts(
 
 fn routes(case: Draft) -> List<Text> {
   all_parts(case.file).map(part => part.plots().join(" ")).sorted()
-}
-
-fn complaint(case: Draft) -> Text {
-  _ = Land.trace(case.file, []) catch refusal { return "{refusal}" }
-  "none"
 }
 
 fn merged_and_divided() -> Draft {
@@ -219,8 +214,7 @@ fn refusal_if_naming(take file: CaseFile, id: Name, plot: Name) -> Refusal {
     if each.id == id { each.plots[1] = plot }
   }
 
-  _ = Land.trace(file, []) catch refusal { return refusal }
-  panic("the mistake was accepted")
+  refusal_of(file) else panic("the mistake was accepted")
 }
 
 test "a plot that's misspelled in any one change is refused in that change's name" {

@@ -1,9 +1,6 @@
 // What a transfer does when it's dated long after its giver had left.
-import ./helpers { Draft, day, hill }
+import ./helpers { Draft, day, hill, worded }
 import ./possession { Verdict, assess }
-import ./wording { word_report }
-
-fn worded(case: Draft) -> Text { word_report(assess(case.file)) }
 
 fn verdict(case: Draft) -> Verdict { assess(case.file).claims[0].verdict }
 

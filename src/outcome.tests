@@ -1,11 +1,9 @@
 import ./calendar { Span }
-import ./chain { Chain }
 import ./helpers { Draft, day, draft, span }
 import ./timeline { lay_out, lay_out_forecast }
 
 fn reckoning(case: Draft) -> Reckoning {
-  dossier = case.dossier("A")
-  chain = Chain.trace("Keza", dossier.transfers)
+  (dossier, chain) = case.traced_to_keza()
   reckon(
     lay_out(dossier, chain, case.file.rules, case.file.as_of),
     () => lay_out_forecast(dossier, chain, case.file.rules, case.file.as_of),

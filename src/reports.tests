@@ -1,7 +1,5 @@
 // Whole reports, on cases in which several rules meet.
-import ./helpers { draft }
-import ./possession { assess }
-import ./wording { word_report }
+import ./helpers { draft, worded }
 
 test "a count that restarts on a leap day is met under a later, shorter period" {
   case = draft()
@@ -10,7 +8,7 @@ test "a count that restarts on a leap day is met under a later, shorter period" 
     .claimed("Keza", "A")
     .occupied("Keza", "A", "1980-01-01", "2025-12-31")
     .away("Keza", "A", :voluntary, "1999-01-01", "2000-02-28")
-  expect word_report(assess(case.file)) == """
+  expect worded(case) == """
     1 claim as of 2025-12-31, for an officer's review
 
     Claim C1 by Keza to plot A: MET on 2010-02-28
@@ -39,7 +37,7 @@ test "a piece within the older ground is met, and one that has some of each is s
     .occupied("Keza", "A", "1980-01-01", "1999-12-31")
     .occupied("Keza", "M", "2000-01-01", "2025-12-31")
   case.file.divisions[0].into[0].within = ["A"]
-  expect word_report(assess(case.file)) == """
+  expect worded(case) == """
     2 claims as of 2025-12-31, for an officer's review
 
     Claim C1 by Keza to plot X: MET on 2009-12-31
@@ -88,7 +86,7 @@ test "a late deed can break the count if its giver or the claimant had sold the 
     .inherited("Mugabo", "Keza", "B", "1992-01-01")
     .sold("Gatete", "Keza", "B", "2000-01-01")
     .away("Gatete", "B", :forced, "1994-04-07", "1996-11-30")
-  expect word_report(assess(case.file)) == """
+  expect worded(case) == """
     2 claims as of 2025-12-31, for an officer's review
 
     Claim C1 by Keza to plot A: CONFLICT
@@ -139,7 +137,7 @@ test "a part with several conflicts lists them all, and is still counted" {
     .away("Gatete", "A", :forced, "2001-01-01", none)
     .disputed("Mugabo", "A", "2025-01-01", none)
   case.file.rules[0].dispute = :pause
-  expect word_report(assess(case.file)) == """
+  expect worded(case) == """
     1 claim as of 2025-12-31, for an officer's review
 
     Claim C1 by Keza to plot A: CONFLICT
@@ -168,7 +166,7 @@ test "a flight from a plot that was merged later is a gap, and would pause the c
     .occupied("Keza", "A", "1970-01-01", "1994-04-06")
     .occupied("Keza", "A", "1996-12-01", "2025-12-31")
     .away("Keza", "M", :forced, "1994-04-07", "1996-11-30")
-  expect word_report(assess(case.file)) == """
+  expect worded(case) == """
     1 claim as of 2025-12-31, for an officer's review
 
     Claim C1 by Keza to plot A: NEEDS EVIDENCE

@@ -1,12 +1,10 @@
-import ./chain { Chain }
 import ./helpers { Draft, day, draft }
 import ./records { AbsenceKind, Interruption }
 import ./timeline { lay_out }
 
 // Looks at one day of Keza's claim.
 fn scene_on(date: Str, case: Draft, route: Str = "A") -> Scene {
-  dossier = case.dossier(route)
-  chain = Chain.trace("Keza", dossier.transfers)
+  (dossier, chain) = case.traced_to_keza(route)
   earlier = lay_out(dossier, chain, case.file.rules, day(date).plus(-1))
   var succession = Succession(dossier, chain)
   for stretch in earlier.filter(each => each.reasons.any(cited => cited.kind == :occupation)) {

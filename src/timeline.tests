@@ -2,8 +2,7 @@ import ./helpers { Draft, draft }
 
 // Returns a line for each stretch of Keza's claim.
 fn lines(case: Draft, route: Str = "A") -> List<Text> {
-  dossier = case.dossier(route)
-  chain = Chain.trace("Keza", dossier.transfers)
+  (dossier, chain) = case.traced_to_keza(route)
   condense(lay_out(dossier, chain, case.file.rules, case.file.as_of)).map(stretch => {
     ruling = if stretch.doubt is some(doubt) { doubt.name } else { stretch.effect.name }
     records = stretch.reasons.map(reason => " {reason.record}").join("")

@@ -1,10 +1,8 @@
-import ./helpers { Draft, draft, hill }
-import ./possession { assess }
-
-fn worded(case: Draft) -> Text { word_report(assess(case.claimed("Keza", "A").file)) }
+import ./helpers { draft, hill, worded }
 
 test "a claim that's met shows its transfers and its history under each rule" {
   case = draft()
+    .claimed("Keza", "A")
     .amended("2000-01-01", rule => rule.required_years = 25)
     .occupied("Mugabo", "A", "1980-01-01", "1999-12-31")
     .away("Mugabo", "A", :forced, "1994-04-01", "1994-04-30")
@@ -32,7 +30,10 @@ test "a claim that's met shows its transfers and its history under each rule" {
 
 test "a gap says what evidence would settle it" {
   text = worded(
-    draft().occupied("Mugabo", "A", "1980-01-01", "1999-12-31").occupied("Keza", "A", "2001-01-01")
+    draft()
+      .claimed("Keza", "A")
+      .occupied("Mugabo", "A", "1980-01-01", "1999-12-31")
+      .occupied("Keza", "A", "2001-01-01")
   )
   expect text.contains("plot A: NEEDS EVIDENCE\n")
   expect text.contains("could be met on 2009-12-31, given evidence for:\n")
@@ -46,6 +47,7 @@ test "a gap says what evidence would settle it" {
 test "a gap says why an absence from a merged plot didn't settle it" {
   text = worded(
     draft()
+      .claimed("Keza", "A")
       .occupied("Keza", "A", "1960-01-01", "1989-12-31")
       .away("Keza", "M", :forced, "1990-01-01", "2009-12-31")
       .merged("A", "B", "M", "2010-01-01")
@@ -62,6 +64,7 @@ test "a gap says why an absence from a merged plot didn't settle it" {
 test "a restart shows its cause, and what it cleared" {
   text = worded(
     draft()
+      .claimed("Keza", "A")
       .occupied("Keza", "A", "1960-01-01")
       .away("Keza", "A", :voluntary, "2001-01-01", "2002-01-01")
   )
@@ -71,15 +74,16 @@ test "a restart shows its cause, and what it cleared" {
 }
 
 test "both sides of a conflict are named" {
-  text = worded(draft().occupied("Keza", "A", "1960-01-01").claimed("Gatete", "A"))
+  text =
+    worded(draft().claimed("Keza", "A").occupied("Keza", "A", "1960-01-01").claimed("Gatete", "A"))
   expect text.contains("Gatete to plot A: CONFLICT\n")
     and text.contains("Keza to plot A: CONFLICT\n")
-  expect text.contains("Conflict: Gatete also claims this ground [C1].\n")
-  expect text.contains("Conflict: Keza also claims this ground [C2].\n")
+  expect text.contains("Conflict: Gatete also claims this ground [C2].\n")
+  expect text.contains("Conflict: Keza also claims this ground [C1].\n")
 }
 
 test "each other kind of conflict is printed, with its person and its record" {
-  case = draft().occupied("Keza", "A", "1960-01-01")
+  case = draft().claimed("Keza", "A").occupied("Keza", "A", "1960-01-01")
   (contested, line) = each(
     (
       case.disputed("Gatete", "A", "2020-01-01", none),
@@ -100,7 +104,7 @@ test "each other kind of conflict is printed, with its person and its record" {
 }
 
 test "a short part says where earlier evidence could help, unless it was handed away" {
-  case = draft().occupied("Keza", "A", "2000-01-01")
+  case = draft().claimed("Keza", "A").occupied("Keza", "A", "2000-01-01")
   expect worded(case).contains("Evidence of occupation before 2000-01-01 could add to the count.\n")
   sold = worded(case.sold("Keza", "Gatete", "A", "2010-01-01"))
   expect not sold.contains("Evidence of occupation before")
@@ -108,18 +112,29 @@ test "a short part says where earlier evidence could help, unless it was handed 
 }
 
 test "a gap that has testimony says why that isn't enough" {
-  contested =
-    worded(draft().occupied("Keza", "A", "1960-01-01").occupied("Gatete", "A", "2020-01-01"))
+  contested = worded(
+    draft()
+      .claimed("Keza", "A")
+      .occupied("Keza", "A", "1960-01-01")
+      .occupied("Gatete", "A", "2020-01-01")
+  )
   expect contested.contains("2020-01-01 to 2020-12-31  which of the occupants held it\n")
-  unplaced = worded(draft().merged("A", "B", "M", "2010-01-01").occupied("Keza", "M", "1960-01-01"))
+  unplaced = worded(
+    draft()
+      .claimed("Keza", "A")
+      .merged("A", "B", "M", "2010-01-01")
+      .occupied("Keza", "M", "1960-01-01")
+  )
   expect unplaced.contains("gap      Keza is placed only on the plot that was merged later [T1]\n")
 }
 
 test "a gap cites an absence that doesn't explain it, and doesn't ask for that record again" {
   returned = draft()
+    .claimed("Keza", "A")
     .away("Keza", "A", :forced, "1959-11-01", "1994-12-31")
     .occupied("Keza", "A", "1995-01-01")
   with_parent = draft()
+    .claimed("Keza", "A")
     .occupied("Mugabo", "A", "1970-01-01", "1994-04-06")
     .occupied("Keza", "A", "1980-01-01")
     .away("Keza", "A", :forced, "1994-04-07", "1996-11-30")
@@ -135,6 +150,7 @@ test "a gap cites an absence that doesn't explain it, and doesn't ask for that r
 
 test "a sale by someone who had long left keeps the count, with a caution" {
   case = draft()
+    .claimed("Keza", "A")
     .heard_on("2024-12-31")
     .occupied("Mugabo", "A", "1975-01-01", "1999-12-31")
     .away("Mugabo", "A", :voluntary, "2000-01-01", none)
@@ -161,13 +177,14 @@ test "a sale by someone who had long left keeps the count, with a caution" {
 
 test "cautions come between the conflicts and the outcome, with absences first" {
   case = draft()
+    .claimed("Keza", "A")
     .occupied("Keza", "A", "2000-01-01", witness: "Keza")
     .away("Mugabo", "A", :voluntary, "2005-01-01", none)
     .sold("Mugabo", "Keza", "A", "2010-01-01")
     .claimed("Gatete", "A")
   expect worded(case).contains("""
       Part 1 of 1: A
-        Conflict: Gatete also claims this ground [C1].
+        Conflict: Gatete also claims this ground [C2].
         Caution: Mugabo had left before transferring it [A1].
         Caution: some counted days rest only on Keza's own word [T1].
         The period is not met.
@@ -175,7 +192,7 @@ test "cautions come between the conflicts and the outcome, with absences first" 
 }
 
 test "the day that's enough is printed only if it's later than the first day asked about" {
-  case = draft().occupied("Keza", "A", "1992-01-01")
+  case = draft().claimed("Keza", "A").occupied("Keza", "A", "1992-01-01")
   expect worded(case.sold("Gatete", "Keza", "A", "1990-12-31")).contains("""
           1990-12-31 to 1991-12-31  testimony of occupation, or a record of absence
         Evidence from 1991-01-01 onward would be enough.
@@ -189,6 +206,7 @@ test "the day that's enough is printed only if it's later than the first day ask
 
 test "findings come just before the history, and those about testimony show their days" {
   case = draft()
+    .claimed("Keza", "A")
     .occupied("Keza", "A", "1970-01-01", "1999-12-31")
     .occupied("Gatete", "A", "2000-01-01", "2019-12-31")
     .sold("Mugabo", "Keza", "A", "1970-01-01")
@@ -218,7 +236,7 @@ test "a gap is asked about whole, with or without records that change none of it
   with_stranger = case
     .away("Gasana", "hill", :voluntary, "1990-01-01", "1990-01-02")
     .away("Gasana", "marsh", :voluntary, "1990-01-01", "1990-01-02")
-  expect word_report(assess(each(case, with_stranger).file)) == """
+  expect worded(each(case, with_stranger)) == """
     2 claims as of 2025-12-31, for an officer's review
 
     Claim C1 by Keza to plot hill: NEEDS EVIDENCE
