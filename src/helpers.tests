@@ -22,7 +22,7 @@ pub fn span(from: Str, to: Str) -> Span { Span { from: day(from), to: day(to) } 
 // A case file that's being written. A record's id is a letter and its place in its list, as in T1.
 pub data Draft { file: CaseFile }
 
-// Starts a case that's heard at the end of 2020, under one rule that requires 30 years.
+// Every case starts from this, and says for itself what it changes. It has no records or claims.
 pub fn draft() -> Draft {
   rule = Rule {
     id: "R1",
@@ -36,17 +36,6 @@ pub fn draft() -> Draft {
 
   people: List<Name> = ["Keza", "Mugabo", "Uwase", "Gatete"]
   Draft { file: CaseFile { as_of: day("2020-12-31"), rules: [rule], people, plots: ["A", "B"] } }
-}
-
-// Starts Keza's claim to hill. It's heard at the end of 2025, and no absence or dispute restarts
-// it.
-pub fn hill() -> Draft {
-  var case = draft().heard_on("2025-12-31").claimed("Keza", "hill")
-  case.file.people = ["Keza", "Mugabo", "Gasana"]
-  case.file.plots = ["hill", "marsh"]
-  edit rule = case.file.rules[0]
-  rule = Rule { ..rule, from: day("1900-01-01"), dispute: :pause, restart_after_days_away: none }
-  case
 }
 
 // A marsh of that many plots, which is pooled and shared out twice, with no `within`.

@@ -1,7 +1,7 @@
 // These tests run the real main on a simulated machine.
 import tasks
 import server/scenarios { CommandResult, run_command, start_command }
-import ./helpers { draft, hill, marsh }
+import ./helpers { draft, marsh }
 import ./possession { Report }
 import ./records { Piece }
 
@@ -64,15 +64,16 @@ test "a mistake in the case file is named, and nothing is reported" with scenari
 }
 
 test "a merger's misspelling is named, and not that day's divisions of its plot" with scenarios {
-  case = hill()
-    .merged("hill", "marhs", "farm", "2000-01-01")
-    .divided("farm", "x", "y", "2000-01-01")
-    .divided("x", "x1", "x2", "2000-01-01")
+  case = draft()
+    .claimed("Keza", "A")
+    .merged("A", "b", "M", "2000-01-01")
+    .divided("M", "X", "Y", "2000-01-01")
+    .divided("X", "P", "Q", "2000-01-01")
   with_tool(() => {
     for arguments in ["", "--claim C1"] {
       expect run_command(arguments, input: json.encode(case.file)) == CommandResult {
         exit_code: 1,
-        stderr: "possession: M1: there was no plot marhs on 2000-01-01\n",
+        stderr: "possession: M1: there was no plot b on 2000-01-01\n",
       }
     }
   })

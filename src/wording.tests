@@ -1,4 +1,4 @@
-import ./helpers { draft, hill, worded }
+import ./helpers { draft, worded }
 
 test "a claim that's met shows its transfers and its history under each rule" {
   case = draft()
@@ -227,20 +227,22 @@ test "findings come just before the history, and those about testimony show thei
 }
 
 test "a gap is asked about whole, with or without records that change none of its days" {
-  case = hill()
-    .claimed("Keza", "marsh")
-    .occupied("Keza", "hill", "1997-01-01", "2025-12-31")
-    .occupied("Mugabo", "marsh", "1950-01-01", "1979-12-31")
-    .occupied("Keza", "marsh", "1997-01-01", "2025-12-31")
-    .sold("Mugabo", "Keza", "hill", "1965-01-01")
+  case = draft()
+    .heard_on("2025-12-31")
+    .claimed("Keza", "A")
+    .claimed("Keza", "B")
+    .occupied("Keza", "A", "1997-01-01", "2025-12-31")
+    .occupied("Mugabo", "B", "1950-01-01", "1979-12-31")
+    .occupied("Keza", "B", "1997-01-01", "2025-12-31")
+    .sold("Mugabo", "Keza", "A", "1965-01-01")
   with_stranger = case
-    .away("Gasana", "hill", :voluntary, "1990-01-01", "1990-01-02")
-    .away("Gasana", "marsh", :voluntary, "1990-01-01", "1990-01-02")
+    .away("Gatete", "A", :voluntary, "1990-01-01", "1990-01-02")
+    .away("Gatete", "B", :voluntary, "1990-01-01", "1990-01-02")
   expect worded(each(case, with_stranger)) == """
     2 claims as of 2025-12-31, for an officer's review
 
-    Claim C1 by Keza to plot hill: NEEDS EVIDENCE
-      Part 1 of 1: hill
+    Claim C1 by Keza to plot A: NEEDS EVIDENCE
+      Part 1 of 1: A
         The period could be met on 1994-12-31, given evidence for:
           1965-01-01 to 1996-12-31  testimony of occupation, or a record of absence
         Evidence from 1996-01-01 onward would be enough.
@@ -252,8 +254,8 @@ test "a gap is asked about whole, with or without records that change none of it
             1965-01-01 to 1996-12-31 11,688 d  gap      no testimony
             1997-01-01 to 2025-12-31 10,592 d  counts   occupied by Keza [T1]
 
-    Claim C2 by Keza to plot marsh: NEEDS EVIDENCE
-      Part 1 of 1: marsh
+    Claim C2 by Keza to plot B: NEEDS EVIDENCE
+      Part 1 of 1: B
         The period could be met on 2009-12-31, given evidence for:
           1980-01-01 to 1996-12-31  testimony of occupation, or a record of absence
         Evidence from 1996-01-01 onward would be enough.
