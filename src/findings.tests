@@ -255,16 +255,15 @@ test "a permission on a merged plot lends nothing to a part before the merger" {
 }
 
 test "a giver who stays on by permission is no conflict, and JSON lists the findings" {
-  var case = draft()
+  case = draft()
     .heard_on("2024-12-31")
     .claimed("Keza", "A")
     .occupied("Mugabo", "A", "1980-01-01", "2005-12-31")
     .occupied("Keza", "A", "2006-01-01", "2024-12-31")
-    .sold("Mugabo", "Keza", "A", "2000-01-01")
+    .transferred(:gift, "Mugabo", "Keza", "A", "2000-01-01")
     .permitted("T1", "Keza", from: "2000-01-02")
     .set_aside("S1", date: "2020-01-10")
     .set_aside("F2", date: "2021-03-01", officer: "Habimana")
-  case.file.transfers[0].kind = :gift
   expect json.encode(assess(case.file))
     == `{"as_of":"2024-12-31","claims":[{"id":"C1","claimant":"Keza","plot":"A",`
       + `"verdict":{"met":"2009-12-31"},"parts":[{"route":["A"],`
@@ -332,14 +331,12 @@ test "one testimony is a conflict once for each person whom its pieces name" {
 
 // Gatete is there by Keza's permission, and is away for a week.
 fn kept_by_gatete() -> Draft {
-  var case = draft()
+  draft()
     .heard_on("2025-12-31")
     .claimed("Keza", "A")
     .occupied("Gatete", "A", "1980-01-01", "2025-12-31")
     .away("Gatete", "A", :voluntary, "2005-08-01", "2005-08-07")
-    .permitted("T1", "Keza")
-  case.file.findings[0].date = day("2025-12-31")
-  case
+    .permitted("T1", "Keza", date: "2025-12-31")
 }
 
 test "a caretaker's absence is cited in the gap or the restart that it brings" {
@@ -348,8 +345,7 @@ test "a caretaker's absence is cited in the gap or the restart that it brings" {
     .occupied("Gatete", "B", "1980-01-01", "2025-12-31")
     .away("Gatete", "B", :voluntary, "2005-08-01", "2005-08-07")
     .away("Keza", "B", :voluntary, "1980-01-01", none)
-    .permitted("T2", "Keza")
-  case.file.findings[1].date = day("2025-12-31")
+    .permitted("T2", "Keza", date: "2025-12-31")
   case.file.rules[0].voluntary_absence = :restart
   expect worded(case) == """
     2 claims as of 2025-12-31, for an officer's review

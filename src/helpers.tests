@@ -8,7 +8,7 @@ import ./land { Land }
 import ./possession { assess }
 import ./records {
   Absence, AbsenceKind, CaseFile, Claim, Dispute, Division, Finding, Merger, Name, Piece, Rule,
-  Testimony, Transfer,
+  Testimony, Transfer, TransferKind,
 }
 import ./refusal { Refusal }
 import ./wording { word_report }
@@ -96,14 +96,23 @@ pub fn Draft.occupied(
 }
 
 pub fn Draft.sold(take self, from: Name, to: Name, plot: Name, date: Str) -> Draft {
-  id: Name = "S{@file.transfers.size + 1}"
-  @file.transfers.push(Transfer { id, date: day(date), kind: :sale, plot, from, to })
-  self
+  @transferred(:sale, from, to, plot, date)
 }
 
 pub fn Draft.inherited(take self, from: Name, to: Name, plot: Name, date: Str) -> Draft {
+  @transferred(:inheritance, from, to, plot, date)
+}
+
+pub fn Draft.transferred(
+  take self,
+  kind: TransferKind,
+  from: Name,
+  to: Name,
+  plot: Name,
+  date: Str,
+) -> Draft {
   id: Name = "S{@file.transfers.size + 1}"
-  @file.transfers.push(Transfer { id, date: day(date), kind: :inheritance, plot, from, to })
+  @file.transfers.push(Transfer { id, date: day(date), kind, plot, from, to })
   self
 }
 
@@ -146,25 +155,17 @@ pub fn Draft.claimed(take self, claimant: Name, plot: Name) -> Draft {
   self
 }
 
+const finding_date = "2025-06-01"
+
 pub fn Draft.set_aside(
   take self,
   record: Name,
   from: Str? = none,
   to: Str? = none,
-  date: Str = "2025-06-01",
+  date: Str = finding_date,
   officer: Name = "Uwera",
 ) -> Draft {
-  @file.findings.push(Finding {
-    id: "F{@file.findings.size + 1}",
-    date: day(date),
-    officer,
-    kind: :set_aside,
-    record,
-    from: from.map(text => day(text)),
-    to: to.map(text => day(text)),
-  })
-
-  self
+  @found(record, none, from, to, date, officer)
 }
 
 pub fn Draft.permitted(
@@ -173,12 +174,26 @@ pub fn Draft.permitted(
   granted_by: Name,
   from: Str? = none,
   to: Str? = none,
+  date: Str = finding_date,
+  officer: Name = "Uwera",
+) -> Draft {
+  @found(record, granted_by, from, to, date, officer)
+}
+
+fn Draft.found(
+  take self,
+  record: Name,
+  granted_by: Name?,
+  from: Str?,
+  to: Str?,
+  date: Str,
+  officer: Name,
 ) -> Draft {
   @file.findings.push(Finding {
     id: "F{@file.findings.size + 1}",
-    date: day("2025-06-01"),
-    officer: "Uwera",
-    kind: :permission,
+    date: day(date),
+    officer,
+    kind: if granted_by is none { :set_aside } else { :permission },
     record,
     granted_by,
     from: from.map(text => day(text)),

@@ -16,9 +16,9 @@ fn merged() -> Draft {
 }
 
 test "time is added through inheritance, division and sale" {
-  var case = draft()
+  case = draft()
     .occupied("Gatete", "A", "1980-01-01", "1989-12-31")
-    .sold("Gatete", "Mugabo", "A", "1990-01-01")
+    .inherited("Gatete", "Mugabo", "A", "1990-01-01")
     .occupied("Mugabo", "A", "1990-01-01", "1999-12-31")
     .divided("A", "X", "Y", "2000-01-01")
     .sold("Mugabo", "Keza", "X", "2000-01-01")
@@ -27,7 +27,6 @@ test "time is added through inheritance, division and sale" {
     .occupied("Uwase", "Y", "2000-01-01")
     .claimed("Keza", "X")
     .claimed("Uwase", "Y")
-  case.file.transfers[0].kind = :inheritance
   expect verdicts(case) == [:met(day("2009-12-31")), :met(day("2009-12-31"))]
   expect assess(case.file).claims[1].parts[0].transfers.map(link => link.id) == ["S1", "S3"]
 }
