@@ -134,16 +134,10 @@ fn Model.rule_on(self, day: Day, edit days_away: Int, edit seen: Map<Name, Day>)
     is_explained,
     is_inconclusive,
     is_unplaced or not away.is_empty(),
+    absences.any(each => @is_of_caretaker(each, day)),
   )
   effect = if events.is_empty() or (has_stranger and not is_disputed) { "counts" } else { "pauses" }
-  is_unkept = doubt == :no_testimony and absences.any(each => @is_of_caretaker(each, day))
-  Ruling {
-    day,
-    effect,
-    doubt: if is_unkept { :caretaker_away } else { doubt },
-    rule: rule.id,
-    years,
-  }
+  Ruling { day, effect, doubt, rule: rule.id, years }
 }
 
 fn Model.is_of_caretaker(self, absence: Absence, day: Day) -> Bool {
@@ -164,13 +158,15 @@ table doubt_of(
   is_explained: Bool,
   is_inconclusive: Bool,
   is_unplaced: Bool,
+  is_caretaker_away: Bool,
 ) -> Doubt? {
-  true  | true  | _     | _     | _     => :contested
-  true  | false | _     | _     | _     => :other_occupant
-  false | false | false | true  | _     => :holder_unknown
-  false | false | false | false | true  => :merged_plot_only
-  false | false | false | false | false => :no_testimony
-  _     | _     | _     | _     | _     => none
+  true  | true  | _     | _     | _     | _     => :contested
+  true  | false | _     | _     | _     | _     => :other_occupant
+  false | false | false | true  | _     | _     => :holder_unknown
+  false | false | false | false | true  | _     => :merged_plot_only
+  false | false | false | false | false | true  => :caretaker_away
+  false | false | false | false | false | false => :no_testimony
+  _     | _     | _     | _     | _     | _     => none
 }
 
 fn Model.holders_away(self, day: Day, absences: [Absence], seen: Map<Name, Day>) -> List<Absence> {
@@ -588,7 +584,7 @@ fn features_of(assessed: ClaimReport) -> List<Text> {
   features
 }
 
-test "it matches on fixed cases too, which reach every kind of finding" {
+test "it matches on fixed cases too, which reach every verdict and each kind of line in a report" {
   set_time_limit(120s)
   var seen = Set<Text>()
   for seed in 0..1200 {
@@ -620,6 +616,8 @@ test "overridden testimony leaves a gap if another holder isn't accounted for" {
     .claimed("Keza", "A")
   expect assess(case.file).claims[0].parts[0].history[1].doubt == :holder_unknown
   check_case(case.file)
+
+  // A long search found this random case of the same kind, on which the model once counted a day.
   check_case(random_case(18_446_744_069_414_584_448))
 }
 
