@@ -1,15 +1,16 @@
 // The library's entry point: assesses each claim in a case file, for an officer's review.
 import json { Json }
 import ./calendar { Day }
+import ./candor { is_candid, verdict_is_candid }
 import ./cautions { Caution, cautions_follow, find_cautions }
 import ./chain { Chain }
 import ./checks { check_records }
 import ./choice { choose_claims, claims_with }
 import ./conflicts { Conflict, find_conflicts }
+import ./deserving { is_deserved, verdict_is_deserved }
 import ./docket { Docket, FindingReport }
 import ./dossier { Archive, is_gathered }
 import ./finding_checks { check_findings }
-import ./harm { is_candid, is_deserved, verdict_is_candid, verdict_is_deserved }
 import ./holding { Holding }
 import ./land { Land, Part }
 import ./outcome { Outcome, reckon }
