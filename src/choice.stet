@@ -8,24 +8,24 @@ UnknownClaim is Shown {
   fn text(self) -> Text { "there is no claim \"{@id}\"" }
 }
 
-// Returns the claims with these ids, in the file's order. Fails on the first id that none has.
-pub fn choose_claims(claims: [Claim], ids: [Text]) -> List<Claim> {
-  claim if succeeds { result == claims.filter(each => ids.has(each.id)) }
-  claim if ids.first_where(id => not claims.any(each => each.id == id)) is some(wrong) {
-    fails UnknownClaim { id: wrong }
-  } else {
-    succeeds
-  }
-
-  chosen = claims_with(ids, claims)
-  found = Set<Text>.of(chosen.map(each => each.id))
-  if ids.first_where(id => not found.has(id)) is some(id) { fail UnknownClaim { id } }
-  chosen
+pub data Choice {
+  claims: List<Claim>,  // Those with the ids that were given, in the file's order.
+  unknown: Text?,       // The first of those ids that no claim has.
 }
 
-pub fn claims_with(ids: [Text], claims: [Claim]) -> List<Claim> {
-  claim result == claims.filter(each => ids.has(each.id))
+pub fn choose_claims(claims: [Claim], ids: [Text]) -> Choice {
+  claim result.claims == claims.filter(each => ids.has(each.id))
+  claim result.unknown == first_unknown(ids, claims)
 
   wanted = Set.of(ids)
-  claims.filter(each => wanted.has(each.id))
+  chosen = claims.filter(each => wanted.has(each.id))
+  found = Set<Text>.of(chosen.map(each => each.id))
+
+  // So an id need only be looked for among the chosen claims.
+  prove every id in ids { found.has(id) == claims.any(each => each.id == id) }
+  Choice { claims: chosen, unknown: ids.first_where(id => not found.has(id)) }
+}
+
+pub spec fn first_unknown(ids: [Text], claims: [Claim]) -> Text? {
+  ids.first_where(id => not claims.any(each => each.id == id))
 }

@@ -1,11 +1,13 @@
 // The library's entry point: assesses each claim in a case file, for an officer's review.
+part proofs/possession
+
 import json { Json }
 import ./calendar { Day }
 import ./candor { is_candid, verdict_is_candid }
 import ./cautions { Caution, cautions_follow, find_cautions }
 import ./chain { Chain }
 import ./checks { check_records }
-import ./choice { choose_claims, claims_with }
+import ./choice { UnknownClaim, choose_claims, first_unknown }
 import ./conflicts { Conflict, find_conflicts }
 import ./deserving { is_deserved, verdict_is_deserved }
 import ./docket { Docket, FindingReport }
@@ -50,48 +52,39 @@ pub data PartReport {
   history: List<Stretch>,
 }
 
-// Fails with a Refusal if the records don't fit together.
-pub fn assess(file: CaseFile) -> Report {
-  claim if succeeds { is_report(result.claims, file.claims, file) }
-
-  // Whenever two people claim any of the same ground, each claim's verdict says so.
-  claim if succeeds {
-    every at, filed in file.claims {
+// What `assess` and `assess_chosen` both promise of their reports on the claims that are heard.
+pub spec fn keeps_promises(reports: [ClaimReport], heard: [Claim], file: CaseFile) -> Bool {
+  is_report(reports, heard, file)
+    // Whenever two people claim any of the same ground, the verdict says so, even if only one of
+    // them is heard.
+    and every at, filed in heard {
       if any rival in file.claims { contend(filed, rival, file) } {
-        result.claims[at].verdict == :conflict
+        reports[at].verdict == :conflict
       }
     }
-  }
-
-  // No parcel is met unless each of its parts has a whole period of its own.
-  claim if succeeds {
-    every at, filed in file.claims {
+    // No parcel is met unless each of its parts has a whole period of its own.
+    and every at, filed in heard {
       every part: Part {
-        if is_claimed(part, filed, file) and result.claims[at].verdict is :met(day) {
+        if is_claimed(part, filed, file) and reports[at].verdict is :met(day) {
           is_deserved(file, part, filed.claimant, day)
         }
       }
     }
-  } by {
-    verdict_is_deserved(result.claims[at], filed, file, part)
-  }
-
-  // Nor is one met on its claimant's word alone, unless the officer is warned.
-  claim if succeeds {
-    every at, filed in file.claims {
+    // Nor is one met on its claimant's word alone, unless the officer is warned.
+    and every at, filed in heard {
       every part: Part {
-        if is_claimed(part, filed, file) { is_candid(result.claims[at], file, part) }
+        if is_claimed(part, filed, file) { is_candid(reports[at], file, part) }
       }
     }
-  } by {
-    verdict_is_candid(result.claims[at], filed, file, part)
-  }
+    // The promises above take a day's rule to be the last on the list that had begun, and each
+    // appeal to be later than its finding.
+    and are_in_order(file.rules)
+    and are_appeals_later(file.findings)
+}
 
-  // The claims above take a day's rule to be the last on the list that had begun.
-  claim if succeeds { are_in_order(file.rules) }
-
-  // They also take each appeal to be later than its finding.
-  claim if succeeds { are_appeals_later(file.findings) }
+// Fails with a Refusal if the records don't fit together.
+pub fn assess(file: CaseFile) -> Report {
+  claim if succeeds { keeps_promises(result.claims, file.claims, file) }
 
   (land, docket) = check_file(file, file.claims)
   Report { as_of: file.as_of, claims: assess_claims(file.claims, file, docket, land.parts()) }
@@ -102,7 +95,7 @@ pub fn assess(file: CaseFile) -> Report {
 pub fn assess_chosen(file: CaseFile, ids: [Text]) -> Report {
   spec heard = file.claims.filter(each => ids.has(each.id))
 
-  claim if succeeds { is_report(result.claims, heard, file) }
+  claim if succeeds { keeps_promises(result.claims, heard, file) }
 
   // No id is passed over in silence, and nobody is reported on who wasn't chosen.
   claim if succeeds {
@@ -111,39 +104,15 @@ pub fn assess_chosen(file: CaseFile, ids: [Text]) -> Report {
     }
   }
 
-  // Leaving a rival out of the hearing doesn't hide their claim.
-  claim if succeeds {
-    every at, filed in heard {
-      if any rival in file.claims { contend(filed, rival, file) } {
-        result.claims[at].verdict == :conflict
-      }
-    }
-  }
+  // Only the first wrong id is ever named.
+  claim if fails UnknownClaim { id } { id == first_unknown(ids, file.claims) }
 
-  // A MET is as well earned as in `assess`, and has the same warning.
-  claim if succeeds {
-    every at, filed in heard {
-      every part: Part {
-        if is_claimed(part, filed, file) {
-          is_candid(result.claims[at], file, part)
-            and if result.claims[at].verdict is :met(day) {
-              is_deserved(file, part, filed.claimant, day)
-            }
-        }
-      }
-    }
-  } by {
-    verdict_is_deserved(result.claims[at], filed, file, part)
-    verdict_is_candid(result.claims[at], filed, file, part)
-  }
-
-  claim if succeeds {
-    are_in_order(file.rules) and are_appeals_later(file.findings)
-  }
-
-  (land, docket) = check_file(file, claims_with(ids, file.claims))
-  chosen = choose_claims(file.claims, ids)
-  Report { as_of: file.as_of, claims: assess_claims(chosen, file, docket, land.parts()) }
+  // The choice says which ground to trace, so it's made before the file is checked. But a mistake
+  // in the file is reported ahead of a wrong id.
+  choice = choose_claims(file.claims, ids)
+  (land, docket) = check_file(file, choice.claims)
+  if choice.unknown is some(id) { fail UnknownClaim { id } }
+  Report { as_of: file.as_of, claims: assess_claims(choice.claims, file, docket, land.parts()) }
 }
 
 // Checks the whole file, but only traces the ground of the claims that are heard.
@@ -170,14 +139,14 @@ fn assess_claims(
   docket: Docket,
   parts: [Part],
 ) -> List<ClaimReport> {
-  proved require docket.is_of(file.findings)
+  proved require are_in_order(file.rules) and docket.is_of(file.findings)
   proved require every filed in heard {
     every part: Part {
       if part.lies_in(filed.plot) { parts.has(part) == is_part_of(file, part.route) }
     }
   }
 
-  claim is_report(result, heard, file)
+  claim keeps_promises(result, heard, file) by { promises_follow(result, heard, file) }
 
   archive = Archive.new(file, docket)
   positions = positions_by_plot(parts)
