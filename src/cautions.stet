@@ -9,7 +9,7 @@ import ./holding { Holding }
 import ./occupation { Occupation }
 import ./reasons { cites_witnesses }
 import ./records { Absence, Name, Rule, Transfer }
-import ./timeline { Stretch, is_consecutive, is_history }
+import ./timeline { Stretch, is_consecutive, is_timeline }
 
 pub type CautionKind =
   | left_before_transfer  // A predecessor may have abandoned the land before transferring it.
@@ -25,7 +25,7 @@ pub spec fn is_caution(found: Caution, holding: Holding, as_of: Day) -> Bool {
   match found.kind {
     :left_before_transfer => is_departure(found, holding.dossier.absences, holding.chain)
     :own_witness => found.person == holding.chain.claimant and any day: Day {
-      day <= as_of and is_on_own_word(holding, day) and any each in holding.dossier.testimony {
+      day <= as_of and is_on_own_word(holding, day) and any each in holding.dossier.occupations {
         each.id == found.record and holding.rests_on(each, day)
       }
     }
@@ -48,22 +48,22 @@ spec fn is_departure(found: Caution, absences: [Absence], chain: Chain) -> Bool 
 // This goes by ids, which no two records of an accepted file share. A testimony's pieces share its
 // id, but also its witness.
 pub spec fn is_on_own_word(holding: Holding, day: Day) -> Bool {
-  testimony = holding.dossier.testimony
-  holding.qualifies(day) and every each in testimony {
-    if holding.rests_on(each, day) { is_given_by(holding.chain.claimant, each.id, testimony) }
+  occupations = holding.dossier.occupations
+  holding.qualifies(day) and every each in occupations {
+    if holding.rests_on(each, day) { is_given_by(holding.chain.claimant, each.id, occupations) }
   }
 }
 
-spec fn is_given_by(witness: Name, id: Name, testimony: [Occupation]) -> Bool {
-  any each in testimony { each.id == id and each.witness == witness }
+spec fn is_given_by(witness: Name, id: Name, occupations: [Occupation]) -> Bool {
+  any each in occupations { each.id == id and each.witness == witness }
 }
 
-pub fn find_cautions(dossier: Dossier, chain: Chain, history: [Stretch]) -> List<Caution> {
-  claim if cites_own_days(history, dossier.testimony) {
-    are_cautions_of(result, dossier, chain, history)
+pub fn find_cautions(dossier: Dossier, chain: Chain, stretches: [Stretch]) -> List<Caution> {
+  claim if cites_own_days(stretches, dossier.occupations) {
+    are_cautions_of(result, dossier, chain, stretches)
   }
 
-  departures(dossier.absences, chain) + own_word(dossier.testimony, chain.claimant, history)
+  departures(dossier.absences, chain) + own_word(dossier.occupations, chain.claimant, stretches)
 }
 
 fn departures(absences: [Absence], chain: Chain) -> List<Caution> {
@@ -88,26 +88,26 @@ fn is_made_after_leaving(transfer: Transfer, absence: Absence) -> Bool {
     and transfer.from == absence.holder
 }
 
-fn own_word(testimony: [Occupation], claimant: Name, history: [Stretch]) -> List<Caution> {
-  claim if cites_own_days(history, testimony) {
+fn own_word(occupations: [Occupation], claimant: Name, stretches: [Stretch]) -> List<Caution> {
+  claim if cites_own_days(stretches, occupations) {
     every each: Caution {
       result.has(each)
         == (each.kind == :own_witness
           and each.person == claimant
-          and is_cited_alone(each.record, claimant, testimony, history))
+          and is_cited_alone(each.record, claimant, occupations, stretches))
     }
   }
 
-  own = testimony.filter(each => each.witness == claimant)
+  own = occupations.filter(each => each.witness == claimant)
   ids = Set.of(own.map(each => each.id))
-  prove every id: Name { ids.has(id) == is_given_by(claimant, id, testimony) }
+  prove every id: Name { ids.has(id) == is_given_by(claimant, id, occupations) }
 
   // A testimony that's in pieces is listed once, in the place of the first that's cited alone.
-  unsupported = cited_alone(ids, history)
-  cited = testimony
+  unsupported = cited_alone(ids, stretches)
+  cited = occupations
     .filter(each => unsupported.get(each.id) is some(first) and each.span().has(first))
     .sorted_by(each => (each.from, each.id))
-  prove if cites_own_days(history, testimony) {
+  prove if cites_own_days(stretches, occupations) {
     every id: Name {
       unsupported.has(id) == any each in cited { each.id == id }
     }
@@ -118,9 +118,9 @@ fn own_word(testimony: [Occupation], claimant: Name, history: [Stretch]) -> List
 
 // Returns the records that are cited for a counted day which cites none but these, each with the
 // first such day.
-fn cited_alone(records: Set<Name>, history: [Stretch]) -> Map<Name, Day> {
+fn cited_alone(records: Set<Name>, stretches: [Stretch]) -> Map<Name, Day> {
   claim every id: Name {
-    result.has(id) == any stretch in history {
+    result.has(id) == any stretch in stretches {
       stretch.is_counted()
         and every reason in stretch.reasons { records.has(reason.record) }
         and any reason in stretch.reasons { reason.record == id }
@@ -128,7 +128,7 @@ fn cited_alone(records: Set<Name>, history: [Stretch]) -> Map<Name, Day> {
   }
 
   claim every id, day in result {
-    any stretch in history {
+    any stretch in stretches {
       stretch.is_counted()
         and stretch.span.from == day
         and any reason in stretch.reasons { reason.record == id }
@@ -136,7 +136,7 @@ fn cited_alone(records: Set<Name>, history: [Stretch]) -> Map<Name, Day> {
   }
 
   var found = Map<Name, Day>()
-  for stretch in history {
+  for stretch in stretches {
     if stretch.is_counted() and stretch.reasons.all(reason => records.has(reason.record)) {
       for reason in stretch.reasons {
         if not found.has(reason.record) { found[reason.record] = stretch.span.from }

@@ -11,8 +11,8 @@ pub fn check_records(file: CaseFile, land: Land) {
   var checker = Checker { file, land }
   checker.add_people()
   checker.add_rules()
-  for division in file.divisions { checker.add_change(division.id, division.date) }
-  for merger in file.mergers { checker.add_change(merger.id, merger.date) }
+  for division in file.divisions { checker.add_dated(division.id, division.date) }
+  for merger in file.mergers { checker.add_dated(merger.id, merger.date) }
   for each in file.testimony { checker.add(each.id, [each.holder], each.plot, each.from) }
   for each in file.absences { checker.add(each.id, [each.holder], each.plot, each.from) }
   for each in file.disputes { checker.add(each.id, [each.raised_by], each.plot, each.from) }
@@ -64,13 +64,14 @@ fn Checker.add_rules(edit self) {
   @check_has_rule("as_of", @file.as_of)
 }
 
-fn Checker.add_change(edit self, id: Name, date: Day) {
+// This is all that a division or a merger needs, since Land has checked its plots.
+fn Checker.add_dated(edit self, id: Name, date: Day) {
   @add_id(id)
   if date > @file.as_of { fail Refusal { record: id, problem: :after_as_of(date) } }
 }
 
 fn Checker.add(edit self, id: Name, people: [Name], plot: Name, from: Day) {
-  @add_change(id, from)
+  @add_dated(id, from)
   @check_has_rule(id, from)
   if not @land.has_plot(plot) { fail Refusal { record: id, problem: :unknown_plot(plot) } }
   if people.first_where(person => not @people.has(person)) is some(person) {

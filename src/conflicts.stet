@@ -34,7 +34,7 @@ pub spec fn is_conflict(found: Conflict, dossier: Dossier, chain: Chain, as_of: 
         and not any later in chain.links { later.from == link.to and link.date < later.date }
         and is_in_circle(link, chain.links)
     }
-    :other_occupant => any each in dossier.testimony {
+    :other_occupant => any each in dossier.occupations {
       cited == (each.id, each.holder)
         and not chain.includes(each.holder, each.to)
         and not ended_before_arrival(each.to, dossier, chain)
@@ -52,9 +52,9 @@ pub spec fn is_conflict(found: Conflict, dossier: Dossier, chain: Chain, as_of: 
 pub spec fn ended_before_arrival(end: Day?, dossier: Dossier, chain: Chain) -> Bool {
   last = end else return false
   (not chain.links.is_empty()
-      or any each in dossier.testimony { chain.includes(each.holder, each.from) })
+      or any each in dossier.occupations { chain.includes(each.holder, each.from) })
     and every link in chain.links { last < link.date }
-    and every each in dossier.testimony {
+    and every each in dossier.occupations {
       last < each.from or not chain.includes(each.holder, each.from)
     }
 }
@@ -80,7 +80,7 @@ pub fn find_conflicts(dossier: Dossier, chain: Chain, as_of: Day) -> List<Confli
 // Someone who had left before the chain arrived isn't in conflict with it.
 fn other_occupants(dossier: Dossier, chain: Chain) -> List<Conflict> {
   arrived = first_arrival(dossier, chain)
-  present = dossier.testimony
+  present = dossier.occupations
     .filter(each => not chain.carries(each.holder, each.to) and not is_before(each.to, arrived))
     .map(each => conflict(:other_occupant, each.id, each.holder))
   displaced = dossier.absences
@@ -100,7 +100,7 @@ fn first_arrival(dossier: Dossier, chain: Chain) -> Day? {
     is_before(day, result) == ended_before_arrival(day, dossier, chain)
   }
 
-  carried = dossier.testimony.filter(each => chain.carries(each.holder, each.from))
+  carried = dossier.occupations.filter(each => chain.carries(each.holder, each.from))
   (carried.map(each => each.from) + chain.links.map(link => link.date)).min()
 }
 

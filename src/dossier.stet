@@ -9,7 +9,7 @@ import ./standing { are_appeals_later, is_piece_of, is_set_aside }
 
 pub data Dossier {
   part: Part,
-  testimony: List<Occupation>,
+  occupations: List<Occupation>,  // The testimony, in the pieces that findings leave.
   transfers: List<Transfer>,
   absences: List<Absence>,
   disputes: List<Dispute>,
@@ -22,7 +22,7 @@ pub data Dossier {
 pub spec fn is_gathered(dossier: Dossier, file: CaseFile, part: Part) -> Bool {
   dossier.part == part
     and every piece: Occupation {
-      dossier.testimony.has(piece) == any each in file.testimony {
+      dossier.occupations.has(piece) == any each in file.testimony {
         part.lies_in(each.plot) and is_piece_of(piece, each, file.findings)
       }
     }
@@ -109,7 +109,7 @@ pub fn Archive.dossier(self, part: Part) -> Dossier {
   disputes.retain(each => not @docket.sets_aside(each.id))
   Dossier {
     part,
-    testimony: pieces_of(testimony, @docket),
+    occupations: pieces_of(testimony, @docket),
     transfers,
     absences,
     disputes,

@@ -13,7 +13,7 @@ test "a part's dossier has the records of each plot that it has been in, and no 
     .claimed("Uwase", "Y")
     .claimed("Keza", "M")
   dossier = case.dossier("A X M")
-  expect dossier.testimony.map(each => each.id) == ["T3", "T1"]
+  expect dossier.occupations.map(each => each.id) == ["T3", "T1"]
   expect dossier.transfers.is_empty() and dossier.claims.map(each => each.id) == ["C2"]
   expect dossier.absences == case.file.absences and dossier.disputes == case.file.disputes
 }

@@ -49,7 +49,7 @@ pub spec fn Holding.restarts(self, day: Day, rule: Rule) -> Bool {
 
 // Says that there's testimony for the claimant or a predecessor, whose occupant no record has away.
 pub spec fn Holding.is_occupied(self, day: Day) -> Bool {
-  any each in @dossier.testimony { @rests_on(each, day) }
+  any each in @dossier.occupations { @rests_on(each, day) }
 }
 
 pub spec fn Holding.rests_on(self, testimony: Occupation, day: Day) -> Bool {
@@ -71,7 +71,7 @@ pub spec fn Holding.is_own_plot(self, plot: Str, day: Day) -> Bool {
 }
 
 pub spec fn Holding.is_contested(self, day: Day) -> Bool {
-  any each in @dossier.testimony {
+  any each in @dossier.occupations {
     each.from <= day <= each.to
       and not @chain.includes(each.holder, day)
       and not @is_away_from_part(each.occupant, day)
@@ -127,7 +127,7 @@ pub spec fn Holding.has_own_record(self, day: Day) -> Bool {
 }
 
 pub spec fn Holding.has_own_testimony(self, day: Day) -> Bool {
-  any each in @dossier.testimony {
+  any each in @dossier.occupations {
     @vouches(each, day) and not @is_away_from_part(each.occupant, day)
   }
 }
@@ -139,7 +139,7 @@ pub spec fn Holding.is_holder(self, person: Str, day: Day) -> Bool {
 
   @chain.includes(person, day)
     and not @is_succeeded(person, day)
-    and (any each in @dossier.testimony {
+    and (any each in @dossier.occupations {
       each.holder == person
         and @vouches(each, min(each.to, day))
         and @has_kept(person, min(each.to, day), day)
@@ -158,7 +158,7 @@ pub spec fn Holding.is_succeeded(self, person: Str, day: Day) -> Bool {
 // Says that `from` is after all of the person's testimony for this very part, and that they didn't
 // receive it from then until `to`.
 pub spec fn Holding.had_gone(self, person: Str, from: Day, to: Day) -> Bool {
-  not any each in @dossier.testimony {
+  not any each in @dossier.occupations {
     each.holder == person and from <= each.to and @is_own_plot(each.plot, each.to)
   } and not any link in @chain.links { link.to == person and from <= link.date <= to }
 }

@@ -31,7 +31,7 @@ pub spec fn adds_deed(before: Holding, deed: Transfer, after: Holding) -> Bool {
     and deed.to == after.chain.claimant
     and before.is_holder(deed.to, deed.date)
     and now.part == was.part
-    and now.testimony == was.testimony
+    and now.occupations == was.occupations
     and now.absences == was.absences
     and now.disputes == was.disputes
     and every each: Transfer {
@@ -45,7 +45,7 @@ pub spec fn adds_deed(before: Holding, deed: Transfer, after: Holding) -> Bool {
 // allows the person to make transfers afterward, or to be placed on a plot that was merged later.
 pub spec fn predates_arrival(person: Name, day: Day, holding: Holding) -> Bool {
   holding.is_occupied(day)
-    and every each in holding.dossier.testimony { each.holder != person or each.to < day }
+    and every each in holding.dossier.occupations { each.holder != person or each.to < day }
     and are_earlier(holding.dossier.transfers, person, day)
     and are_earlier(holding.chain.links, person, day)
 }

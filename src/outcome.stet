@@ -1,4 +1,4 @@
-// Decides whether a part's history meets the required period, and if it doesn't, what would.
+// Decides whether a part's timeline meets the required period, and if it doesn't, what would.
 import ./calendar { Day }
 import ./count { Effect, Step, count, days_kept, first_day_kept, is_earned, is_prompt }
 import ./enough { find_enough }
@@ -30,7 +30,7 @@ pub data Reckoning {
   met_earlier_on: Day?,  // The period was met on this day, before a restart or a gap.
 }
 
-// `forecast` gives the history as it would go on, and is only called if the part is short.
+// `forecast` gives the timeline as it would go on, and is only called if the part is short.
 pub fn reckon(stretches: [Stretch], forecast: fn() -> List<Stretch>) -> Reckoning {
   require not stretches.is_empty()
   proved require is_consecutive(stretches)

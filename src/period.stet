@@ -7,7 +7,7 @@ import ./count { Effect, Step, are_consecutive, days_kept, first_day_kept, is_ea
 import ./holding { Holding }
 import ./outcome { Outcome, Reckoning, is_outcome_of, steps_of }
 import ./records { Rule, rule_on }
-import ./timeline { Stretch, is_history }
+import ./timeline { Stretch, is_timeline }
 
 // Says that a part is met just if its count has reached the period, and on the first day that it
 // did.

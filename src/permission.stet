@@ -41,5 +41,5 @@ pub proof fn permission_binds(
     to,
   }
 
-  prove holding.dossier.testimony.has(piece)
+  prove holding.dossier.occupations.has(piece)
 }

@@ -49,7 +49,7 @@ pub data PartReport {
   cautions: List<Caution>,
   transfers: List<Transfer>,  // The ones that lead to the claimant, from the earliest.
   findings: List<FindingReport>,
-  history: List<Stretch>,
+  history: List<Stretch>,  // The timeline, condensed into lines.
 }
 
 // What `assess` and `assess_chosen` both promise of their reports on the claims that are heard.

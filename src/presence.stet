@@ -58,7 +58,7 @@ pub fn Presence.on(day: Day, dossier: Dossier, chain: Chain, absences: Absences)
     part.is_spoken_for(name, day) == holding.is_own_plot(name, day)
   }
 
-  occupants = dossier.testimony.filter(
+  occupants = dossier.occupations.filter(
     each => each.span().has(day) and not absences.has_away_from_part(each.occupant)
   )
   outsiders = occupants.filter(each => not chain.carries(each.holder, day))
@@ -72,7 +72,10 @@ pub fn Presence.on(day: Day, dossier: Dossier, chain: Chain, absences: Absences)
     each => part.is_spoken_for(each.plot, day) and not absences.has_away(each.occupant)
   )
   prove are_witnesses(present, holding, day) by {
-    prove every each in occupants { dossier.testimony.has(each) and each.from <= day <= each.to }
+    prove every each in occupants {
+      dossier.occupations.has(each) and each.from <= day <= each.to
+    }
+
     prove every each in carried { occupants.has(each) and chain.includes(each.holder, day) }
     prove every each in present {
       carried.has(each)
@@ -80,12 +83,15 @@ pub fn Presence.on(day: Day, dossier: Dossier, chain: Chain, absences: Absences)
         and not holding.is_away(each.occupant, day)
     }
 
-    prove every each in dossier.testimony { occupants.has(each) or not holding.rests_on(each, day) }
-    prove every each in dossier.testimony { carried.has(each) or not holding.rests_on(each, day) }
+    prove every each in dossier.occupations {
+      occupants.has(each) or not holding.rests_on(each, day)
+    }
+
+    prove every each in dossier.occupations { carried.has(each) or not holding.rests_on(each, day) }
   }
 
   prove if present.first() is some(first) {
-    dossier.testimony.has(first) and holding.rests_on(first, day)
+    dossier.occupations.has(first) and holding.rests_on(first, day)
   }
 
   prove present.is_empty() == not holding.is_occupied(day)
@@ -100,9 +106,9 @@ pub spec fn are_witnesses(present: [Occupation], holding: Holding, day: Day) -> 
   opaque
 
   every each in present {
-    holding.dossier.testimony.has(each) and holding.rests_on(each, day)
+    holding.dossier.occupations.has(each) and holding.rests_on(each, day)
   }
-    and every each in holding.dossier.testimony {
+    and every each in holding.dossier.occupations {
       present.has(each) or not holding.rests_on(each, day)
     }
 }

@@ -16,7 +16,7 @@ import ./possession { ClaimReport, PartReport, Verdict }
 import ./records { CaseFile, Claim, Name }
 import ./routes { is_part_of }
 import ./settling { is_latest_enough }
-import ./timeline { Stretch, is_history }
+import ./timeline { Stretch, is_timeline }
 
 // Says that each claim that's heard has one report, in order, and is judged on the whole file.
 pub spec fn is_report(reports: [ClaimReport], heard: [Claim], file: CaseFile) -> Bool {
@@ -99,11 +99,11 @@ pub spec fn follows_from(
     }
 }
 
-// The records settle what a history says of each day, apart from how it's cut into stretches.
+// The records settle what a timeline says of each day, apart from how it's cut into stretches.
 pub spec fn is_just_enough(day: Day, holding: Holding, file: CaseFile) -> Bool {
   opaque
 
-  any history: List<Stretch> {
-    is_history(history, holding, file.rules, file.as_of) and is_latest_enough(history, day)
+  any stretches: List<Stretch> {
+    is_timeline(stretches, holding, file.rules, file.as_of) and is_latest_enough(stretches, day)
   }
 }

@@ -7,27 +7,29 @@ import ./calendar { Day, Years, days_to_anniversary }
 import ./timeline { Stretch, is_consecutive }
 
 // Says that `day` is in a gap and is enough, and that no later day in a gap is.
-pub spec fn is_latest_enough(history: [Stretch], day: Day) -> Bool {
-  is_gap_day(history, day) and is_enough(history, day) and every later: Day {
-    if day < later and is_gap_day(history, later) { not is_enough(history, later) }
+pub spec fn is_latest_enough(stretches: [Stretch], day: Day) -> Bool {
+  is_gap_day(stretches, day) and is_enough(stretches, day) and every later: Day {
+    if day < later and is_gap_day(stretches, later) { not is_enough(stretches, later) }
   }
 }
 
-pub spec fn is_gap_day(history: [Stretch], day: Day) -> Bool {
-  any each in history {
+pub spec fn is_gap_day(stretches: [Stretch], day: Day) -> Bool {
+  any each in stretches {
     each.doubt is not none and each.span.from <= day <= each.span.to
   }
 }
 
-pub spec fn is_enough(history: [Stretch], day: Day) -> Bool { count_settling(history, day).is_met }
+pub spec fn is_enough(stretches: [Stretch], day: Day) -> Bool {
+  count_settling(stretches, day).is_met
+}
 
 pub spec data Count { since: Day?, days: Int, is_met: Bool }
 
-// The count at the history's end, if the gap days from `day` onward are settled, and each earlier
+// The count at the timeline's end, if the gap days from `day` onward are settled, and each earlier
 // one is taken for a restart.
-pub spec fn count_settling(history: [Stretch], day: Day) -> Count {
+pub spec fn count_settling(stretches: [Stretch], day: Day) -> Count {
   cleared = Count { since: none, days: 0, is_met: false }
-  last = history.last() else return cleared
+  last = stretches.last() else return cleared
   has_unsettled_day = last.doubt is not none and last.span.from < day
   first = if has_unsettled_day { day } else { last.span.from }
   if last.span.to < first or last.effect == :restarts { return cleared }
@@ -35,7 +37,7 @@ pub spec fn count_settling(history: [Stretch], day: Day) -> Count {
   before = if has_unsettled_day {
     cleared
   } else {
-    count_settling(history[..history.size - 1], day)
+    count_settling(stretches[..stretches.size - 1], day)
   }
 
   if last.effect == :pauses { return before }

@@ -61,7 +61,7 @@ fn Succession.yet_to_pass_on(self, day: Day) -> Set<Name> {
 
 // Returns whom each testimony has placed on this very part by that day, and when it last did.
 fn Succession.last_seen(self, day: Day) -> List<(Name, Day)> {
-  @dossier.testimony
+  @dossier.occupations
     .filter(each => each.from <= day and @dossier.part.is_spoken_for(each.plot, min(each.to, day)))
     .map(each => (each.holder, min(each.to, day)))
 }
@@ -80,7 +80,7 @@ fn Succession.is_succeeded(self, person: Str, day: Day) -> Bool {
 fn Succession.had_gone(self, person: Str, from: Day, to: Day) -> Bool {
   claim result == @holding().had_gone(person, from, to)
 
-  not @dossier.testimony.any(
+  not @dossier.occupations.any(
     each => from <= each.to
       and each.holder == person
       and @dossier.part.is_spoken_for(each.plot, each.to)

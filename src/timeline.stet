@@ -1,4 +1,6 @@
-// Lays out a part's history for one claimant, as stretches of days that are each treated alike.
+// Lays out a part's timeline for one claimant, as stretches of days that are each treated alike.
+// Any record cuts the stretches, even one that changes no day. A part's history is what `condense`
+// makes of them, and a gap is only whole there.
 part proofs/timeline
 
 import ./calendar { Day, Span, Years, last_day }
@@ -29,7 +31,7 @@ pub fn lay_out(dossier: Dossier, chain: Chain, rules: [Rule], as_of: Day) -> Lis
   spec holding = Holding { dossier, chain }
   proved require every link in chain.links { dossier.transfers.has(link) }
 
-  claim is_history(result, holding, rules, as_of)
+  claim is_timeline(result, holding, rules, as_of)
 
   spans = record_spans(dossier)
   cuts = find_cuts(spans, dossier, rules)
@@ -58,8 +60,8 @@ pub fn lay_out(dossier: Dossier, chain: Chain, rules: [Rule], as_of: Day) -> Lis
   }
 }
 
-// Lays out the history to the end of the calendar, supposing that a witness will place the claimant
-// there on every day after `as_of`. Records that run past `as_of` still have their effect.
+// Lays out the timeline to the end of the calendar, supposing that a witness will place the
+// claimant there on every day after `as_of`. Records that run past `as_of` still have their effect.
 pub fn lay_out_forecast(
   dossier: Dossier,
   chain: Chain,
@@ -70,7 +72,7 @@ pub fn lay_out_forecast(
 
   var supposed = copy dossier
   if as_of < last_day {
-    supposed.testimony.push(Occupation {
+    supposed.occupations.push(Occupation {
       id: "forecast",
       witness: "forecast",
       holder: chain.claimant,
@@ -85,10 +87,10 @@ pub fn lay_out_forecast(
 }
 
 // Says that no day from the first testimony to `as_of` is left out, appears twice or is misjudged.
-pub spec fn is_history(stretches: [Stretch], holding: Holding, rules: [Rule], as_of: Day) -> Bool {
+pub spec fn is_timeline(stretches: [Stretch], holding: Holding, rules: [Rule], as_of: Day) -> Bool {
   is_consecutive(stretches)
     and stretches.last()?.span.to == as_of
-    and every each in holding.dossier.testimony { stretches[0].span.from <= each.from }
+    and every each in holding.dossier.occupations { stretches[0].span.from <= each.from }
     and every stretch in stretches { is_faithful(stretch, holding, rules) }
 }
 
@@ -179,7 +181,7 @@ fn next_stretch(
 fn record_spans(dossier: Dossier) -> List<Span> {
   claim has_every_record(result, dossier)
 
-  dossier.testimony.map(each => each.span())
+  dossier.occupations.map(each => each.span())
     + dossier.absences.map(absence => absence.span())
     + dossier.disputes.map(dispute => dispute.span())
     + dossier.transfers.map(transfer => Span { from: transfer.date, to: transfer.date })
@@ -215,7 +217,7 @@ fn until_next_cut(from: Day, cuts: [Int], as_of: Day) -> Span {
   }
 }
 
-// Joins neighbors that differ only in their days, for a person to read.
+// Makes the lines of a history, by joining neighbors that differ only in their days.
 pub fn condense(stretches: [Stretch]) -> List<Stretch> {
   runs = stretches.chunks_by(each => (each.rule, each.effect, each.doubt, each.reasons))
   runs.map(run => Stretch {

@@ -90,7 +90,7 @@ fn of_all_holders(absences: Absences, succession: Succession, day: Day) -> List<
 
 // Returns the absences that override testimony which a permission gives to the chain on that day.
 fn of_caretakers(absences: Absences, succession: Succession, day: Day) -> List<Absence> {
-  permitted = succession.dossier.testimony.filter(
+  permitted = succession.dossier.occupations.filter(
     each => each.span().has(day)
       and each.occupant != each.holder
       and succession.chain.carries(each.holder, day)

@@ -3,13 +3,13 @@ part of candor
 
 proof fn own_word_is_flagged(report: PartReport, holding: Holding, file: CaseFile) {
   require follows_from(report, holding.dossier, holding.chain, file)
-  require every each in holding.dossier.testimony { each.witness == holding.chain.claimant }
+  require every each in holding.dossier.occupations { each.witness == holding.chain.claimant }
 
   claim if report.outcome is :met(_) { warns_of_own_word(report) }
 
   if report.outcome is :met(met) {
     prove met.on <= file.as_of and holding.qualifies(met.on)
-    prove every each in holding.dossier.testimony {
+    prove every each in holding.dossier.occupations {
       if holding.rests_on(each, met.on) {
         is_caution(
           Caution { kind: :own_witness, record: each.id, person: each.witness },

@@ -13,7 +13,7 @@ proof fn piece_is_testimony(piece: Occupation, testimony: Testimony, day: Day, f
 proof fn pieces_are_on_file(dossier: Dossier, file: CaseFile, part: Part, day: Day) {
   require is_gathered(dossier, file, part)
 
-  claim every piece in dossier.testimony {
+  claim every piece in dossier.occupations {
     any each in file.testimony {
       part.lies_in(each.plot)
         and (piece.occupant, piece.plot) == (each.holder, each.plot)

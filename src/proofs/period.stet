@@ -1,4 +1,4 @@
-// Shows that adding up a history's steps gives what counting its days one at a time would.
+// Shows that adding up a timeline's steps gives what counting its days one at a time would.
 part of period
 
 spec fn Hearing.agrees_with(self, step: Step) -> Bool {
@@ -99,9 +99,9 @@ proof fn day_count_follows(hearing: Hearing, steps: [Step], end: Day) {
   counts_grow_alike(hearing, steps, end, end)
 }
 
-proof fn steps_tell_the_history(hearing: Hearing, stretches: [Stretch], end: Day) {
+proof fn steps_follow_the_timeline(hearing: Hearing, stretches: [Stretch], end: Day) {
   require hearing.gap != :counts
-  require is_history(stretches, hearing.holding, hearing.rules, end)
+  require is_timeline(stretches, hearing.holding, hearing.rules, end)
 
   spec steps = steps_of(stretches, hearing.gap)
   claim hearing.is_told_by(steps, end)
@@ -114,7 +114,7 @@ pub proof fn reckoning_follows(
   rules: [Rule],
   as_of: Day,
 ) {
-  require is_history(stretches, holding, rules, as_of)
+  require is_timeline(stretches, holding, rules, as_of)
   require is_outcome_of(reckoning.outcome, steps_of(stretches, :restarts))
   require reckoning.counted_days == days_kept(steps_of(stretches, :pauses))
 
@@ -124,9 +124,9 @@ pub proof fn reckoning_follows(
   strict = Hearing { holding, rules, gap: :restarts }
 
   // A gap could hide a restart, so the outcome takes it for one. The day count doesn't.
-  steps_tell_the_history(strict, stretches, as_of)
+  steps_follow_the_timeline(strict, stretches, as_of)
   outcome_follows(reckoning.outcome, strict, steps_of(stretches, :restarts), as_of)
   lenient = Hearing { holding, rules, gap: :pauses }
-  steps_tell_the_history(lenient, stretches, as_of)
+  steps_follow_the_timeline(lenient, stretches, as_of)
   day_count_follows(lenient, steps_of(stretches, :pauses), as_of)
 }

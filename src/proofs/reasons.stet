@@ -9,19 +9,20 @@ pub spec fn is_untroubled(scene: Scene) -> Bool {
     and scene.transfers_away.is_empty()
 }
 
-spec fn cites_just(reasons: [Reason], testimony: [Occupation]) -> Bool {
-  reasons.size == testimony.size and every at, each in testimony { reasons[at].record == each.id }
+spec fn cites_just(reasons: [Reason], occupations: [Occupation]) -> Bool {
+  reasons.size == occupations.size
+    and every at, each in occupations { reasons[at].record == each.id }
 }
 
 // Says that the reasons cite just the testimony that the day rests on.
 pub spec fn cites_witnesses(reasons: [Reason], holding: Holding, day: Day) -> Bool {
   opaque
 
-  testimony = holding.dossier.testimony
+  occupations = holding.dossier.occupations
   every cited in reasons {
-    any each in testimony { each.id == cited.record and holding.rests_on(each, day) }
+    any each in occupations { each.id == cited.record and holding.rests_on(each, day) }
   }
-    and every each in testimony {
+    and every each in occupations {
       if holding.rests_on(each, day) {
         any cited in reasons { each.id == cited.record }
       }

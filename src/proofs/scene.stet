@@ -4,7 +4,7 @@ part of scene
 // Says that no record begins or ends partway through the span.
 pub spec fn is_steady(holding: Holding, span: Span) -> Bool {
   dossier = holding.dossier
-  every each in dossier.testimony { is_all_or_none(span, each.from, each.to) }
+  every each in dossier.occupations { is_all_or_none(span, each.from, each.to) }
     and every each in dossier.absences { is_all_or_none(span, each.from, each.to) }
     and every each in dossier.disputes { is_all_or_none(span, each.from, each.to) }
     and every each in dossier.transfers { is_all_or_none(span, each.date, each.date) }

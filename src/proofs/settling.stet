@@ -23,32 +23,32 @@ proof fn later_dates_stay_later(first: time.Date, second: time.Date, years: Year
     <= time.day_number(second.year + years, second.month, second.day)
 }
 
-proof fn stretches_are_in_order(history: [Stretch], first: Int, second: Int) {
-  require is_consecutive(history), 0 <= first < second < history.size
+proof fn stretches_are_in_order(stretches: [Stretch], first: Int, second: Int) {
+  require is_consecutive(stretches), 0 <= first < second < stretches.size
   decreases second
 
-  claim history[first].span.to < history[second].span.from
+  claim stretches[first].span.to < stretches[second].span.from
 
-  if first < second - 1 { stretches_are_in_order(history, first, second - 1) }
+  if first < second - 1 { stretches_are_in_order(stretches, first, second - 1) }
 }
 
-pub proof fn earlier_day_is_enough(history: [Stretch], at: Int, early: Day, late: Day) {
-  require is_consecutive(history), 0 <= at < history.size, history[at].doubt is not none
-  require history[at].span.from < early <= late <= history[at].span.to
-  decreases history.size
+pub proof fn earlier_day_is_enough(stretches: [Stretch], at: Int, early: Day, late: Day) {
+  require is_consecutive(stretches), 0 <= at < stretches.size, stretches[at].doubt is not none
+  require stretches[at].span.from < early <= late <= stretches[at].span.to
+  decreases stretches.size
 
-  spec longer = count_settling(history, early)
-  spec shorter = count_settling(history, late)
+  spec longer = count_settling(stretches, early)
+  spec shorter = count_settling(stretches, late)
   claim if shorter.is_met { longer.is_met }
   claim longer == shorter
     or (longer.since == early
       and shorter.since == late
       and longer.days - shorter.days == late.number - early.number)
 
-  last = history.size - 1
-  anniversaries_keep_order(early, late, history[last].required_years)
+  last = stretches.size - 1
+  anniversaries_keep_order(early, late, stretches[last].required_years)
   if at < last {
-    stretches_are_in_order(history, at, last)
-    earlier_day_is_enough(history[..last], at, early, late)
+    stretches_are_in_order(stretches, at, last)
+    earlier_day_is_enough(stretches[..last], at, early, late)
   }
 }

@@ -1,8 +1,8 @@
-// Shows that a history is cut wherever anything changes, so that a stretch's days are all alike.
+// Shows that a timeline is cut wherever anything changes, so that a stretch's days are all alike.
 part of timeline
 
 spec fn has_every_record(spans: [Span], dossier: Dossier) -> Bool {
-  every each in dossier.testimony { spans.has(each.span()) }
+  every each in dossier.occupations { spans.has(each.span()) }
     and every each in dossier.absences { spans.has(each.span()) }
     and every each in dossier.disputes { spans.has(each.span()) }
     and every each in dossier.transfers { spans.has(Span { from: each.date, to: each.date }) }
