@@ -54,23 +54,25 @@ pub fn Presence.on(day: Day, dossier: Dossier, chain: Chain, absences: Absences)
   claim result.has_own_testimony == holding.has_own_testimony(day)
 
   part = dossier.part
-  prove every name: Name {
-    part.is_spoken_for(name, day) == holding.is_own_plot(name, day)
-  }
-
   occupants = dossier.occupations.filter(
     each => each.span().has(day) and not absences.has_away_from_part(each.occupant)
   )
   outsiders = occupants.filter(each => not chain.carries(each.holder, day))
-  prove outsiders.is_empty() == not holding.is_contested(day)
-
   carried = occupants.filter(each => chain.carries(each.holder, day))
   has_own_testimony = carried.any(each => part.is_spoken_for(each.plot, day))
-  prove has_own_testimony == holding.has_own_testimony(day)
-
   present = carried.filter(
     each => part.is_spoken_for(each.plot, day) and not absences.has_away(each.occupant)
   )
+  unplaced = carried.filter(
+    each => not part.is_spoken_for(each.plot, day) and not absences.has_away(each.occupant)
+  )
+
+  prove every name: Name {
+    part.is_spoken_for(name, day) == holding.is_own_plot(name, day)
+  }
+
+  prove outsiders.is_empty() == not holding.is_contested(day)
+
   prove are_witnesses(present, holding, day) by {
     prove every each in occupants {
       dossier.occupations.has(each) and each.from <= day <= each.to
@@ -86,18 +88,12 @@ pub fn Presence.on(day: Day, dossier: Dossier, chain: Chain, absences: Absences)
     prove every each in dossier.occupations {
       occupants.has(each) or not holding.rests_on(each, day)
     }
-
-    prove every each in dossier.occupations { carried.has(each) or not holding.rests_on(each, day) }
   }
 
   prove if present.first() is some(first) {
     dossier.occupations.has(first) and holding.rests_on(first, day)
   }
 
-  prove present.is_empty() == not holding.is_occupied(day)
-  unplaced = carried.filter(
-    each => not part.is_spoken_for(each.plot, day) and not absences.has_away(each.occupant)
-  )
   Presence { present, unplaced, outsiders, has_own_testimony }
 }
 

@@ -140,6 +140,8 @@ fn next_stretch(
   claim days_away
       == holding.days_away_after(result.span.to, holding.days_away_before(result.span.to)) by {
     days_are_alike(holding, whole, result.span.to)
+
+    // This is why a whole span's days can be added at once.
     absence_grows(holding, whole, result.span.to)
   }
 

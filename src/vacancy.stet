@@ -49,12 +49,7 @@ pub fn Vacancy.on(
   if not presence.present.is_empty() or absences.all.is_empty() { return Vacancy {} }
 
   away = of_all_holders(absences, succession, day)
-  prove every each in away {
-    absences.all.has(each) and holding.is_holder(each.holder, day)
-  }
-
   prove if away.first() is some(first) { away.has(first) and holding.are_all_away(day) }
-  prove away.is_empty() or holding.are_all_away(day)
   proof explains_absences(away, holding, day)
   Vacancy {
     of_holders: away,
