@@ -1,85 +1,111 @@
 # Years of Unbroken Possession
 
-Adds up a land claimant's years of occupation, through inheritance and sale. It traces each part of
-a claimed parcel back through its holders, and reports when that part met the required period, or
-which gap needs evidence. The report is for an officer's review, and decides nothing. No law is
-built in: the rules come from the case file, and the example's are made up.
+This program is for the officers of a land titling program, who hear claims that rest on long
+occupation. It reads a case file of testimony, transfers, absences and disputes, traces each part of
+a claimed parcel back through its holders, and adds up their time. It then reports when that part
+met the required period, or which gap needs evidence.
+
+The report is for an officer's review, and decides nothing. No law is built in. The rules come from
+the case file, and those in the examples are made up. The program is a library, written in Stet,
+with a small command that drives it.
 
 ## Running it
-    stet build
-    tmp/main examples/hillside.json           # prints examples/hillside.txt
-    tmp/main --json < examples/hillside.json  # the same report, for another program
-    tmp/main --claim C1 --claim C10 examples/district.json  # just those claims
+Build the command, and give it a case file:
 
-The first report begins like this:
+    stet build
+    tmp/main examples/hillside.json
+
+It reports on every claim in the file. [The whole report](examples/hillside.txt) has two, and this
+is the first:
+
+    2 claims as of 2024-12-31, for an officer's review
 
     Claim C1 by Keza to plot farm: NEEDS EVIDENCE
       Part 1 of 2: hill > lower > farm
         The period was met on 2010-09-26, counting from 1978-02-01.
-        ...
+        Days counted: 16,167
+        Transfers:
+          2001-06-01  inheritance from Mugabo to Keza [S1]
+        History:
+          Under old-rule, which requires 30 years:
+            1978-02-01 to 1994-04-06  5,909 d  counts   occupied by Mugabo [T1]
+            1994-04-07 to 1996-11-30    969 d  pause    Mugabo forced away [A1]
+            1996-12-01 to 2001-05-31  1,643 d  counts   occupied by Mugabo [T1]
+            2001-06-01 to 2005-09-14  1,567 d  counts   occupied by Keza [T2]
+          Under new-rule, which requires 30 years:
+            2005-09-15 to 2012-02-29  2,359 d  counts   occupied by Keza [T2]
+            2012-03-01 to 2024-12-31  4,689 d  counts   occupied by Keza [T4]
       Part 2 of 2: marsh > farm
         The period could be met on 2017-12-31, given evidence for:
           2009-01-01 to 2012-02-29  testimony of occupation, or a record of absence
+        Days counted: 12,360
+        Transfers:
+          2012-03-01  sale from Gatete to Keza [S3]
+        History:
+          Under old-rule, which requires 30 years:
+            1988-01-01 to 2005-09-14  6,467 d  counts   occupied by Gatete [T3]
+          Under new-rule, which requires 30 years:
+            2005-09-15 to 2008-12-31  1,204 d  counts   occupied by Gatete [T3]
+            2009-01-01 to 2012-02-29  1,155 d  gap      no testimony
+            2012-03-01 to 2024-12-31  4,689 d  counts   occupied by Keza [T4]
 
-A claim gets the first of these verdicts that applies. Each part also shows its transfers, and a
-history that cites the record behind every day.
+Keza's farm was merged from two plots, so it has two parts, which are judged separately. On the
+first, she inherited Mugabo's years, and his flight only paused the count. The second has a gap of
+three years that no record covers, so the claim needs evidence.
+
+There are two options. The command reads standard input if no file is named.
+
+    tmp/main --json < examples/hillside.json
+    tmp/main --claim C1 --claim C10 examples/district.json
+
+`--json` prints the same report for another program to read. `--claim` reports only the claims that
+you choose, each once and in the file's order. The whole file is still checked, and each claim gets
+the report that it would have without the option, so a rival is flagged even if it wasn't chosen.
+
+The command exits with 0 for a report, whatever its verdicts. It exits with 1 for a mistake in the
+case file, with 2 for a wrong option, a wrong id or a file that can't be read, and with 3 if the
+output was lost. A closed pipe ends it with 141.
+
+## Reading a report
+A claim gets the first of these verdicts that applies.
 
 | Verdict | Meaning |
 |-|-|
-| CONFLICT | Some of the ground is in an open dispute, or someone else claims it, was transferred it, occupied it, or was forced off it. Some earlier occupants aren't flagged: see "Other conflicts" below. |
+| CONFLICT | Some of the ground is in an open dispute, or someone else claims it, was transferred it, occupied it, or was forced off it. |
 | SHORT | A part wouldn't meet the period even if its gaps were filled. |
 | NEEDS EVIDENCE | A part would meet it if the listed gaps were filled. |
 | MET | Every part has met it. The date is that of the last one. |
 
-Where only the later days of those gaps are needed, the list is followed by a line such as "Evidence
-from 1995-01-01 onward would be enough." In JSON, `needs_evidence` always has that day, as
-`enough_from`.
+Each part shows its conflicts, its cautions, its outcome, the transfers that lead to the claimant,
+the officers' findings about its records, and its history. The claimant and those who made these
+transfers are her *chain*. Each line of the history cites its records, and says what its days do:
 
-An absence explains a day only if everyone who then held the part was away. A predecessor whose
-transfer came late stops holding it once someone else in the chain is there, and not away, on a day
-after all of that predecessor's testimony and after they last received it. **Without such a day, the
-gap stays.** So if a parent's testimony runs up to the eve of the heir's flight, and the inheritance
-is later, the officer is still asked who held the land during that flight.
+| Line | Meaning |
+|-|-|
+| `counts` | The days are added to the count. |
+| `pause` | They add nothing, but the days already counted are kept. |
+| `restart` | The days already counted are cleared. |
+| `gap` | The records leave them in doubt. They aren't counted and clear nothing, but a part isn't met across them. |
 
-A part can also have cautions, after its conflicts. They change no verdict, date or count. In JSON
-they're in each part's `cautions`, with a `kind`, a `record` and a `person`.
+A caution points to a record that deserves a second look, and changes no verdict, date or count. It
+says either that a predecessor had left by choice before transferring the land, or that some counted
+days rest only on the claimant's own word.
 
-| Kind | Example | There's none for |
-|-|-|-|
-| `left_before_transfer` | Caution: Mugabo had left before transferring it [A1]. | A departure that isn't recorded, or was forced. |
-| `own_witness` | Caution: some counted days rest only on Keza's own word [T1]. | A witness's name that's spelled differently from the claimant's. |
+In JSON, a line whose `doubt` is set is a gap, and its `effect` says what its days would do if the
+gap were filled.
 
-Just before its history, a part lists the officers' findings about its records, with their appeals:
-
-    Findings:
-      2020-01-10  Uwera set aside D1 [F1], overturned
-      2021-03-01  Habimana set aside F1 [F2]
-      2025-06-01  Uwera found T2 to be by Keza's permission, 2000-01-01 to 2019-12-31 [F4]
-
-In JSON, every part has `findings`. Each is as in the case file, with `stands` added, and one about
-testimony always has `from` and `to`.
-
-Wherever nobody in the chain is there, a line of the history ends with each absence that overrides
-testimony which a permission gives to the chain, unless the line cites it already. In JSON its kind
-is `caretaker_absence`. If the line would otherwise be a gap with "no testimony", its doubt is
-`caretaker_away`, and the officer is asked "whether the grantor was there or away".
-
-    2005-08-01 to 2005-08-07      7 d  gap      caretaker Gasana away [A1]
-
-With `--claim ID`, which can be repeated, only the chosen claims are assessed, counted and reported,
-each once and in the file's order. Each has the report that it would have without the option, so **a
-rival's claim is flagged even if it wasn't chosen**. The whole file is checked first. Then the first
-id that isn't exactly a claim's is named, and nothing is reported.
-
-The command exits with 0 for a report, whatever its verdicts, with 1 for a mistake in the case file,
-with 2 for a wrong option, a wrong id or a file that can't be read, and with 3 if the output was
-lost. A closed pipe ends it with 141.
-
-In JSON, a stretch of history whose `doubt` is set is a gap, and its days weren't counted. Its
-`effect` says what they would do if the gap were filled.
+### What to watch for
+- An earlier occupant who was forced off may not be flagged. "Other conflicts", below, says when.
+- A seller who stays past the sale is shown as having made no transfer, and is a conflict.
+- An absence with no end overrides all its holder's later testimony, which then isn't shown.
+- Filling a gap with a record of absence can leave a part SHORT, since those days add nothing.
+- A short part's date can be decades off. One missing day can do that, and so can a restart after
+  `as_of`, which the report doesn't show.
+- There's no caution for a departure that isn't recorded, or for a witness whose name is spelled
+  differently from the claimant's, even by a space.
 
 ## The case file
-It is one JSON object, like [examples/hillside.json](examples/hillside.json), and can hold any
+A case file is one JSON object, like [examples/hillside.json](examples/hillside.json), and can hold any
 number of claims. The first four fields are required. Every rule and record has an `id` of its own.
 Dates are written as 1994-04-07, and `from` and `to` are both included. A `?` marks what's optional.
 
@@ -89,7 +115,7 @@ Dates are written as 1994-04-07, and `from` and `to` are both included. A `?` ma
 | `rules` | In order of date: `from`, `required_years`, and `"pause"` or `"restart"` for each of `dispute`, `forced_absence` and `voluntary_absence`. With `restart_after_days_away`?, a longer voluntary absence restarts the count. |
 | `people` | The name of everyone who holds, claims or disputes. |
 | `plots` | The names of the original plots. Divisions and mergers name the others. |
-| `divisions` | `date`, `plot`, and `into`, a list of `{plot, within?}`. Where a merged plot is divided, `within` lists the earlier plots that the new one lies in. |
+| `divisions` | `date`, `plot`, and `into`, a list of `{plot, within?}`. Where a merged plot is divided, a new plot gets some of each of its parts, unless `within` lists earlier plots. |
 | `mergers` | `date`, `plots`, `into`. |
 | `transfers` | `date`, `kind` (`inheritance`, `sale` or `gift`), `plot`, and the people `from` and `to`. |
 | `testimony` | `witness`, the date `given`, `holder`, `plot`, `from`, `to`. |
@@ -97,6 +123,9 @@ Dates are written as 1994-04-07, and `from` and `to` are both included. A `?` ma
 | `disputes` | `raised_by`, `plot`, `from`, `to`?. |
 | `claims` | `claimant`, `plot`. |
 | `findings` | `date`, `officer`, `kind` (`set_aside` or `permission`), and `record`, the id of what it's about. A permission has `granted_by`. With `from`? or `to`?, a finding covers only some days of a testimony. |
+
+`within` takes ground from any of the plots listed. So if `hill` was divided into `upper` and `lower`
+and merged again, a piece within `["hill", "lower"]` gets some of `upper` too.
 
 A `set_aside` leaves a testimony, transfer, absence or dispute out of every claim. It can also name
 an earlier finding, as an appeal, and a finding stands unless one that stands sets it aside. A
@@ -106,7 +135,7 @@ grantor is away.
 [NOTES.md](NOTES.md) has the finer rules.
 
 ## The library
-Only src/main.stet reads or prints. From a module in src/:
+Only src/main.stet reads or prints, so another module in src/ can assess a file like this:
 
     import ./possession { assess }
     import ./records { CaseFile }
@@ -122,13 +151,18 @@ which names the record at fault, if the records don't fit together.
 `assess_chosen(file, ids)` does what `--claim` does, and reports on no claims if `ids` is empty. It
 fails with the same `Refusal`, or else with an `UnknownClaim` (src/choice.stet) that has the wrong id.
 
-It checks every division and merger (`change`, `census`), but traces only claimed ground (`lineage`).
-For each part (`land`), it gathers the records (`dossier`) as the findings leave them (`docket`,
-`occupation`), traces the transfers (`chain`), rules on each run of days (`scene`, `timeline`), adds
-them up (`count`, `outcome`) and looks for `conflicts` and `cautions`.
+The library checks every division and merger (`land`, `change`, `census`), but traces only claimed
+ground (`lineage`). For each part, it gathers the records (`dossier`) as the findings leave them
+(`docket`, `occupation`), and traces the transfers (`chain`). It then rules on each run of days
+(`timeline`, `scene`), from who was there (`presence`), who held the part (`succession`) and who was
+away (`vacancy`), and cites the records (`reasons`). Last, it adds up the days (`count`, `outcome`),
+and looks for `conflicts` and `cautions`.
 
 ## What's proved, and what's tested
-These are proved of the report that `assess` or `assess_chosen` returns, for every case file that it
+`stet prove --thorough` checks the proofs, and `stet test --thorough --scripts` runs the tests.
+
+### Proved of every report
+These hold of the report that `assess` or `assess_chosen` returns, for every case file that it
 accepts. The files that are named say exactly what each one means. From "No unearned MET" onward,
 whatever is set aside counts as not on file, and days by permission count as the grantor's.
 - **Findings.** A finding stands unless one that stands sets it aside. A part is judged without what
@@ -136,24 +170,18 @@ whatever is set aside counts as not on file, and days by permission count as the
   grantor. No other finding changes a record (src/standing.stet).
 - **No hidden finding.** A part lists just the findings about the records of its ground and all
   their appeals, and says rightly which of them stand (src/listing.stet).
-- **Permission.** The days of a standing permission can count only for the grantor, or for a claimant
-  to whom transfers lead from the grantor. That holds whatever other testimony there is, unless the
-  occupant is recorded as away (src/harm.stet).
 - **No unearned MET.** If a verdict is MET, then by that date each part of the plot had a whole
   period of undisputed days, with testimony for the claimant or for someone who then transferred
   that ground, and no record that its occupant was away. Every day from the start of that period to
   `as_of` has testimony or an absence, and no dispute that its rule treats as a restart. Testimony or
-  an absence that names a plot which was only merged later doesn't supply such a day (src/harm.stet).
+  an absence that names a plot which was only merged later doesn't supply such a day
+  (src/deserving.stet).
 - **Parts.** A claim's parts are just those that the recorded divisions and mergers make of its
   plot (src/routes.stet). Each is judged on all of the records about the plots that it has been in,
   and on no others (src/dossier.stet).
 - **Predecessors.** A part's transfers are just the recorded ones that lead to the claimant without
   going back in time. Only the time of those who made them is added to the claimant's own
   (src/chain.stet).
-- **Late deeds.** Say that someone's testimony and other transfers all ended before a day on which the
-  claimant was there. A transfer from them, which she gets while she holds the part, doesn't change
-  whether any day from that one onward counts, pauses, restarts or is a gap (src/harm.stet). This
-  doesn't cover a deed that also brings earlier transfers into her chain.
 - **Counted days.** "Days counted" is exactly the number of qualifying days since the last restart,
   on both sides of any pause or gap, and no day is counted twice. Whether a day qualifies, pauses,
   restarts or is a gap follows from the part's records and the rule of that day (src/holding.stet).
@@ -170,7 +198,7 @@ whatever is set aside counts as not on file, and days by permission count as the
   claims, none is listed (src/conflicts.stet).
 - **Cautions.** Every caution of the two kinds is listed, and nothing else is (src/cautions.stet). So
   if a counted day rests only on the claimant's own word, its part says so. A MET always has that
-  caution if the claimant is some part's only witness (src/harm.stet). The verdicts, dates and counts
+  caution if the claimant is some part's only witness (src/candor.stet). The verdicts, dates and counts
   in this list are all defined without the cautions.
 - **Whole gaps.** Each gap that's asked about is a whole line of the part's history, and every later
   gap is asked about too (src/outcome.stet).
@@ -184,13 +212,26 @@ whatever is set aside counts as not on file, and days by permission count as the
   order, and no other. If an id isn't a claim's, nothing is reported (src/possession.stet). The check
   of the ids names the first wrong one, and never rejects a right one (src/choice.stet).
 
-These are only tested:
+### Proved of how a day is judged
+These two are proved of the definition in src/holding.stet, which "Counted days" relies on. They
+aren't claims of `assess`.
+- **Permission.** The days of a standing permission can count only for the grantor, or for a claimant
+  to whom transfers lead from the grantor. That holds whatever other testimony there is, unless the
+  occupant is recorded as away (src/permission.stet).
+- **Late deeds.** Say that someone's testimony and other transfers all ended before a day on which the
+  claimant was there. A transfer from them, which she gets while she holds the part, doesn't change
+  whether any day from that one onward counts, pauses, restarts or is a gap (src/late_deeds.stet). This
+  doesn't cover a deed that also brings earlier transfers into her chain.
+
+### Only tested
 - Which record a refusal names.
 - Which files are accepted, and that `assess` always finishes without a panic. The proofs would
   hold of a library that refused everything. The checks on a file run on every call, including the
   limit on parts, the one that a transfer names a plot which stood on its day, and those that a
   finding fits its record and overlaps no other that stands. "Permission" relies on the check that a
   finding's days lie within its testimony's.
+- That a division is refused if it leaves ground out. For claimed ground, this is checked again on
+  every call, and the program panics rather than lose any.
 - That a choice of claims changes neither a file's refusal nor anything in a chosen claim's report,
   that a refusal comes ahead of a wrong id, and that the other claims aren't assessed.
 - That the whole report, apart from its list of findings, is the same whether a record is set aside
@@ -212,31 +253,23 @@ cases and hear them again. For example, they supply the evidence that a gap asks
 short part's date at a later hearing.
 
 ## Size
-A 92 MB file of 100,000 merged parcels takes about 3 seconds and 650 MB. Each new piece of a merged
-plot gets all of that plot's parts, unless `within` narrows it. So if the same ground is halved and
-merged again n times, it has 2^n parts, even if nobody claims it.
+| Case | Time | Memory |
+|-|-|-|
+| A district of 100,000 merged parcels, in a 92 MB file | 3 seconds | 650 MB |
+| One claim in that file, with `--claim` | 1 second | 420 MB |
+| A plot with 1,000 holders who were each away once | 2 seconds | 20 MB |
+| One claim to a pooled marsh of 100,000 parts | under a second | 250 MB |
+| 100 claims to a marsh of 100 plots, shared out without `within` | 20 seconds | 8 GB |
 
-A file's ground may fall into 100,000 parts, plus one for each plot name. The division that would
-pass that limit is refused, with exit 1, before any of its parts are made:
+**Many claims to a marsh that was shared out without `within` can take gigabytes.** Each share then
+has some of every plot that was pooled, and each of those parts is reported for each claim to it.
+Use `within` to say where each share lies, or hear the claims a few at a time with `--claim`. A
+chosen claim doesn't wait for its neighbors' parts.
+
+A file's ground may fall into 100,000 parts, plus one for each plot name. A division that would pass
+that limit is refused:
 
     possession: V2: this makes too many parts; use within to say where each new plot lies
 
-A claim to a marsh at the limit takes under a second and 250 MB. The limit doesn't cap memory,
-since each part of claimed ground lists every plot that it has been in, and is reported for each
-claim to it. A claim to sixteen halvings takes 400 MB, or 4 GB after 300 earlier divisions, even if a
-seventeenth is then refused.
-
-One very long history is slow too. It takes 1 second for 5,000 gaps, 2 for 1,000 holders who were
-each away once, and 1 for a parcel that grew by 1,000 mergers. A claim also pays for the whole history
-of any parcel that its plot was cut from.
-
-A claim that's heard doesn't wait for its neighbours' parts. The whole file is still read, checked and
-indexed, so with `--claim`, one takes 1 second in the 92 MB file. Beside 10,000 plots cut off in turn,
-10,000 mergers, or 20,000 plots pooled and divided back, it takes under a twentieth of a second and
-30 MB. Checking a `within` can still take a step for each part of the plots concerned, which adds up
-over thousands of divisions of a large parcel. The slowest 1 MB file that was tried, 4,000 mergers
-undone one at a time, takes half a second and 100 MB.
-
-With a permission for each of its 300,000 testimonies, the large file above takes 4 seconds and
-860 MB. A finding is listed in every part that its record reaches, so 100 findings about a marsh at
-the limit make a 650 MB report, which takes 6 seconds and 3 GB.
+The limit doesn't cap memory, since each claimed part lists every plot that it has been in, and
+every finding about its records. Ground that's halved and merged again doubles its parts each time.
