@@ -36,122 +36,119 @@ Counting:
   day puts that off by a day. The anniversary of 29 February is 1 March in other years.
 - The period that's required is the one in force on each counted day. A longer period doesn't undo
   one that was already met. A shorter one is met no earlier than the first counted day under it.
-- A restart clears even a period that was met. The report still gives the day on which it first was.
-- A dispute pauses or restarts the count however it ended, and even if the claimant raised it.
-- A part's history begins at its first record. "Days counted" is the counted days since the last
-  restart, on both sides of any gap.
-- Each day of an absence or a dispute is under the rule of that day. A restart outweighs a pause,
-  and the new count begins only when the event has ended.
-- A day is a gap if nobody in the chain is known to have been there or away, or if there's testimony
-  for an outsider who wasn't away. Only the latest gaps are asked about, as many as it takes, and
-  the date that's offered is the one that filling all of those would bring.
-- A gap is neither a pause nor a restart. Its days aren't counted and it clears nothing, but a part
-  isn't met across it, even if it comes just before `as_of`.
-- The day that's called enough is the latest gap day such that settling only the gap days from it
-  onward would meet the period by `as_of`. Any earlier gap day stays a gap, so the period may then
-  be met later than the date that goes with the whole list.
-- An outsider's days in a gap are supposed to count once it's filled, even if the holder was away.
-  A restart is never a gap, so no evidence is asked for that might lift one.
+- Each day of an absence or a dispute is under the rule of that day. A dispute pauses or restarts
+  the count however it ended, and even if the claimant raised it.
+- A restart outweighs a pause, and the new count begins only when the event has ended. It clears
+  even a period that was met, though the report still gives the day on which it first was.
+- Voluntary absences share one allowance until a day that isn't an absence. Forced days between
+  them neither use it up nor renew it.
+
+Gaps and dates:
+- A part's history begins at its first record, whoever that's about. A day from then until `as_of`
+  is a gap if nobody in the chain is known to have been there or away, or if there's testimony for
+  an outsider who wasn't away. A restart is never a gap, so no evidence is asked for to lift one.
+- Only the latest gaps are asked about, as many as it takes, and the date that's offered is the one
+  that filling all of those would bring. An outsider's days are supposed to count once their gap is
+  filled, even if the holder was away.
+- The day that's called enough is printed only if it's later than the first day asked about, though
+  JSON always has it, as `enough_from`. Settling only the days from it onward may meet the period
+  later than the date that goes with the whole list.
 - A short part's date for the future supposes that the claimant stays, and that nothing new is
   filed. It uses every rule and record that's on file for those years, so there's no date while a
   dispute has no end. Nor is there while the claimant's absence has none, unless a caretaker's
   testimony on file completes the period. It never supposes that a caretaker stays beyond that.
+- A short part that was never restarted is told that earlier evidence could help, even if no rule
+  goes back that far.
 
 Holders:
-- A predecessor's time is added up to and including the day of their transfer. A gift carries time
-  as a sale does. The claimant's own time counts even from before they received the land.
-- A late transfer carries the time of a predecessor who had already left, so a part's date can be
-  earlier than that transfer.
+- A predecessor's time is added up to and including the day of their transfer, of whatever kind, and
+  even if they had already left. The claimant's own time counts even from before they received the
+  land. So a part's date can be earlier than its transfer.
 - A transfer from the chain to an outsider restarts the count, unless later transfers lead from
   that outsider to the claimant.
 - Someone in the chain holds a part from any day on which they received it or a witness places them
   on it, until they next transfer it. So a seller who stays on until buying it back still holds it.
-- A predecessor also stops holding a part once someone else in the chain is there, and not away, on
-  a day after all of the predecessor's testimony and after they last received it. Receiving it later
-  makes them a holder again. Their time is still added. The claimant never stops in this way.
-- Their testimony includes days by their permission, and days after their transfer or `as_of`. It
-  leaves out days on a merged plot before the merger, which make nobody a holder.
+- A predecessor also stops holding it once someone else in the chain is there, and not away, on a
+  day after all of the predecessor's testimony and after they last received it. That testimony
+  includes days by their permission, and days after their transfer or `as_of`. Receiving the part
+  later makes them a holder again. The claimant never stops in this way.
+- An absence overrides testimony that the same person was there. It pauses or restarts the count
+  only if nobody in the chain was there, and everyone who then held the part was away. Otherwise a
+  gap cites it, and asks who held the part. That happens if a parent's testimony runs up to the eve
+  of the heir's flight, and the inheritance is later.
 - An absence doesn't show who held the land. So a refugee with no testimony from before her flight
   has a gap for those years. So may an heir, for the day of a transfer from a parent who was away.
-- An absence overrides testimony that the same person was there. It pauses or restarts the count
-  only if nobody in the chain was there, and everyone who then held the part was away. If one in the
-  chain leaves a gap, the report cites it, and asks who held the part.
-- Voluntary absences share one allowance until a day that isn't an absence. Forced days between
-  them neither use it up nor renew it.
+- Transfers are listed by date, but one day's may not be in the order in which they were made.
 
 Plots:
 - A record follows the ground through later divisions and mergers, and applies to earlier days too.
   The exception is testimony or an absence that names a merged plot, or a piece of one, for days
-  before the merger. It never adds a day, closes a gap or makes anyone a holder, though it can count
-  against a claimant. So such an absence still pauses or restarts the count, but doesn't override an
-  outsider's testimony.
+  before the merger. It never adds a day, closes a gap, or makes or keeps anyone a holder, though it
+  can count against a claimant. So such an absence still pauses or restarts the count, gets a
+  caution and is cited, but doesn't override an outsider's testimony.
 - A claim can name a plot that has since been divided or merged, and covers that same ground.
+- A neighbor's division or merger can change how a claim's parts are numbered.
 
 Conflicts:
 - A rival claim is flagged however weak it is. Two claims by one person don't conflict.
 - Nobody holds land jointly. Two heirs of one plot, or two spouses who each claim it, are in
   conflict, unless the household is listed as one person.
 - A dispute is open if it covers `as_of`, and is then flagged even if the claimant raised it.
-- Any transfer that doesn't lead to the claimant is flagged.
-- If one day's transfers go in a circle, any of them could have been the last. So each that's to
-  someone else is flagged, unless that person passed the land on later. The time is still added.
-- An outsider's occupation or forced absence is flagged unless it ended before the chain's first
-  testimony or transfer.
+- Any transfer that doesn't lead to the claimant is flagged. If one day's transfers go in a circle,
+  any of them could have been the last. So each that's to someone else is flagged too, unless that
+  person passed the land on later, though the time is added.
 
 Cautions:
 - A voluntary absence gets one if its holder isn't the claimant, and it covers the day before one of
-  the part's listed transfers from that holder. It can name any plot that the part has been in, even
-  one that was merged later, since such an absence can count against a claimant.
-- Claimants can be their own witnesses. If every testimony that's cited for a counted day has the
-  claimant as its witness, each gets a caution, whoever its holder is. That includes the days before
-  a restart, but no pause or gap.
+  the part's listed transfers from that holder, even if a caretaker was there.
+- If every testimony that's cited for a counted day has the claimant as its witness, each gets one,
+  whoever its holder is. That includes the days before a restart, but no pause or gap.
 - Absences come first, and each kind is in order of `from`, then of id as text, so A10 is before A2.
   A record appears once at most in a part. Testimony that findings have cut goes by the `from` of
   its first piece that gets a caution.
+- In JSON, each has a `record`, a `person` and a `kind`, which is `left_before_transfer` or
+  `own_witness`.
 
 Findings:
-- A finding stands unless one that stands sets it aside. Its date may be after `as_of`, and never
-  limits which days it affects. Its officer needn't be in `people`.
-- Every claim is assessed as if what a standing `set_aside` covers weren't on file. That record is
-  still checked for mistakes.
-- On the days of a standing `permission`, the testimony is for the grantor, in every claim. The
-  occupant's absence overrides it, and the grantor's doesn't. So a caretaker's absence leaves a gap,
-  unless the owner is on record as there or away.
-- A caretaker's absence is cited even if it, or the testimony, names a plot that was merged later.
-- A permission changes no absence. An absent grantor who then transfers the land still gets a
-  caution.
-- A caretaker's forced absence is flagged like any outsider's. An officer can set it aside, along
-  with the same days of the testimony.
+- A finding's date may be after `as_of`, and never limits which days it affects. Its officer can be
+  anyone, even the claimant or someone who isn't in `people`.
+- A caretaker is someone who was there by permission. Their absence overrides that testimony, and so
+  leaves a gap unless the grantor is on record as there or away. If it was forced, it's flagged
+  until an officer sets it aside.
+- Wherever nobody in the chain is there, a line ends with each absence of the chain's caretakers
+  that it hasn't yet cited, even if the testimony names a plot that was merged later. In JSON its
+  kind is `caretaker_absence`. If the line would otherwise have "no testimony", its doubt is
+  `caretaker_away`, and the officer is asked whether the grantor was there or away.
 - Standing findings cut a testimony into pieces, which each act as a testimony, in order of days. A
   conflict is listed once for each person whom they name. A piece that begins after `as_of` isn't
   refused, and adds no day, but can still be flagged.
-- A part lists the findings about the records of its ground, with all their appeals, even if they
-  change nothing. They're in order of date, then of id as text.
+- A part's findings are listed even if they change nothing, in order of date, then of id as text. In
+  JSON each is as in the case file, with `stands` added, and one about testimony always has `from`
+  and `to`.
 
 Choosing claims:
 - Each `--claim` takes the next argument as one whole id, even if it's blank, holds a comma or
   begins with a dash.
-- A program that chooses an empty list of ids gets a report on no claims.
 
 Refusals, of which only the first is reported:
 - Names are compared exactly. An unknown field, person or plot is refused, as is a repeated id,
   person or plot name, and a name that's blank or holds a control character.
+- An optional list that's null is refused. Any other optional field that's null counts as missing.
+- A record that's set aside, and a finding that's overturned, are checked like any other.
 - No record but a finding can begin after `as_of`, and none but a division or a merger before the
   first rule. Testimony can't speak of days after it was given.
 - A transfer, a division or a merger has to name plots that stood on its day. On the day of a
   change, a transfer can name the old plots or the new ones. A division has to give every part to
   some new plot.
-- A change that only waits for a mistaken one is never named. Of one day's changes that can't be
-  made, with divisions before mergers, the first is named that lacks a plot which none of them would
-  form. If there's none, the first is named that's in a circle of changes waiting for each other.
-- A file's ground, claimed or not, may fall into 100,000 parts, plus one for each plot name, original
-  or made. The division that first passes that limit is named, before its parts are made. One day's
-  changes may be taken in any possible order. The length of a part's route isn't limited.
-- A `set_aside` names a testimony, a transfer, an absence, a dispute or a finding. A `permission`
-  names a testimony, and it alone has `granted_by`, who is in `people` and isn't the occupant. Only a
-  finding about testimony can have `from` or `to`, which run forward within the testimony's days.
-- An optional list that's null is refused. Any other optional field that's null counts as missing.
+- One day's changes may be taken in any possible order, and one that only waits for a mistaken one
+  is never named. Of those that can't be made, with divisions before mergers, the first is named
+  that lacks a plot which none of them would form. If there's none, the first is named that's in a
+  circle of changes waiting for each other.
+- The limit on parts covers unclaimed ground too, and counts both original and later plot names. The
+  division that first passes it is named, before its parts are made.
+- Only a `permission` has `granted_by`, who is in `people` and isn't the occupant. Only a finding
+  about testimony can have `from` or `to`, which run forward within the testimony's days.
 - A finding can't be dated before its record's `from` or `date`, though it can be before testimony
-  was `given`. An appeal is dated later than its finding. Overturned findings are checked too.
+  was `given`. An appeal is dated later than its finding.
 - Two standing findings can't be about one record, unless they cover separate days of a testimony.
   That goes for two appeals against one finding too.
