@@ -105,9 +105,10 @@ gap were filled.
   differently from the claimant's, even by a space.
 
 ## The case file
-A case file is one JSON object, like [examples/hillside.json](examples/hillside.json), and can hold any
-number of claims. The first four fields are required. Every rule and record has an `id` of its own.
-Dates are written as 1994-04-07, and `from` and `to` are both included. A `?` marks what's optional.
+A case file is one JSON object, like [examples/hillside.json](examples/hillside.json), and can hold
+any number of claims. The first four fields are required. Every rule and record has an `id` of its
+own. Dates are written as 1994-04-07, and `from` and `to` are both included. A `?` marks what's
+optional.
 
 | Field | Holds |
 |-|-|
@@ -124,8 +125,8 @@ Dates are written as 1994-04-07, and `from` and `to` are both included. A `?` ma
 | `claims` | `claimant`, `plot`. |
 | `findings` | `date`, `officer`, `kind` (`set_aside` or `permission`), and `record`, the id of what it's about. A permission has `granted_by`. With `from`? or `to`?, a finding covers only some days of a testimony. |
 
-`within` takes ground from any of the plots listed. So if `hill` was divided into `upper` and `lower`
-and merged again, a piece within `["hill", "lower"]` gets some of `upper` too.
+`within` takes ground from any of the plots listed. So if `hill` was divided into `upper` and
+`lower` and merged again, a piece within `["hill", "lower"]` gets some of `upper` too.
 
 A `set_aside` leaves a testimony, transfer, absence or dispute out of every claim. It can also name
 an earlier finding, as an appeal, and a finding stands unless one that stands sets it aside. A
@@ -149,7 +150,8 @@ A `CaseFile` can also be built from the types in src/records.stet. `assess` fail
 which names the record at fault, if the records don't fit together.
 
 `assess_chosen(file, ids)` does what `--claim` does, and reports on no claims if `ids` is empty. It
-fails with the same `Refusal`, or else with an `UnknownClaim` (src/choice.stet) that has the wrong id.
+fails with the same `Refusal`, or else with an `UnknownClaim` (src/choice.stet) that has the wrong
+id.
 
 The library checks every division and merger (`land`, `change`, `census`), but traces only claimed
 ground (`lineage`). For each part, it gathers the records (`dossier`) as the findings leave them
@@ -173,8 +175,8 @@ whatever is set aside counts as not on file, and days by permission count as the
 - **No unearned MET.** If a verdict is MET, then by that date each part of the plot had a whole
   period of undisputed days, with testimony for the claimant or for someone who then transferred
   that ground, and no record that its occupant was away. Every day from the start of that period to
-  `as_of` has testimony or an absence, and no dispute that its rule treats as a restart. Testimony or
-  an absence that names a plot which was only merged later doesn't supply such a day
+  `as_of` has testimony or an absence, and no dispute that its rule treats as a restart. Testimony
+  or an absence that names a plot which was only merged later doesn't supply such a day
   (src/deserving.stet).
 - **Parts.** A claim's parts are just those that the recorded divisions and mergers make of its
   plot (src/routes.stet). Each is judged on all of the records about the plots that it has been in,
@@ -196,32 +198,33 @@ whatever is set aside counts as not on file, and days by permission count as the
   or transfer of the claimant and their predecessors. Nor is a predecessor's occupation up to their
   transfer, or a forced absence of theirs that had begun by then. Besides these conflicts and rival
   claims, none is listed (src/conflicts.stet).
-- **Cautions.** Every caution of the two kinds is listed, and nothing else is (src/cautions.stet). So
-  if a counted day rests only on the claimant's own word, its part says so. A MET always has that
-  caution if the claimant is some part's only witness (src/candor.stet). The verdicts, dates and counts
-  in this list are all defined without the cautions.
+- **Cautions.** Every caution of the two kinds is listed, and nothing else is (src/cautions.stet).
+  So if a counted day rests only on the claimant's own word, its part says so. A MET always has that
+  caution if the claimant is some part's only witness (src/candor.stet). The verdicts, dates and
+  counts in this list are all defined without the cautions.
 - **Whole gaps.** Each gap that's asked about is a whole line of the part's history, and every later
   gap is asked about too (src/outcome.stet).
 - **Enough evidence.** The day in "Evidence from … onward would be enough" is in a gap. Filling the
   gaps from that day onward meets the period by `as_of`, and filling them only from a later gap day
-  doesn't (src/settling.stet). This supposes that each filled day has its gap's `effect`, and that no
-  other day changes. Real evidence can uncover a further gap or a restart.
+  doesn't (src/settling.stet). This supposes that each filled day has its gap's `effect`, and that
+  no other day changes. Real evidence can uncover a further gap or a restart.
 - **Verdicts.** A verdict is the first in the table that applies to any part's report, and the date
   of a MET is that of the last part (src/promises.stet).
 - **Chosen claims.** `assess_chosen` has one report for each claim whose id was given, in the file's
-  order, and no other. If an id isn't a claim's, nothing is reported (src/possession.stet). The check
-  of the ids names the first wrong one, and never rejects a right one (src/choice.stet).
+  order, and no other. If an id isn't a claim's, nothing is reported (src/possession.stet). The
+  check of the ids names the first wrong one, and never rejects a right one (src/choice.stet).
 
 ### Proved of how a day is judged
 These two are proved of the definition in src/holding.stet, which "Counted days" relies on. They
-aren't claims of `assess`.
-- **Permission.** The days of a standing permission can count only for the grantor, or for a claimant
-  to whom transfers lead from the grantor. That holds whatever other testimony there is, unless the
-  occupant is recorded as away (src/permission.stet).
-- **Late deeds.** Say that someone's testimony and other transfers all ended before a day on which the
-  claimant was there. A transfer from them, which she gets while she holds the part, doesn't change
-  whether any day from that one onward counts, pauses, restarts or is a gap (src/late_deeds.stet). This
-  doesn't cover a deed that also brings earlier transfers into her chain.
+aren't claims of `assess`. They too go by the records as the standing findings leave them.
+- **Permission.** The days of a standing permission can count only for the grantor, or for a
+  claimant to whom transfers lead from the grantor. That holds whatever other testimony there is,
+  unless the occupant is recorded as away (src/permission.stet).
+- **Late deeds.** Say that someone's testimony and other transfers all ended before a day on which
+  the claimant was there. A transfer from them, which she gets while she holds the part, doesn't
+  change whether any day from that one onward counts, pauses, restarts or is a gap
+  (src/late_deeds.stet). This doesn't cover a deed that also brings earlier transfers into her
+  chain.
 
 ### Only tested
 - Which record a refusal names.
@@ -248,9 +251,9 @@ aren't claims of `assess`.
 
 Besides examples, the tests compare the report with a model that walks through a case a day at a
 time. Its random cases each have their own divisions, mergers and rules, and some have findings. The
-model reads the rules just as the code does, so src/laws.tests and src/finding_laws.tests also change
-cases and hear them again. For example, they supply the evidence that a gap asks for, and check a
-short part's date at a later hearing.
+model reads the rules just as the code does, so src/laws.tests and src/finding_laws.tests also
+change cases and hear them again. For example, they supply the evidence that a gap asks for, and
+check a short part's date at a later hearing.
 
 ## Size
 | Case | Time | Memory |

@@ -41,7 +41,7 @@ pub data Presence {
   present: List<Occupation>,   // This is for the chain.
   unplaced: List<Occupation>,  // These would be in `present`, but for a later merger.
   outsiders: List<Occupation>,
-  has_own_testimony: Bool,  // The chain would be present, if no record named a plot merged later.
+  has_own_testimony: Bool,  // Whether the chain is present, by the part's own records alone.
 }
 
 pub fn Presence.on(day: Day, dossier: Dossier, chain: Chain, absences: Absences) -> Presence {
